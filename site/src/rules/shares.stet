@@ -1,0 +1,38 @@
+// Dividing money among people who stand level with each other.
+
+import ./money { Cents }
+
+// Whether `paid` is less than a cent from the exact share of `pot` that's due to someone who is
+// owed `owed` out of `total`. A pot that's larger than the total pays everyone in full.
+pub spec fn is_fair_share(paid: Int, pot: Int, owed: Int, total: Int) -> Bool {
+  if pot >= total { paid == owed } else { -total < paid * total - pot * owed < total }
+}
+
+pub spec fn rounded_down_share(pot: Int, owed: Int, total: Int) -> Int {
+  if pot >= total or total == 0 { owed } else { pot * owed / total }
+}
+
+// Pays what's owed, in proportion if the pot is too small. The fraction of a cent that one share
+// loses is carried on to the next, so nothing is lost to rounding.
+pub fn split(pot: Cents, owed: [Cents]) -> List<Cents> {
+  claim result.size == owed.size
+  claim result.sum() == min(pot, owed.sum())
+  claim every i in 0..owed.size { result[i] <= owed[i] }
+  claim every i in 0..owed.size { is_fair_share(result[i], pot, owed[i], owed.sum()) }
+  claim if owed.size > 0 { result[0] == rounded_down_share(pot, owed[0], owed.sum()) }
+
+  total = owed.sum()
+  if pot >= total { return owed }
+
+  var shares = List<Cents>(), carried: i128 = 0
+  for at, amount in owed {
+    invariant 0 <= carried < total and shares.sum() * total + carried == pot * owed[..at].sum()
+    invariant if at > 0 { shares[0] == pot * owed[0] / total }
+
+    due = i128(pot) * amount + carried
+    shares.push(Cents(due / total))
+    carried = due % total
+  }
+
+  shares
+}

@@ -1,0 +1,20 @@
+const demands: List<Demand> = [
+  Demand { rank: :subordinated, owed: 50 },
+  Demand { rank: :unsecured, owed: 300 },
+  Demand { rank: :priority, owed: 20 },
+  Demand { rank: :unsecured, owed: 100 },
+  Demand { rank: :secured, owed: 80 },
+]
+
+test "ranks are paid in order, however they're listed" {
+  expect pay_out(15, demands).paid == [0, 0, 15, 0, 0]
+  expect pay_out(60, demands).paid == [0, 0, 20, 0, 40]
+  expect pay_out(501, demands).paid == [1, 300, 20, 100, 80]
+}
+
+test "equal ranks share in proportion" { expect pay_out(300, demands).paid == [0, 150, 20, 50, 80] }
+
+test "the owner gets only what nobody is owed" {
+  expect [549, 550, 551].map(pot => pay_out(pot, demands).surplus) == [0, 0, 1]
+  expect pay_out(7, []).surplus == 7
+}
