@@ -1,0 +1,79 @@
+// How much the bank claims from its borrower and its guarantors.
+//
+// It claims the whole loan from each of them. Only where that would bring in more than it's still
+// owed does it cut a claim back, to just what brings in the rest. Either way, the claim then shares
+// with the company's other debts like any other.
+
+import ./money { Cents }
+import ./shares { rounded_down_share, split }
+import ./waterfall { Demand, Rank, left_for, owed_at }
+
+// Where the bank stands in one company: what reaches its rank, and what it has to share that with.
+pub data Standing { available: Cents, rivals: Cents }
+
+pub fn standing(rank: Rank, pot: Cents, debts: [Demand]) -> Standing {
+  claim result.available == left_for(rank, pot, debts) and result.rivals == owed_at(debts, rank)
+
+  ahead = debts.sum(debt => if debt.rank.is_ahead_of(rank) { debt.owed } else { 0 })
+  rivals = debts.sum(debt => if debt.rank == rank { debt.owed } else { 0 })
+  Standing { available: max(pot - ahead, 0), rivals }
+}
+
+// What a claim of this size would be paid.
+pub spec fn dividend(standing: Standing, asked: Int) -> Int {
+  rounded_down_share(standing.available, asked, asked + standing.rivals)
+}
+
+fn Standing.pays(self, asked: Cents) -> Cents {
+  claim result == dividend(self, asked) and result <= asked
+
+  total = asked + @rivals
+  if @available >= total { asked } else { Cents(i128(@available) * asked / total) }
+}
+
+// The smallest claim that's paid exactly `wanted`.
+fn Standing.claim_that_pays(self, wanted: Cents) -> Cents {
+  proved require wanted < @available
+  claim dividend(self, result) == wanted
+  claim every larger: Cents {
+    if dividend(self, larger) >= wanted { result <= larger }
+  }
+
+  spare = @available - wanted
+  if spare >= @rivals { wanted } else { Cents((i128(wanted) * @rivals + spare - 1) / spare) }
+}
+
+// What the bank asks of one company, and what that will bring.
+pub data Call { asked: Cents, brings: Cents }
+
+// Works out the calls on companies that pay at the same time. One that has no standing owes the
+// bank nothing. If together they could pay more than is unpaid, they share it in proportion to what
+// each could pay, so their order makes no difference beyond a cent.
+pub fn call_on(standings: [Standing?], loan: Cents, unpaid: Cents) -> List<Call> {
+  claim result.size == standings.size
+  claim result.sum(call => call.brings) <= unpaid
+  claim every i, call in result {
+    match standings[i] {
+      some(standing) => call.asked <= loan
+        and call.brings == dividend(standing, call.asked)
+        and (call.asked == loan or result.sum(each => each.brings) == unpaid)
+      none => call.asked == 0 and call.brings == 0
+    }
+  }
+
+  offers: List<Cents> = standings.map(standing => standing?.pays(loan) else 0)
+  shares = split(unpaid, offers)
+  var calls = List<Call>()
+  for at, share in shares {
+    calls.push(match standings[at] {
+      some(standing) if share < offers[at] => Call {
+        asked: standing.claim_that_pays(share),
+        brings: share,
+      }
+      some(_) if unpaid > 0 => Call { asked: loan, brings: share }
+      else => Call { asked: 0, brings: 0 }
+    })
+  }
+
+  calls
+}

@@ -1,0 +1,31 @@
+// This company pays a quarter of a claim for 100.
+const weak = Standing { available: 50, rivals: 100 }
+const sound = Standing { available: 900, rivals: 100 }
+
+fn calls(standings: [Standing?], unpaid: Cents) -> List<(Int, Int)> {
+  call_on(standings, 100, unpaid).map(call => (call.asked, call.brings))
+}
+
+test "only debts of the bank's own rank are its rivals" {
+  debts = Rank.all.map(rank => Demand { rank, owed: 10.pow(Int(rank)) })
+  expect standing(:unsecured, 50, debts) == Standing { available: 39, rivals: 100 }
+  expect standing(:unsecured, 5, debts).available == 0
+}
+
+test "the whole loan is claimed from each company that owes it" {
+  expect calls([weak, none, weak], each(50, 100)) == [(100, 25), (0, 0), (100, 25)]
+}
+
+test "a claim is cut back to what brings in the rest" {
+  expect calls([sound], 30) == [(30, 30)]
+  expect calls([weak], 10) == [(25, 10)]
+}
+
+test "companies that could overpay share the load by what each could pay" {
+  expect calls([sound, sound], 100) == [(50, 50), (50, 50)]
+  expect calls([weak, sound], 100) == [(67, 20), (80, 80)]
+}
+
+test "a bank that has been repaid asks for nothing" {
+  expect calls([weak, sound, Standing { available: 0, rivals: 0 }], 0) == [(0, 0), (0, 0), (0, 0)]
+}
