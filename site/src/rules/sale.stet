@@ -1,0 +1,209 @@
+// Paying out a whole group, from the bottom upward.
+
+import ./calls { Standing, call_on, dividend, standing }
+import ./money { Cents }
+import ./shares { rounded_down_share }
+import ./waterfall { Demand, Payout, Rank, left_for, owed_at, pay_out }
+
+part conservation
+
+// One company, once its assets have been sold.
+pub data Estate {
+  proceeds: Cents,
+  debts: List<Demand>,
+  // How the bank ranks here, or none if the company neither borrowed nor guarantees the loan.
+  bank_rank: Rank?,
+  // The position of the company that owns this one.
+  owner: Size?,
+  // Lower turns pay first, and companies that share a turn pay at the same time.
+  turn: Size,
+}
+
+// The first company owns all the others, directly or not, and each pays before its owner does.
+pub spec fn is_tree(estates: [Estate]) -> Bool {
+  estates.size > 0 and estates[0].owner is none and every i in 1..estates.size {
+    estates[i].owner is some(owner)
+      and owner < estates.size
+      and estates[i].turn < estates[owner].turn
+  }
+}
+
+// The bank's claim comes first in each payout, even where it's for nothing.
+pub fn asked_by_bank(payout: Payout) -> Cents { payout.demands.first()?.owed else 0 }
+
+pub fn paid_to_bank(payout: Payout) -> Cents { payout.paid.first() else 0 }
+
+// What the subsidiaries of the company at `owner` pass up to it.
+spec fn passed_to(owner: Int, estates: [Estate], payouts: [Payout]) -> Int {
+  require payouts.size == estates.size
+
+  range_list(0, estates.size)
+    .sum(i => if estates[i].owner == owner { payouts[i].surplus } else { 0 })
+}
+
+// Whether a payout was made to this company's own debts, and to the bank only if it's owed here.
+spec fn is_payout_of(estate: Estate, payout: Payout) -> Bool {
+  payout.demands.size > 0 and payout.demands[1..] == estate.debts and match estate.bank_rank {
+    some(rank) => payout.demands[0].rank == rank
+    none => payout.demands[0].owed == 0
+  }
+}
+
+// Who got what. There's a payout for each estate, which keeps the rules within that company.
+pub type Sale {
+  pub readonly estates: List<Estate>,
+  pub readonly loan: Cents,
+  pub readonly payouts: List<Payout>,
+}
+  claim is_tree(@estates) and @payouts.size == @estates.size
+  claim every i, estate in @estates { is_payout_of(estate, @payouts[i]) }
+  // A company pays out its own proceeds and what its subsidiaries had left, and nothing else.
+  claim every i, estate in @estates {
+    @payouts[i].pot == estate.proceeds + passed_to(i, @estates, @payouts)
+  }
+  // However many companies guarantee the loan, the bank never gets more than it's owed.
+  claim @payouts.sum(paid_to_bank) <= @loan
+  // It claims the whole loan wherever it can, unless it ends up repaid.
+  claim every i, estate in @estates {
+    asked_by_bank(@payouts[i]) <= @loan
+      and (estate.bank_rank is none
+        or asked_by_bank(@payouts[i]) == @loan
+        or @payouts.sum(paid_to_bank) == @loan)
+  }
+
+pub fn settle(take estates: List<Estate>, loan: Cents) -> Sale {
+  proved require is_tree(estates)
+  claim result.estates == estates and result.loan == loan
+
+  var payouts = List.filled(estates.size, pay_out(0, []))
+  last_turn = estates.map(estate => estate.turn).max() else 0
+  for turn in 0..last_turn + 1 {
+    invariant is_settled_before(turn, estates, loan, payouts)
+
+    take_turn(edit payouts, turn, estates, loan)
+  }
+
+  Sale { estates, loan, payouts }
+}
+
+// The claims on a Sale, for the companies that have had their turn.
+spec fn is_settled_before(turn: Int, estates: [Estate], loan: Int, payouts: [Payout]) -> Bool {
+  payouts.size == estates.size
+    and payouts.sum(paid_to_bank) <= loan
+    and every i, estate in estates {
+      if estate.turn < turn {
+        is_payout_of(estate, payouts[i])
+          and payouts[i].pot == estate.proceeds + passed_to(i, estates, payouts)
+          and asked_by_bank(payouts[i]) <= loan
+          and (estate.bank_rank is none
+            or asked_by_bank(payouts[i]) == loan
+            or payouts.sum(paid_to_bank) == loan)
+      } else {
+        paid_to_bank(payouts[i]) == 0
+      }
+    }
+}
+
+fn take_turn(edit payouts: List<Payout>, turn: Int, estates: [Estate], loan: Cents) {
+  proved require is_tree(estates) and is_settled_before(turn, estates, loan, payouts)
+  claim is_settled_before(turn + 1, estates, loan, payouts)
+
+  pots = pots_of(estates, payouts)
+  standings: List<Standing?> = List.filled_by(estates.size, i => if estates[i].turn == turn {
+    estates[i].standing(pots[i])
+  } else {
+    none
+  })
+
+  calls = call_on(standings, loan, loan - payouts.sum(paid_to_bank))
+  for at, estate in estates {
+    invariant payouts.size == estates.size
+    invariant payouts.sum(paid_to_bank)
+      == old payouts.sum(paid_to_bank) + calls[..at].sum(call => call.brings)
+    invariant every i in 0..estates.size {
+      if i < at and estates[i].turn == turn {
+        is_payout_of(estates[i], payouts[i])
+          and payouts[i].pot == pots[i]
+          and asked_by_bank(payouts[i]) == calls[i].asked
+      } else {
+        payouts[i] == (old payouts)[i]
+      }
+    }
+
+    if estate.turn == turn { payouts[at] = estate.pay(pots[at], calls[at].asked) }
+  }
+
+  prove every i, estate in estates {
+    if estate.turn <= turn {
+      passed_to(i, estates, payouts) == passed_to(i, estates, old payouts)
+    }
+  }
+}
+
+// What each company has to pay with, given what has been passed up so far.
+fn pots_of(estates: [Estate], payouts: [Payout]) -> List<Cents> {
+  proved require is_tree(estates) and payouts.size == estates.size
+  claim result.size == estates.size
+  claim every i, estate in estates {
+    result[i] == estate.proceeds + passed_to(i, estates, payouts)
+  }
+
+  var pots: List<Cents> = estates.map(estate => estate.proceeds)
+  for at, estate in estates {
+    invariant pots.size == estates.size
+    invariant every owner in 0..estates.size {
+      pots[owner]
+        == estates[owner].proceeds + range_list(0, at)
+          .sum(i => if estates[i].owner == owner { payouts[i].surplus } else { 0 })
+    }
+
+    if estate.owner is some(owner) { pots[owner] += payouts[at].surplus }
+  }
+
+  pots
+}
+
+fn Estate.standing(self, pot: Cents) -> Standing? { standing(try @bank_rank, pot, @debts) }
+
+fn Estate.pay(self, pot: Cents, asked: Cents) -> Payout {
+  proved require @bank_rank is not none or asked == 0
+  claim is_payout_of(self, result) and result.pot == pot and asked_by_bank(result) == asked
+  claim paid_to_bank(result) == match @bank_rank {
+    some(rank) =>
+      rounded_down_share(left_for(rank, pot, @debts), asked, asked + owed_at(@debts, rank))
+    none => 0
+  }
+
+  bank: List<Demand> = [Demand { rank: @bank_rank else :unsecured, owed: asked }]
+  pay_out(pot, bank + @debts)
+}
+
+pub fn Sale.recovered(self) -> Cents {
+  claim result <= @loan
+
+  // A company that owes the bank passes nothing up unless the whole loan is repaid.
+  claim every i, estate in @estates {
+    if estate.bank_rank is not none and @payouts[i].surplus > 0 { result == @loan }
+  }
+
+  @payouts.sum(paid_to_bank)
+}
+
+// Where all the money went.
+pub data Totals { proceeds: Cents, bank: Cents, others: Cents, leftover: Cents }
+
+pub fn Sale.totals(self) -> Totals {
+  claim result.proceeds == @estates.sum(estate => estate.proceeds)
+  claim result.bank + result.others == @payouts.sum(payout => payout.paid.sum())
+
+  // Payments and leftovers add up to the proceeds, to the cent.
+  claim result.bank + result.others + result.leftover == result.proceeds
+
+  proof nothing_is_lost(self)
+  Totals {
+    proceeds: @estates.sum(estate => estate.proceeds),
+    bank: @recovered(),
+    others: @payouts.sum(payout => payout.paid.sum() - paid_to_bank(payout)),
+    leftover: @payouts[0].surplus,
+  }
+}

@@ -1,0 +1,36 @@
+fn estate(
+  proceeds: Cents,
+  owed: Cents,
+  owner: Size?,
+  turn: Size,
+  bank_rank: Rank? = none,
+) -> Estate {
+  Estate { proceeds, debts: [Demand { rank: :unsecured, owed }], bank_rank, owner, turn }
+}
+
+test "a parent gets its subsidiaries' surpluses, and doesn't cover their shortfalls" {
+  sale = settle(
+    [estate(5, 0, none, 1, bank_rank: :unsecured), estate(90, 60, 0, 0), estate(10, 40, 0, 0)],
+    100,
+  )
+  expect sale.payouts.map(payout => payout.paid) == [[35, 0], [0, 60], [0, 10]]
+  expect sale.totals() == Totals { proceeds: 105, bank: 35, others: 70, leftover: 0 }
+}
+
+test "a guarantor pays the bank alongside its own creditors, and passes nothing up" {
+  sale = settle(
+    [estate(30, 50, none, 1, bank_rank: :unsecured), estate(80, 60, 0, 0, bank_rank: :unsecured)],
+    100,
+  )
+  expect sale.payouts.map(payout => payout.paid) == [[20, 10], [50, 30]]
+  expect sale.recovered() == 70
+}
+
+test "a parent that guarantees the loan pays only what the borrower couldn't" {
+  sale = settle(
+    [estate(500, 0, none, 1, bank_rank: :unsecured), estate(80, 60, 0, 0, bank_rank: :unsecured)],
+    100,
+  )
+  expect sale.payouts.map(asked_by_bank) == [50, 100]
+  expect sale.totals() == Totals { proceeds: 580, bank: 100, others: 30, leftover: 450 }
+}
