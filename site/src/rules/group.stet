@@ -1,0 +1,135 @@
+// A corporate group as the analyst outlines it, and what selling it brings.
+
+import json { Json }
+import ./money { Amount, Cents }
+import ./sale { Estate, Sale, is_tree, settle }
+import ./waterfall { Demand, Rank }
+
+pub type Name = Text where not it.is_blank(), "needs a name"
+pub type Discount = Int where 0 <= it <= 100
+pub type CompanyId = Int where 0 <= it <= 1_000_000
+
+pub data Asset is Json { name: Name, value: Amount }
+pub data Debt is Json { name: Name, amount: Amount, rank: Rank }
+pub data Loan is Json { amount: Amount, rank: Rank, borrower: CompanyId }
+
+pub data Company is Json {
+  key id: CompanyId,
+  name: Name,
+  // How many owners are above this company.
+  depth: Size,
+  assets: List<Asset> = [],
+  debts: List<Debt> = [],
+  // How the bank ranks under this company's guarantee, if it gives one.
+  guarantee: Rank? = none,
+}
+
+// The companies are listed as in an outline, where each is followed by all that it owns. So no
+// company can own itself, or be cut off from the top.
+pub data Group is Json { companies: List<Company>, loan: Loan }
+  where is_outline(companies)
+    and has_unique_ids(companies)
+    and companies.any(company => company.id == loan.borrower)
+
+fn is_outline(companies: [Company]) -> Bool {
+  companies.size > 0
+    and companies[0].depth == 0
+    and every i in 1..companies.size { 1 <= companies[i].depth <= companies[i - 1].depth + 1 }
+}
+
+fn has_unique_ids(companies: [Company]) -> Bool {
+  every later in 0..companies.size {
+    every earlier in 0..later { companies[earlier].id != companies[later].id }
+  }
+}
+
+pub fn Group.position_of(self, id: CompanyId) -> Size {
+  @companies.find_where(company => company.id == id) else panic("there's no such company")
+}
+
+pub fn Group.company(self, id: CompanyId) -> read Company { @companies[@position_of(id)] }
+
+// The position of the company that owns the one at `position`.
+pub fn Group.owner_of(self, position: Size) -> Size? {
+  require position < @companies.size
+  claim (result is none) == (position == 0)
+  claim if result is some(owner) {
+    owner < position
+      and @companies[owner].depth == @companies[position].depth - 1
+      and every between in owner + 1..position {
+        @companies[between].depth > @companies[owner].depth
+      }
+  }
+
+  depth = @companies[position].depth
+  @companies[..position].find_last_where(company => company.depth < depth)
+}
+
+// The position just past a company and all that it owns.
+pub fn Group.end_of_branch(self, position: Size) -> Size {
+  below = @companies[position + 1..]
+  position
+    + 1
+    + (below.find_where(other => other.depth <= @companies[position].depth) else below.size)
+}
+
+pub fn Group.deepest(self) -> Size {
+  claim every company in @companies { company.depth <= result }
+
+  @companies.map(company => company.depth).max() else 0
+}
+
+// A borrower's own guarantee adds nothing, but is kept in case the loan moves on.
+pub fn Group.bank_rank_at(self, company: Company) -> Rank? {
+  if company.id == @loan.borrower { @loan.rank } else { company.guarantee }
+}
+
+// A buyer doesn't pay the odd fraction of a cent.
+pub fn Asset.price(self, discount: Discount) -> Cents {
+  claim result * 100 <= @value * (100 - discount) < (result + 1) * 100
+
+  @value * (100 - discount) / 100
+}
+
+// Sells every asset, and pays the creditors.
+pub fn Group.sell(self, discount: Discount) -> Sale {
+  claim result.loan == @loan.amount and result.estates.size == @companies.size
+  claim every i in 0..@companies.size { describes(result.estates[i], self, i, discount) }
+
+  deepest = @deepest()
+  var estates = List<Estate>()
+  for at, company in @companies {
+    invariant estates.size == at
+    invariant every i in 0..at {
+      describes(estates[i], self, i, discount)
+        and estates[i].turn / 2 == deepest - @companies[i].depth
+    }
+
+    // The lowest tier pays first. Within a tier, the borrower pays before any guarantor is called.
+    is_borrower = company.id == @loan.borrower
+    estates.push(Estate {
+      proceeds: company.assets.sum(asset => asset.price(discount)),
+      debts: company.debts.map(debt => Demand { rank: debt.rank, owed: debt.amount }),
+      bank_rank: @bank_rank_at(company),
+      owner: @owner_of(at),
+      turn: 2 * (deepest - company.depth) + if is_borrower { 0 } else { 1 },
+    })
+  }
+
+  settle(estates, @loan.amount)
+}
+
+// Whether an estate has the assets, the debts and the owner of the company at `position`.
+spec fn describes(estate: Estate, group: Group, position: Size, discount: Discount) -> Bool {
+  require position < group.companies.size
+
+  company = group.companies[position]
+  estate.proceeds == company.assets.sum(asset => asset.price(discount))
+    and estate.owner == group.owner_of(position)
+    and estate.bank_rank
+      == (if company.id == group.loan.borrower { some(group.loan.rank) } else { company.guarantee })
+    and estate.debts.size == company.debts.size
+    and every i, debt in company.debts {
+      estate.debts[i].rank == debt.rank and estate.debts[i].owed == debt.amount
+    }
+}

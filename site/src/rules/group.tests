@@ -1,0 +1,113 @@
+import json
+import ./examples
+import ./sale { Totals, paid_to_bank }
+
+const million = 1_000_000_00
+
+// A plan for one company of a generated group. The amounts are small, so that ties and odd cents
+// are common.
+type Small = Int where 1 <= it <= 300
+data Sketch { depth: u8, assets: List<Small>, debts: List<(Small, Rank)>, guarantee: Rank? }
+data Plan { top: Sketch, rest: List<Sketch>, loan: Small, rank: Rank, borrower: u8 }
+
+fn group_from(plan: Plan) -> Group {
+  var companies = List<Company>()
+  sketches: List<Sketch> = [plan.top]
+  for id, sketch in sketches + plan.rest {
+    companies.push(Company {
+      id,
+      name: "Company {id}",
+      depth: if companies.last() is some(last) { 1 + sketch.depth % (last.depth + 1) } else { 0 },
+      assets: sketch.assets.map(value => Asset { name: "Asset", value }),
+      debts: sketch.debts.map(((amount, rank)) => Debt { name: "Debt", amount, rank }),
+      guarantee: sketch.guarantee,
+    })
+  }
+
+  loan = Loan { amount: plan.loan, rank: plan.rank, borrower: plan.borrower % companies.size }
+  Group { companies, loan }
+}
+
+// A plain model, with no turns and no claims cut back: what the bank would collect from a branch by
+// claiming the whole loan everywhere, and what the branch would pass up.
+fn collect(group: Group, position: Size, discount: Discount) -> (Int, Int) {
+  company = group.companies[position]
+  var pot = company.assets.sum(asset => asset.value * (100 - discount) / 100), collected = 0
+  for below in position + 1..group.companies.size {
+    depth = group.companies[below].depth
+    if depth <= company.depth { break }
+    if depth > company.depth + 1 { continue }
+    (bank, surplus) = collect(group, below, discount)
+    collected += bank
+    pot += surplus
+  }
+
+  bank_rank = if company.id == group.loan.borrower {
+    some(group.loan.rank)
+  } else {
+    company.guarantee
+  }
+
+  for rank in Rank.all {
+    loan = if bank_rank == rank { group.loan.amount } else { 0 }
+    owed = loan + company.debts.filter(debt => debt.rank == rank).sum(debt => debt.amount)
+    paid = min(pot, owed)
+    if loan > 0 { collected += paid * loan / owed }
+    pot -= paid
+  }
+
+  (collected, pot)
+}
+
+test "the bank recovers what it could collect everywhere, up to the loan" (
+  plan: Plan,
+  discount: Discount,
+) {
+  group = group_from(plan)
+  expect group.sell(discount).recovered() == min(collect(group, 0, discount).0, plan.loan)
+}
+
+test "a deeper discount never helps the bank" (plan: Plan, discount: Discount) {
+  group = group_from(plan)
+  expect group.sell(min(discount + 1, 100)).recovered() <= group.sell(discount).recovered()
+}
+
+test "another guarantee never hurts the bank" (plan: Plan, discount: Discount, at: u8, rank: Rank) {
+  group = group_from(plan)
+  var companies = copy group.companies
+  edit company = companies[at % companies.size]
+  company.guarantee = company.guarantee else rank
+  expect Group { ..group, companies }.sell(discount).recovered() >= group.sell(discount).recovered()
+}
+
+test "a group reads back from JSON" (plan: Plan) {
+  expect json.try_decode<Group>(json.encode(group_from(plan))) == group_from(plan)
+}
+
+test "a group that isn't a tree with a borrower in it doesn't read" {
+  saved = json.encode(examples.holding_company())
+  (sound, broken) = each(
+    (`"depth":0`, `"depth":1`),
+    (`"depth":2`, `"depth":3`),
+    (`"depth":1`, `"depth":0`),
+    (`"id":3`, `"id":2`),
+    (`"borrower":0`, `"borrower":9`),
+  )
+  expect json.try_decode<Group>(saved.replace(sound, broken)) is none
+}
+
+test "a loan to the holding company waits for everyone below it" {
+  // At 25% off, Bakeries passes up 30 and Dairy nothing, so Foods passes up 22.5 + 30 - 40. With
+  // Property's 16 and its own 7.5, Holdings has 36.
+  expect examples.holding_company().sell(25).totals()
+    == Totals { proceeds: 225 * million, bank: 36 * million, others: 189 * million, leftover: 0 }
+}
+
+test "a borrower that can pay does so before its sister's guarantee is called" {
+  var group = examples.holding_company()
+  group.loan.borrower = 3
+  group.loan.rank = :secured
+  group.companies[2].guarantee = :secured
+  expect group.sell(0).payouts.map(paid_to_bank) == [0, 0, 0, 60 * million, 0]
+  expect group.sell(25).payouts.map(paid_to_bank) == [0, 0, 15 * million, 45 * million, 0]
+}
