@@ -1,0 +1,80 @@
+// The group as a tree of cards, with pipes that carry each surplus up to its owner.
+
+import ../desk
+import ../rules/layout { Span }
+import ../rules/money
+import ./card { Card }
+
+pub view Tree() {
+  live spans = layout.spans(desk.group)
+
+  <section class="board" aria-label="The group">
+    <div class="tree" style.--columns={@spans[0].columns} style.--tiers={desk.group.deepest()}>
+      for position, company in desk.group.companies {
+        span = @spans[position]
+        <div
+          class="place"
+          class.leaf={span.is_leaf}
+          style.--column={span.first + 1}
+          style.--span={span.columns}
+          style.--row={2 * company.depth + 1}
+          style.--depth={company.depth}
+        >
+          <Outflow position={position}/>
+          <Card position={position}/>
+        </div>
+      }
+      for depth in 1..=desk.group.deepest() { <Pipes depth={depth} spans={@spans}/> }
+    </div>
+  </section>
+}
+
+// What leaves a company once its creditors have been paid.
+view Outflow(position: Size) {
+  live surplus = desk.sale.payouts[position].surplus
+
+  <p class="outflow" class.dry={@surplus == 0}>
+    match (position, @surplus) {
+      (0, 0) => "Nothing is left for shareholders"
+      (0, _) => "{money.brief(@surplus)} is left for shareholders"
+      (_, 0) => "Nothing passes up"
+      else => "{money.brief(@surplus)} passes up"
+    }
+  </p>
+}
+
+// The pipes from each company at this depth. The drawing is a unit wide for each column.
+view Pipes(depth: Int, spans: List<Span>) {
+  live largest = desk.group.sell(0).payouts.map(payout => payout.surplus).max() else 0
+
+  <svg
+    class="pipes"
+    style.--row={2 * depth}
+    viewBox="0 0 {spans[0].columns} 1"
+    preserveAspectRatio="none"
+    aria-hidden="true"
+  >
+    for position, company in desk.group.companies if company.depth == depth {
+      owner = desk.group.owner_of(position) else continue
+      surplus = desk.sale.payouts[position].surplus
+      course = pipe_course(spans[position], spans[owner])
+      if surplus == 0 {
+        <path class="pipe dry" d={course}/>
+      } else {
+        <path
+          class="pipe"
+          d={course}
+          stroke-width={5.0 + 25.0 * F64(surplus) / F64(max(@largest, surplus))}
+        />
+        <path class="current" d={course}/>
+      }
+    }
+  </svg>
+}
+
+// A pipe meets its owner a little to its own side of the middle, so that sisters' don't overlap.
+fn pipe_course(from: Span, to: Span) -> Text {
+  start = from.middle()
+  end = to.middle() + (start - to.middle()) * 1.4 / F64(to.columns)
+  "M{start} 1 C{start} 0.35 {end} 0.65 {end} 0"
+}
