@@ -19,19 +19,20 @@
   --lift: 0 1px 2px rgb(60 45 20 / 6%), 0 6px 18px -8px rgb(60 45 20 / 16%);
 }
 
+html,
 body {
   background: var(--paper);
   font-variant-numeric: tabular-nums;
 }
 
-.tint-0 { --tint: #dba126 }
-.tint-1 { --tint: #5b84c4 }
+.tint-0 { --tint: #5b84c4 }
+.tint-1 { --tint: #cc6c96 }
 .tint-2 { --tint: #d9714e }
 .tint-3 { --tint: #5fa777 }
 .tint-4 { --tint: #9573bd }
 .tint-5 { --tint: #45a5b8 }
-.tint-6 { --tint: #cc6c96 }
-.tint-7 { --tint: #8f8f55 }
+.tint-6 { --tint: #8f8f55 }
+.tint-7 { --tint: #7d8794 }
 
 .swatch {
   flex: none;
@@ -67,4 +68,17 @@ body {
   align-items: start;
   gap: 1.25rem;
   margin-top: 0.75rem;
+}
+
+.desk > aside {
+  display: grid;
+  gap: 1rem;
+}
+
+.panel {
+  padding: 0.9rem 1rem;
+  border: 1px solid var(--line);
+  border-radius: 0.9rem;
+  background: var(--card);
+  box-shadow: var(--lift);
 }

@@ -1,4 +1,4 @@
-import ./desk
+import ./views/recovery { Recovery }
 import ./views/tree { Tree }
 
 view Page() {
@@ -13,16 +13,7 @@ view Page() {
     </header>
     <main class="desk">
       <Tree/>
-      <label>
-        "Sale discount"
-        <input
-          type="range"
-          min="0"
-          max="100"
-          value={desk.discount}
-          on.input={desk.set_discount(value)}
-        />
-      </label>
+      <aside><Recovery/></aside>
     </main>
   </div>
 }

@@ -5,6 +5,7 @@
 
 /* Rows of cards alternate with rows of pipes. */
 .tree {
+  isolation: isolate;
   display: grid;
   grid-template-columns: repeat(var(--columns), minmax(15.5rem, 22rem));
   justify-content: safe center;
