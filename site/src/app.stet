@@ -1,8 +1,10 @@
+import ./hand
+import ./views/held { HeldPiece }
 import ./views/recovery { Recovery }
 import ./views/tree { Tree }
 
 view Page() {
-  <div class="page">
+  <div class="page" on.keydown.escape={hand.let_go()}>
     <header class="masthead">
       <hgroup>
         <h1>"Who Gets Paid First"</h1>
@@ -15,5 +17,6 @@ view Page() {
       <Tree/>
       <aside><Recovery/></aside>
     </main>
+    if hand.held is some(piece) { <HeldPiece piece={piece}/> }
   </div>
 }

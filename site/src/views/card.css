@@ -1,4 +1,5 @@
 .company {
+  position: relative;
   container-type: inline-size;
   display: flex;
   flex-direction: column;
@@ -9,6 +10,11 @@
   background: var(--card);
   box-shadow: var(--lift);
   font-size: 0.85rem;
+}
+
+.target {
+  outline: 3px solid var(--bank);
+  outline-offset: 1px;
 }
 
 h2 {
@@ -57,70 +63,23 @@ li {
   margin: 0;
 }
 
-.chip,
 .received,
 .nothing {
   display: flex;
   align-items: center;
-  gap: 0 0.35rem;
-  width: 100%;
-  padding: 0.25rem 0.5rem;
-  border-radius: 0.4rem;
-  font-size: inherit;
-  line-height: 1.3;
-  text-align: start;
-}
-
-.name {
-  flex: 1;
-  overflow-wrap: anywhere;
-}
-
-small {
-  color: var(--soft-ink);
-  font-size: 0.74rem;
-  white-space: nowrap;
-}
-
-.asset {
-  border: 1px solid var(--line);
-  background: var(--card);
+  gap: 0.25rem;
+  padding: 0.2rem 0.55rem 0.2rem 0.25rem;
 }
 
 .received {
   color: var(--flow);
 }
 
+.received .name {
+  flex: 1;
+}
+
 .nothing {
   color: var(--muted-foreground);
   font-style: italic;
-}
-
-/* What's paid is solid, and what isn't is hatched. */
-.payment {
-  --fill: var(--paid-wash);
-  display: grid;
-  grid-template-columns: auto auto;
-  border: 1px solid var(--line);
-  background: linear-gradient(var(--fill), var(--fill)) 0 0 / var(--filled) 100% no-repeat;
-}
-
-.payment.short {
-  background:
-    linear-gradient(var(--fill), var(--fill)) 0 0 / var(--filled) 100% no-repeat,
-    var(--hatch);
-}
-
-.payment b,
-.share {
-  text-align: end;
-}
-
-.bank {
-  --fill: var(--bank-wash);
-  border: 2px solid var(--bank);
-}
-
-.bank .name {
-  font-weight: 700;
 }

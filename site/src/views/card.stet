@@ -2,9 +2,12 @@
 
 import icons { Icon }
 import ../desk
-import ../rules/group { Asset, CompanyId }
+import ../hand
+import ../rules/group { CompanyId }
 import ../rules/money
-import ../rules/report { Payment }
+import ../rules/pieces { Place }
+import ../rules/report
+import ./chips { AssetChip, PaymentChip }
 
 pub view Card(position: Size) {
   live company = desk.group.companies[position]
@@ -15,6 +18,7 @@ pub view Card(position: Size) {
   <article
     id="company-{@company.id}"
     class="company {tint(@company.id)}"
+    class.target={hand.target == @company.id}
     aria-label={@company.name}
   >
     <header>
@@ -24,7 +28,9 @@ pub view Card(position: Size) {
       <div class="has">
         <h3>"Has " <b>{money.brief(@pot)}</b></h3>
         <ul>
-          for at, asset in @company.assets key at { <li><AssetChip asset={asset}/></li> }
+          for at, asset in @company.assets key at {
+            <li><AssetChip asset={asset} place={Place { company: @company.id, at }}/></li>
+          }
           if desk.group.end_of_branch(position) > position + 1 {
             <li class="received">
               <Icon name={icons.arrow_up}/>
@@ -39,7 +45,9 @@ pub view Card(position: Size) {
       <div class="pays">
         <h3>"Pays " <b>{money.brief(@payments.sum(payment => payment.paid))}</b></h3>
         <ul>
-          for payment in @payments { <li><PaymentChip payment={payment}/></li> }
+          for payment in @payments {
+            <li><PaymentChip payment={payment} company={@company.id}/></li>
+          }
           if @payments.is_empty() { <li class="nothing">"No debts"</li> }
         </ul>
       </div>
@@ -49,39 +57,3 @@ pub view Card(position: Size) {
 
 // The class that gives a company its color, here and in the chart.
 pub fn tint(id: CompanyId) -> HtmlName { "tint-{id % 8}" }
-
-view AssetChip(asset: Asset) {
-  <div class="chip asset">
-    <span class="name">{asset.name}</span>
-    <small>"{money.brief(asset.value)} →"</small>
-    <b>{money.brief(asset.price(desk.discount))}</b>
-  </div>
-}
-
-// The chip fills up as far as the claim is paid.
-view PaymentChip(payment: Payment) {
-  live filled = if payment.asked == 0 {
-    0.0
-  } else {
-    100.0 * F64(payment.paid) / F64(payment.asked)
-  }
-
-  <div
-    class="chip payment"
-    class.bank={payment.is_to_bank()}
-    class.short={payment.paid < payment.asked}
-    style.--filled="{@filled}%"
-  >
-    <span class="name">{payment.name}</span>
-    <b>{money.brief(payment.paid)}</b>
-    <small class="rank">{payment.rank.label}</small>
-    <small class="share">{share_text(payment)}</small>
-  </div>
-}
-
-fn share_text(payment: Payment) -> Text {
-  if payment.asked == 0 { return "not needed" }
-  is_cut_back = payment.is_to_bank() and payment.asked < desk.group.loan.amount
-  share = "{money.percent(payment.paid, payment.asked)} of {money.brief(payment.asked)}"
-  if is_cut_back { "{share} claimed" } else { share }
-}

@@ -34,6 +34,17 @@ polyline {
   stroke-width: 3;
 }
 
+.earlier {
+  stroke: var(--soft-ink);
+  stroke-width: 1.5;
+  stroke-dasharray: 4 3;
+}
+
+.dashes {
+  width: 1.1rem;
+  border-top: 2px dashed var(--soft-ink);
+}
+
 .cursor {
   stroke: var(--foreground);
 }

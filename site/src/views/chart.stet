@@ -15,7 +15,7 @@ fn x_of(discount: Int) -> F64 { left + 3.0 * F64(discount) }
 
 fn y_of(part: Cents, whole: Cents) -> F64 { top + 200.0 * (1.0 - F64(part) / F64(whole)) }
 
-pub view Chart(group: Group, curve: Curve) {
+pub view Chart(group: Group, curve: Curve, earlier: Curve?) {
   var is_scrubbing = false
   live recovered = curve.recovered(desk.discount)
 
@@ -48,6 +48,7 @@ pub view Chart(group: Group, curve: Curve) {
           points={layer(curve, position)}
         />
       }
+      if earlier is some(before) { <polyline class="earlier" points={outline(before)}/> }
       <polyline class="recovery" points={outline(curve)}/>
       <line
         class="cursor"
@@ -77,6 +78,7 @@ pub view Chart(group: Group, curve: Curve) {
           "{company.name} pays {money.brief(curve.points[desk.discount].by_company[position])}"
         </span>
       }
+      if earlier is not none { <span><span class="dashes"></span>"Before"</span> }
     </figcaption>
   </figure>
 }

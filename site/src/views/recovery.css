@@ -1,28 +1,67 @@
 .headline {
   display: flex;
   align-items: center;
-  gap: 0.8rem;
-  min-height: 4.2rem;
-  margin-bottom: 0.4rem;
+  gap: 0.7rem;
+  margin-bottom: 0.6rem;
 }
 
 strong {
   flex: none;
   min-width: 2.4em;
   color: var(--bank-ink);
-  font: 700 2.9rem / 1 var(--font-heading);
+  font: 700 2.7rem / 1 var(--font-heading);
   text-align: center;
 }
 
 h2 {
   margin: 0;
-  font-size: 0.98rem;
-  line-height: 1.3;
-  text-wrap: wrap;
+  color: var(--soft-ink);
+  font: 400 0.85rem var(--font-sans);
 }
 
 p {
   margin: 0;
   color: var(--soft-ink);
   font-size: 0.85rem;
+}
+
+.amount {
+  color: var(--foreground);
+  font-size: 1.15rem;
+  font-weight: 700;
+  line-height: 1.3;
+}
+
+.thresholds {
+  display: grid;
+  grid-template-columns: 1fr 1fr;
+  gap: 0.5rem;
+  margin: 0.6rem 0 0;
+  padding-top: 0.55rem;
+  border-top: 1px solid var(--line);
+  text-align: center;
+}
+
+.thresholds div {
+  display: block;
+}
+
+dt {
+  color: var(--muted-foreground);
+  font-size: 0.78rem;
+}
+
+dd {
+  margin: 0;
+  font-weight: 600;
+}
+
+.gain {
+  color: var(--flow);
+  font-weight: 600;
+}
+
+.loss {
+  color: var(--loss);
+  font-weight: 600;
 }

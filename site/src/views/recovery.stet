@@ -1,36 +1,69 @@
 // The bank's side of the sale: how much comes back, and how that depends on the discount.
 
 import ../desk
-import ../rules/curve { Curve }
+import ../hand
+import ../rules/curve { Curve, curve_of }
 import ../rules/money
 import ./chart { Chart }
 
+// While a piece is held over a company, this shows what dropping it would do.
 pub view Recovery() {
-  live recovered = desk.curve.recovered(desk.discount)
+  live curve = if hand.preview is some(group) { curve_of(group) } else { desk.curve }
+  live earlier = if hand.preview is none { desk.earlier_curve } else { some(desk.curve) }
+  live recovered = @curve.recovered(desk.discount)
 
   <section class="panel recovery" aria-label="The bank's recovery">
     <div class="headline" role="status">
-      <strong>{money.percent(@recovered, desk.curve.loan)}</strong>
+      <strong>{money.percent(@recovered, @curve.loan)}</strong>
       <div>
-        <h2>"The bank recovers {money.brief(@recovered)} of {money.brief(desk.curve.loan)}"</h2>
-        <p class="cushion">{cushion_text(desk.curve)}</p>
+        <h2>"The bank recovers"</h2>
+        <p class="amount">"{money.brief(@recovered)} of {money.brief(@curve.loan)}"</p>
+        if @earlier is some(before) {
+          <Difference cents={@recovered - before.recovered(desk.discount)}/>
+        } else {
+          <p>"with everything as it stands"</p>
+        }
       </div>
     </div>
-    <Chart group={desk.group} curve={desk.curve}/>
+    <Chart group={hand.preview else desk.group} curve={@curve} earlier={@earlier}/>
+    <Thresholds curve={@curve}/>
   </section>
 }
 
-fn cushion_text(curve: Curve) -> Text {
-  if curve.wiped_out_at() == 0 { return "It gets nothing, even at full price." }
+view Difference(cents: Int) {
+  live cause = if hand.preview is none { "on the last change" } else { "if dropped here" }
 
-  safety = match curve.safe_up_to() {
-    none => "Never repaid in full"
-    some(0) => "Repaid in full only at full price"
-    some(deepest) => "Repaid in full up to {deepest}% off"
+  if cents > 0 {
+    <p class="gain">"Up {money.brief(cents)} {@cause}"</p>
+  } else if cents < 0 {
+    <p class="loss">"Down {money.brief(-cents)} {@cause}"</p>
+  } else {
+    <p>"No difference at this discount"</p>
   }
+}
 
-  match curve.wiped_out_at() {
-    100 => "{safety}."
-    discount => "{safety}, and wiped out at {discount}% off."
-  }
+// The discounts at which the bank starts to lose money, and has lost it all.
+view Thresholds(curve: Curve) {
+  <dl class="thresholds">
+    <div>
+      <dt>"Repaid in full"</dt>
+      <dd>
+        match curve.safe_up_to() {
+          none => "Never"
+          some(0) => "Only at full price"
+          some(deepest) => "Up to {deepest}% off"
+        }
+      </dd>
+    </div>
+    <div>
+      <dt>"Gets nothing"</dt>
+      <dd>
+        match curve.wiped_out_at() {
+          0 => "Even at full price"
+          100 => "Only at 100% off"
+          discount => "From {discount}% off"
+        }
+      </dd>
+    </div>
+  </dl>
 }

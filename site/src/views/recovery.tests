@@ -5,8 +5,8 @@ with test_tabs
 test "the headline follows the discount" {
   tab = open_tab("/")
   expect tab.texts(css(".headline strong")) == ["60%"]
-  expect tab.is_visible("The bank recovers $36m of $60m")
-  expect tab.is_visible("Repaid in full up to 15% off.")
+  expect tab.is_visible("$36m of $60m")
+  expect tab.texts(css(".thresholds dd")) == ["Up to 15% off", "Only at 100% off"]
   tab.type("Sale discount", "45")
   expect tab.texts(css(".headline strong")) == ["9%"]
   expect tab.texts(css(".payer")) == ["Marlow Holdings pays $5.5m"]

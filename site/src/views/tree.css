@@ -3,6 +3,11 @@
   padding-block: 1.75rem 1rem;
 }
 
+.dragging {
+  cursor: grabbing;
+  user-select: none;
+}
+
 /* Rows of cards alternate with rows of pipes. */
 .tree {
   isolation: isolate;

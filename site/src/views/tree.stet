@@ -1,14 +1,24 @@
 // The group as a tree of cards, with pipes that carry each surplus up to its owner.
 
+import browser
 import ../desk
+import ../hand
 import ../rules/layout { Span }
 import ../rules/money
+import ../rules/pieces
 import ./card { Card }
+import ./held { Forecast }
 
 pub view Tree() {
   live spans = layout.spans(desk.group)
 
-  <section class="board" aria-label="The group">
+  <section
+    class="board"
+    class.dragging={hand.held is not none}
+    aria-label="The group"
+    on.mount={hand.set_board(element)}
+    on.touchmove={if hand.held is not none { event.prevent_default() }}
+  >
     <div class="tree" style.--columns={@spans[0].columns} style.--tiers={desk.group.deepest()}>
       for position, company in desk.group.companies {
         span = @spans[position]
@@ -20,7 +30,11 @@ pub view Tree() {
           style.--row={2 * company.depth + 1}
           style.--depth={company.depth}
         >
-          <Outflow position={position}/>
+          if hand.held is some(piece) and pieces.home_of(piece, desk.group) != company.id {
+            <Forecast piece={piece} company={company.id}/>
+          } else {
+            <Outflow position={position}/>
+          }
           <Card position={position}/>
         </div>
       }

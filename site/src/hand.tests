@@ -1,0 +1,84 @@
+import test_tabs { BrowserTab, css, open_tab, wait }
+
+with test_tabs
+
+// Picks up a chip, and holds it over a company.
+fn hold_over(tab: BrowserTab, chip: Str, company: Int) {
+  tab.point_at(css(".chip", showing: chip), 30.0, 10.0)
+  tab.pointer_down()
+  tab.point_at(css("#company-{company}"), 40.0, 40.0)
+}
+
+fn recovery(tab: BrowserTab) -> Text { tab.texts(css(".headline strong"))[0] }
+
+test "dragging the loan shows what it would recover everywhere, and dropping it moves it" {
+  tab = open_tab("/")
+  hold_over(tab, "Bank's loan", 2)
+
+  // Foods would have 52.5 for claims of 100, Bakeries 82 for 112, Dairy 45 for 114, and Property
+  // 16 for 60.
+  expect tab.texts(css(".forecast"))
+    == ["Bank gets 53%", "Bank gets 73%", "Bank gets 39%", "Bank gets 27%"]
+  expect recovery(tab) == "73%"
+  expect tab.is_visible("Up $7.93m if dropped here")
+  expect tab.count(css("#company-0 .bank")) == 1
+
+  tab.pointer_up()
+  expect tab.texts(css("#company-2 .payment .name")) == ["Wages", "Bank's loan", "Flour mills"]
+  expect tab.count(css("#company-0 .bank")) == 0 and tab.count(css(".forecast, .held, dialog")) == 0
+  expect tab.is_visible("Up $7.93m on the last change")
+  expect tab.texts(css(".thresholds dd")) == ["Only at full price", "From 94% off"]
+}
+
+test "the chart keeps the earlier curve beside the new one" {
+  tab = open_tab("/")
+  first = tab.attribute(css("polyline.recovery"), "points")
+  expect tab.count(css("polyline.earlier")) == 0
+  hold_over(tab, "Bank's loan", 4)
+  previewed = tab.attribute(css("polyline.recovery"), "points")
+  tab.pointer_up()
+  expect previewed != first and tab.attribute(css("polyline.recovery"), "points") == previewed
+  expect tab.attribute(css("polyline.earlier"), "points") == first
+}
+
+test "an asset that's moved into an insolvent company pays its creditors first" {
+  tab = open_tab("/")
+  hold_over(tab, "Head office", 3)
+  tab.pointer_up()
+  expect tab.texts(css("#company-3 .asset .name")) == ["Creamery", "Head office"]
+  expect tab.is_visible("$28.5m of $60m")
+  expect tab.is_visible("Down $7.5m on the last change")
+}
+
+test "a debt can be dragged too" {
+  tab = open_tab("/")
+  hold_over(tab, "Bondholders", 0)
+  tab.pointer_up()
+
+  // Holdings now has 76, and the bank has 60 of its 100 in unsecured claims.
+  expect tab.is_visible("$45.6m of $60m")
+}
+
+test "a drag that's given up changes nothing" {
+  tab = open_tab("/")
+  hold_over(tab, "Bank's loan", 2)
+  match each("escape", "outside", "home") {
+    "escape" => tab.press("escape")
+    "outside" => tab.point_at(css("h1"), 5.0, 5.0)
+    else => tab.point_at(css("#company-0"), 40.0, 40.0)
+  }
+
+  expect recovery(tab) == "60%"
+  tab.pointer_up()
+  expect recovery(tab) == "60%" and tab.count(css("#company-0 .bank")) == 1
+  expect tab.count(css(".forecast, .held, dialog")) == 0
+}
+
+test "a finger lifts a piece by resting on it" {
+  tab = open_tab("/")
+  tab.finger_down(css(".chip", showing: "Bank's loan"), 30.0, 10.0)
+  wait(1s)
+  tab.finger_move(css("#company-4"), 40.0, 40.0)
+  tab.finger_up()
+  expect tab.count(css("#company-4 .bank")) == 1
+}

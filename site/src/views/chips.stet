@@ -1,0 +1,62 @@
+// The assets and debts on a company's card, which can be picked up.
+
+import icons { Icon }
+import ../desk
+import ../hand
+import ../rules/group { Asset, CompanyId }
+import ../rules/money
+import ../rules/pieces { Piece, Place }
+import ../rules/report { Payment }
+
+pub view AssetChip(asset: Asset, place: Place) {
+  <Chip piece={some(Piece.asset(place))} class="asset">
+    <span class="name">{asset.name}</span>
+    <small>"{money.brief(asset.value)} →"</small>
+    <b>{money.brief(asset.price(desk.discount))}</b>
+  </Chip>
+}
+
+// The chip fills up as far as the claim is paid.
+pub view PaymentChip(payment: Payment, company: CompanyId) {
+  live filled = 100.0 * F64(payment.paid) / F64(max(payment.asked, 1))
+  live piece: Piece? = match payment.ground {
+    :loan => :loan
+    :debt(at) => :debt(Place { company, at })
+    :guarantee => none
+  }
+
+  <Chip
+    piece={@piece}
+    class="payment"
+    class.bank={payment.is_to_bank()}
+    class.short={payment.paid < payment.asked}
+    style.--filled="{@filled}%"
+  >
+    <span class="name">{payment.name}</span>
+    <b>{money.brief(payment.paid)}</b>
+    <small class="rank">{payment.rank.label}</small>
+    <small class="share">{share_text(payment)}</small>
+  </Chip>
+}
+
+// A chip that has no piece can't be dragged.
+view Chip(piece: Piece?, children: view(), ...button) {
+  <button
+    type="button"
+    class="chip plain"
+    class.fixed={piece is none}
+    class.lifted={piece is not none and hand.held == piece}
+    on.pointerdown={if piece is some(pressed) { hand.press(pressed, event) }}
+    ...
+  >
+    <Icon name={if piece is none { icons.shield_check } else { icons.grip_vertical }} class="grip"/>
+    children()
+  </button>
+}
+
+fn share_text(payment: Payment) -> Text {
+  if payment.asked == 0 { return "not needed" }
+  is_cut_back = payment.is_to_bank() and payment.asked < desk.group.loan.amount
+  share = "{money.percent(payment.paid, payment.asked)} of {money.brief(payment.asked)}"
+  if is_cut_back { "{share} claimed" } else { share }
+}
