@@ -1,4 +1,5 @@
 import ./hand
+import ./views/borrowers { Borrowers }
 import ./views/held { HeldPiece }
 import ./views/recovery { Recovery }
 import ./views/tree { Tree }
@@ -15,7 +16,7 @@ view Page() {
     </header>
     <main class="desk">
       <Tree/>
-      <aside><Recovery/></aside>
+      <aside><Recovery/><Borrowers/></aside>
     </main>
     if hand.held is some(piece) { <HeldPiece piece={piece}/> }
   </div>

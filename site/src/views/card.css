@@ -83,3 +83,18 @@ li {
   color: var(--muted-foreground);
   font-style: italic;
 }
+
+footer {
+  display: flex;
+  align-items: center;
+  min-height: 1.5rem;
+  margin-top: auto;
+}
+
+.borrower {
+  display: flex;
+  align-items: center;
+  gap: 0.35rem;
+  color: var(--bank-ink);
+  font-weight: 600;
+}

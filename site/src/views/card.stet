@@ -8,6 +8,7 @@ import ../rules/money
 import ../rules/pieces { Place }
 import ../rules/report
 import ./chips { AssetChip, PaymentChip }
+import ./guarantee { Guarantee }
 
 pub view Card(position: Size) {
   live company = desk.group.companies[position]
@@ -52,6 +53,13 @@ pub view Card(position: Size) {
         </ul>
       </div>
     </div>
+    <footer>
+      if @company.id == desk.group.loan.borrower {
+        <span class="borrower"><Icon name={icons.landmark}/>"The borrower"</span>
+      } else {
+        <Guarantee id={@company.id}/>
+      }
+    </footer>
   </article>
 }
 

@@ -1,0 +1,24 @@
+// What the bank would recover if the deal were set up differently.
+
+import ./group { CompanyId, Discount, Group }
+import ./money { Cents }
+import ./pieces
+import ./waterfall { Rank }
+
+pub fn with_guarantee(id: CompanyId, guarantee: Rank?, group: Group) -> Group {
+  var companies = group.companies
+  companies[group.position_of(id)].guarantee = guarantee
+  Group { ..group, companies }
+}
+
+// What one company's guarantee adds to the recovery, with the others as they are. One that hasn't
+// been given yet would rank as the loan does.
+pub fn worth_of_guarantee(id: CompanyId, group: Group, discount: Discount) -> Int {
+  rank = group.company(id).guarantee else group.loan.rank
+  with_guarantee(id, rank, group).sell(discount).recovered()
+    - with_guarantee(id, none, group).sell(discount).recovered()
+}
+
+pub fn recovery_if_lent_to(id: CompanyId, group: Group, discount: Discount) -> Cents {
+  pieces.moved(:loan, id, group).sell(discount).recovered()
+}

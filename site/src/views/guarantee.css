@@ -1,0 +1,28 @@
+.guarantee {
+  display: flex;
+  align-items: center;
+  gap: 0.4rem;
+  font-size: inherit;
+  font-weight: 400;
+  cursor: pointer;
+}
+
+input {
+  flex: none;
+  margin: 0;
+}
+
+input:checked {
+  border-color: var(--bank);
+  background-color: var(--bank);
+}
+
+.worth {
+  color: var(--muted-foreground);
+  font-size: 0.78rem;
+}
+
+.worth.some {
+  color: var(--bank-ink);
+  font-weight: 600;
+}
