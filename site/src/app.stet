@@ -1,4 +1,7 @@
+import ./desk
+import ./editor { Subject }
 import ./hand
+import ./views/piece_forms { AssetForm, DebtForm, LoanForm }
 import ./views/borrowers { Borrowers }
 import ./views/held { HeldPiece }
 import ./views/recovery { Recovery }
@@ -18,6 +21,21 @@ view Page() {
       <Tree/>
       <aside><Recovery/><Borrowers/></aside>
     </main>
+    if editor.subject is some(subject) { <Editor subject={subject}/> }
     if hand.held is some(piece) { <HeldPiece piece={piece}/> }
   </div>
+}
+
+view Editor(subject: Subject) {
+  match subject {
+    :piece(:loan) => <LoanForm/>
+    :piece(:asset(place)) => <AssetForm
+      place={place}
+      saved={desk.group.company(place.company).assets.get(place.at)}
+    />
+    :piece(:debt(place)) => <DebtForm
+      place={place}
+      saved={desk.group.company(place.company).debts.get(place.at)}
+    />
+  }
 }

@@ -1,4 +1,4 @@
-// Moving the loan, an asset or a debt from one company to another.
+// Adding, changing and removing assets and debts, and moving them or the loan to another company.
 
 import ./group { Asset, Company, CompanyId, Debt, Group, Loan }
 
@@ -46,4 +46,34 @@ pub fn moved(piece: Piece, to: CompanyId, group: Group) -> Group {
   }
 
   Group { companies, loan }
+}
+
+// Replaces the asset at this place, or adds one if the place is just past the end of the list.
+pub fn with_asset(asset: Asset, place: Place, group: Group) -> Group {
+  var companies = group.companies
+  put(edit companies[group.position_of(place.company)].assets, place.at, asset)
+  Group { ..group, companies }
+}
+
+// The same for a debt.
+pub fn with_debt(debt: Debt, place: Place, group: Group) -> Group {
+  var companies = group.companies
+  put(edit companies[group.position_of(place.company)].debts, place.at, debt)
+  Group { ..group, companies }
+}
+
+fn put<T>(edit items: List<T>, at: Size, take item: T) {
+  if at == items.size { items.push(item) } else { items[at] = item }
+}
+
+pub fn without_asset(place: Place, group: Group) -> Group {
+  var companies = group.companies
+  _ = companies[group.position_of(place.company)].assets.remove(place.at)
+  Group { ..group, companies }
+}
+
+pub fn without_debt(place: Place, group: Group) -> Group {
+  var companies = group.companies
+  _ = companies[group.position_of(place.company)].debts.remove(place.at)
+  Group { ..group, companies }
 }

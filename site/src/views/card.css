@@ -3,8 +3,8 @@
   container-type: inline-size;
   display: flex;
   flex-direction: column;
-  gap: 0.4rem;
-  padding: 0.75rem 0.7rem 0.55rem;
+  gap: 0.15rem;
+  padding: 0.7rem 0.7rem 0.35rem;
   border: 1px solid var(--line);
   border-radius: 0.8rem;
   background: var(--card);
@@ -28,7 +28,7 @@ h2 {
 
 .books {
   display: grid;
-  gap: 0.5rem 0.9rem;
+  gap: 0.2rem 0.9rem;
 }
 
 @container (min-width: 27rem) {
@@ -37,11 +37,36 @@ h2 {
   }
 }
 
+.heading,
+header {
+  display: flex;
+  align-items: center;
+  justify-content: space-between;
+  gap: 0.4rem;
+}
+
+.add {
+  flex: none;
+  display: flex;
+  align-items: center;
+  gap: 0.1rem;
+  min-height: 1.5rem;
+  padding-inline: 0.3rem;
+  border-radius: 0.35rem;
+  color: var(--muted-foreground);
+  font-size: 0.76rem;
+}
+
+.add:hover {
+  background: var(--paper);
+  color: var(--flow);
+}
+
 h3 {
   display: flex;
   align-items: center;
   gap: 0.35rem;
-  margin: 0 0 0.2rem;
+  margin: 0;
   color: var(--muted-foreground);
   font: 400 0.78rem var(--font-sans);
 }
@@ -87,8 +112,9 @@ li {
 footer {
   display: flex;
   align-items: center;
-  min-height: 1.5rem;
   margin-top: auto;
+  padding-top: 0.2rem;
+  min-height: 1.75rem;
 }
 
 .borrower {

@@ -2,6 +2,7 @@
 
 import icons { Icon }
 import ../desk
+import ../editor
 import ../hand
 import ../rules/group { CompanyId }
 import ../rules/money
@@ -16,6 +17,14 @@ pub view Card(position: Size) {
   live received = @pot - desk.sale.estates[position].proceeds
   live payments = report.payments_of(position, desk.group, desk.sale)
 
+  fn add_asset() {
+    editor.open(:piece(:asset(Place { company: @company.id, at: @company.assets.size })))
+  }
+
+  fn add_debt() {
+    editor.open(:piece(:debt(Place { company: @company.id, at: @company.debts.size })))
+  }
+
   <article
     id="company-{@company.id}"
     class="company {tint(@company.id)}"
@@ -27,7 +36,16 @@ pub view Card(position: Size) {
     </header>
     <div class="books">
       <div class="has">
-        <h3>"Has " <b>{money.brief(@pot)}</b></h3>
+        <div class="heading">
+          <h3>"Has " <b>{money.brief(@pot)}</b></h3>
+          <button
+            class="plain add"
+            aria-label="Add an asset to {@company.name}"
+            on.click={add_asset()}
+          >
+            <Icon name={icons.plus}/>"Asset"
+          </button>
+        </div>
         <ul>
           for at, asset in @company.assets key at {
             <li><AssetChip asset={asset} place={Place { company: @company.id, at }}/></li>
@@ -44,7 +62,16 @@ pub view Card(position: Size) {
         </ul>
       </div>
       <div class="pays">
-        <h3>"Pays " <b>{money.brief(@payments.sum(payment => payment.paid))}</b></h3>
+        <div class="heading">
+          <h3>"Pays " <b>{money.brief(@payments.sum(payment => payment.paid))}</b></h3>
+          <button
+            class="plain add"
+            aria-label="Add a debt to {@company.name}"
+            on.click={add_debt()}
+          >
+            <Icon name={icons.plus}/>"Debt"
+          </button>
+        </div>
         <ul>
           for payment in @payments {
             <li><PaymentChip payment={payment} company={@company.id}/></li>

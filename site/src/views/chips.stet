@@ -1,7 +1,8 @@
-// The assets and debts on a company's card, which can be picked up.
+// The assets and debts on a company's card, which can be dragged, or clicked to change them.
 
 import icons { Icon }
 import ../desk
+import ../editor
 import ../hand
 import ../rules/group { Asset, CompanyId }
 import ../rules/money
@@ -46,6 +47,7 @@ view Chip(piece: Piece?, children: view(), ...button) {
     class="chip plain"
     class.fixed={piece is none}
     class.lifted={piece is not none and hand.held == piece}
+    on.click={if piece is some(clicked) { editor.open(:piece(clicked)) }}
     on.pointerdown={if piece is some(pressed) { hand.press(pressed, event) }}
     ...
   >

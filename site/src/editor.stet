@@ -1,0 +1,19 @@
+// Which form is open. A form keeps its own draft, and the group only changes when that's saved.
+
+import ./desk
+import ./rules/group { Group }
+import ./rules/pieces { Piece }
+
+// A new asset or debt has the place just past the end of its company's list.
+pub type Subject = piece(Piece)
+
+pub var subject: Subject? = none
+
+pub fn open(chosen: Subject) { @subject = chosen }
+
+pub fn close() { @subject = none }
+
+pub fn save(changed: Group) {
+  close()
+  desk.change_to(changed)
+}
