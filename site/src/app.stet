@@ -1,4 +1,7 @@
+import widgets/toasts
+import widgets/tooltips
 import ./desk
+import ./views/company_forms { CompanyForm, SubsidiaryForm }
 import ./editor { Subject }
 import ./hand
 import ./views/piece_forms { AssetForm, DebtForm, LoanForm }
@@ -23,11 +26,15 @@ view Page() {
     </main>
     if editor.subject is some(subject) { <Editor subject={subject}/> }
     if hand.held is some(piece) { <HeldPiece piece={piece}/> }
+    <toasts.ToastList/>
+    <tooltips.Tooltips/>
   </div>
 }
 
 view Editor(subject: Subject) {
   match subject {
+    :company(id) => <CompanyForm key={id} company={desk.group.company(id)}/>
+    :subsidiary(owner) => <SubsidiaryForm parent={owner}/>
     :piece(:loan) => <LoanForm/>
     :piece(:asset(place)) => <AssetForm
       place={place}

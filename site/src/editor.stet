@@ -1,11 +1,11 @@
 // Which form is open. A form keeps its own draft, and the group only changes when that's saved.
 
 import ./desk
-import ./rules/group { Group }
+import ./rules/group { CompanyId, Group }
 import ./rules/pieces { Piece }
 
 // A new asset or debt has the place just past the end of its company's list.
-pub type Subject = piece(Piece)
+pub type Subject = piece(Piece) | company(CompanyId) | subsidiary(owner: CompanyId)
 
 pub var subject: Subject? = none
 

@@ -18,6 +18,7 @@
 }
 
 h2 {
+  flex: 1;
   display: flex;
   align-items: center;
   gap: 0.45rem;
@@ -42,10 +43,9 @@ header {
   display: flex;
   align-items: center;
   justify-content: space-between;
-  gap: 0.4rem;
 }
 
-.add {
+.tool {
   flex: none;
   display: flex;
   align-items: center;
@@ -57,7 +57,7 @@ header {
   font-size: 0.76rem;
 }
 
-.add:hover {
+.tool:hover {
   background: var(--paper);
   color: var(--flow);
 }

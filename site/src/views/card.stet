@@ -33,13 +33,29 @@ pub view Card(position: Size) {
   >
     <header>
       <h2><span class="swatch"></span>{@company.name}</h2>
+      <button
+        class="plain tool"
+        aria-label="Change {@company.name}"
+        data-tip="Rename, move or remove"
+        on.click={editor.open(:company(@company.id))}
+      >
+        <Icon name={icons.pencil}/>
+      </button>
+      <button
+        class="plain tool"
+        aria-label="Add a subsidiary to {@company.name}"
+        data-tip="Add a subsidiary"
+        on.click={editor.open(:subsidiary(@company.id))}
+      >
+        <Icon name={icons.git_branch_plus}/>
+      </button>
     </header>
     <div class="books">
       <div class="has">
         <div class="heading">
           <h3>"Has " <b>{money.brief(@pot)}</b></h3>
           <button
-            class="plain add"
+            class="plain tool"
             aria-label="Add an asset to {@company.name}"
             on.click={add_asset()}
           >
@@ -65,7 +81,7 @@ pub view Card(position: Size) {
         <div class="heading">
           <h3>"Pays " <b>{money.brief(@payments.sum(payment => payment.paid))}</b></h3>
           <button
-            class="plain add"
+            class="plain tool"
             aria-label="Add a debt to {@company.name}"
             on.click={add_debt()}
           >

@@ -2,7 +2,7 @@
 
 import icons { Icon }
 import ../desk
-import ../editor
+import ../editor { Subject }
 import ../hand
 import ../rules/group { Asset, CompanyId }
 import ../rules/money
@@ -10,7 +10,7 @@ import ../rules/pieces { Piece, Place }
 import ../rules/report { Payment }
 
 pub view AssetChip(asset: Asset, place: Place) {
-  <Chip piece={some(Piece.asset(place))} class="asset">
+  <Chip subject={:piece(:asset(place))} class="asset">
     <span class="name">{asset.name}</span>
     <small>"{money.brief(asset.value)} →"</small>
     <b>{money.brief(asset.price(desk.discount))}</b>
@@ -20,14 +20,14 @@ pub view AssetChip(asset: Asset, place: Place) {
 // The chip fills up as far as the claim is paid.
 pub view PaymentChip(payment: Payment, company: CompanyId) {
   live filled = 100.0 * F64(payment.paid) / F64(max(payment.asked, 1))
-  live piece: Piece? = match payment.ground {
-    :loan => :loan
-    :debt(at) => :debt(Place { company, at })
-    :guarantee => none
+  live subject: Subject = match payment.ground {
+    :loan => :piece(:loan)
+    :debt(at) => :piece(:debt(Place { company, at }))
+    :guarantee => :company(company)
   }
 
   <Chip
-    piece={@piece}
+    subject={@subject}
     class="payment"
     class.bank={payment.is_to_bank()}
     class.short={payment.paid < payment.asked}
@@ -40,18 +40,24 @@ pub view PaymentChip(payment: Payment, company: CompanyId) {
   </Chip>
 }
 
-// A chip that has no piece can't be dragged.
-view Chip(piece: Piece?, children: view(), ...button) {
+// A chip opens the form for its subject. A guarantee belongs to its company, so it can't be
+// dragged.
+view Chip(subject: Subject, children: view(), ...button) {
+  live piece: Piece? = if subject is :piece(loose) { loose } else { none }
+
   <button
     type="button"
     class="chip plain"
-    class.fixed={piece is none}
-    class.lifted={piece is not none and hand.held == piece}
-    on.click={if piece is some(clicked) { editor.open(:piece(clicked)) }}
-    on.pointerdown={if piece is some(pressed) { hand.press(pressed, event) }}
+    class.fixed={@piece is none}
+    class.lifted={@piece is not none and hand.held == @piece}
+    on.click={editor.open(subject)}
+    on.pointerdown={if @piece is some(pressed) { hand.press(pressed, event) }}
     ...
   >
-    <Icon name={if piece is none { icons.shield_check } else { icons.grip_vertical }} class="grip"/>
+    <Icon
+      name={if @piece is none { icons.shield_check } else { icons.grip_vertical }}
+      class="grip"
+    />
     children()
   </button>
 }
