@@ -4,7 +4,7 @@
   display: flex;
   flex-direction: column;
   gap: 0.15rem;
-  padding: 0.7rem 0.7rem 0.35rem;
+  padding: 0.7rem 0.7rem 0.65rem;
   border: 1px solid var(--line);
   border-radius: 0.8rem;
   background: var(--card);
@@ -32,15 +32,10 @@ h2 {
   gap: 0.2rem 0.9rem;
 }
 
-@container (min-width: 27rem) {
-  .books {
-    grid-template-columns: 1fr 1fr;
-  }
-}
-
 .heading,
 header {
   display: flex;
+  flex-wrap: wrap;
   align-items: center;
   justify-content: space-between;
 }
@@ -109,12 +104,17 @@ li {
   font-style: italic;
 }
 
-footer {
+/* This comes before the debts, so the switch stays under the pointer when it adds one. */
+.role {
+  order: 1;
   display: flex;
   align-items: center;
-  margin-top: auto;
-  padding-top: 0.2rem;
-  min-height: 1.75rem;
+  width: 100%;
+  min-height: 1.7rem;
+}
+
+.wide-label {
+  display: none;
 }
 
 .borrower {
@@ -123,4 +123,22 @@ footer {
   gap: 0.35rem;
   color: var(--bank-ink);
   font-weight: 600;
+}
+
+@container (min-width: 27rem) {
+  .books {
+    grid-template-columns: 1fr 1fr;
+  }
+
+  .wide-label {
+    display: inline;
+  }
+}
+
+@container (min-width: 31rem) {
+  .role {
+    order: 0;
+    width: auto;
+    margin-inline: 0.5rem;
+  }
 }

@@ -33,6 +33,13 @@ pub view Card(position: Size) {
   >
     <header>
       <h2><span class="swatch"></span>{@company.name}</h2>
+      <div class="role">
+        if @company.id == desk.group.loan.borrower {
+          <span class="borrower"><Icon name={icons.landmark}/>"The borrower"</span>
+        } else {
+          <Guarantee id={@company.id}/>
+        }
+      </div>
       <button
         class="plain tool"
         aria-label="Change {@company.name}"
@@ -47,7 +54,7 @@ pub view Card(position: Size) {
         data-tip="Add a subsidiary"
         on.click={editor.open(:subsidiary(@company.id))}
       >
-        <Icon name={icons.git_branch_plus}/>
+        <Icon name={icons.git_branch_plus}/><span class="wide-label">"Subsidiary"</span>
       </button>
     </header>
     <div class="books">
@@ -96,13 +103,6 @@ pub view Card(position: Size) {
         </ul>
       </div>
     </div>
-    <footer>
-      if @company.id == desk.group.loan.borrower {
-        <span class="borrower"><Icon name={icons.landmark}/>"The borrower"</span>
-      } else {
-        <Guarantee id={@company.id}/>
-      }
-    </footer>
   </article>
 }
 
