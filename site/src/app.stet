@@ -1,3 +1,4 @@
+import widgets/shortcuts
 import widgets/toasts
 import widgets/tooltips
 import ./desk
@@ -8,10 +9,29 @@ import ./views/piece_forms { AssetForm, DebtForm, LoanForm }
 import ./views/borrowers { Borrowers }
 import ./views/held { HeldPiece }
 import ./views/recovery { Recovery }
+import ./views/toolbar { Toolbar }
 import ./views/tree { Tree }
 
+type Command = undo | redo | let_go
+
+const commands: List<shortcuts.Command<Command>> = [
+  shortcuts.Command { id: Command.undo, label: "Undo", keys: "mod+z" },
+  shortcuts.Command { id: Command.redo, label: "Redo", keys: "mod+shift+z" },
+  shortcuts.Command { id: Command.let_go, label: "Give up a drag", keys: "escape" },
+]
+
+fn run(command: Command) {
+  match command {
+    :undo => desk.undo_change()
+    :redo => desk.redo_change()
+    :let_go => hand.let_go()
+  }
+}
+
 view Page() {
-  <div class="page" on.keydown.escape={hand.let_go()}>
+  var keys = shortcuts.Listener()
+
+  <div class="page" on.keydown={if @keys.press(event, commands) is some(command) { run(command) }}>
     <header class="masthead">
       <hgroup>
         <h1>"Who Gets Paid First"</h1>
@@ -19,6 +39,7 @@ view Page() {
           "Money rises through a group, and every company pays its own creditors before its owner sees a cent."
         </p>
       </hgroup>
+      <Toolbar/>
     </header>
     <main class="desk">
       <Tree/>

@@ -1,22 +1,70 @@
 // The group that the analyst is working on, and the sale that's imagined for it.
 
+import storage
+import extra/undo { History }
+import widgets/toasts
+import ./editor
+import ./hand
 import ./rules/curve { Curve, curve_of }
 import ./rules/examples
 import ./rules/group { Discount, Group }
 
-pub var group = examples.holding_company()
-pub var discount: Discount = 25
+live saved_group =
+  storage.slot("group", examples.holding_company(), on.outside_change: follow_other_tab())
+
+live saved_discount = storage.slot<Discount>("discount", 25, area: :session, shows_notice: false)
+
+// These are kept apart from their slots, so that the page still works if nothing can be saved.
+pub var group = @saved_group.value
+pub var discount = @saved_discount.value
 
 // The bank's recovery before the latest change, to compare with.
 pub var earlier_curve: Curve? = none
 
+var history = History<Group>.new(max_steps: 200)
+
 pub live sale = @group.sell(@discount)
 pub live curve = curve_of(@group)
+pub live can_undo = @history.can_undo()
+pub live can_redo = @history.can_redo()
 
-pub fn set_discount(percent: Discount) { @discount = percent }
+pub fn set_discount(percent: Discount) {
+  @discount = percent
+  @saved_discount.set(percent)
+}
 
 pub fn change_to(changed: Group) {
   if changed == @group { return }
+  @history.record(@group)
+  adopt(changed)
+}
+
+pub fn undo_change() {
+  var restored = copy @group
+  if @history.undo(edit restored) { adopt(restored) }
+}
+
+pub fn redo_change() {
+  var restored = copy @group
+  if @history.redo(edit restored) { adopt(restored) }
+}
+
+fn adopt(changed: Group) {
+  show(changed)
+  @saved_group.set(changed)
+}
+
+// Undo would take back the other tab's work, so the history starts again.
+fn follow_other_tab() {
+  if editor.subject is not none { toasts.show("The group was changed in another tab.") }
+  @history.clear()
+  show(@saved_group.value)
+}
+
+// A drag or a form knows its piece by position, which may mean something else in the new group.
+fn show(changed: Group) {
+  hand.let_go()
+  editor.close()
   @earlier_curve = @curve
   @group = changed
 }

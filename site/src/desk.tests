@@ -1,0 +1,73 @@
+import test_tabs { css, open_tab, wait }
+
+with test_tabs
+
+test "changes are undone and redone one at a time" {
+  tab = open_tab("/")
+  tab.click("Lend to Marlow Holdings, for 60%")
+  expect tab.is_disabled("Undo") and tab.is_disabled("Redo")
+  tab.click("Lend to Marlow Property, for 27%")
+  tab.click("Dairy guarantees the loan")
+  tab.click("Undo")
+  expect tab.is_visible("$16m of $60m") and not tab.is_checked("Dairy guarantees the loan")
+  tab.press("control+z")
+  expect tab.is_visible("$36m of $60m") and tab.is_disabled("Undo")
+  tab.press("control+shift+z")
+  tab.click("Redo")
+  expect tab.is_visible("$39.7m of $60m") and tab.is_disabled("Redo")
+}
+
+test "the group and the discount outlast a reload" {
+  tab = open_tab("/")
+  tab.click("Lend to Marlow Property, for 27%")
+  tab.type("Sale discount", "10")
+  tab.reload()
+  expect tab.is_visible("$28m of $60m")
+}
+
+test "a saved group that's damaged gives way to the example" {
+  tab = open_tab("/")
+  tab.click("Lend to Marlow Property, for 27%")
+  tab.store(
+    :local,
+    "group",
+    (tab.stored(:local, "group") else "").replace(`"borrower":4`, `"borrower":9`),
+  )
+  tab.reload()
+  expect tab.is_visible("$36m of $60m")
+}
+
+test "the page works when nothing can be saved" {
+  tab = open_tab("/")
+  tab.set_storage_full(true)
+  tab.click("Lend to Marlow Property, for 27%")
+  tab.type("Sale discount", "10")
+  expect tab.is_visible("$28m of $60m")
+}
+
+test "another tab's change closes a form that it may have outdated, and can't be undone here" {
+  (first, second) = (open_tab("/"), open_tab("/"))
+  first.click("Dairy guarantees the loan")
+  first.click(css(".chip", showing: "Shops"))
+  second.click("Change Bakeries")
+  second.click("Remove")
+  wait(1s)
+  expect first.count(css("dialog")) == 0 and first.count(css(".company")) == 4
+  expect first.is_visible("The group was changed in another tab.")
+  expect first.is_disabled("Undo") and second.is_checked("Dairy guarantees the loan")
+}
+
+test "undoing in the middle of a drag lets go of the piece" {
+  tab = open_tab("/")
+  tab.click(css(".chip", showing: "Brands"))
+  tab.type("Held by", "Marlow Holdings")
+  tab.click("Save")
+  tab.point_at(css(".chip", showing: "Brands"), 30.0, 10.0)
+  tab.pointer_down()
+  tab.point_at(css("#company-4"), 40.0, 40.0)
+  expect tab.count(css(".held")) == 1
+  tab.press("control+z")
+  tab.pointer_up()
+  expect tab.count(css(".held, dialog")) == 0
+    and tab.texts(css("#company-1 .asset .name")) == ["Brands"]
+}
