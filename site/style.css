@@ -70,7 +70,11 @@ body {
   margin-top: 0.75rem;
 }
 
+/* The chart stays in view beside a tall tree, and beside the payments. */
 .desk > aside {
+  position: sticky;
+  top: 0.75rem;
+  grid-area: 1 / 2 / span 2;
   display: grid;
   gap: 1rem;
 }

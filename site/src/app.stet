@@ -5,6 +5,7 @@ import ./desk
 import ./views/company_forms { CompanyForm, SubsidiaryForm }
 import ./editor { Subject }
 import ./hand
+import ./views/payments { Payments }
 import ./views/piece_forms { AssetForm, DebtForm, LoanForm }
 import ./views/borrowers { Borrowers }
 import ./views/held { HeldPiece }
@@ -44,6 +45,7 @@ view Page() {
     <main class="desk">
       <Tree/>
       <aside><Recovery/><Borrowers/></aside>
+      <Payments/>
     </main>
     if editor.subject is some(subject) { <Editor subject={subject}/> }
     if hand.held is some(piece) { <HeldPiece piece={piece}/> }

@@ -1,5 +1,6 @@
 import json
 import ./examples
+import ./ledger
 import ./sale { Totals, paid_to_bank }
 
 const million = 1_000_000_00
@@ -78,6 +79,12 @@ test "another guarantee never hurts the bank" (plan: Plan, discount: Discount, a
   edit company = companies[at % companies.size]
   company.guarantee = company.guarantee else rank
   expect Group { ..group, companies }.sell(discount).recovered() >= group.sell(discount).recovered()
+}
+
+test "the ledger adds up to what the assets sold for" (plan: Plan, discount: Discount) {
+  group = group_from(plan)
+  proceeds = group.companies.sum(company => company.assets.sum(asset => asset.price(discount)))
+  expect ledger.entries(group, group.sell(discount)).sum(entry => entry.paid) == proceeds
 }
 
 test "a group reads back from JSON" (plan: Plan) {

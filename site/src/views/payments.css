@@ -1,0 +1,56 @@
+h2 {
+  margin: 0 0 0.7rem;
+  font-size: 1.05rem;
+}
+
+.others { --tint: #9aa7a3 }
+.bank { --tint: var(--bank) }
+.leftover { --tint: var(--flow) }
+
+.bar {
+  display: flex;
+  height: 0.9rem;
+  overflow: hidden;
+  border-radius: 0.45rem;
+  background: var(--paper);
+}
+
+.bar span {
+  background: var(--tint);
+}
+
+.totals {
+  display: grid;
+  grid-template-columns: repeat(auto-fit, minmax(8.5rem, 1fr));
+  gap: 0.5rem 1rem;
+  margin: 0.6rem 0 1rem;
+}
+
+.totals div {
+  display: block;
+}
+
+dt {
+  display: flex;
+  align-items: center;
+  gap: 0.35rem;
+  color: var(--muted-foreground);
+  font-size: 0.8rem;
+}
+
+dd {
+  margin: 0;
+  overflow-wrap: anywhere;
+}
+
+.sum dd {
+  font-weight: 700;
+}
+
+.to-bank {
+  font-weight: 700;
+}
+
+.payments :global(tr:has(.to-bank)) {
+  --row-background: color-mix(in oklab, var(--bank-wash) 55%, var(--card));
+}

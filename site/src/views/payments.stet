@@ -1,0 +1,81 @@
+// The whole sale to the cent: where the proceeds went, and each payment.
+
+import extra/data_table
+import ../desk
+import ../rules/ledger { Entry }
+import ../rules/money { Cents }
+
+pub view Payments() {
+  live columns = [
+    data_table.column("number", "#", cell_class: "wide-only"),
+    data_table.column("payee", "Paid to", cell_class: "wrap"),
+    data_table.column("payer", "Paid by", cell_class: "wrap"),
+    data_table.column("rank", "Rank", sortable: false),
+    data_table.column("asked", "Claimed", numeric: true),
+    data_table.column("paid", "Paid", numeric: true),
+    data_table.column("share", "Share", numeric: true, has_data: false),
+  ]
+  live entries = ledger.entries(desk.group, desk.sale)
+  live table = data_table.table(
+    @entries,
+    entry => "{entry.number}",
+    @columns,
+    default_sort: "number",
+    is_paged: false,
+  )
+
+  <section class="panel payments" aria-labelledby="payments">
+    <h2 id="payments">"Who gets paid, from first to last"</h2>
+    <Reconciliation/>
+    <data_table.Table table={@table} label="Payments" class="in-pane">
+      view cell(entry, field) {
+        if field == "payee" {
+          <span class="payee" class.to-bank={entry.is_to_bank}>{entry.payee}</span>
+        } else {
+          "{cell_text(entry, field)}"
+        }
+      }
+    </data_table.Table>
+  </section>
+}
+
+fn cell_text(entry: Entry, field: Str) -> Text {
+  match field {
+    "number" => "{entry.number}"
+    "payer" => entry.payer
+    "rank" => entry.rank else "Last"
+    "asked" => entry.asked.map(money.exact) else "–"
+    "paid" => money.exact(entry.paid)
+    else => if entry.asked is some(asked) and asked > 0 {
+      money.percent(entry.paid, asked)
+    } else {
+      "–"
+    }
+  }
+}
+
+view Reconciliation() {
+  live totals = desk.sale.totals()
+
+  fn width(part: Cents) -> F64 { 100.0 * F64(part) / F64(max(@totals.proceeds, 1)) }
+
+  <div class="bar" aria-hidden="true">
+    <span class="others" style.width="{width(@totals.others)}%"></span>
+    <span class="bank" style.width="{width(@totals.bank)}%"></span>
+    <span class="leftover" style.width="{width(@totals.leftover)}%"></span>
+  </div>
+  <dl class="totals">
+    <div>
+      <dt><span class="swatch others"></span>"Other creditors"</dt>
+      <dd>{money.exact(@totals.others)}</dd>
+    </div>
+    <div>
+      <dt><span class="swatch bank"></span>"The bank"</dt><dd>{money.exact(@totals.bank)}</dd>
+    </div>
+    <div>
+      <dt><span class="swatch leftover"></span>"Shareholders"</dt>
+      <dd>{money.exact(@totals.leftover)}</dd>
+    </div>
+    <div class="sum"><dt>"Sale proceeds"</dt><dd>{money.exact(@totals.proceeds)}</dd></div>
+  </dl>
+}

@@ -1,0 +1,42 @@
+import test_tabs { BrowserTab, css, open_tab }
+
+with test_tabs
+
+fn column(tab: BrowserTab, number: Int) -> List<Text> {
+  tab.texts(css(".payments tbody td:nth-child({number})"))
+}
+
+test "the payments are listed from the bottom up, to the cent" {
+  tab = open_tab("/")
+  tab.click("Dairy guarantees the loan")
+  expect column(tab, 2) == [
+    "Wages", "Flour mills", "Bank's guarantee", "Farmers", "Packagers", "Bondholders", "Mortgage",
+    "Bank's loan", "Founder's loan", "Shareholders",
+  ]
+  expect column(tab, 3)[1..3] == ["Bakeries", "Dairy"]
+    and column(tab, 4)[..2] == ["Priority", "Unsecured"]
+
+  // Dairy's 45m is shared 60 : 36 : 18.
+  expect column(tab, 5)[2..5] == ["$60,000,000.00", "$36,000,000.00", "$18,000,000.00"]
+  expect column(tab, 6)[2..5] == ["$23,684,210.52", "$14,210,526.32", "$7,105,263.16"]
+  expect column(tab, 7)[6..] == ["100%", "60%", "0%", "–"]
+  expect tab.texts(css(".totals dd"))
+    == ["$165,315,789.48", "$59,684,210.52", "$0.00", "$225,000,000.00"]
+}
+
+test "what nobody is owed goes to the shareholders" {
+  tab = open_tab("/")
+  tab.type("Sale discount", "0")
+  expect tab.texts(css(".totals dd"))
+    == ["$213,000,000.00", "$60,000,000.00", "$27,000,000.00", "$300,000,000.00"]
+  expect column(tab, 6).last() == "$27,000,000.00"
+  expect ["others", "bank", "leftover"].map(
+    part => tab.attribute(css(".bar .{part}"), "style") else ""
+  ) == ["width: 71%;", "width: 20%;", "width: 9%;"]
+}
+
+test "a sale that brings nothing pays nobody" {
+  tab = open_tab("/")
+  tab.type("Sale discount", "100")
+  expect tab.texts(css(".totals dd")) == ["$0.00", "$0.00", "$0.00", "$0.00"]
+}
