@@ -10,7 +10,7 @@ import ./views/piece_forms { AssetForm, DebtForm, LoanForm }
 import ./views/borrowers { Borrowers }
 import ./views/held { HeldPiece }
 import ./views/recovery { Recovery }
-import ./views/toolbar { Toolbar }
+import ./views/toolbar { Hint, Toolbar }
 import ./views/tree { Tree }
 
 type Command = undo | redo | let_go
@@ -43,7 +43,7 @@ view Page() {
       <Toolbar/>
     </header>
     <main class="desk">
-      <Tree/>
+      <div class="stage"><Hint/><Tree/></div>
       <aside><Recovery/><Borrowers/></aside>
       <Payments/>
     </main>

@@ -39,6 +39,12 @@ pub fn change_to(changed: Group) {
   adopt(changed)
 }
 
+// There's no sense in comparing with a different group, but Undo still brings that back.
+pub fn start_from(other: Group) {
+  change_to(other)
+  @earlier_curve = none
+}
+
 pub fn undo_change() {
   var restored = copy @group
   if @history.undo(edit restored) { adopt(restored) }

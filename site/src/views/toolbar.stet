@@ -1,7 +1,14 @@
 // The buttons along the top of the page.
 
+import browser
 import icons { Icon }
+import json
+import uploads
+import widgets/menus
+import widgets/toasts
 import ../desk
+import ../rules/examples { Example }
+import ../rules/group { Group }
 
 pub view Toolbar() {
   <div class="row toolbar">
@@ -23,5 +30,58 @@ pub view Toolbar() {
     >
       <Icon name={icons.redo_2}/>
     </button>
+    <menus.Menu aria-label="Start from">
+      view label() { "Start from" <Icon name={icons.chevron_down}/> }
+      for example in Example.all {
+        <menus.MenuItem on.click={replace_group(example.group())}>{example.title}</menus.MenuItem>
+      }
+    </menus.Menu>
+    <uploads.FileButton
+      class="ghost"
+      aria-label="Open a file"
+      accept=".json"
+      multiple={false}
+      on.files={for file in value { open_file(file) }}
+    >
+      <Icon name={icons.folder_open}/><span class="wide-only">"Open"</span>
+    </uploads.FileButton>
+    <button class="ghost" aria-label="Download this group" on.click={download()}>
+      <Icon name={icons.download}/><span class="wide-only">"Download"</span>
+    </button>
   </div>
+}
+
+fn replace_group(other: Group) {
+  is_own_work = Example.all.all(example => example.group() != desk.group)
+  if is_own_work and other != desk.group { toasts.show("Undo will bring your own group back.") }
+  desk.start_from(other)
+}
+
+fn download() {
+  Files.download(File([json.encode(desk.group)], "group.json"))
+}
+
+action open_file(file: File) {
+  queue if running
+
+  text = await Files.read_text(file) else ""
+  if json.try_decode<Group>(text) is some(opened) {
+    replace_group(opened)
+  } else {
+    toasts.show("That file isn't a group from this page, so nothing has changed.", kind: :error)
+  }
+}
+
+// An example suggests what to try with it, until it has been changed.
+pub view Hint() {
+  live example = Example.all.first_where(example => example.group() == desk.group)
+
+  <p class="hint">
+    <Icon name={icons.hand}/>
+    if @example is some(untouched) {
+      "{untouched.hint}"
+    } else {
+      "Drag the loan, an asset or a debt to another company, or click it to change it."
+    }
+  </p>
 }

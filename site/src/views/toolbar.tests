@@ -1,0 +1,59 @@
+import test_tabs { BrowserTab, css, open_tab }
+
+with test_tabs
+
+fn start_from(tab: BrowserTab, title: Str) {
+  tab.click("Start from")
+  tab.click(title)
+}
+
+test "the trapdoor does what its hint says" {
+  tab = open_tab("/")
+  start_from(tab, "The trapdoor")
+  expect tab.has_text(css(".hint"), "drag the Trademarks") and tab.is_visible("$150m of $150m")
+  expect tab.count(css("polyline.earlier")) == 0
+  tab.drag(css(".chip", showing: "Trademarks"), css("#company-3"))
+
+  // That leaves the stores' 60 less 6 in wages, and the warehouse's 30.
+  expect tab.is_visible("$84m of $150m")
+  expect not tab.has_text(css(".hint"), "drag the Trademarks")
+}
+
+test "the loan does better on each lower floor of the buyout" {
+  tab = open_tab("/")
+  start_from(tab, "A leveraged buyout")
+  expect tab.texts(css(".borrowers b")) == ["25%", "54%", "88%", "100%", "44%"]
+}
+
+test "one guarantee in the web matters far more than the others" {
+  tab = open_tab("/")
+  start_from(tab, "A web of guarantees")
+
+  // Without its guarantee, a fleet's surplus would still bring the bank two thirds of it.
+  expect tab.texts(css(".worth")) == ["adds $8.33m", "adds $29.6m", "adds $1.67m"]
+}
+
+test "a blank group recovers nothing, and Undo brings back the one before" {
+  tab = open_tab("/")
+  tab.click("Lend to Dairy, for 39%")
+  start_from(tab, "A blank group")
+  expect tab.is_visible("Undo will bring your own group back.") and tab.is_visible("$0 of $10m")
+  expect tab.texts(css(".thresholds dd")) == ["Never", "Even at full price"]
+  tab.click("Undo")
+  expect tab.is_visible("$23.7m of $60m")
+}
+
+test "a downloaded group opens again, and any other file is refused" {
+  tab = open_tab("/")
+  tab.click("Lend to Dairy, for 39%")
+  tab.click("Download this group")
+  tab.add_file("mine.json", "application/json", tab.downloads()[0].body)
+  tab.add_file("other.json", "application/json", `{"companies":[]}`.bytes)
+  tab.click("Undo")
+
+  tab.type(css("input[type=file]"), "other.json")
+  expect tab.is_visible("That file isn't a group from this page, so nothing has changed.")
+  expect tab.is_visible("$36m of $60m")
+  tab.type(css("input[type=file]"), "mine.json")
+  expect tab.is_visible("$23.7m of $60m")
+}
