@@ -29,3 +29,11 @@ test "the pipes run dry as the discount deepens" {
   tab.type("Sale discount", "50")
   expect tab.count(css(".pipe.dry")) == 4
 }
+
+test "the rules of the sale can be read" {
+  tab = open_tab("/")
+  tab.click("How it works")
+  expect tab.count(css("dialog li")) == 5
+  tab.click("Close")
+  expect tab.count(css("dialog")) == 0
+}

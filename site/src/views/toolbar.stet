@@ -9,6 +9,7 @@ import widgets/toasts
 import ../desk
 import ../rules/examples { Example }
 import ../rules/group { Group }
+import ./help { Help }
 
 pub view Toolbar() {
   <div class="row toolbar">
@@ -48,6 +49,7 @@ pub view Toolbar() {
     <button class="ghost" aria-label="Download this group" on.click={download()}>
       <Icon name={icons.download}/><span class="wide-only">"Download"</span>
     </button>
+    <Help/>
   </div>
 }
 

@@ -1,0 +1,43 @@
+// The rules of the sale, for someone who wants to know why a figure is what it is.
+
+import icons { Icon }
+import widgets/dialog
+
+pub view Help() {
+  var is_open = false
+
+  <button class="ghost" aria-label="How it works" on.click={@is_open = true}>
+    <Icon name={icons.info}/><span class="wide-only">"How it works"</span>
+  </button>
+  if @is_open {
+    <dialog.Dialog aria-label="The rules of the sale" on.close={@is_open = false}>
+      <h2>"How it works"</h2>
+      <ol>
+        <li>
+          <b>"Everything is sold. "</b>
+          "Each asset fetches its book value less the discount, and the money stays in the company that held it."
+        </li>
+        <li>
+          <b>"Each company pays by rank. "</b>
+          "Priority debts come first, then secured, unsecured and subordinated. Creditors of one rank share in proportion to their claims."
+        </li>
+        <li>
+          <b>"Only a surplus passes up. "</b>
+          "The lowest companies pay first. An owner gets what's left, and never has to cover a subsidiary's shortfall."
+        </li>
+        <li>
+          <b>"A guarantee is a second place in line. "</b>
+          "The bank claims the whole loan from the borrower and from every guarantor, which is why its claims can add up to more than the loan."
+        </li>
+        <li>
+          <b>"The bank is never overpaid. "</b>
+          "Where a whole claim would bring in too much, it's cut back. A borrower pays before guarantors on its own level, and those share the rest by what each could pay."
+        </li>
+      </ol>
+      <p class="muted">
+        "This is a teaching model. It leaves out costs, interest, loans within the group, security over single assets, and a guarantor's right to be paid back."
+      </p>
+      <footer><button class="primary" on.click={@is_open = false}>"Close"</button></footer>
+    </dialog.Dialog>
+  }
+}
