@@ -86,3 +86,24 @@ body {
   background: var(--card);
   box-shadow: var(--lift);
 }
+
+@media (width <= 60rem) {
+  html {
+    scroll-padding-bottom: 4rem;
+  }
+
+  .page {
+    padding-bottom: 5rem;
+  }
+
+  .desk {
+    grid-template-columns: minmax(0, 1fr);
+  }
+
+  .desk > aside {
+    position: static;
+    grid-area: auto;
+    grid-template-columns: repeat(auto-fit, minmax(min(20rem, 100%), 1fr));
+    align-items: start;
+  }
+}

@@ -9,7 +9,7 @@ import ./views/payments { Payments }
 import ./views/piece_forms { AssetForm, DebtForm, LoanForm }
 import ./views/borrowers { Borrowers }
 import ./views/held { HeldPiece }
-import ./views/recovery { Recovery }
+import ./views/recovery { Dock, Recovery }
 import ./views/toolbar { Hint, Toolbar }
 import ./views/tree { Tree }
 
@@ -47,6 +47,7 @@ view Page() {
       <aside><Recovery/><Borrowers/></aside>
       <Payments/>
     </main>
+    <Dock/>
     if editor.subject is some(subject) { <Editor subject={subject}/> }
     if hand.held is some(piece) { <HeldPiece piece={piece}/> }
     <toasts.ToastList/>

@@ -37,3 +37,11 @@ test "the rules of the sale can be read" {
   tab.click("Close")
   expect tab.count(css("dialog")) == 0
 }
+
+test "the page fits a phone, where the result stays in view" {
+  tab = open_tab("/")
+  tab.resize(each(340, 800), 700)
+  expect not tab.overflows_horizontally(css("html"))
+  tab.type("Discount", "20")
+  expect tab.texts(css(".dock p")) == ["80% recovered at 20% off"]
+}

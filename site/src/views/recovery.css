@@ -65,3 +65,27 @@ dd {
   color: var(--loss);
   font-weight: 600;
 }
+
+.dock {
+  position: fixed;
+  z-index: 2;
+  inset: auto 0 0;
+  display: grid;
+  grid-template-columns: 12.5rem 1fr;
+  align-items: center;
+  gap: 0.5rem;
+  padding: 0.35rem 1rem;
+  border-top: 1px solid var(--line);
+  background: var(--card);
+}
+
+.dock b {
+  color: var(--bank-ink);
+  font: 700 1.4rem var(--font-heading);
+}
+
+@media (width > 60rem), print {
+  .dock {
+    display: none;
+  }
+}

@@ -67,3 +67,21 @@ view Thresholds(curve: Curve) {
     </div>
   </dl>
 }
+
+// On a narrow screen the chart scrolls away, so the result and the discount stay along the bottom.
+pub view Dock() {
+  <div class="dock">
+    <p>
+      <b>{money.percent(desk.sale.recovered(), desk.group.loan.amount)}</b>
+      " recovered at {desk.discount}% off"
+    </p>
+    <input
+      type="range"
+      aria-label="Discount"
+      min="0"
+      max="100"
+      value={desk.discount}
+      on.input={desk.set_discount(value)}
+    />
+  </div>
+}

@@ -45,7 +45,14 @@
   color: var(--card);
   font-size: 0.78rem;
   font-weight: 600;
+  max-width: 95%;
+  overflow: hidden;
+  text-overflow: ellipsis;
   white-space: nowrap;
+}
+
+.owner {
+  display: none;
 }
 
 .outflow.dry {
@@ -115,5 +122,9 @@
 
   .pipes {
     display: none;
+  }
+
+  .owner {
+    display: inline;
   }
 }

@@ -54,6 +54,10 @@ view Outflow(position: Size) {
       (_, 0) => "Nothing passes up"
       else => "{money.brief(@surplus)} passes up"
     }
+    // A phone has no pipes to show where it goes.
+    if desk.group.owner_of(position) is some(owner) {
+      <span class="owner">" to {desk.group.companies[owner].name}"</span>
+    }
   </p>
 }
 
