@@ -4,7 +4,7 @@
   display: flex;
   flex-direction: column;
   gap: 0.15rem;
-  padding: 0.7rem 0.7rem 0.65rem;
+  padding: 0.85rem 0.65rem 0.65rem;
   border: 1px solid var(--line);
   border-radius: 0.8rem;
   background: var(--card);
@@ -44,7 +44,7 @@ header {
   flex: none;
   display: flex;
   align-items: center;
-  gap: 0.1rem;
+  gap: 0.2rem;
   min-height: 1.5rem;
   padding-inline: 0.3rem;
   border-radius: 0.35rem;
@@ -73,6 +73,7 @@ b {
 
 ul {
   display: grid;
+  grid-template-columns: 100%;
   gap: 0.25rem;
   margin: 0;
   padding: 0;
@@ -138,7 +139,7 @@ li {
 @container (min-width: 31rem) {
   .role {
     order: 0;
-    width: auto;
-    margin-inline: 0.5rem;
+    width: 14.5rem;
+    margin-inline-start: 0.5rem;
   }
 }

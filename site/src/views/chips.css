@@ -36,13 +36,19 @@
   color: var(--muted-foreground);
 }
 
+.asset {
+  flex-wrap: wrap;
+  justify-content: end;
+}
+
 .name {
-  flex: 1;
+  flex: auto;
   overflow-wrap: anywhere;
 }
 
 b {
   font-weight: 600;
+  white-space: nowrap;
 }
 
 small {
@@ -55,8 +61,7 @@ small {
   --fill: var(--paid-wash);
   --unpaid: none;
   display: grid;
-  grid-template-columns: auto auto;
-  justify-content: stretch;
+  grid-template-columns: 100%;
   background:
     linear-gradient(var(--fill), var(--fill)) 0 0 / var(--filled) 100% no-repeat,
     var(--unpaid);
@@ -66,7 +71,12 @@ small {
   --unpaid: var(--hatch);
 }
 
-.payment b,
+.line {
+  display: flex;
+  justify-content: space-between;
+  gap: 0.35rem;
+}
+
 .share {
   text-align: end;
 }

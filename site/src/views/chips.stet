@@ -33,10 +33,14 @@ pub view PaymentChip(payment: Payment, company: CompanyId) {
     class.short={payment.paid < payment.asked}
     style.--filled="{@filled}%"
   >
-    <span class="name">{payment.name}</span>
-    <b>{money.brief(payment.paid)}</b>
-    <small class="rank">{payment.rank.label}</small>
-    <small class="share">{share_text(payment)}</small>
+    <span class="line">
+      <span class="name">{payment.name}</span>
+      <b>{money.brief(payment.paid)}</b>
+    </span>
+    <span class="line">
+      <small class="rank">{payment.rank.label}</small>
+      <small class="share">{share_text(payment)}</small>
+    </span>
   </Chip>
 }
 

@@ -20,6 +20,7 @@ input:checked {
 .worth {
   color: var(--muted-foreground);
   font-size: 0.78rem;
+  line-height: 1.1;
 }
 
 .worth.some {

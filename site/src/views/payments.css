@@ -51,6 +51,10 @@ dd {
   font-weight: 700;
 }
 
+.payments :global(tr) {
+  --row-background: var(--card);
+}
+
 .payments :global(tr:has(.to-bank)) {
   --row-background: color-mix(in oklab, var(--bank-wash) 55%, var(--card));
 }

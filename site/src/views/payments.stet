@@ -8,21 +8,16 @@ import ../rules/money { Cents }
 pub view Payments() {
   live columns = [
     data_table.column("number", "#", cell_class: "wide-only"),
-    data_table.column("payee", "Paid to", cell_class: "wrap"),
+    data_table.column("payee", "Paid to", cell_class: "wrap card-top"),
     data_table.column("payer", "Paid by", cell_class: "wrap"),
-    data_table.column("rank", "Rank", sortable: false),
+    data_table.column("rank", "Rank", sortable: false, cell_class: "wide-only"),
     data_table.column("asked", "Claimed", numeric: true),
-    data_table.column("paid", "Paid", numeric: true),
+    data_table.column("paid", "Paid", numeric: true, cell_class: "card-top"),
     data_table.column("share", "Share", numeric: true, has_data: false),
   ]
   live entries = ledger.entries(desk.group, desk.sale)
-  live table = data_table.table(
-    @entries,
-    entry => "{entry.number}",
-    @columns,
-    default_sort: "number",
-    is_paged: false,
-  )
+  live table =
+    data_table.table(@entries, entry => "{entry.number}", @columns, default_sort: "number")
 
   <section class="panel payments" aria-labelledby="payments">
     <h2 id="payments">"Who gets paid, from first to last"</h2>
@@ -36,6 +31,7 @@ pub view Payments() {
         }
       }
     </data_table.Table>
+    if @entries.size > data_table.Query {}.page_size { <data_table.Footer table={@table}/> }
   </section>
 }
 

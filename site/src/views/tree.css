@@ -12,7 +12,7 @@
 .tree {
   isolation: isolate;
   display: grid;
-  grid-template-columns: repeat(var(--columns), minmax(15.5rem, 22rem));
+  grid-template-columns: repeat(var(--columns), minmax(13rem, 22rem));
   justify-content: safe center;
 }
 
@@ -22,7 +22,7 @@
   grid-row: var(--row);
   justify-self: center;
   display: grid;
-  width: min(100% - 1rem, 38rem);
+  width: min(100% - 0.75rem, 38rem);
 }
 
 /* A company with no subsidiaries may hang down past its sisters, to keep their row short. */

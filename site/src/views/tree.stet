@@ -63,7 +63,11 @@ view Outflow(position: Size) {
 
 // The pipes from each company at this depth. The drawing is a unit wide for each column.
 view Pipes(depth: Int, spans: List<Span>) {
-  live largest = desk.group.sell(0).payouts.map(payout => payout.surplus).max() else 0
+  // The scale doesn't depend on the discount, so a pipe narrows as its flow does.
+  live largest = max(
+    desk.group.sell(0).payouts.map(payout => payout.surplus).max() else 0,
+    desk.group.loan.amount,
+  )
 
   <svg
     class="pipes"
