@@ -35,7 +35,7 @@ pub view Tree() {
           } else {
             <Outflow position={position}/>
           }
-          <Card position={position}/>
+          <Card company={company} position={position}/>
         </div>
       }
       for depth in 1..=desk.group.deepest() { <Pipes depth={depth} spans={@spans}/> }
