@@ -76,7 +76,9 @@ body {
   top: 0.75rem;
   grid-area: 1 / 2 / span 2;
   display: grid;
+  grid-template-rows: auto minmax(7rem, auto);
   gap: 1rem;
+  max-height: calc(100dvh - 1.5rem);
 }
 
 .panel {
@@ -103,6 +105,8 @@ body {
   .desk > aside {
     position: static;
     grid-area: auto;
+    grid-template-rows: none;
+    max-height: none;
     grid-template-columns: repeat(auto-fit, minmax(min(20rem, 100%), 1fr));
     align-items: start;
   }
