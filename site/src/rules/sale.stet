@@ -194,6 +194,7 @@ pub data Totals { proceeds: Cents, bank: Cents, others: Cents, leftover: Cents }
 
 pub fn Sale.totals(self) -> Totals {
   claim result.proceeds == @estates.sum(estate => estate.proceeds)
+  claim result.bank == @payouts.sum(paid_to_bank) and result.leftover == @payouts[0].surplus
   claim result.bank + result.others == @payouts.sum(payout => payout.paid.sum())
 
   // Payments and leftovers add up to the proceeds, to the cent.
