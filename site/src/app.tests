@@ -45,3 +45,25 @@ test "the page fits a phone, where the result stays in view" {
   tab.type("Discount", "20")
   expect tab.texts(css(".dock p")) == ["80% recovered at 20% off"]
 }
+
+test "a pipe runs to its company's owner, and is as wide as its flow" {
+  tab = open_tab("/")
+
+  // At full price, 60 leaves Bakeries, which is the most anywhere. It's 30 now, and then 15.6.
+  bakeries = css(`.pipe[d="M0.5 1 C0.5 0.35 0.65 0.65 0.65 0"]`)
+  expect tab.attribute(bakeries, "stroke-width") == "17.5"
+  tab.type("Sale discount", "37")
+  expect tab.attribute(bakeries, "stroke-width") == "11.5"
+}
+
+test "a debt's chip fills as far as it's paid" {
+  tab = open_tab("/")
+  expect tab.attribute(css(".chip.bank.short"), "style") == "--filled: 60%;"
+  expect tab.texts(css(".short .name")) == ["Bank's loan", "Founder's loan", "Farmers", "Packagers"]
+}
+
+test "no run of clicks and typing breaks the page" {
+  set_time_limit(120s)
+  tab = open_tab("/")
+  tab.run_random_steps(150)
+}

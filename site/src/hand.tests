@@ -82,3 +82,23 @@ test "a finger lifts a piece by resting on it" {
   tab.finger_up()
   expect tab.count(css("#company-4 .bank")) == 1
 }
+
+test "holding a piece at the window's edge scrolls to the companies beyond it" {
+  tab = open_tab("/")
+  tab.resize(390, 700)
+  tab.point_at(css(".chip.bank"), 30.0, 10.0)
+  tab.pointer_down()
+  expect tab.bounding_box(css("#company-4")).y > 700.0
+  tab.point_at(css(".dock"), 100.0, 35.0)
+  wait(3s)
+  expect tab.bounding_box(css("#company-4")).y < 700.0
+}
+
+test "a drag that ends on its own chip doesn't open the form" {
+  tab = open_tab("/")
+  hold_over(tab, "Ovens", 3)
+  if each(false, true) { tab.press("escape") }
+  tab.point_at(css(".chip", showing: "Ovens"), 30.0, 10.0)
+  tab.pointer_up()
+  expect tab.count(css("dialog")) == 0 and tab.is_disabled("Undo")
+}

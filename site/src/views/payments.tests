@@ -1,4 +1,7 @@
+import json
 import test_tabs { BrowserTab, css, open_tab }
+import ../rules/examples
+import ../rules/group { Debt }
 
 with test_tabs
 
@@ -39,4 +42,30 @@ test "a sale that brings nothing pays nobody" {
   tab = open_tab("/")
   tab.type("Sale discount", "100")
   expect tab.texts(css(".totals dd")) == ["$0.00", "$0.00", "$0.00", "$0.00"]
+}
+
+test "the largest amounts are still exact" {
+  tab = open_tab("/")
+  tab.click(css(".chip", showing: "Head office"))
+  tab.type("Book value", "999,999,999,999.99")
+  tab.click("Save")
+  tab.type("Sale discount", "1")
+  expect tab.texts(css(".totals dd"))
+    == ["$213,000,000.00", "$60,000,000.00", "$990,014,099,999.99", "$990,287,099,999.99"]
+}
+
+test "a long list of payments is in pages, and none is out of reach" {
+  var crowded = examples.holding_company()
+  for number in 1..=20 {
+    crowded.companies[0].debts.push(Debt { name: "Supplier {number}", amount: 1, rank: :unsecured })
+  }
+
+  tab = open_tab("/")
+  tab.store(:local, "group", json.encode(crowded))
+  tab.reload()
+  tab.click("Next page")
+  expect column(tab, 2) == ["Supplier 19", "Supplier 20", "Founder's loan", "Shareholders"]
+  tab.click("Start from")
+  tab.click("A blank group")
+  expect column(tab, 2) == ["Bank's loan", "Shareholders"]
 }
