@@ -150,7 +150,6 @@ fn pots_of(estates: [Estate], payouts: [Payout]) -> List<Cents> {
 
   var pots: List<Cents> = estates.map(estate => estate.proceeds)
   for at, estate in estates {
-    invariant pots.size == estates.size
     invariant every owner in 0..estates.size {
       pots[owner]
         == estates[owner].proceeds + range_list(0, at)
