@@ -126,13 +126,21 @@ li {
   font-weight: 600;
 }
 
+@container (max-width: 13rem) {
+  h2 {
+    font-size: 0.95rem;
+  }
+}
+
+@container (min-width: 19rem) {
+  .wide-label {
+    display: inline;
+  }
+}
+
 @container (min-width: 27rem) {
   .books {
     grid-template-columns: 1fr 1fr;
-  }
-
-  .wide-label {
-    display: inline;
   }
 }
 

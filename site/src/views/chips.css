@@ -41,6 +41,10 @@
   justify-content: end;
 }
 
+.price {
+  white-space: nowrap;
+}
+
 .name {
   flex: auto;
   overflow-wrap: anywhere;

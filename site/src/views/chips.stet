@@ -12,8 +12,10 @@ import ../rules/report { Payment }
 pub view AssetChip(asset: Asset, place: Place) {
   <Chip subject={:piece(:asset(place))} class="asset">
     <span class="name">{asset.name}</span>
-    <small>"{money.brief(asset.value)} →"</small>
-    <b>{money.brief(asset.price(desk.discount))}</b>
+    <span class="price">
+      <small>"{money.brief(asset.value)} → "</small>
+      <b>{money.brief(asset.price(desk.discount))}</b>
+    </span>
   </Chip>
 }
 

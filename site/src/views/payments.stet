@@ -7,7 +7,7 @@ import ../rules/money { Cents }
 
 pub view Payments() {
   live columns = [
-    data_table.column("number", "#", cell_class: "wide-only"),
+    data_table.column("number", "Order", cell_class: "wide-only"),
     data_table.column("payee", "Paid to", cell_class: "wrap card-top"),
     data_table.column("payer", "Paid by", cell_class: "wrap"),
     data_table.column("rank", "Rank", sortable: false, cell_class: "wide-only"),

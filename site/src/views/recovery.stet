@@ -25,7 +25,7 @@ pub view Recovery() {
         }
       </div>
     </div>
-    <Chart group={hand.preview else desk.group} curve={@curve} earlier={@earlier}/>
+    <Chart group={desk.group} curve={@curve} earlier={@earlier}/>
     <Thresholds curve={@curve}/>
   </section>
 }
