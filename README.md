@@ -15,7 +15,8 @@ It's written in Stet, whose pages are experimental. It has only been tried in Ch
   would then get, and the chart previews the new curve against the old. Escape gives up a drag.
 - **Click** any of them to change its amount, its rank or its company, which needs no dragging.
   Amounts are in dollars, as in `25m` or `1,250.50`, up to a trillion each.
-- **Switch on a guarantee.** Each switch says what it adds at the chosen discount.
+- **Switch on a guarantee.** Each switch says what it adds at the chosen discount. It ranks as the
+  loan does, until you click it to change that.
 - **Add, rename, move or remove companies** from the buttons on their cards.
 - **Start from** one of four examples or a blank group. Your group is kept in the browser, and can
   be downloaded and opened again. Ctrl+Z undoes any change to it, until the page is reloaded or

@@ -7,6 +7,7 @@ test "each card shows what its company has, and who gets it" {
   expect tab.texts(css(".has h3 b")) == ["$36m", "$52.5m", "$90m", "$45m", "$60m"]
   expect tab.texts(css(".pays h3 b")) == ["$36m", "$40m", "$60m", "$45m", "$44m"]
   expect tab.texts(css(".received b")) == ["$28.5m", "$30m"]
+  expect tab.texts(css("#company-2 .asset small")) == ["$70m →", "$50m →"]
   expect tab.texts(css("#company-2 .asset b")) == ["$52.5m", "$37.5m"]
   expect tab.texts(css("#company-0 .payment .name")) == ["Bank's loan", "Founder's loan"]
   expect tab.texts(css("#company-0 .share")) == ["60% of $60m", "0% of $15m"]

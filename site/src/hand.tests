@@ -19,7 +19,9 @@ test "dragging the loan shows what it would recover everywhere, and dropping it 
   // 16 for 60.
   expect tab.texts(css(".forecast"))
     == ["Bank gets 53%", "Bank gets 73%", "Bank gets 39%", "Bank gets 27%"]
-  expect recovery(tab) == "73%"
+  expect tab.texts(css(".forecast.better")) == ["Bank gets 73%"]
+    and tab.count(css(".forecast.worse")) == 3
+  expect recovery(tab) == "73%" and tab.texts(css(".payer")) == ["Bakeries pays $43.9m"]
   expect tab.is_visible("Up $7.93m if dropped here")
   expect tab.count(css("#company-0 .bank")) == 1
 
@@ -101,4 +103,16 @@ test "a drag that ends on its own chip doesn't open the form" {
   tab.point_at(css(".chip", showing: "Ovens"), 30.0, 10.0)
   tab.pointer_up()
   expect tab.count(css("dialog")) == 0 and tab.is_disabled("Undo")
+}
+
+test "a card that's hidden behind the chart takes no drop" {
+  tab = open_tab("/")
+  tab.resize(1000, 800)
+  (shown, card) = (tab.bounding_box(css(".board")), tab.bounding_box(css("#company-4")))
+  hidden_x = shown.x + shown.width + 4.0
+  expect card.x < hidden_x < card.x + card.width
+  hold_over(tab, "Bank's loan", 4)
+  expect recovery(tab) == "27%"
+  tab.point_at(css("#company-4"), hidden_x - card.x, 40.0)
+  expect recovery(tab) == "60%"
 }

@@ -49,9 +49,20 @@ test "the chart stacks what each company pays" {
 test "a guarantor that borrows is paid once, and is a guarantor again when the loan moves on" {
   tab = open_tab("/")
   expect tab.texts(css(".borrowers b")) == ["60%", "53%", "73%", "39%", "27%"]
+  expect tab.attribute(css(".borrowers [aria-pressed=true] .track span"), "style") == "width: 60%;"
   tab.click("Dairy guarantees the loan")
   tab.click("Lend to Dairy, for 39%")
   expect tab.texts(css(".bank .name")) == ["Bank's loan"] and tab.is_visible("$23.7m of $60m")
   tab.click("Lend to Marlow Property, for 66%")
   expect tab.texts(css(".bank .name")) == ["Bank's guarantee", "Bank's loan"]
+}
+
+test "a new guarantee ranks as the loan does" {
+  tab = open_tab("/")
+  tab.click(css(".chip.bank"))
+  tab.type("Rank", "4. Subordinated")
+  tab.click("Save")
+  expect tab.texts(css("#company-3 .worth")) == ["would add nothing"]
+  tab.click("Dairy guarantees the loan")
+  expect tab.texts(css("#company-3 .bank .rank")) == ["Subordinated"]
 }
