@@ -1,33 +1,11 @@
 import json
 import ./examples
 import ./ledger
+import ./outline
+import ./plans { Plan, group_from }
 import ./sale { Totals, paid_to_bank }
 
 const million = 1_000_000_00
-
-// A plan for one company of a generated group. The amounts are small, so that ties and odd cents
-// are common.
-type Small = Int where 1 <= it <= 300
-data Sketch { depth: u8, assets: List<Small>, debts: List<(Small, Rank)>, guarantee: Rank? }
-data Plan { top: Sketch, rest: List<Sketch>, loan: Small, rank: Rank, borrower: u8 }
-
-fn group_from(plan: Plan) -> Group {
-  var companies = List<Company>()
-  sketches: List<Sketch> = [plan.top]
-  for id, sketch in sketches + plan.rest {
-    companies.push(Company {
-      id,
-      name: "Company {id}",
-      depth: if companies.last() is some(last) { 1 + sketch.depth % (last.depth + 1) } else { 0 },
-      assets: sketch.assets.map(value => Asset { name: "Asset", value }),
-      debts: sketch.debts.map(((amount, rank)) => Debt { name: "Debt", amount, rank }),
-      guarantee: sketch.guarantee,
-    })
-  }
-
-  loan = Loan { amount: plan.loan, rank: plan.rank, borrower: plan.borrower % companies.size }
-  Group { companies, loan }
-}
 
 // A plain model, with no turns and no claims cut back: what the bank would collect from a branch by
 // claiming the whole loan everywhere, and what the branch would pass up.
@@ -117,4 +95,14 @@ test "a borrower that can pay does so before its sister's guarantee is called" {
   group.companies[2].guarantee = :secured
   expect group.sell(0).payouts.map(paid_to_bank) == [0, 0, 0, 60 * million, 0]
   expect group.sell(25).payouts.map(paid_to_bank) == [0, 0, 15 * million, 45 * million, 0]
+}
+
+test "a borrower that has been moved still pays before its sister's guarantee is called" {
+  // Dairy ends up after Property, so each has the other's id as its position.
+  var group = outline.with_owner(3, 0, examples.holding_company())
+  expect group.companies.map(company => company.id) == [0, 1, 2, 4, 3]
+  group.loan = Loan { amount: 50 * million, rank: :secured, borrower: 3 }
+  group.companies[3].guarantee = :secured
+  expect group.sell(0).payouts.map(paid_to_bank) == [0, 0, 0, 0, 50 * million]
+  expect group.sell(25).payouts.map(paid_to_bank) == [0, 0, 0, 5 * million, 45 * million]
 }

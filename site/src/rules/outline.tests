@@ -1,4 +1,5 @@
 import ./examples
+import ./plans { pick }
 
 type Step = add(owner: u8) | move(company: u8, owner: u8) | remove(company: u8)
 
@@ -11,8 +12,6 @@ fn owners(group: Group) -> List<(Int, Int)> {
 
   pairs.sorted()
 }
-
-fn pick(companies: [Company], number: u8) -> CompanyId { companies[number % companies.size].id }
 
 test "each change to the outline changes just the owners that it should" (steps: List<Step>) {
   var group = examples.holding_company()

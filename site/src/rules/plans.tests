@@ -1,0 +1,52 @@
+// Generated groups, which the rules' tests and the page's share.
+
+import ./group { Asset, Company, CompanyId, Debt, Group, Loan }
+import ./waterfall { Rank }
+
+// The amounts are small, so that ties and odd cents are common.
+pub type Small = Int where 1 <= it <= 300
+
+// A plan for one company. Its id is the first free one from `id` on.
+pub data Sketch {
+  id: u8,
+  depth: u8,
+  assets: List<Small>,
+  debts: List<(Small, Rank)>,
+  guarantee: Rank?,
+}
+
+pub data Plan { top: Sketch, rest: List<Sketch>, loan: Small, rank: Rank, borrower: u8 }
+
+// As in a group that has been edited, the ids are in no order and may have gaps. Most are also the
+// position of some other company, so that taking one for the other gives a wrong answer. No two
+// names are the same.
+pub fn group_from(plan: Plan) -> Group {
+  var companies = List<Company>()
+  sketches: List<Sketch> = [plan.top]
+  for sketch in sketches + plan.rest {
+    var id = sketch.id % (plan.rest.size + 2)
+    while companies.any(company => company.id == id) { id += 1 }
+
+    var company = Company {
+      id,
+      name: "Company {id}",
+      depth: if companies.last() is some(last) { 1 + sketch.depth % (last.depth + 1) } else { 0 },
+      guarantee: sketch.guarantee,
+    }
+
+    for at, value in sketch.assets {
+      company.assets.push(Asset { name: "Asset {id}.{at}", value })
+    }
+
+    for at, (amount, rank) in sketch.debts {
+      company.debts.push(Debt { name: "Debt {id}.{at}", amount, rank })
+    }
+
+    companies.push(company)
+  }
+
+  loan = Loan { amount: plan.loan, rank: plan.rank, borrower: pick(companies, plan.borrower) }
+  Group { companies, loan }
+}
+
+pub fn pick(companies: [Company], number: u8) -> CompanyId { companies[number % companies.size].id }
