@@ -1,14 +1,67 @@
 import json
 import ./examples
 import ./ledger
+import ./model { Books }
 import ./outline
 import ./plans { Plan, group_from }
-import ./sale { Totals, paid_to_bank }
+import ./sale { Totals, asked_by_bank, paid_to_bank }
 
 const million = 1_000_000_00
 
-// A plain model, with no turns and no claims cut back: what the bank would collect from a branch by
-// claiming the whole loan everywhere, and what the branch would pass up.
+fn books_in(sale: Sale) -> List<Books> {
+  sale.payouts.map(payout => Books {
+    pot: payout.pot,
+    asked_by_bank: asked_by_bank(payout),
+    to_bank: paid_to_bank(payout),
+    to_debts: payout.paid[1..].map(cents => Int(cents)),
+    surplus: payout.surplus,
+  })
+}
+
+test "every company pays every creditor what the model does" (plan: Plan, discount: Discount) {
+  group = group_from(plan)
+  expect books_in(group.sell(discount)) == model.books_of(group, discount)
+}
+
+// This tries every choice of borrower and of guarantees, on amounts that often overpay the bank.
+test "a parent and two sisters share the load as the model does" {
+  guarantees: List<Rank?> = [none, :secured, :unsecured, :subordinated]
+  var group = Group {
+    loan: Loan {
+      amount: each(1, 7, 13),
+      rank: each(Rank.secured, :unsecured),
+      borrower: each(0..3),
+    },
+    companies: [
+      firm(2, 0, has: 9, owes: 4),
+      firm(0, 1, has: 11, owes: 7),
+      firm(1, 1, has: 8, owes: 3),
+    ],
+  }
+
+  for choice in 0..guarantees.size.pow(3) {
+    for at in 0..3 {
+      group.companies[at].guarantee = guarantees[choice / guarantees.size.pow(at) % guarantees.size]
+    }
+
+    for discount in [0, 30, 60, 90] {
+      expect books_in(group.sell(discount)) == model.books_of(group, discount)
+    }
+  }
+}
+
+fn firm(id: CompanyId, depth: Size, has: Amount = 1, owes: Amount = 1) -> Company {
+  Company {
+    id,
+    name: "Firm",
+    depth,
+    assets: [Asset { name: "Asset", value: has }],
+    debts: [Debt { name: "Debt", amount: owes, rank: :unsecured }],
+  }
+}
+
+// A second model, with no turns and no claims cut back: what the bank would collect from a branch
+// by claiming the whole loan everywhere, and what the branch would pass up.
 fn collect(group: Group, position: Size, discount: Discount) -> (Int, Int) {
   company = group.companies[position]
   var pot = company.assets.sum(asset => asset.value * (100 - discount) / 100), collected = 0
