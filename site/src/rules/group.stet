@@ -44,6 +44,9 @@ fn has_unique_ids(companies: [Company]) -> Bool {
 }
 
 pub fn Group.position_of(self, id: CompanyId) -> Size {
+  claim result < @companies.size
+  claim every i, company in @companies { (company.id == id) == (i == result) }
+
   @companies.find_where(company => company.id == id) else panic("there's no such company")
 }
 

@@ -15,10 +15,16 @@ pub fn home_of(piece: Piece, group: Group) -> CompanyId {
 }
 
 pub fn asset_at(place: Place, group: Group) -> Asset {
+  claim result == holder(place, group).assets[place.at]
+
   group.company(place.company).assets[place.at]
 }
 
-pub fn debt_at(place: Place, group: Group) -> Debt { group.company(place.company).debts[place.at] }
+pub fn debt_at(place: Place, group: Group) -> Debt {
+  claim result == holder(place, group).debts[place.at]
+
+  group.company(place.company).debts[place.at]
+}
 
 spec fn book_value(companies: [Company]) -> Int {
   companies.sum(company => company.assets.sum(asset => asset.value))
@@ -28,12 +34,47 @@ spec fn total_debt(companies: [Company]) -> Int {
   companies.sum(company => company.debts.sum(debt => debt.amount))
 }
 
+spec fn holder(place: Place, group: Group) -> Company {
+  group.companies.first_where(company => company.id == place.company) else group.companies[0]
+}
+
+// Whether `after` has these assets, and is otherwise the same as `before`.
+spec fn differs_only_in_assets(after: Company, before: Company, assets: [Asset]) -> Bool {
+  after.assets == assets and after == Company { ..before, assets: after.assets }
+}
+
+spec fn differs_only_in_debts(after: Company, before: Company, debts: [Debt]) -> Bool {
+  after.debts == debts and after == Company { ..before, debts: after.debts }
+}
+
 // The group as it would be with this piece in the company `to`.
 pub fn moved(piece: Piece, to: CompanyId, group: Group) -> Group {
   // A move neither makes nor loses any value or debt.
   claim book_value(result.companies) == book_value(group.companies)
   claim total_debt(result.companies) == total_debt(group.companies)
   claim result.loan.amount == group.loan.amount
+
+  // The piece arrives just as it left, and all else stays put.
+  claim result.loan == if piece == :loan { Loan { ..group.loan, borrower: to } } else { group.loan }
+  claim result.companies.size == group.companies.size
+  claim every i, before in group.companies {
+    after = result.companies[i]
+    match piece {
+      :asset(place) | :debt(place) if place.company == to => after == before
+      :asset(place) if before.id == place.company =>
+        differs_only_in_assets(after, before, before.assets.without(place.at))
+      :debt(place) if before.id == place.company =>
+        differs_only_in_debts(after, before, before.debts.without(place.at))
+      :asset(place) if before.id == to => differs_only_in_assets(
+        after,
+        before,
+        before.assets + [holder(place, group).assets[place.at]],
+      )
+      :debt(place) if before.id == to =>
+        differs_only_in_debts(after, before, before.debts + [holder(place, group).debts[place.at]])
+      else => after == before
+    }
+  }
 
   var companies = group.companies, loan = group.loan
   (source, target) = (group.position_of(home_of(piece, group)), group.position_of(to))
@@ -50,6 +91,15 @@ pub fn moved(piece: Piece, to: CompanyId, group: Group) -> Group {
 
 // Replaces the asset at this place, or adds one if the place is just past the end of the list.
 pub fn with_asset(asset: Asset, place: Place, group: Group) -> Group {
+  claim result.loan == group.loan and result.companies.size == group.companies.size
+  claim every i, before in group.companies {
+    if before.id == place.company {
+      differs_only_in_assets(result.companies[i], before, with_item(before.assets, place.at, asset))
+    } else {
+      result.companies[i] == before
+    }
+  }
+
   var companies = group.companies
   put(edit companies[group.position_of(place.company)].assets, place.at, asset)
   Group { ..group, companies }
@@ -57,9 +107,24 @@ pub fn with_asset(asset: Asset, place: Place, group: Group) -> Group {
 
 // The same for a debt.
 pub fn with_debt(debt: Debt, place: Place, group: Group) -> Group {
+  claim result.loan == group.loan and result.companies.size == group.companies.size
+  claim every i, before in group.companies {
+    if before.id == place.company {
+      differs_only_in_debts(result.companies[i], before, with_item(before.debts, place.at, debt))
+    } else {
+      result.companies[i] == before
+    }
+  }
+
   var companies = group.companies
   put(edit companies[group.position_of(place.company)].debts, place.at, debt)
   Group { ..group, companies }
+}
+
+spec fn with_item<T: Exact>(items: [T], at: Int, item: T) -> List<T> {
+  require 0 <= at <= items.size
+
+  items[..at] + [item] + items[min(at + 1, items.size)..]
 }
 
 fn put<T>(edit items: List<T>, at: Size, take item: T) {
@@ -67,12 +132,30 @@ fn put<T>(edit items: List<T>, at: Size, take item: T) {
 }
 
 pub fn without_asset(place: Place, group: Group) -> Group {
+  claim result.loan == group.loan and result.companies.size == group.companies.size
+  claim every i, before in group.companies {
+    if before.id == place.company {
+      differs_only_in_assets(result.companies[i], before, before.assets.without(place.at))
+    } else {
+      result.companies[i] == before
+    }
+  }
+
   var companies = group.companies
   _ = companies[group.position_of(place.company)].assets.remove(place.at)
   Group { ..group, companies }
 }
 
 pub fn without_debt(place: Place, group: Group) -> Group {
+  claim result.loan == group.loan and result.companies.size == group.companies.size
+  claim every i, before in group.companies {
+    if before.id == place.company {
+      differs_only_in_debts(result.companies[i], before, before.debts.without(place.at))
+    } else {
+      result.companies[i] == before
+    }
+  }
+
   var companies = group.companies
   _ = companies[group.position_of(place.company)].debts.remove(place.at)
   Group { ..group, companies }

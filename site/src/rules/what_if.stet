@@ -1,11 +1,16 @@
 // What the bank would recover if the deal were set up differently.
 
-import ./group { CompanyId, Discount, Group }
+import ./group { Company, CompanyId, Discount, Group }
 import ./money { Cents }
 import ./pieces
 import ./waterfall { Rank }
 
 pub fn with_guarantee(id: CompanyId, guarantee: Rank?, group: Group) -> Group {
+  claim result.loan == group.loan and result.companies.size == group.companies.size
+  claim every i, before in group.companies {
+    result.companies[i] == if before.id == id { Company { ..before, guarantee } } else { before }
+  }
+
   var companies = group.companies
   companies[group.position_of(id)].guarantee = guarantee
   Group { ..group, companies }
