@@ -70,6 +70,11 @@ pub fn Group.owner_of(self, position: Size) -> Size? {
 
 // The position just past a company and all that it owns.
 pub fn Group.end_of_branch(self, position: Size) -> Size {
+  require position < @companies.size
+  claim position < result <= @companies.size
+  claim every below in position + 1..result { @companies[below].depth > @companies[position].depth }
+  claim result == @companies.size or @companies[result].depth <= @companies[position].depth
+
   below = @companies[position + 1..]
   position
     + 1
