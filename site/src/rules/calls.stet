@@ -5,7 +5,7 @@
 // with the company's other debts like any other.
 
 import ./money { Cents }
-import ./shares { rounded_down_share, split }
+import ./shares { is_fair_share, rounded_down_share, split }
 import ./waterfall { Demand, Rank, left_for, owed_at }
 
 // Where the bank stands in one company: what reaches its rank, and what it has to share that with.
@@ -43,6 +43,11 @@ fn Standing.claim_that_pays(self, wanted: Cents) -> Cents {
   if spare >= @rivals { wanted } else { Cents((i128(wanted) * @rivals + spare - 1) / spare) }
 }
 
+// What a company would pay if it were asked for the whole loan.
+spec fn offer(standing: Standing?, loan: Int) -> Int {
+  if standing is some(held) { dividend(held, loan) } else { 0 }
+}
+
 // What the bank asks of one company, and what that will bring.
 pub data Call { asked: Cents, brings: Cents }
 
@@ -59,6 +64,28 @@ pub fn call_on(standings: [Standing?], loan: Cents, unpaid: Cents) -> List<Call>
         and (call.asked == loan or result.sum(each => each.brings) == unpaid)
       none => call.asked == 0 and call.brings == 0
     }
+  }
+
+  // They share what's unpaid in proportion to what each could pay.
+  claim every i, call in result {
+    is_fair_share(
+      call.brings,
+      unpaid,
+      offer(standings[i], loan),
+      standings.sum(each => offer(each, loan)),
+    )
+  }
+
+  // A claim that's cut back is no larger than it has to be, since it takes from the other
+  // creditors.
+  claim every i, call in result {
+    if standings[i] is some(standing) and 0 < call.asked < loan {
+      dividend(standing, call.asked - 1) < call.brings
+    }
+  }
+
+  claim if unpaid == 0 {
+    every call in result { call.asked == 0 }
   }
 
   offers: List<Cents> = standings.map(standing => standing?.pays(loan) else 0)

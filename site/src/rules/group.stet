@@ -2,7 +2,7 @@
 
 import json { Json }
 import ./money { Amount, Cents }
-import ./sale { Estate, Sale, is_tree, settle }
+import ./sale { Estate, Sale, asked_by_bank, is_tree, settle }
 import ./waterfall { Demand, Rank }
 
 pub type Name = Text where not it.is_blank(), "needs a name"
@@ -103,6 +103,24 @@ pub fn Asset.price(self, discount: Discount) -> Cents {
 pub fn Group.sell(self, discount: Discount) -> Sale {
   claim result.loan == @loan.amount and result.estates.size == @companies.size
   claim every i in 0..@companies.size { describes(result.estates[i], self, i, discount) }
+  claim every i, first in @companies {
+    every j, later in @companies {
+      (result.estates[i].turn < result.estates[j].turn) == pays_before(first, later, @loan)
+    }
+  }
+
+  // No guarantor on the borrower's level or above is called, unless the borrower was asked for the
+  // whole loan.
+  claim every i, borrower in @companies {
+    every j, other in @companies {
+      if borrower.id == @loan.borrower
+          and other.id != @loan.borrower
+          and other.depth <= borrower.depth
+          and asked_by_bank(result.payouts[j]) > 0 {
+        asked_by_bank(result.payouts[i]) == @loan.amount
+      }
+    }
+  }
 
   deepest = @deepest()
   var estates = List<Estate>()
@@ -111,6 +129,7 @@ pub fn Group.sell(self, discount: Discount) -> Sale {
     invariant every i in 0..at {
       describes(estates[i], self, i, discount)
         and estates[i].turn / 2 == deepest - @companies[i].depth
+        and (estates[i].turn % 2 == 0) == (@companies[i].id == @loan.borrower)
     }
 
     // The lowest tier pays first. Within a tier, the borrower pays before any guarantor is called.
@@ -124,7 +143,25 @@ pub fn Group.sell(self, discount: Discount) -> Sale {
     })
   }
 
+  prove every i, first in @companies {
+    every j, later in @companies {
+      (estates[i].turn < estates[j].turn) == pays_before(first, later, @loan)
+    }
+  }
+
+  prove every i, company in @companies {
+    if company.id == @loan.borrower {
+      i == @position_of(@loan.borrower) and estates[i].bank_rank is not none
+    }
+  }
+
   settle(estates, @loan.amount)
+}
+
+// The deepest companies pay first, and the borrower pays before the others on its level.
+pub spec fn pays_before(first: Company, later: Company, loan: Loan) -> Bool {
+  first.depth > later.depth
+    or (first.depth == later.depth and first.id == loan.borrower and later.id != loan.borrower)
 }
 
 // Whether an estate has the assets, the debts and the owner of the company at `position`.

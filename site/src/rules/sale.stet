@@ -70,6 +70,21 @@ pub type Sale {
         or asked_by_bank(@payouts[i]) == @loan
         or @payouts.sum(paid_to_bank) == @loan)
   }
+  claim is_called_in_turn(@estates, @loan, @payouts)
+
+// The bank asks nothing of a company, unless it has asked for the whole loan from each that owes it
+// and has an earlier turn.
+spec fn is_called_in_turn(estates: [Estate], loan: Int, payouts: [Payout]) -> Bool {
+  require payouts.size == estates.size
+
+  every i, first in estates {
+    every j, later in estates {
+      if first.turn < later.turn and first.bank_rank is not none and asked_by_bank(payouts[j]) > 0 {
+        asked_by_bank(payouts[i]) == loan
+      }
+    }
+  }
+}
 
 pub fn settle(take estates: List<Estate>, loan: Cents) -> Sale {
   proved require is_tree(estates)
@@ -90,6 +105,7 @@ pub fn settle(take estates: List<Estate>, loan: Cents) -> Sale {
 spec fn is_settled_before(turn: Int, estates: [Estate], loan: Int, payouts: [Payout]) -> Bool {
   payouts.size == estates.size
     and payouts.sum(paid_to_bank) <= loan
+    and is_called_in_turn(estates, loan, payouts)
     and every i, estate in estates {
       if estate.turn < turn {
         is_payout_of(estate, payouts[i])
@@ -99,7 +115,7 @@ spec fn is_settled_before(turn: Int, estates: [Estate], loan: Int, payouts: [Pay
             or asked_by_bank(payouts[i]) == loan
             or payouts.sum(paid_to_bank) == loan)
       } else {
-        paid_to_bank(payouts[i]) == 0
+        asked_by_bank(payouts[i]) == 0 and paid_to_bank(payouts[i]) == 0
       }
     }
 }

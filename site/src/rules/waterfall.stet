@@ -16,6 +16,13 @@ pub Rank is Json
 
 pub fn Rank.is_ahead_of(self, other: Rank) -> Bool { Int(self) < Int(other) }
 
+// The claims below go by `is_ahead_of`, so this says what that order is.
+pub proof fn ranks_are_in_order() {
+  claim Rank.priority.is_ahead_of(:secured)
+    and Rank.secured.is_ahead_of(:unsecured)
+    and Rank.unsecured.is_ahead_of(:subordinated)
+}
+
 // What one creditor claims from one company.
 pub data Demand { rank: Rank, owed: Cents }
 
