@@ -1,4 +1,6 @@
 import ./examples
+import ./model
+import ./plans { Plan, group_from }
 
 const million = 1_000_000_00
 
@@ -20,4 +22,15 @@ test "a loan to a company that can't cover it is never safe" {
   // The mortgage of 44 takes all of the warehouses' 80 once they're 45% off.
   expect curve.wiped_out_at() == 45
   expect curve.payers() == [4]
+}
+
+test "a point shows what each company pays the bank in the model" (plan: Plan, discount: Discount) {
+  group = group_from(plan)
+  by_company: List<Cents> = model.books_of(group, discount).map(books => books.to_bank)
+  curve = curve_of(group)
+  expect curve.points[discount] == Point { recovered: by_company.sum(), by_company }
+
+  // The page says "Up to" and "From" of these two, so nothing beyond them may differ.
+  expect (by_company.sum() == plan.loan) == (discount <= (curve.safe_up_to() else -1))
+  expect (by_company.sum() == 0) == (discount >= curve.wiped_out_at())
 }

@@ -103,6 +103,10 @@ pub fn Asset.price(self, discount: Discount) -> Cents {
 pub fn Group.sell(self, discount: Discount) -> Sale {
   claim result.loan == @loan.amount and result.estates.size == @companies.size
   claim every i in 0..@companies.size { describes(result.estates[i], self, i, discount) }
+  claim if discount == 100 {
+    every estate in result.estates { estate.proceeds == 0 }
+  }
+
   claim every i, first in @companies {
     every j, later in @companies {
       (result.estates[i].turn < result.estates[j].turn) == pays_before(first, later, @loan)

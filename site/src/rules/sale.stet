@@ -194,13 +194,15 @@ fn Estate.pay(self, pot: Cents, asked: Cents) -> Payout {
 }
 
 pub fn Sale.recovered(self) -> Cents {
-  claim result <= @loan
+  claim result <= @loan and result <= @estates.sum(estate => estate.proceeds)
 
   // A company that owes the bank passes nothing up unless the whole loan is repaid.
   claim every i, estate in @estates {
     if estate.bank_rank is not none and @payouts[i].surplus > 0 { result == @loan }
   }
 
+  proof nothing_is_lost(self)
+  proof sum_le(@payouts, paid_to_bank, payout => payout.paid.sum())
   @payouts.sum(paid_to_bank)
 }
 

@@ -1,6 +1,6 @@
 // What the bank would recover if the deal were set up differently.
 
-import ./group { Company, CompanyId, Discount, Group }
+import ./group { Company, CompanyId, Discount, Group, Loan }
 import ./money { Cents }
 import ./pieces
 import ./waterfall { Rank }
@@ -19,11 +19,23 @@ pub fn with_guarantee(id: CompanyId, guarantee: Rank?, group: Group) -> Group {
 // What one company's guarantee adds to the recovery, with the others as they are. One that hasn't
 // been given yet would rank as the loan does.
 pub fn worth_of_guarantee(id: CompanyId, group: Group, discount: Discount) -> Int {
+  // It's what the bank would lose by switching it off, or gain by switching it on.
+  spec now = group.sell(discount).recovered()
+  claim result
+    == if group.company(id).guarantee is none {
+      with_guarantee(id, group.loan.rank, group).sell(discount).recovered() - now
+    } else {
+      now - with_guarantee(id, none, group).sell(discount).recovered()
+    }
+
   rank = group.company(id).guarantee else group.loan.rank
   with_guarantee(id, rank, group).sell(discount).recovered()
     - with_guarantee(id, none, group).sell(discount).recovered()
 }
 
 pub fn recovery_if_lent_to(id: CompanyId, group: Group, discount: Discount) -> Cents {
+  claim result
+    == Group { ..group, loan: Loan { ..group.loan, borrower: id } }.sell(discount).recovered()
+
   pieces.moved(:loan, id, group).sell(discount).recovered()
 }
