@@ -8,6 +8,7 @@ import ./hand
 import ./rules/curve { Curve, curve_of }
 import ./rules/examples
 import ./rules/group { Discount, Group }
+import ./rules/report { Outcome }
 
 live saved_group =
   storage.slot("group", examples.holding_company(), on.outside_change: follow_other_tab())
@@ -23,7 +24,8 @@ pub var earlier_curve: Curve? = none
 
 var history = History<Group>.new(max_steps: 200)
 
-pub live sale = @group.sell(@discount)
+pub live outcome = Outcome(@group, @discount)
+pub live sale = @outcome.sale
 pub live curve = curve_of(@group)
 pub live can_undo = @history.can_undo()
 pub live can_redo = @history.can_redo()

@@ -101,16 +101,13 @@ pub fn Asset.price(self, discount: Discount) -> Cents {
 
 // Sells every asset, and pays the creditors.
 pub fn Group.sell(self, discount: Discount) -> Sale {
-  claim result.loan == @loan.amount and result.estates.size == @companies.size
-  claim every i in 0..@companies.size { describes(result.estates[i], self, i, discount) }
-  claim if discount == 100 {
-    every estate in result.estates { estate.proceeds == 0 }
+  claim is_sale_of(result, self)
+  claim every i, company in @companies {
+    result.estates[i].proceeds == company.assets.sum(asset => asset.price(discount))
   }
 
-  claim every i, first in @companies {
-    every j, later in @companies {
-      (result.estates[i].turn < result.estates[j].turn) == pays_before(first, later, @loan)
-    }
+  claim if discount == 100 {
+    every estate in result.estates { estate.proceeds == 0 }
   }
 
   // No guarantor on the borrower's level or above is called, unless the borrower was asked for the
@@ -131,7 +128,8 @@ pub fn Group.sell(self, discount: Discount) -> Sale {
   for at, company in @companies {
     invariant estates.size == at
     invariant every i in 0..at {
-      describes(estates[i], self, i, discount)
+      describes(estates[i], self, i)
+        and estates[i].proceeds == @companies[i].assets.sum(asset => asset.price(discount))
         and estates[i].turn / 2 == deepest - @companies[i].depth
         and (estates[i].turn % 2 == 0) == (@companies[i].id == @loan.borrower)
     }
@@ -162,19 +160,30 @@ pub fn Group.sell(self, discount: Discount) -> Sale {
   settle(estates, @loan.amount)
 }
 
+// Whether a sale was made of this group, at some discount.
+pub spec fn is_sale_of(sale: Sale, group: Group) -> Bool {
+  sale.loan == group.loan.amount
+    and sale.estates.size == group.companies.size
+    and (every i in 0..group.companies.size { describes(sale.estates[i], group, i) })
+    and every i, first in group.companies {
+      every j, later in group.companies {
+        (sale.estates[i].turn < sale.estates[j].turn) == pays_before(first, later, group.loan)
+      }
+    }
+}
+
 // The deepest companies pay first, and the borrower pays before the others on its level.
 pub spec fn pays_before(first: Company, later: Company, loan: Loan) -> Bool {
   first.depth > later.depth
     or (first.depth == later.depth and first.id == loan.borrower and later.id != loan.borrower)
 }
 
-// Whether an estate has the assets, the debts and the owner of the company at `position`.
-spec fn describes(estate: Estate, group: Group, position: Size, discount: Discount) -> Bool {
+// Whether an estate has the debts, the guarantee and the owner of the company at `position`.
+spec fn describes(estate: Estate, group: Group, position: Size) -> Bool {
   require position < group.companies.size
 
   company = group.companies[position]
-  estate.proceeds == company.assets.sum(asset => asset.price(discount))
-    and estate.owner == group.owner_of(position)
+  estate.owner == group.owner_of(position)
     and estate.bank_rank
       == (if company.id == group.loan.borrower { some(group.loan.rank) } else { company.guarantee })
     and estate.debts.size == company.debts.size

@@ -4,6 +4,7 @@ import ./ledger
 import ./model { Books }
 import ./outline
 import ./plans { Plan, group_from }
+import ./report { Outcome }
 import ./sale { Totals, asked_by_bank, paid_to_bank }
 
 const million = 1_000_000_00
@@ -115,7 +116,7 @@ test "another guarantee never hurts the bank" (plan: Plan, discount: Discount, a
 test "the ledger adds up to what the assets sold for" (plan: Plan, discount: Discount) {
   group = group_from(plan)
   proceeds = group.companies.sum(company => company.assets.sum(asset => asset.price(discount)))
-  expect ledger.entries(group, group.sell(discount)).sum(entry => entry.paid) == proceeds
+  expect ledger.entries(Outcome(group, discount)).sum(entry => entry.paid) == proceeds
 }
 
 test "a group reads back from JSON" (plan: Plan) {

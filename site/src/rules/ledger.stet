@@ -1,10 +1,12 @@
 // Every payment in a sale, in the order that it's made.
 
 import fields
-import ./group { Group }
+import ./group { pays_before }
 import ./money { Cents }
-import ./report
-import ./sale { Sale }
+import ./report { Ground, Outcome, Payment, owes, was_made }
+import ./sale { paid_to_bank }
+
+part listing
 
 // The shareholders' entry has no rank, and claims nothing.
 pub data Entry {
@@ -19,30 +21,114 @@ pub data Entry {
 
 pub Entry is fields.Fields
 
-pub fn entries(group: Group, sale: Sale) -> List<Entry> {
-  positions: List<Size> = List.filled_by(group.companies.size, position => position)
-  var ledger = List<Entry>()
-  for position in positions.sorted_by(position => sale.estates[position].turn) {
-    for payment in report.payments_of(position, group, sale) {
-      ledger.push(Entry {
-        number: ledger.size + 1,
-        payer: group.companies[position].name,
-        payee: payment.name,
-        rank: payment.rank.label,
-        asked: payment.asked,
-        paid: payment.paid,
-        is_to_bank: payment.is_to_bank(),
-      })
+// A payment, with the position of the company that makes it.
+data Transfer { payer: Size, payment: Payment }
+
+spec fn times_listed(payer: Int, ground: Ground, listed: [Transfer]) -> Int {
+  listed.count(transfer => transfer.payer == payer and transfer.payment.ground == ground)
+}
+
+spec fn total_paid(listed: [Transfer]) -> Int { listed.sum(transfer => transfer.payment.paid) }
+
+spec fn total_to_bank(listed: [Transfer]) -> Int {
+  listed.sum(transfer => if transfer.payment.is_to_bank() { transfer.payment.paid } else { 0 })
+}
+
+// Whether one company makes both, and the first is of a better rank.
+spec fn outranks(first: Transfer, second: Transfer) -> Bool {
+  first.payer == second.payer and first.payment.rank.is_ahead_of(second.payment.rank)
+}
+
+fn transfers(outcome: Outcome) -> List<Transfer> {
+  spec companies = outcome.group.companies
+  claim every transfer in result { was_made(transfer.payment, transfer.payer, outcome) }
+
+  // Each creditor of each company is listed once.
+  claim every payer in 0..companies.size {
+    every ground: Ground {
+      times_listed(payer, ground, result) == if owes(payer, ground, outcome.group) { 1 } else { 0 }
     }
+  }
+
+  // None is listed after one that has to wait for it.
+  claim every j, later in result {
+    every i in 0..j {
+      earlier = result[i]
+      not pays_before(companies[later.payer], companies[earlier.payer], outcome.group.loan)
+        and not outranks(later, earlier)
+    }
+  }
+
+  claim total_paid(result) == outcome.sale.payouts.sum(payout => payout.paid.sum())
+  claim total_to_bank(result) == outcome.sale.payouts.sum(paid_to_bank)
+
+  sale = outcome.sale
+  positions: List<Size> = List.filled_by(sale.estates.size, position => position)
+  spec unsorted = positions
+  order = positions.sorted_by(position => sale.estates[position].turn)
+  prove is_permutation(order, unsorted)
+  proof each_is_listed_once(order, unsorted, outcome)
+  var listed = List<Transfer>()
+  for done, payer in order {
+    invariant lists_payments_of(order[..done], listed, outcome)
+
+    spec before = listed
+    payments = report.payments_of(payer, outcome)
+    listed += payments.map(payment => Transfer { payer, payment })
+    prove not order[..done].has(payer)
+    proof one_more_payer(order[..done], payer, before, payments, listed, outcome)
+    prove order[..done + 1] == order[..done] + [payer]
+  }
+
+  listed
+}
+
+pub fn entries(outcome: Outcome) -> List<Entry> {
+  // There's an entry for each transfer, and then the shareholders'.
+  spec listed = transfers(outcome)
+  claim result.size == listed.size + 1
+  claim every i, entry in result { entry.number == i + 1 }
+  claim every i, transfer in listed {
+    (entry, payment) = (result[i], transfer.payment)
+    entry.payer == outcome.group.companies[transfer.payer].name
+      and entry.payee == payment.name
+      and entry.rank == payment.rank.label
+      and entry.asked == payment.asked
+      and entry.paid == payment.paid
+      and entry.is_to_bank == (payment.ground is :loan | :guarantee)
+  }
+
+  claim result.last() is some(last)
+    and last.payer == outcome.group.companies[0].name
+    and last.paid == outcome.sale.payouts[0].surplus
+
+  // The entries add up to the sale proceeds, and the bank's to its recovery, to the cent.
+  claim result.sum(entry => entry.paid) == outcome.sale.estates.sum(estate => estate.proceeds)
+  claim result.sum(entry => if entry.is_to_bank { entry.paid } else { 0 })
+    == outcome.sale.recovered()
+
+  companies = outcome.group.companies
+  var ledger = List<Entry>()
+  for transfer in transfers(outcome) {
+    payment = transfer.payment
+    ledger.push(Entry {
+      number: ledger.size + 1,
+      payer: companies[transfer.payer].name,
+      payee: payment.name,
+      rank: payment.rank.label,
+      asked: payment.asked,
+      paid: payment.paid,
+      is_to_bank: payment.is_to_bank(),
+    })
   }
 
   ledger.push(Entry {
     number: ledger.size + 1,
-    payer: group.companies[0].name,
+    payer: companies[0].name,
     payee: "Shareholders",
     rank: none,
     asked: none,
-    paid: sale.totals().leftover,
+    paid: outcome.sale.totals().leftover,
   })
 
   ledger

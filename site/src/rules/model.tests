@@ -13,7 +13,7 @@ pub data Books {
   surplus: Int = 0,
 }
 
-pub const ranks_in_order: List<Rank> = [:priority, :secured, :unsecured, :subordinated]
+const ranks_in_order: List<Rank> = [:priority, :secured, :unsecured, :subordinated]
 
 // Each company's books, in the group's order.
 pub fn books_of(group: Group, discount: Int) -> List<Books> {
@@ -48,8 +48,47 @@ pub fn books_of(group: Group, discount: Int) -> List<Books> {
   books
 }
 
+// One payment by the company at `position`.
+pub data Row { position: Int, payee: Text, rank: Rank, asked: Int, paid: Int, is_to_bank: Bool }
+
+// Every payment to a creditor, from first to last. The bank is listed first in its rank.
+pub fn rows_of(group: Group, discount: Int) -> List<Row> {
+  all_books = books_of(group, discount)
+  var rows = List<Row>()
+  for position in paying_order(group).flatten() {
+    (company, books) = (group.companies[position], all_books[position])
+    for rank in ranks_in_order {
+      if bank_rank(company, group) == rank {
+        payee = if company.id == group.loan.borrower { "Bank's loan" } else { "Bank's guarantee" }
+        rows.push(Row {
+          position,
+          payee,
+          rank,
+          asked: books.asked_by_bank,
+          paid: books.to_bank,
+          is_to_bank: true,
+        })
+      }
+
+      for at, debt in company.debts {
+        if debt.rank != rank { continue }
+        rows.push(Row {
+          position,
+          payee: debt.name,
+          rank,
+          asked: debt.amount,
+          paid: books.to_debts[at],
+          is_to_bank: false,
+        })
+      }
+    }
+  }
+
+  rows
+}
+
 // The positions of the companies that pay at the same time, from the first to pay to the last.
-pub fn paying_order(group: Group) -> List<List<Int>> {
+fn paying_order(group: Group) -> List<List<Int>> {
   var order = List<List<Int>>()
   for depth in reverse 0..group.companies.size {
     var borrowers = List<Int>(), others = List<Int>()
@@ -69,7 +108,7 @@ pub fn paying_order(group: Group) -> List<List<Int>> {
   order
 }
 
-pub fn bank_rank(company: Company, group: Group) -> Rank? {
+fn bank_rank(company: Company, group: Group) -> Rank? {
   if company.id == group.loan.borrower { group.loan.rank } else { company.guarantee }
 }
 

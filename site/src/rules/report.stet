@@ -1,9 +1,19 @@
 // A sale's payments, matched up again with the names of those who got them.
 
-import ./group { Group }
+import ./group { Discount, Group, is_sale_of }
 import ./money { Cents }
 import ./sale { Sale, asked_by_bank, paid_to_bank }
 import ./waterfall { Rank }
+
+// A sale knows no names, so it's kept with its group. Only `Outcome.new` can pair the two.
+pub type Outcome { pub readonly group: Group, pub readonly sale: Sale }
+  claim is_sale_of(@sale, @group)
+
+pub fn Outcome.new(group: Group, discount: Discount) -> Outcome {
+  claim result.group == group and result.sale == group.sell(discount)
+
+  Outcome { group, sale: group.sell(discount) }
+}
 
 // Why a company pays someone. A debt is known by its position among the company's debts.
 pub type Ground = loan | guarantee | debt(Size)
@@ -12,9 +22,53 @@ pub data Payment { key ground: Ground, name: Text, rank: Rank, asked: Cents, pai
 
 pub fn Payment.is_to_bank(self) -> Bool { @ground is not :debt(_) }
 
+// Whether the company at `position` has this reason to pay.
+pub spec fn owes(position: Int, ground: Ground, group: Group) -> Bool {
+  0 <= position < group.companies.size and match ground {
+    :loan => group.companies[position].id == group.loan.borrower
+    :guarantee => group.companies[position].id != group.loan.borrower
+      and group.companies[position].guarantee is not none
+    :debt(at) => at < group.companies[position].debts.size
+  }
+}
+
+// Whether the company at `position` made this payment in the sale, and it has the right name.
+pub spec fn was_made(payment: Payment, position: Int, outcome: Outcome) -> Bool {
+  (group, sale) = (outcome.group, outcome.sale)
+  if not owes(position, payment.ground, group) { return false }
+
+  payout = sale.payouts[position]
+  demand = if payment.ground is :debt(at) { at + 1 } else { 0 }
+  payment.rank == payout.demands[demand].rank
+    and payment.asked == payout.demands[demand].owed
+    and payment.paid == payout.paid[demand]
+    and match payment.ground {
+      :loan => payment.name == "Bank's loan"
+      :guarantee => payment.name == "Bank's guarantee"
+      :debt(at) => payment.name == group.companies[position].debts[at].name
+    }
+}
+
 // The payments of the company at `position`, best rank first.
-pub fn payments_of(position: Size, group: Group, sale: Sale) -> List<Payment> {
-  (company, payout) = (group.companies[position], sale.payouts[position])
+pub fn payments_of(position: Size, outcome: Outcome) -> List<Payment> {
+  claim every payment in result { was_made(payment, position, outcome) }
+
+  // Each creditor is listed once.
+  claim every ground: Ground {
+    result.count(payment => payment.ground == ground)
+      == if owes(position, ground, outcome.group) { 1 } else { 0 }
+  }
+
+  claim every j, later in result {
+    every i in 0..j { not later.rank.is_ahead_of(result[i].rank) }
+  }
+
+  claim result.sum(payment => payment.paid) == outcome.sale.payouts[position].paid.sum()
+  claim result.sum(payment => if payment.is_to_bank() { payment.paid } else { 0 })
+    == outcome.sale.payouts[position].paid[0]
+
+  group = outcome.group
+  (company, payout) = (group.companies[position], outcome.sale.payouts[position])
   var payments = List<Payment>()
   if group.bank_rank_at(company) is some(rank) {
     is_borrower = company.id == group.loan.borrower
@@ -28,6 +82,16 @@ pub fn payments_of(position: Size, group: Group, sale: Sale) -> List<Payment> {
   }
 
   for at, debt in company.debts {
+    invariant every ground: Ground {
+      payments.count(payment => payment.ground == ground)
+        == if owes(position, ground, group)
+            and (if ground is :debt(done) { done < at } else { true }) {
+              1
+            } else {
+              0
+            }
+    }
+
     payments.push(Payment {
       ground: :debt(at),
       name: debt.name,

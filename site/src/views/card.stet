@@ -91,7 +91,7 @@ view Has(company: Company, position: Size) {
 }
 
 view Pays(company: Company, position: Size) {
-  live payments = report.payments_of(position, desk.group, desk.sale)
+  live payments = report.payments_of(position, desk.outcome)
   live next_place = Place { company: company.id, at: company.debts.size }
 
   <div class="pays">

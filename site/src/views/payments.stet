@@ -15,7 +15,7 @@ pub view Payments() {
     data_table.column("paid", "Paid", numeric: true, cell_class: "card-top"),
     data_table.column("share", "Share", numeric: true, has_data: false),
   ]
-  live entries = ledger.entries(desk.group, desk.sale)
+  live entries = ledger.entries(desk.outcome)
   live table =
     data_table.table(@entries, entry => "{entry.number}", @columns, default_sort: "number")
 
