@@ -7,7 +7,10 @@ import ./waterfall { Demand, Rank }
 
 pub type Name = Text where not it.is_blank(), "needs a name"
 pub type Discount = Int where 0 <= it <= 100
-pub type CompanyId = Int where 0 <= it <= 1_000_000
+
+// An id stays with its company, while a position changes as the outline does. The type is distinct,
+// so that taking one for the other doesn't compile.
+pub type CompanyId = distinct Int where 0 <= it <= 1_000_000
 
 pub data Asset is Json { name: Name, value: Amount }
 pub data Debt is Json { name: Name, amount: Amount, rank: Rank }

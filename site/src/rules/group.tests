@@ -31,7 +31,7 @@ test "a parent and two sisters share the load as the model does" {
     loan: Loan {
       amount: each(1, 7, 13),
       rank: each(Rank.secured, :unsecured),
-      borrower: each(0..3),
+      borrower: CompanyId(each(0..3)),
     },
     companies: [
       firm(2, 0, has: 9, owes: 4),
@@ -121,6 +121,23 @@ test "the ledger adds up to what the assets sold for" (plan: Plan, discount: Dis
 
 test "a group reads back from JSON" (plan: Plan) {
   expect json.try_decode<Group>(json.encode(group_from(plan))) == group_from(plan)
+}
+
+test "a file that an earlier version wrote reads as it did, and is written the same" {
+  saved = `{"companies":[{"id":7,"name":"Top","depth":0,"assets":[{"name":"Mill","value":900}],`
+    + `"debts":[{"name":"Tax","amount":40,"rank":"priority"}],"guarantee":"subordinated"}],`
+    + `"loan":{"amount":500,"rank":"secured","borrower":7}}`
+  top = Company {
+    id: 7,
+    name: "Top",
+    depth: 0,
+    assets: [Asset { name: "Mill", value: 900 }],
+    debts: [Debt { name: "Tax", amount: 40, rank: :priority }],
+    guarantee: :subordinated,
+  }
+
+  group = Group { companies: [top], loan: Loan { amount: 500, rank: :secured, borrower: 7 } }
+  expect json.try_decode<Group>(saved) == group and json.encode(group) == saved
 }
 
 test "a group that isn't a tree with a borrower in it doesn't read" {

@@ -33,7 +33,7 @@ pub fn with_subsidiary(name: Name, guarantee: Rank?, owner: CompanyId, group: Gr
       and every company in group.companies { company.id != id }
   }
 
-  var id = 0
+  var id: CompanyId = 0
   while group.companies.any(company => company.id == id) { id += 1 }
 
   var companies = group.companies

@@ -4,8 +4,8 @@ import ./plans { Plan, group_from, pick }
 type Step = add(owner: u8, guarantee: Rank?) | move(company: u8, owner: u8) | remove(company: u8)
 
 // Each company's owner, by id.
-fn owners(group: Group) -> List<(Int, Int)> {
-  var pairs = List<(Int, Int)>()
+fn owners(group: Group) -> List<(CompanyId, CompanyId)> {
+  var pairs = List<(CompanyId, CompanyId)>()
   for at, company in group.companies {
     if group.owner_of(at) is some(owner) { pairs.push((company.id, group.companies[owner].id)) }
   }
@@ -60,7 +60,7 @@ test "each change to the outline changes just the owners that it should" (
   }
 }
 
-fn is_within(id: Int, top: Int, group: Group) -> Bool {
+fn is_within(id: CompanyId, top: CompanyId, group: Group) -> Bool {
   id == top or owners(group).any(((owned, owner)) => owned == id and is_within(owner, top, group))
 }
 

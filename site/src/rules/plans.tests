@@ -24,7 +24,7 @@ pub fn group_from(plan: Plan) -> Group {
   var companies = List<Company>()
   sketches: List<Sketch> = [plan.top]
   for sketch in sketches + plan.rest {
-    var id = sketch.id % (plan.rest.size + 2)
+    var id = CompanyId(sketch.id % (plan.rest.size + 2))
     while companies.any(company => company.id == id) { id += 1 }
 
     var company = Company {
