@@ -17,6 +17,11 @@ pub data Sketch {
 
 pub data Plan { top: Sketch, rest: List<Sketch>, loan: Small, rank: Rank, borrower: u8 }
 
+// A plan that's quick to draw on a page.
+pub type ShortPlan = Plan where it.rest.size <= 6 and is_short(it.top) and it.rest.all(is_short)
+
+fn is_short(sketch: Sketch) -> Bool { sketch.assets.size <= 4 and sketch.debts.size <= 4 }
+
 // As in a group that has been edited, the ids are in no order and may have gaps. Most are also the
 // position of some other company, so that taking one for the other gives a wrong answer. No two
 // names are the same.

@@ -1,0 +1,84 @@
+// The page is read back for generated groups, whose ids aren't their positions, and compared with
+// the plain model. Their amounts are small enough for the cards to show every cent.
+
+import json
+import test_tabs { BrowserTab, css, open_blank_tab }
+import ../rules/group { Discount, Group }
+import ../rules/model
+import ../rules/money
+import ../rules/plans { ShortPlan, group_from }
+
+with test_tabs
+
+test "the page shows the model's figures" (plan: ShortPlan, discount: Discount) {
+  group = group_from(plan)
+  tab = open_blank_tab()
+  tab.store(:local, "group", json.encode(group))
+  tab.visit("/")
+  tab.type("Sale discount", "{discount}")
+  expect_cards(tab, group, discount)
+  expect_payers(tab, group, discount)
+  expect_choices(tab, group, discount)
+}
+
+fn recovered(group: Group, discount: Discount) -> Int {
+  model.books_of(group, discount).sum(books => books.to_bank)
+}
+
+// Each card shows its own company's figures.
+fn expect_cards(tab: BrowserTab, group: Group, discount: Discount) {
+  (all_books, all_rows) = (model.books_of(group, discount), model.rows_of(group, discount))
+  for position, company in group.companies {
+    (books, rows) = (all_books[position], all_rows.filter(row => row.position == position))
+    card = "#company-{company.id}"
+    expect tab.texts(css("{card} h2")) == [company.name]
+    expect tab.count(css("{card} .borrower"))
+      == if company.id == group.loan.borrower { 1 } else { 0 }
+    expect tab.texts(css("{card} h3 b"))
+      == [money.brief(books.pot), money.brief(books.pot - books.surplus)]
+    prices: List<Int> = company.assets.map(asset => asset.value * (100 - discount) / 100)
+    expect tab.texts(css("{card} .asset b")) == prices.map(price => money.brief(price))
+    expect tab.texts(css("{card} .received b"))
+      .all(shown => shown == money.brief(books.pot - prices.sum()))
+    expect tab.texts(css("{card} .payment .name")) == rows.map(row => row.payee)
+    expect tab.texts(css("{card} .payment .rank")) == rows.map(row => Text(row.rank.label))
+    expect tab.texts(css("{card} .payment b")) == rows.map(row => money.brief(row.paid))
+    expect tab.texts(css(".outflow"))[position]
+      .starts_with(if books.surplus == 0 { "Nothing " } else { "{money.brief(books.surplus)} " })
+  }
+}
+
+// The headline and the chart's legend say who pays the bank.
+fn expect_payers(tab: BrowserTab, group: Group, discount: Discount) {
+  expect tab.texts(css(".headline .amount"))
+    == ["{money.brief(recovered(group, discount))} of {money.brief(group.loan.amount)}"]
+
+  var legend = List<Text>()
+  for position, books in model.books_of(group, discount) {
+    if books.to_bank > 0 {
+      legend.push("{group.companies[position].name} pays {money.brief(books.to_bank)}")
+    }
+  }
+
+  expect tab.texts(css(".payer")).filter(payer => not payer.ends_with(" pays $0")) == legend
+}
+
+// Each borrower and each switch shows what choosing it would bring.
+fn expect_choices(tab: BrowserTab, group: Group, discount: Discount) {
+  var shares = List<Text>(), worths = List<Text>()
+  for position, company in group.companies {
+    var lent = copy group, switched = copy group
+    lent.loan.borrower = company.id
+    shares.push(money.percent(recovered(lent, discount), group.loan.amount))
+    if company.id == group.loan.borrower { continue }
+
+    is_given = company.guarantee is not none
+    switched.companies[position].guarantee = if is_given { none } else { group.loan.rank }
+    worth = (recovered(switched, discount) - recovered(group, discount)).abs()
+    verb = if is_given { "adds" } else { "would add" }
+    worths.push(if worth == 0 { "{verb} nothing" } else { "{verb} {money.brief(worth)}" })
+  }
+
+  expect tab.texts(css(".borrowers b")) == shares
+  expect tab.texts(css(".worth")) == worths
+}
