@@ -44,3 +44,24 @@ test "a percentage doesn't round to all or to nothing" {
   expect [0, 4, 5, 666, 994, 995, 1000].map(part => percent(part, 1000))
     == ["0%", "<1%", "1%", "67%", "99%", ">99%", "100%"]
 }
+
+test "a brief amount is within half a percent of the exact one" (amount: Amount) {
+  shown = read(brief(amount)) else panic("it should read back")
+  expect (shown - amount).abs() * 200 <= amount
+}
+
+test "a percentage is the nearest one, unless that would claim all or nothing" (
+  part: u16,
+  rest: u16,
+) {
+  whole = Int(part) + rest + 1
+  match percent(part, whole) {
+    "0%" => expect part == 0
+    "<1%" => expect 0 < Int(part) * 200 < whole
+    ">99%" => expect Int(part) * 200 >= whole * 199
+    shown => {
+      number = shown.replace("%", "").to_int() else panic("it should be a number")
+      expect 0 < number < 100 and (Int(part) * 100 - number * whole).abs() * 2 <= whole
+    }
+  }
+}
