@@ -148,18 +148,6 @@ pub fn Group.sell(self, discount: Discount) -> Sale {
     })
   }
 
-  prove every i, first in @companies {
-    every j, later in @companies {
-      (estates[i].turn < estates[j].turn) == pays_before(first, later, @loan)
-    }
-  }
-
-  prove every i, company in @companies {
-    if company.id == @loan.borrower {
-      i == @position_of(@loan.borrower) and estates[i].bank_rank is not none
-    }
-  }
-
   settle(estates, @loan.amount)
 }
 

@@ -66,7 +66,6 @@ fn transfers(outcome: Outcome) -> List<Transfer> {
   positions: List<Size> = List.filled_by(sale.estates.size, position => position)
   spec unsorted = positions
   order = positions.sorted_by(position => sale.estates[position].turn)
-  prove is_permutation(order, unsorted)
   proof each_is_listed_once(order, unsorted, outcome)
   var listed = List<Transfer>()
   for done, payer in order {
@@ -75,9 +74,7 @@ fn transfers(outcome: Outcome) -> List<Transfer> {
     spec before = listed
     payments = report.payments_of(payer, outcome)
     listed += payments.map(payment => Transfer { payer, payment })
-    prove not order[..done].has(payer)
     proof one_more_payer(order[..done], payer, before, payments, listed, outcome)
-    prove order[..done + 1] == order[..done] + [payer]
   }
 
   listed

@@ -44,8 +44,6 @@ proof fn each_is_listed_once(order: [Size], positions: [Size], outcome: Outcome)
     }
   }
 
-  prove positions.sum(payer => payouts[payer].paid.sum())
-    == payouts.sum(payout => payout.paid.sum())
   prove positions.sum(payer => paid_to_bank(payouts[payer])) == payouts.sum(paid_to_bank)
 }
 

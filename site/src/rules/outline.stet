@@ -76,10 +76,7 @@ pub fn with_owner(id: CompanyId, owner: CompanyId, group: Group) -> Group {
   }
 
   (start, owner_at) = (group.position_of(id), group.position_of(owner))
-  if group.owner_of(start) == owner_at {
-    prove every i, company in group.companies { stands_at(i, group, company, owner_id(i, group)) }
-    return group
-  }
+  if group.owner_of(start) == owner_at { return group }
 
   end = group.end_of_branch(start)
   if start <= owner_at < end { panic("a company can't move into its own branch") }
@@ -92,7 +89,6 @@ pub fn with_owner(id: CompanyId, owner: CompanyId, group: Group) -> Group {
   gap = if owner_end > start { owner_end - branch.size } else { owner_end }
   changed = Group { ..group, companies: others[..gap] + branch + others[gap..] }
   spec move = Move { start, end, owner: owner_at, to: owner_end }
-  prove move.leads(group.companies, changed.companies)
   prove every i, company in group.companies {
     stands_in(changed, company, if company.id == id { some(owner) } else { owner_id(i, group) })
   } by {

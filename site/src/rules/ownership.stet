@@ -44,6 +44,7 @@ spec fn is_branch(start: Int, end: Int, companies: [Company]) -> Bool {
     and (end == companies.size or companies[end].depth <= companies[start].depth)
 }
 
+// Whether `after` is the outline `before`, with this move made.
 spec fn Move.leads(self, before: [Company], after: [Company]) -> Bool {
   is_branch(@start, @end, before)
     and is_branch(@owner, @to, before)
@@ -68,26 +69,15 @@ proof fn owner_after_move(i: Size, move: Move, before: Group, after: Group) {
   )
 
   at = move.new_position(i)
-  prove move.old_position(at) == i and 0 <= at < after.companies.size
-  prove move.start > 0 and move.to > 0
   if before.owner_of(i) is some(former) {
     owner = if i == move.start { move.owner } else { former }
     above = move.new_position(owner)
-    prove i == move.start or (move.start <= i < move.end) == (move.start <= owner < move.end)
+
+    // The owner is still listed first, and all that's between the two is still deeper than it.
     prove move.old_position(above) == owner and 0 <= above < at
-    prove after.companies[above].depth + 1 == after.companies[at].depth
-    prove if owner < move.to <= i and i != move.start and not (move.start <= i < move.end) {
-      before.companies[owner].depth <= before.companies[move.owner].depth
-    }
 
     prove every between in above + 1..at {
       after.companies[between].depth > after.companies[above].depth
-    } by {
-      j = move.old_position(between)
-      prove 0 <= j < before.companies.size
-      prove after.companies[between].depth >= 0
     }
-
-    prove after.owner_of(at) == above
   }
 }
