@@ -68,3 +68,10 @@ test "no run of clicks and typing breaks the page" {
   tab = open_tab("/")
   tab.run_random_steps(150)
 }
+
+test "a phone has no pipes, so it names the owner that a surplus passes to" {
+  tab = open_tab("/")
+  tab.resize(390, 700)
+  expect tab.texts(css(".outflow .owner"))
+    == ["to Marlow Holdings", "to Marlow Foods", "to Marlow Foods", "to Marlow Holdings"]
+}

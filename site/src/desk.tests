@@ -25,6 +25,16 @@ test "the group and the discount outlast a reload" {
   expect tab.is_visible("$28m of $60m")
 }
 
+test "what's undone or redone stays so after a reload" {
+  tab = open_tab("/")
+  tab.click("Lend to Marlow Property, for 27%")
+  tab.click("Undo")
+  is_redone = each(false, true)
+  if is_redone { tab.click("Redo") }
+  tab.reload()
+  expect tab.is_visible(if is_redone { "$16m of $60m" } else { "$36m of $60m" })
+}
+
 test "a saved group that's damaged gives way to the example" {
   tab = open_tab("/")
   tab.click("Lend to Marlow Property, for 27%")

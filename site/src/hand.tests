@@ -61,6 +61,21 @@ test "a debt can be dragged too" {
   expect tab.is_visible("$45.6m of $60m")
 }
 
+test "a held asset or debt is named, and each forecast is for that piece" {
+  tab = open_tab("/")
+  (chip, percents) = each(
+    // The shops fetch 37.5, of which Bakeries passes up 30 now. Holdings would have 61 with them,
+    // Foods would pass up 20, Dairy 28.5 and so Foods 11, and Property 53.5.
+    ("Shops", [100, 73, 58, 100]),
+    // Without the packagers' 18, Dairy passes up 9. Holdings would have 45 for claims of 78, Foods
+    // would pass up 3.5 if it or Bakeries owed them, and Property would pass up nothing.
+    ("Packagers", [58, 45, 45, 48]),
+  )
+  hold_over(tab, chip, 0)
+  expect tab.texts(css(".held")) == [chip]
+  expect tab.texts(css(".forecast")) == percents.map(percent => "Bank gets {percent}%")
+}
+
 test "a drag that's given up changes nothing" {
   tab = open_tab("/")
   hold_over(tab, "Bank's loan", 2)

@@ -17,20 +17,21 @@ pub data Sketch {
 
 pub data Plan { top: Sketch, rest: List<Sketch>, loan: Small, rank: Rank, borrower: u8 }
 
-// A plan that's quick to draw on a page.
+// A plan that's quick to draw on a page, where each of its companies has its own color.
 pub type ShortPlan = Plan where it.rest.size <= 6 and is_short(it.top) and it.rest.all(is_short)
 
 fn is_short(sketch: Sketch) -> Bool { sketch.assets.size <= 4 and sketch.debts.size <= 4 }
 
-// As in a group that has been edited, the ids are in no order and may have gaps. Most are also the
+// As in a group that has been edited, the ids are in no order and have a gap. Most are also the
 // position of some other company, so that taking one for the other gives a wrong answer. No two
 // names are the same.
 pub fn group_from(plan: Plan) -> Group {
   var companies = List<Company>()
   sketches: List<Sketch> = [plan.top]
+  ids = CompanyId(plan.rest.size + 2)
   for sketch in sketches + plan.rest {
-    var id = CompanyId(sketch.id % (plan.rest.size + 2))
-    while companies.any(company => company.id == id) { id += 1 }
+    var id = CompanyId(sketch.id) % ids
+    while companies.any(company => company.id == id) { id = (id + 1) % ids }
 
     var company = Company {
       id,

@@ -19,6 +19,8 @@ test "the payments are listed from the bottom up, to the cent" {
   expect column(tab, 3)[1..3] == ["Bakeries", "Dairy"]
     and column(tab, 4)[..2] == ["Priority", "Unsecured"]
 
+  expect tab.texts(css(".payments .to-bank")) == ["Bank's guarantee", "Bank's loan"]
+
   // Dairy's 45m is shared 60 : 36 : 18.
   expect column(tab, 5)[2..5] == ["$60,000,000.00", "$36,000,000.00", "$18,000,000.00"]
   expect column(tab, 6)[2..5] == ["$23,684,210.52", "$14,210,526.32", "$7,105,263.16"]
