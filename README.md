@@ -15,8 +15,8 @@ It's written in Stet, whose pages are experimental. It has only been tried in Ch
   would then get, and the chart previews the new curve against the old. Escape gives up a drag.
 - **Click** any of them to change its amount, its rank or its company, which needs no dragging.
   Amounts are in dollars, as in `25m` or `1,250.50`, up to a trillion each.
-- **Switch on a guarantee.** Each switch says what it adds at the chosen discount. It ranks as the
-  loan does, until you click it to change that.
+- **Switch on a guarantee.** Each switch says what it adds at the chosen discount. It starts at the
+  loan's rank, and keeps that until you click it to change it.
 - **Add, rename, move or remove companies** from the buttons on their cards.
 - **Start from** one of four examples or a blank group. Your group is kept in the browser, and can
   be downloaded and opened again. Ctrl+Z undoes any change to it, until the page is reloaded or
@@ -28,7 +28,8 @@ The brief leaves these open, so they're this page's choices.
 
 - There are four ranks: priority, secured, unsecured and subordinated. A rank is a place in line for
   all that a company has, and not a charge on one asset.
-- Each asset's price is rounded down to the cent.
+- Each asset's price is rounded down to the cent. When money is shared, the fraction of a cent that
+  one share loses is carried on to the next in the list, where the bank comes first in its rank.
 - The deepest companies pay first. An owner never covers a subsidiary's shortfall, so a company can
   pass up its own surplus though one that it owns went short.
 - The bank claims the **whole loan** from the borrower and from each guarantor, and not just the
@@ -40,38 +41,64 @@ The brief leaves these open, so they're this page's choices.
 
 ## The rules that it keeps
 
-These are **proved** for every group and discount, in site/src/rules. The proofs are about a sale
-that finishes, and a total too large for 64 bits would stop it with an error.
+These are **proved** for every group and discount, in site/src/rules. The proofs are about a sale or
+an edit that finishes. A total too large for 64 bits would stop one with an error, and that the
+others do finish is only tested.
 
-| Rule | Where |
+| In a sale | Where |
 |-|-|
 | Payments and leftovers add up to the sale proceeds to the cent, in each company and in the group. | `Payout`, `Sale.totals` |
 | A company pays out just its own assets' proceeds and its subsidiaries' surpluses. | `Group.sell`, `Sale` |
 | Nothing passes up from a company that leaves a creditor short. Nor does anything pass up from the borrower or a guarantor, unless the whole loan is repaid. | `Payout`, `Sale.recovered` |
-| Nobody is paid while a better rank in that company goes short. | `Payout` |
+| Nobody is paid while a better rank in that company goes short. | `Payout`, `ranks_are_in_order` |
 | Creditors of equal rank share in proportion to their claims, each to within a cent. | `Payout` |
 | No creditor gets more than their debt, and the bank gets no more than its loan, however many companies guarantee it. | `Payout`, `Sale` |
 | The bank's claims are only cut back when it ends up repaid in full. | `Sale` |
-| Moving an asset, a debt or the loan leaves the group's total assets and debts as they were. | `moved` |
+| The bank calls on the deepest companies first, and on the borrower before the guarantors on its level. It asks nothing of one until it has asked those before it for the whole loan. | `Group.sell`, `Sale` |
+| Guarantors that are called together share what's unpaid by what each could pay, to within a cent, and a claim that's cut back is no larger than it has to be. That a sale gives this step the right companies and amounts is only tested. | `call_on` |
 
-That the companies form one tree, with the borrower in it, is **checked** whenever a group is made
-or read.
+| In what the analyst reads | Where |
+|-|-|
+| Each point of the chart is the bank's recovery in the sale at that discount, and each company's band is what it pays the bank there. | `curve_of`, `Curve` |
+| "Repaid in full" ends just before the first discount with a loss, and "Gets nothing" starts at the first with no recovery. The legend has just the companies that ever pay the bank. | `Curve`'s methods |
+| A card lists each of its company's creditors once, best rank first, with the sale's claim and payment. The bank's line is called the loan at the borrower, and a guarantee elsewhere. | `payments_of` |
+| The table lists each of those payments once, under its company's name, and never after one that has to wait for it. With the shareholders' row they add up to the proceeds, and the bank's rows add up to its recovery. | `transfers`, `entries` |
+| The figure beside a borrower is what the bank would recover by lending there, and the one beside a switch is the difference that flipping it makes. | `what_if` |
 
-The rest is only **tested**:
+| In an edit | Where |
+|-|-|
+| The loan, an asset or a debt arrives just as it left, with its amount and any name or rank, and all else stays put. So the group's total assets and debts stay as they were. | `moved` |
+| Adding, changing or removing an asset or a debt, renaming a company or setting its guarantee changes nothing else. | `pieces`, `with_details`, `with_guarantee` |
+| When a company is added, moved or removed, each that remains keeps its name, assets, debts and guarantee, and the loan keeps its amount and rank. Only the moved company changes owner, or the removed one's subsidiaries, which go to its owner, as the loan does if it was the borrower. | `outline` |
 
-- On generated groups, the bank's recovery matches a plain model, a deeper discount never helps it,
-  and another guarantee never hurts it. Generated edits to the outline change the right owners.
-- Examples check who bears the load when the bank could be overpaid, and how amounts are read and
-  rounded for show.
-- Page tests cover the cards, pipes, chart and table against figures that were worked out by hand,
-  and dragging, forms, undo, saving, files and a phone's screen.
+**The proofs stop at the views.** They cover the figures and lists that a view is given, and not how
+it rounds and draws them, or which edit a control asks for.
+
+That the companies form one tree, with no id used twice and with the borrower in it, is **checked**
+whenever a group is made or read. So is that a company isn't moved into its own branch. A company's
+id has a type of its own, so code that takes it for a position doesn't compile.
+
+The rest is only **tested**. The generated groups' ids differ from their positions, as they do after
+an edit.
+
+- On generated groups, every payment by every company matches a plain model (model.tests), odd cents
+  included, and so do the table's rows and the chart's points. A deeper discount never helps the
+  bank, which "Up to" and "From" rely on, and another guarantee never hurts it.
+- Generated input also checks which owners a company is offered, where the tree draws it, and how
+  amounts are read and rounded for show.
+- Page tests compare the cards, the headline, the legend, the borrowers and the switches with the
+  model, for generated groups of up to seven companies. Others use the forms, the switches and
+  dragging on an edited group, and read back all that's saved.
+- Page tests also cover the cards, pipes, chart and table against figures that were worked out by
+  hand, and dragging, forms, undo, saving, files and a phone's screen.
 
 To run it all: `stet prove --thorough && stet test --thorough --scripts`.
 
 ## The code
 
 site/src/rules has the model, with no page in it. Read `shares`, `waterfall`, `calls`, `sale` and
-`group` in that order. `desk`, `hand` and `editor` hold the page's state, and site/src/views draws it.
+`group` in that order. `conservation`, `ownership` and `listing` hold only proofs. `desk`, `hand` and
+`editor` hold the page's state, and site/src/views draws it.
 
 The page uses Stet's look, data_table, dialog, menus, toasts, tooltips, shortcuts, icons, undo,
 uploads' file button and sortable's `dragging`. It leaves these parts:
