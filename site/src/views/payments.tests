@@ -1,7 +1,7 @@
 import json
 import test_tabs { BrowserTab, css, open_tab }
 import ../rules/examples
-import ../rules/group { Debt }
+import ../rules/group { Debt, Group }
 
 with test_tabs
 
@@ -56,18 +56,33 @@ test "the largest amounts are still exact" {
     == ["$213,000,000.00", "$60,000,000.00", "$990,014,099,999.99", "$990,287,099,999.99"]
 }
 
-test "a long list of payments is in pages, and none is out of reach" {
+// The first example has nine payments, and each supplier adds one.
+fn with_suppliers(count: Int) -> Group {
   var crowded = examples.holding_company()
-  for number in 1..=20 {
+  for number in 1..=count {
     crowded.companies[0].debts.push(Debt { name: "Supplier {number}", amount: 1, rank: :unsecured })
   }
 
+  crowded
+}
+
+test "a long list of payments is in pages, and none is out of reach" {
   tab = open_tab("/")
-  tab.store(:local, "group", json.encode(crowded))
+  tab.store(:local, "group", json.encode(with_suppliers(20)))
   tab.reload()
   tab.click("Next page")
   expect column(tab, 2) == ["Supplier 19", "Supplier 20", "Founder's loan", "Shareholders"]
   tab.click("Start from")
   tab.click("A blank group")
   expect column(tab, 2) == ["Bank's loan", "Shareholders"]
+}
+
+test "a list that gets shorter keeps its next page" {
+  tab = open_tab("/")
+  tab.store(:local, "group", json.encode(with_suppliers(17)))
+  tab.type(css(".payments select"), "10")
+  tab.click(css(".chip", showing: "Supplier 17"))
+  tab.click("Remove")
+  tab.click("Next page")
+  expect column(tab, 2).first() == "Supplier 4"
 }
