@@ -1,5 +1,5 @@
 import json
-import test_tabs { BrowserTab, css, open_tab }
+import test_tabs { BrowserTab, css, open_tab, role }
 import ../rules/examples
 import ../rules/group { Debt, Group }
 
@@ -85,4 +85,36 @@ test "a list that gets shorter keeps its next page" {
   tab.click("Remove")
   tab.click("Next page")
   expect column(tab, 2).first() == "Supplier 4"
+}
+
+// The payees on each page that the table's buttons lead to, from the first page to the last.
+fn payees_in_reach(tab: BrowserTab) -> List<Text> {
+  if tab.count(role(:button, "Next page")) == 0 { return column(tab, 2) }
+  while tab.is_enabled("Previous page") { tab.click("Previous page") }
+
+  var payees = column(tab, 2)
+  while tab.is_enabled("Next page") {
+    tab.click("Next page")
+    payees += column(tab, 2)
+  }
+
+  payees
+}
+
+test "every payment is in reach, whatever the size of a page and however the list changes" {
+  set_time_limit(120s)
+  tab = open_tab("/")
+  tab.store(:local, "group", json.encode(with_suppliers(50)))
+  tab.type(css(".payments select"), each("10", "25", "50", "100"))
+
+  first: List<Text> = [
+    "Wages", "Flour mills", "Farmers", "Packagers", "Bondholders", "Mortgage", "Bank's loan",
+  ]
+
+  // These lengths are on both sides of each size, and each list arrives on the last page.
+  for length in [101, 100, 51, 50, 26, 25, 11, 10, 11, 26] {
+    tab.store(:local, "group", json.encode(with_suppliers(length - 9)))
+    suppliers = List.filled_by(length - 9, at => "Supplier {at + 1}")
+    expect payees_in_reach(tab) == first + suppliers + ["Founder's loan", "Shareholders"]
+  }
 }
