@@ -19,6 +19,9 @@ pub view Payments() {
   live table =
     data_table.table(@entries, entry => "{entry.number}", @columns, default_sort: "number")
 
+  // The footer also sets the size of a page, so a long list keeps it even if it fits on one.
+  live has_footer = @table.page_count > 1 or @entries.size > data_table.Query {}.page_size
+
   <section class="panel payments" aria-labelledby="payments">
     <h2 id="payments">"Who gets paid, from first to last"</h2>
     <Reconciliation/>
@@ -31,7 +34,7 @@ pub view Payments() {
         }
       }
     </data_table.Table>
-    if @entries.size > data_table.Query {}.page_size { <data_table.Footer table={@table}/> }
+    if @has_footer { <data_table.Footer table={@table}/> }
   </section>
 }
 
