@@ -81,3 +81,12 @@ test "undoing in the middle of a drag lets go of the piece" {
   expect tab.count(css(".held, dialog")) == 0
     and tab.texts(css("#company-1 .asset .name")) == ["Brands"]
 }
+
+test "undoing a start from an example doesn't compare the two groups" {
+  tab = open_tab("/")
+  tab.click("Lend to Dairy, for 39%")
+  tab.click("Start from")
+  tab.click("The trapdoor")
+  tab.click("Undo")
+  expect tab.texts(css(".headline p")) == ["$23.7m of $60m", "with everything as it stands"]
+}
