@@ -1,0 +1,94 @@
+// Generated sessions, in which an analyst changes groups, replaces them and takes that back. Each
+// version of a group has a loan of its own size, by which it's known.
+
+import json
+import test_tabs { BrowserTab, css, open_tab, wait }
+import ./rules/examples { Example }
+import ./rules/money { Amount }
+
+with test_tabs
+
+type Step = change | start_from(Example) | open_file | undo | redo | reload | replace_in_other_tab
+
+type Steps = List<Step> where it.size <= 12
+
+// Versions of one group have the same `origin`.
+data Version { origin: Int, loan: Amount }
+
+data Session { past: List<Version> = [], shown: Version, future: List<Version> = [] }
+
+fn new_session() -> Session {
+  Session { shown: Version { origin: 0, loan: examples.holding_company().loan.amount } }
+}
+
+fn Session.go_to(edit self, version: Version) {
+  if version.loan == @shown.loan { return }
+  @past.push(@shown)
+  (@shown, @future) = (version, [])
+}
+
+// Opens a file that has a loan of this size.
+fn open_file(tab: BrowserTab, loan: Amount) {
+  var group = Example.blank.group()
+  group.loan.amount = loan
+  tab.add_file("{loan}.json", "application/json", json.encode(group).bytes)
+  tab.type(css("input[type=file]"), "{loan}.json")
+}
+
+// Takes a step on the page and in the session. No two steps have the same `number`.
+fn Session.take_step(edit self, step: Step, number: Amount, tab: BrowserTab) {
+  match step {
+    :change => {
+      tab.press_in(css(".chip", showing: "Bank's loan"), "enter")
+      tab.type("Amount owed", money.exact(number))
+      tab.click("Save")
+      @go_to(Version { ..@shown, loan: number })
+    }
+    :start_from(example) => {
+      tab.click("Start from")
+      tab.click(example.title)
+      @go_to(Version { origin: number, loan: example.group().loan.amount })
+    }
+    :open_file => {
+      open_file(tab, number)
+      @go_to(Version { origin: number, loan: number })
+    }
+    :undo => if @past.pop() is some(version) {
+      tab.click("Undo")
+      @future.push(replace(edit @shown, version))
+    }
+    :redo => if @future.pop() is some(version) {
+      tab.click("Redo")
+      @past.push(replace(edit @shown, version))
+    }
+    :reload => {
+      tab.reload()
+      (@past, @future) = ([], [])
+    }
+    :replace_in_other_tab => {
+      other = open_tab("/")
+      open_file(other, number)
+      wait(1s)
+      other.close()
+      self = Session { shown: Version { origin: number, loan: number } }
+    }
+  }
+
+  expect tab.texts(css(".headline .amount"))[0].ends_with(" of {money.brief(@shown.loan)}")
+}
+
+test "a change is compared with the version before it, and never with another group" (
+  steps: Steps,
+) {
+  tab = open_tab("/")
+  var session = new_session()
+  for at, step in steps {
+    before = copy session.shown
+    session.take_step(step, at + 1, tab)
+    if session.shown == before { continue }
+
+    is_same_group = session.shown.origin == before.origin
+    expect tab.count(css("polyline.earlier")) == if is_same_group { 1 } else { 0 }
+    expect tab.has_text(css(".headline"), "with everything as it stands") == not is_same_group
+  }
+}
