@@ -19,10 +19,16 @@ live saved_discount = storage.slot<Discount>("discount", 25, area: :session, sho
 pub var group = @saved_group.value
 pub var discount = @saved_discount.value
 
-// The bank's recovery before the latest change, to compare with.
+// The bank's recovery before the latest change, to compare with, unless that was in another group.
 pub var earlier_curve: Curve? = none
 
-var history = History<Group>.new(max_steps: 200)
+// A change keeps the origin, and starting from another group gives a new one.
+data Version { origin: Int, group: Group }
+
+var origin = 0
+var history = History<Version>.new(max_steps: 200)
+
+live version = Version { origin: @origin, group: @group }
 
 pub live outcome = Outcome(@group, @discount)
 pub live sale = @outcome.sale
@@ -35,44 +41,43 @@ pub fn set_discount(percent: Discount) {
   @saved_discount.set(percent)
 }
 
-pub fn change_to(changed: Group) {
-  if changed == @group { return }
-  @history.record(@group)
-  adopt(changed)
-}
+pub fn change_to(changed: Group) { go_to(Version { origin: @origin, group: changed }) }
 
-// There's no sense in comparing with a different group, but Undo still brings that back.
-pub fn start_from(other: Group) {
-  change_to(other)
-  @earlier_curve = none
+pub fn start_from(other: Group) { go_to(Version { origin: @origin + 1, group: other }) }
+
+fn go_to(next: Version) {
+  if next.group == @group { return }
+  @history.record(@version)
+  adopt(next)
 }
 
 pub fn undo_change() {
-  var restored = copy @group
+  var restored = copy @version
   if @history.undo(edit restored) { adopt(restored) }
 }
 
 pub fn redo_change() {
-  var restored = copy @group
+  var restored = copy @version
   if @history.redo(edit restored) { adopt(restored) }
 }
 
-fn adopt(changed: Group) {
-  show(changed)
-  @saved_group.set(changed)
+fn adopt(next: Version) {
+  show(next)
+  @saved_group.set(next.group)
 }
 
-// Undo would take back the other tab's work, so the history starts again.
+// Undo would take back the other tab's work, so the history starts again. That tab may have started
+// from another group, so this counts as one.
 fn follow_other_tab() {
   if editor.subject is not none { toasts.show("The group was changed in another tab.") }
   @history.clear()
-  show(@saved_group.value)
+  show(Version { origin: @origin + 1, group: @saved_group.value })
 }
 
 // A drag or a form knows its piece by position, which may mean something else in the new group.
-fn show(changed: Group) {
+fn show(next: Version) {
   hand.let_go()
   editor.close()
-  @earlier_curve = @curve
-  @group = changed
+  @earlier_curve = if next.origin == @origin { @curve } else { none }
+  (@origin, @group) = (next.origin, next.group)
 }
