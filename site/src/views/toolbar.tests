@@ -57,3 +57,13 @@ test "a downloaded group opens again, and any other file is refused" {
   tab.type(css("input[type=file]"), "mine.json")
   expect tab.is_visible("$23.7m of $60m")
 }
+
+test "a group that an example replaced can be had back after a reload" {
+  tab = open_tab("/")
+  tab.click("Lend to Dairy, for 39%")
+  start_from(tab, "The trapdoor")
+  tab.reload()
+  start_from(tab, "A group that you set aside…")
+  tab.click("Open Marlow Holdings: 5 companies, $60m lent to Dairy")
+  expect tab.is_visible("$23.7m of $60m")
+}
