@@ -2,7 +2,7 @@
 // version of a group has a loan of its own size, by which it's known.
 
 import json
-import test_tabs { BrowserTab, css, open_tab, wait }
+import test_tabs { BrowserTab, css, open_tab, role, wait }
 import ./rules/examples { Example }
 import ./rules/money { Amount }
 
@@ -77,18 +77,35 @@ fn Session.take_step(edit self, step: Step, number: Amount, tab: BrowserTab) {
   expect tab.texts(css(".headline .amount"))[0].ends_with(" of {money.brief(@shown.loan)}")
 }
 
-test "a change is compared with the version before it, and never with another group" (
+// The loans of the groups that the page offers to bring back.
+fn loans_set_aside(tab: BrowserTab) -> List<Text> {
+  tab.click("Start from")
+  if tab.count(role(:menuitem, "A group that you set aside…")) == 0 { return [] }
+  tab.click("A group that you set aside…")
+  tab.texts(css(".shelf .loan"))
+}
+
+test "a group that's replaced is kept, and a change is only compared within its own group" (
   steps: Steps,
 ) {
   tab = open_tab("/")
-  var session = new_session()
+
+  // Each group as it was last seen.
+  var session = new_session(), latest = Map<Int, Amount>()
   for at, step in steps {
     before = copy session.shown
     session.take_step(step, at + 1, tab)
+    latest[session.shown.origin] = session.shown.loan
     if session.shown == before { continue }
 
     is_same_group = session.shown.origin == before.origin
     expect tab.count(css("polyline.earlier")) == if is_same_group { 1 } else { 0 }
     expect tab.has_text(css(".headline"), "with everything as it stands") == not is_same_group
   }
+
+  tab.reload()
+  own_work =
+    latest.values().filter(loan => Example.all.all(example => example.group().loan.amount != loan))
+  expect loans_set_aside(tab).sorted()
+    == own_work.filter(loan => loan != session.shown.loan).map(loan => money.brief(loan)).sorted()
 }
