@@ -19,8 +19,9 @@ It's written in Stet, whose pages are experimental. It has only been tried in Ch
   loan's rank, and keeps that until you click it to change it.
 - **Add, rename, move or remove companies** from the buttons on their cards.
 - **Start from** one of four examples or a blank group. Your group is kept in the browser, and can
-  be downloaded and opened again. Ctrl+Z undoes any change to it, until the page is reloaded or
-  another tab changes the group.
+  be downloaded and opened again. When another replaces it, it's set aside in the same menu, until
+  you open or discard it.
+- **Ctrl+Z** undoes any change, until the page is reloaded or another tab changes the group.
 
 ## How a sale works
 
@@ -97,8 +98,8 @@ To run it all: `stet prove --thorough && stet test --thorough --scripts`.
 ## The code
 
 site/src/rules has the model, with no page in it. Read `shares`, `waterfall`, `calls`, `sale` and
-`group` in that order. `conservation`, `ownership` and `listing` hold only proofs. `desk`, `hand` and
-`editor` hold the page's state, and site/src/views draws it.
+`group` in that order. `conservation`, `ownership` and `listing` hold only proofs. `desk`, `shelf`,
+`hand` and `editor` hold the page's state, and site/src/views draws it.
 
 The page uses Stet's look, data_table, dialog, menus, toasts, tooltips, shortcuts, icons, undo,
 uploads' file button and sortable's `dragging`. It leaves these parts:

@@ -9,6 +9,7 @@ import ./rules/curve { Curve, curve_of }
 import ./rules/examples
 import ./rules/group { Discount, Group }
 import ./rules/report { Outcome }
+import ./shelf
 
 live saved_group =
   storage.slot("group", examples.holding_company(), on.outside_change: follow_other_tab())
@@ -61,9 +62,13 @@ pub fn redo_change() {
   if @history.redo(edit restored) { adopt(restored) }
 }
 
+// A group goes on the shelf before it's saved over, and only comes off once it has been saved.
 fn adopt(next: Version) {
+  is_replacement = next.origin != @origin
+  if is_replacement { shelf.put(@group) }
   show(next)
   @saved_group.set(next.group)
+  if is_replacement and not @saved_group.has_failed { shelf.remove(next.group) }
 }
 
 // Undo would take back the other tab's work, so the history starts again. That tab may have started

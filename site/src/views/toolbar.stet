@@ -9,7 +9,9 @@ import widgets/toasts
 import ../desk
 import ../rules/examples { Example }
 import ../rules/group { Group }
+import ../shelf
 import ./help { Help }
+import ./set_aside { SetAside }
 
 pub view Toolbar() {
   <div class="row toolbar">
@@ -31,12 +33,7 @@ pub view Toolbar() {
     >
       <Icon name={icons.redo_2}/>
     </button>
-    <menus.Menu aria-label="Start from">
-      view label() { "Start from" <Icon name={icons.chevron_down}/> }
-      for example in Example.all {
-        <menus.MenuItem on.click={replace_group(example.group())}>{example.title}</menus.MenuItem>
-      }
-    </menus.Menu>
+    <StartFrom/>
     <uploads.FileButton
       class="ghost"
       aria-label="Open a file"
@@ -53,10 +50,43 @@ pub view Toolbar() {
   </div>
 }
 
+view StartFrom() {
+  var shows_shelf = false
+
+  <menus.Menu aria-label="Start from">
+    view label() { "Start from" <Icon name={icons.chevron_down}/> }
+    for example in Example.all {
+      <menus.MenuItem on.click={replace_group(example.group())}>{example.title}</menus.MenuItem>
+    }
+    if not shelf.groups.is_empty() {
+      <menus.MenuItem on.click={@shows_shelf = true}>"A group that you set aside…"</menus.MenuItem>
+    }
+  </menus.Menu>
+  if @shows_shelf {
+    <SetAside
+      on.open={
+        @shows_shelf = false
+        replace_group(value)
+      }
+      on.close={@shows_shelf = false}
+    />
+  }
+}
+
 fn replace_group(other: Group) {
-  is_own_work = Example.all.all(example => example.group() != desk.group)
-  if is_own_work and other != desk.group { toasts.show("Undo will bring your own group back.") }
+  replaces_own_work = examples.matching(desk.group) is none and other != desk.group
   desk.start_from(other)
+  if not replaces_own_work { return }
+
+  if shelf.has_failed {
+    toasts.show(
+      "Your own group couldn't be set aside. Undo will bring it back, until the page is reloaded.",
+      kind: :warning,
+      duration: 0s,
+    )
+  } else {
+    toasts.show("Your own group has been set aside. Undo or Start from will bring it back.")
+  }
 }
 
 fn download() {
@@ -76,7 +106,7 @@ action open_file(file: File) {
 
 // An example suggests what to try with it, until it has been changed.
 pub view Hint() {
-  live example = Example.all.first_where(example => example.group() == desk.group)
+  live example = examples.matching(desk.group)
 
   <p class="hint">
     <Icon name={icons.hand}/>

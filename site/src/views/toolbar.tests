@@ -37,7 +37,8 @@ test "a blank group recovers nothing, and Undo brings back the one before" {
   tab = open_tab("/")
   tab.click("Lend to Dairy, for 39%")
   start_from(tab, "A blank group")
-  expect tab.is_visible("Undo will bring your own group back.") and tab.is_visible("$0 of $10m")
+  expect tab.is_visible("Your own group has been set aside. Undo or Start from will bring it back.")
+  expect tab.is_visible("$0 of $10m")
   expect tab.texts(css(".thresholds dd")) == ["Never", "Even at full price"]
   tab.click("Undo")
   expect tab.is_visible("$23.7m of $60m")
