@@ -35,7 +35,7 @@ test "what's undone or redone stays so after a reload" {
   expect tab.is_visible(if is_redone { "$16m of $60m" } else { "$36m of $60m" })
 }
 
-test "a saved group that's damaged gives way to the example" {
+test "a saved group that's damaged gives way to the example, and the page says so" {
   tab = open_tab("/")
   tab.click("Lend to Marlow Property, for 27%")
   tab.store(
@@ -45,6 +45,8 @@ test "a saved group that's damaged gives way to the example" {
   )
   tab.reload()
   expect tab.is_visible("$36m of $60m")
+  expect tab.texts(css(".unreadable"))
+    == ["The group that was saved in this browser can't be read, so this is an example."]
 }
 
 test "the page works when nothing can be saved" {
