@@ -49,6 +49,25 @@ test "a saved group that's damaged gives way to the example, and the page says s
     == ["The group that was saved in this browser can't be read, so this is an example."]
 }
 
+test "whatever work is saved, the page says so when it can't be read" {
+  tab = open_tab("/")
+  tab.click("Lend to Dairy, for 39%")
+  tab.click("Start from")
+  tab.click("The trapdoor")
+  expect tab.stored_keys(:local).size >= 2
+  for key in tab.stored_keys(:local) {
+    sound = tab.stored(:local, key) else panic("it's listed")
+    for damaged in ["", sound[..sound.size / 2], sound.replace("unsecured", "mezzanine")] {
+      tab.store(:local, key, damaged)
+      expect tab.count(css(".unreadable")) == 1
+      tab.reload()
+      expect tab.count(css(".unreadable")) == 1
+      tab.store(:local, key, sound)
+      expect tab.count(css(".unreadable")) == 0
+    }
+  }
+}
+
 test "the page works when nothing can be saved" {
   tab = open_tab("/")
   tab.set_storage_full(true)
