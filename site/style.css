@@ -81,6 +81,10 @@ body {
   max-height: calc(100dvh - 1.5rem);
 }
 
+.unreadable {
+  margin-bottom: 0.5rem;
+}
+
 .panel {
   padding: 0.9rem 1rem;
   border: 1px solid var(--line);

@@ -5,6 +5,7 @@ import ./desk
 import ./views/company_forms { CompanyForm, SubsidiaryForm }
 import ./editor { Subject }
 import ./hand
+import ./shelf
 import ./views/payments { Payments }
 import ./views/piece_forms { AssetForm, DebtForm, LoanForm }
 import ./views/borrowers { Borrowers }
@@ -43,7 +44,7 @@ view Page() {
       <Toolbar/>
     </header>
     <main class="desk">
-      <div class="stage"><Hint/><Tree/></div>
+      <div class="stage"><Unreadable/><Hint/><Tree/></div>
       <aside><Recovery/><Borrowers/></aside>
       <Payments/>
     </main>
@@ -53,6 +54,19 @@ view Page() {
     <toasts.ToastList/>
     <tooltips.Tooltips/>
   </div>
+}
+
+view Unreadable() {
+  if desk.is_unreadable {
+    <p class="alert warning unreadable" role="alert">
+      "The group that was saved in this browser can't be read, so this is an example."
+    </p>
+  }
+  if shelf.is_unreadable {
+    <p class="alert warning unreadable" role="alert">
+      "The groups that were set aside in this browser can't be read."
+    </p>
+  }
 }
 
 view Editor(subject: Subject) {

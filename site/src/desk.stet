@@ -36,6 +36,7 @@ pub live sale = @outcome.sale
 pub live curve = curve_of(@group)
 pub live can_undo = @history.can_undo()
 pub live can_redo = @history.can_redo()
+pub live is_unreadable = @saved_group.is_unreadable
 
 pub fn set_discount(percent: Discount) {
   @discount = percent

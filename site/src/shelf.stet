@@ -9,6 +9,7 @@ live saved = storage.slot<List<Group>>("shelf", [])
 // The latest to be set aside comes first.
 pub live groups = @saved.value
 pub live has_failed = @saved.has_failed
+pub live is_unreadable = @saved.is_unreadable
 
 // An example that hasn't been changed can always be had again, so it isn't kept.
 pub fn put(group: Group) {
