@@ -15,6 +15,10 @@ test "what isn't surely an amount is refused" {
   expect read(each("0.001", "1000.00000000001bn", "99999999999999999999999")) is none
 }
 
+test "a decimal comma after a zero isn't taken to set off thousands" {
+  expect read("0,750m") is none
+}
+
 test "any text is read or refused" (text: Text) { _ = read(text) }
 
 test "an amount reads back from the ways that it's written exactly" (amount: Amount) {
