@@ -19,6 +19,18 @@ test "a decimal comma after a zero isn't taken to set off thousands" {
   expect read("0,750m") is none
 }
 
+test "a number may have commas just where it would be written with them" {
+  // Each of the digits is a 0 or a 7, and each may have a comma after it.
+  for length in 1..=7 {
+    for choice in 0..4.pow(length) {
+      typed = List.filled_by(length, at => ["0", "7", "0,", "7,"][choice / 4.pow(at) % 4]).join("")
+      dollars = typed.replace(",", "").to_int() else panic("it has only digits")
+      is_sound = dollars > 0 and (not typed.has(',') or typed == dollars.with_commas())
+      expect read(typed) == if is_sound { Amount.of(dollars * 100) } else { none }
+    }
+  }
+}
+
 test "any text is read or refused" (text: Text) { _ = read(text) }
 
 test "an amount reads back from the ways that it's written exactly" (amount: Amount) {
