@@ -43,10 +43,13 @@ pub fn read(typed: Str) -> Amount? {
 
 const number_marks = ascii_set("0123456789,.")
 
-// Commas may only set off thousands, since "1,5m" could be meant as 1.5 million.
+// Commas may only set off thousands, since "1,5m" or "0,750m" could be meant as a decimal.
 fn has_sound_commas(whole: Str) -> Bool {
   groups = whole.split(',').list()
-  groups.size == 1 or (1 <= groups[0].size <= 3 and groups[1..].all(group => group.size == 3))
+  if groups.size == 1 { return true }
+  1 <= groups[0].size <= 3
+    and not whole.starts_with("0")
+    and groups[1..].all(group => group.size == 3)
 }
 
 // To the cent, as in "$1,250.50".
