@@ -58,12 +58,12 @@ view Page() {
 
 view Unreadable() {
   if desk.is_unreadable {
-    <p class="alert warning unreadable" role="alert">
+    <p class="alert danger unreadable" role="alert">
       "The group that was saved in this browser can't be read, so this is an example."
     </p>
   }
   if shelf.is_unreadable {
-    <p class="alert warning unreadable" role="alert">
+    <p class="alert danger unreadable" role="alert">
       "The groups that were set aside in this browser can't be read."
     </p>
   }
