@@ -9,6 +9,24 @@ and watch the money rise through the tree, paying each company's debts on the wa
 
 It's written in Stet, whose pages are experimental. It has only been tried in Chromium.
 
+## Open questions for the owner
+
+The brief can be read either way on these. Each can be seen in the first example, and none changes
+unless you ask.
+
+1. **Should a guarantor pay when the borrower could?** Today a guarantor that's lower in the tree
+   pays first, and isn't paid back. At full price everyone is repaid, and shareholders get $27m.
+   Switch on Dairy's guarantee, and its farmers and packagers lose $25.6m, which all goes to the
+   shareholders. The other way is to call a guarantee only for what the borrower can't pay.
+2. **Should the bank claim the whole loan once part has been repaid?** Today it does. At 25% off,
+   with guarantees from Bakeries and Marlow Foods, it's still owed $16.1m when Foods pays, but claims
+   $60m there. It gets $13.5m, and the bondholders of the same rank get $9m of their $40m. Sharing by
+   what's still owed would give them $16.1m, and the bank $6.4m.
+3. **Does one subsidiary's debt hold up the others' money?** Today "nothing passes to a parent while
+   its subsidiary still owes money" holds for each company alone. At 25% off, Dairy is $9m short,
+   yet Bakeries passes $30m to their owner, which passes $12.5m on. The other way is for an owner to
+   cover its subsidiaries' shortfalls first.
+
 ## Using it
 
 - **Drag** the gold loan, an asset or a debt to another company. Each company shows what the bank
@@ -21,7 +39,7 @@ It's written in Stet, whose pages are experimental. It has only been tried in Ch
 - **Start from** one of four examples or a blank group. Your group is kept in the browser, and can
   be downloaded and opened again. When another replaces it, it's set aside in the same menu, until
   you open or discard it.
-- **Ctrl+Z** undoes any change, until the page is reloaded or another tab changes the group.
+- **Ctrl+Z** undoes the last 200 changes, until the page is reloaded or another tab changes the group.
 
 ## How a sale works
 
