@@ -68,9 +68,9 @@ others do finish is only tested.
 |-|-|
 | Payments and leftovers add up to the sale proceeds to the cent, in each company and in the group. | `Payout`, `Sale.totals` |
 | A company pays out just its own assets' proceeds and its subsidiaries' surpluses. | `Group.sell`, `Sale` |
-| Nothing passes up from a company that leaves a creditor short. Nor does anything pass up from the borrower or a guarantor, unless the whole loan is repaid. | `Payout`, `Sale.recovered` |
+| Nothing passes up from a company that leaves one of its own creditors short. Nor does anything pass up from the borrower or a guarantor, unless the whole loan is repaid. | `Payout`, `Sale.recovered` |
 | Nobody is paid while a better rank in that company goes short. | `Payout`, `ranks_are_in_order` |
-| Creditors of equal rank share in proportion to their claims, each to within a cent. | `Payout` |
+| Creditors of equal rank share in proportion to their claims, each to within a cent. The bank's claim can be more than it's still owed. | `Payout` |
 | No creditor gets more than their debt, and the bank gets no more than its loan, however many companies guarantee it. | `Payout`, `Sale` |
 | The bank's claims are only cut back when it ends up repaid in full. | `Sale` |
 | The bank calls on the deepest companies first, and on the borrower before the guarantors on its level. It asks nothing of one until it has asked those before it for the whole loan. | `Group.sell`, `Sale` |
@@ -90,8 +90,10 @@ others do finish is only tested.
 | Adding, changing or removing an asset or a debt, renaming a company or setting its guarantee changes nothing else. | `pieces`, `with_details`, `with_guarantee` |
 | When a company is added, moved or removed, each that remains keeps its name, assets, debts and guarantee, and the loan keeps its amount and rank. Only the moved company changes owner, or the removed one's subsidiaries, which go to its owner, as the loan does if it was the borrower. | `outline` |
 
-**The proofs stop at the views.** They cover the figures and lists that a view is given, and not how
-it rounds and draws them, or which edit a control asks for.
+**The proofs stop at the views.** They cover the figures and lists that a view is given. They don't
+cover how it rounds and draws them, the table's pages and sorting, which edit a control asks for, or
+saving and Undo. Nor do they cover the figures that a view works out itself: "Pays", "From
+subsidiaries", the percentages, the forecasts during a drag, and "Up" or "Down" since a change.
 
 That the companies form one tree, with no id used twice and with the borrower in it, is **checked**
 whenever a group is made or read. So is that a company isn't moved into its own branch. A company's
@@ -108,6 +110,8 @@ an edit.
 - Page tests compare the cards, the headline, the legend, the borrowers and the switches with the
   model, for generated groups of up to seven companies. Others use the forms, the switches and
   dragging on an edited group, and read back all that's saved.
+- In generated sessions, no group of your own is lost by being replaced, and a change is never
+  compared with another group. Every payment can be reached at each size of the table's pages.
 - Page tests also cover the cards, pipes, chart and table against figures that were worked out by
   hand, and dragging, forms, undo, saving, files and a phone's screen.
 
