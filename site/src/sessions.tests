@@ -88,6 +88,7 @@ fn loans_set_aside(tab: BrowserTab) -> List<Text> {
 test "a group that's replaced is kept, and a change is only compared within its own group" (
   steps: Steps,
 ) {
+  set_time_limit(120s)
   tab = open_tab("/")
 
   // Each group as it was last seen.

@@ -13,7 +13,7 @@ pub live is_unreadable = @saved.is_unreadable
 
 // An example that hasn't been changed can always be had again, so it isn't kept.
 pub fn put(group: Group) {
-  if examples.matching(group) is some(_) { return }
+  if examples.matching(group) is not none { return }
   @saved.change(it => {
     it.retain(other => other != group)
     it.insert(0, group)

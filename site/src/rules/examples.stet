@@ -25,7 +25,9 @@ pub fn Example.group(self) -> Group {
 }
 
 // The example that this group is, if it's one that hasn't been changed.
-pub fn matching(group: Group) -> Example? { Example.all.first_where(example => example.group() == group) }
+pub fn matching(group: Group) -> Example? {
+  Example.all.first_where(example => example.group() == group)
+}
 
 const million = 1_000_000_00
 
