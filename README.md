@@ -9,24 +9,6 @@ and watch the money rise through the tree, paying each company's debts on the wa
 
 It's written in Stet, whose pages are experimental. It has only been tried in Chromium.
 
-## Open questions for the owner
-
-The brief can be read either way on these. Each can be seen in the first example, and none changes
-unless you ask.
-
-1. **Should a guarantor pay when the borrower could?** Today a guarantor that's lower in the tree
-   pays first, and isn't paid back. At full price everyone is repaid, and shareholders get $27m.
-   Switch on Dairy's guarantee, and its farmers and packagers lose $25.6m, which all goes to the
-   shareholders. The other way is to call a guarantee only for what the borrower can't pay.
-2. **Should the bank claim the whole loan once part has been repaid?** Today it does. At 25% off,
-   with guarantees from Bakeries and Marlow Foods, it's still owed $16.1m when Foods pays, but claims
-   $60m there. It gets $13.5m, and the bondholders of the same rank get $9m of their $40m. Sharing by
-   what's still owed would give them $16.1m, and the bank $6.4m.
-3. **Does one subsidiary's debt hold up the others' money?** Today "nothing passes to a parent while
-   its subsidiary still owes money" holds for each company alone. At 25% off, Dairy is $9m short,
-   yet Bakeries passes $30m to their owner, which passes $12.5m on. The other way is for an owner to
-   cover its subsidiaries' shortfalls first.
-
 ## Using it
 
 - **Drag** the gold loan, an asset or a debt to another company. Each company shows what the bank
@@ -34,8 +16,8 @@ unless you ask.
 - **Click** any of them to change its amount, its rank or its company, which needs no dragging.
   Amounts are in dollars, as in `25m` or `1,250.50`, up to a trillion each.
 - **Switch on a guarantee.** Each switch says what it adds at the chosen discount. It starts at the
-  loan's rank, and keeps that until you click it to change it.
-- **Add, rename, move or remove companies** from the buttons on their cards.
+  loan's rank, and keeps that when the loan's changes. Click it to change it.
+- **Add, rename, move or remove companies** from the buttons on their cards. Two may share a name.
 - **Start from** one of four examples or a blank group. Your group is kept in the browser, and can
   be downloaded and opened again. When another replaces it, it's set aside in the same menu, until
   you open or discard it.
@@ -43,20 +25,25 @@ unless you ask.
 
 ## How a sale works
 
-The brief leaves these open, so they're this page's choices.
-
 - There are four ranks: priority, secured, unsecured and subordinated. A rank is a place in line for
   all that a company has, and not a charge on one asset.
 - Each asset's price is rounded down to the cent. When money is shared, the fraction of a cent that
   one share loses is carried on to the next in the list, where the bank comes first in its rank.
-- The deepest companies pay first. An owner never covers a subsidiary's shortfall, so a company can
-  pass up its own surplus though one that it owns went short.
-- The bank claims the **whole loan** from the borrower and from each guarantor, and not just the
-  part that's still unpaid. So its recovery doesn't depend on which of them it asks first.
-- Where a whole claim would overpay the bank, the claim is cut back to what brings in the rest, and
-  shares with its rank at that size. A borrower pays before the guarantors on its own level, and
-  those share what's unpaid in proportion to what each could pay.
-- Costs, interest, loans within the group and a guarantor's right to be paid back are left out.
+- The deepest companies pay first. A subsidiary's shortfall holds up only its own surplus. Its owner
+  never covers it, and its owner's and its sisters' surpluses still pass up.
+- The bank claims the **whole loan**, and not just the part that's still unpaid. A claim is cut back
+  only when the bank ends up repaid in full. It's then the smallest that brings in what's wanted,
+  and shares with its rank at that size.
+- **Guarantors pay only what the borrower can't.** The borrower answers first, on a claim for the
+  whole loan, out of all that it has, including what its subsidiaries pass up.
+- The guarantors together pay the least that repays the loan when it's added to what the borrower
+  then pays. What a guarantor pays the bank can no longer rise to the borrower, so that may be more
+  than the gap first seemed.
+- The deepest guarantors are called first, and those on one level in proportion to what each could
+  pay. One that isn't needed is asked for nothing.
+- Where no amount would repay the loan, the borrower and every guarantor are asked for all of it.
+- Guarantors don't pay each other back, and the borrower doesn't pay them back. So one may bear the
+  whole gap while another pays nothing. Costs, interest and loans within the group are left out too.
 
 ## The rules that it keeps
 
