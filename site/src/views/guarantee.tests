@@ -66,3 +66,15 @@ test "a new guarantee ranks as the loan does" {
   tab.click("Dairy guarantees the loan")
   expect tab.texts(css("#company-3 .bank .rank")) == ["Subordinated"]
 }
+
+test "a guarantor is asked for nothing when the borrower can repay the loan" {
+  tab = open_tab("/")
+  tab.type("Sale discount", "0")
+  tab.click("Dairy guarantees the loan")
+  expect tab.texts(css(".outflow"))[0] == "$27m is left for shareholders"
+  expect tab.texts(css(".outflow"))[3] == "$6m passes up" and tab.count(css(".pipe.dry")) == 0
+  expect tab.texts(css("#company-3 .payment b")) == ["$0", "$36m", "$18m"]
+  expect tab.texts(css("#company-3 .bank .share")) == ["not needed"]
+  expect tab.texts(css("#company-0 .payment b")) == ["$60m", "$15m"]
+  expect tab.texts(css(".payer")) == ["Marlow Holdings pays $60m", "Dairy pays $0"]
+}
