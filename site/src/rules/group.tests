@@ -3,7 +3,7 @@ import ./examples
 import ./ledger
 import ./model { Books }
 import ./outline
-import ./plans { Plan, group_from }
+import ./plans { Plan, Web, group_from, group_from_web }
 import ./report { Outcome }
 import ./sale { Totals, asked_by_bank, paid_to_bank }
 
@@ -22,6 +22,27 @@ fn books_in(sale: Sale) -> List<Books> {
 test "every company pays every creditor what the model does" (plan: Plan, discount: Discount) {
   group = group_from(plan)
   expect books_in(group.sell(discount)) == model.books_of(group, discount)
+}
+
+test "guarantors on one level pay the least that repays the loan, as in the model" (web: Web) {
+  group = group_from_web(web)
+  expect books_in(group.sell(0)) == model.books_of(group, 0)
+}
+
+// Rounding can move a cent in each company's sharing, and one for each guarantor.
+fn expect_only_the_bank_gains(group: Group, discount: Discount) {
+  companies = group.companies.map(company => Company { ..company, guarantee: none })
+  without = books_in(Group { ..group, companies }.sell(discount))
+  odd_cents = 1 + group.companies.count(company => company.guarantee is not none)
+  for position, books in books_in(group.sell(discount)) {
+    expect books.surplus <= without[position].surplus + odd_cents
+    for at, paid in books.to_debts { expect paid <= without[position].to_debts[at] + odd_cents }
+  }
+}
+
+test "guarantees leave nobody but the bank better off" (plan: Plan, discount: Discount, web: Web) {
+  expect_only_the_bank_gains(group_from(plan), discount)
+  expect_only_the_bank_gains(group_from_web(web), 0)
 }
 
 // This tries every choice of borrower and of guarantees, on amounts that often overpay the bank.

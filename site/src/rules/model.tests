@@ -15,9 +15,21 @@ pub data Books {
 
 const ranks_in_order: List<Rank> = [:priority, :secured, :unsecured, :subordinated]
 
-// Each company's books, in the group's order.
+// Each company's books, in the group's order. It tries every amount that the guarantors might pay.
 pub fn books_of(group: Group, discount: Int) -> List<Books> {
-  var books = List.filled(group.companies.size, Books {}), unpaid: Int = group.loan.amount
+  loan = group.loan.amount
+  for amount in 0..=loan {
+    if books_if(group, discount, amount, loan).sum(books => books.to_bank) >= loan {
+      return books_if(group, discount, amount, loan - amount)
+    }
+  }
+
+  books_if(group, discount, loan, loan)
+}
+
+// The books if the bank takes up to these amounts from the guarantors and from the borrower.
+fn books_if(group: Group, discount: Int, from_guarantors: Int, from_borrower: Int) -> List<Books> {
+  var books = List.filled(group.companies.size, Books {}), wanted = from_guarantors
   for together in paying_order(group) {
     pots: List<Int> = together.map(position => pot_of(position, group, discount, books))
     offers: List<Int> = List.filled_by(
@@ -25,24 +37,25 @@ pub fn books_of(group: Group, discount: Int) -> List<Books> {
       at => pay(group.companies[together[at]], group, pots[at], group.loan.amount).to_bank,
     )
 
-    loads = share(unpaid, offers)
+    is_borrower = together.any(position => group.companies[position].id == group.loan.borrower)
+    loads = share(if is_borrower { from_borrower } else { wanted }, offers)
     for at, position in together {
       company = group.companies[position]
-      var asked: Int = if unpaid > 0 and bank_rank(company, group) is not none {
+      var asked: Int = if is_borrower or (wanted > 0 and company.guarantee is not none) {
         group.loan.amount
       } else {
         0
       }
 
       if loads[at] < offers[at] {
-        asked = 0
+        asked = loads[at]
         while pay(company, group, pots[at], asked).to_bank < loads[at] { asked += 1 }
       }
 
       books[position] = pay(company, group, pots[at], asked)
     }
 
-    unpaid -= loads.sum()
+    if not is_borrower { wanted -= loads.sum() }
   }
 
   books
@@ -105,7 +118,7 @@ fn paying_order(group: Group) -> List<List<Int>> {
     order.push(others)
   }
 
-  order
+  order.filter(together => not together.is_empty())
 }
 
 fn bank_rank(company: Company, group: Group) -> Rank? {

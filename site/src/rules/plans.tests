@@ -56,3 +56,28 @@ pub fn group_from(plan: Plan) -> Group {
 }
 
 pub fn pick(companies: [Company], number: u8) -> CompanyId { companies[number % companies.size].id }
+
+// Guarantors on one level, of which some pass a surplus up to the borrower and some don't. The loan
+// is a little more than the borrower has, so nearly every such sale turns on what they pay.
+pub data Web { fleets: List<Fleet>, rivals: Small?, gap: Small } where 1 <= fleets.size <= 6
+
+pub data Fleet { has: Small, owes: Small?, rank: Rank }
+
+pub fn group_from_web(web: Web) -> Group {
+  fleets: List<Sketch> = web.fleets.map(fleet => Sketch {
+    id: 0,
+    depth: 0,
+    assets: [fleet.has],
+    debts: unsecured(fleet.owes),
+    guarantee: fleet.rank,
+  })
+
+  top = Sketch { id: 3, depth: 0, assets: [], debts: unsecured(web.rivals), guarantee: none }
+  var group = group_from(Plan { top, rest: fleets, loan: 1, rank: :unsecured, borrower: 0 })
+  group.loan.amount = web.gap + web.fleets.sum(fleet => max(fleet.has - (fleet.owes else 0), 0))
+  group
+}
+
+fn unsecured(amount: Small?) -> List<(Small, Rank)> {
+  if amount is some(owed) { [(owed, :unsecured)] } else { [] }
+}
