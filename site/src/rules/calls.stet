@@ -1,8 +1,8 @@
 // How much the bank claims from its borrower and its guarantors.
 //
-// It claims the whole loan from each of them. Only where that would bring in more than it's still
-// owed does it cut a claim back, to just what brings in the rest. Either way, the claim then shares
-// with the company's other debts like any other.
+// It claims the whole loan from each of them. Only where that would bring in more than it wants
+// does it cut a claim back, to just what brings that in. Either way, the claim then shares with the
+// company's other debts like any other.
 
 import ./money { Cents }
 import ./shares { is_fair_share, rounded_down_share, split }
@@ -24,7 +24,7 @@ pub spec fn dividend(standing: Standing, asked: Int) -> Int {
   rounded_down_share(standing.available, asked, asked + standing.rivals)
 }
 
-fn Standing.pays(self, asked: Cents) -> Cents {
+pub fn Standing.pays(self, asked: Cents) -> Cents {
   claim result == dividend(self, asked) and result <= asked
 
   total = asked + @rivals
@@ -44,8 +44,17 @@ fn Standing.claim_that_pays(self, wanted: Cents) -> Cents {
 }
 
 // What a company would pay if it were asked for the whole loan.
-spec fn offer(standing: Standing?, loan: Int) -> Int {
+pub spec fn offer(standing: Standing?, loan: Int) -> Int {
   if standing is some(held) { dividend(held, loan) } else { 0 }
+}
+
+pub fn offers_of(standings: [Standing?], loan: Cents) -> List<Cents> {
+  standings.map(standing => standing?.pays(loan) else 0)
+}
+
+// The borrower is asked for the whole loan, even if it has nothing, unless that would overpay.
+pub fn Standing.claim_on_borrower(self, loan: Cents, unpaid: Cents) -> Cents {
+  if @pays(loan) <= unpaid { loan } else { @claim_that_pays(unpaid) }
 }
 
 // What the bank asks of one company, and what that will bring.
@@ -88,7 +97,7 @@ pub fn call_on(standings: [Standing?], loan: Cents, unpaid: Cents) -> List<Call>
     every call in result { call.asked == 0 }
   }
 
-  offers: List<Cents> = standings.map(standing => standing?.pays(loan) else 0)
+  offers = offers_of(standings, loan)
   shares = split(unpaid, offers)
   var calls = List<Call>()
   for at, share in shares {

@@ -148,7 +148,7 @@ pub fn Group.sell(self, discount: Discount) -> Sale {
     })
   }
 
-  settle(estates, @loan.amount)
+  settle(estates, @position_of(@loan.borrower), @loan.amount)
 }
 
 // Whether a sale was made of this group, at some discount.

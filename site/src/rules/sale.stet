@@ -1,6 +1,7 @@
 // Paying out a whole group, from the bottom upward.
 
-import ./calls { Standing, call_on, dividend, standing }
+import ./calls { Standing, call_on, dividend, offers_of, standing }
+import ./gap { Gap }
 import ./money { Cents }
 import ./shares { rounded_down_share }
 import ./waterfall { Demand, Payout, Rank, left_for, owed_at, pay_out }
@@ -19,13 +20,20 @@ pub data Estate {
   turn: Size,
 }
 
-// The first company owns all the others, directly or not, and each pays before its owner does.
+// The first company owns all the others, directly or not. Each is listed after its owner, and pays
+// before it.
 pub spec fn is_tree(estates: [Estate]) -> Bool {
   estates.size > 0 and estates[0].owner is none and every i in 1..estates.size {
-    estates[i].owner is some(owner)
-      and owner < estates.size
-      and estates[i].turn < estates[owner].turn
+    estates[i].owner is some(owner) and owner < i and estates[i].turn < estates[owner].turn
   }
+}
+
+// The borrower owes the bank, and has a turn to itself.
+pub spec fn is_deal(estates: [Estate], borrower: Int) -> Bool {
+  is_tree(estates)
+    and 0 <= borrower < estates.size
+    and estates[borrower].bank_rank is not none
+    and every i, estate in estates { i == borrower or estate.turn != estates[borrower].turn }
 }
 
 // The bank's claim comes first in each payout, even where it's for nothing.
@@ -52,10 +60,11 @@ spec fn is_payout_of(estate: Estate, payout: Payout) -> Bool {
 // Who got what. There's a payout for each estate, which keeps the rules within that company.
 pub type Sale {
   pub readonly estates: List<Estate>,
+  pub readonly borrower: Size,
   pub readonly loan: Cents,
   pub readonly payouts: List<Payout>,
 }
-  claim is_tree(@estates) and @payouts.size == @estates.size
+  claim is_deal(@estates, @borrower) and @payouts.size == @estates.size
   claim every i, estate in @estates { is_payout_of(estate, @payouts[i]) }
   // A company pays out its own proceeds and what its subsidiaries had left, and nothing else.
   claim every i, estate in @estates {
@@ -86,19 +95,23 @@ spec fn is_called_in_turn(estates: [Estate], loan: Int, payouts: [Payout]) -> Bo
   }
 }
 
-pub fn settle(take estates: List<Estate>, loan: Cents) -> Sale {
-  proved require is_tree(estates)
-  claim result.estates == estates and result.loan == loan
+pub fn settle(take estates: List<Estate>, borrower: Size, loan: Cents) -> Sale {
+  proved require is_deal(estates, borrower)
+  claim result.estates == estates and result.borrower == borrower and result.loan == loan
 
   var payouts = List.filled(estates.size, pay_out(0, []))
   last_turn = estates.map(estate => estate.turn).max() else 0
   for turn in 0..last_turn + 1 {
     invariant is_settled_before(turn, estates, loan, payouts)
 
-    take_turn(edit payouts, turn, estates, loan)
+    if turn == estates[borrower].turn {
+      borrower_pays(edit payouts, estates, borrower, loan)
+    } else {
+      take_turn(edit payouts, turn, estates, borrower, loan)
+    }
   }
 
-  Sale { estates, loan, payouts }
+  Sale { estates, borrower, loan, payouts }
 }
 
 // The claims on a Sale, for the companies that have had their turn.
@@ -120,7 +133,20 @@ spec fn is_settled_before(turn: Int, estates: [Estate], loan: Int, payouts: [Pay
     }
 }
 
-fn take_turn(edit payouts: List<Payout>, turn: Int, estates: [Estate], loan: Cents) {
+fn borrower_pays(edit payouts: List<Payout>, estates: [Estate], borrower: Size, loan: Cents) {
+  (estate, pot) = (estates[borrower], pots_of(estates, payouts)[borrower])
+  held = estate.standing(pot) else panic("the borrower owes the bank")
+  payouts[borrower] =
+    estate.pay(pot, held.claim_on_borrower(loan, loan - payouts.sum(paid_to_bank)))
+}
+
+fn take_turn(
+  edit payouts: List<Payout>,
+  turn: Int,
+  estates: [Estate],
+  borrower: Size,
+  loan: Cents,
+) {
   proved require is_tree(estates) and is_settled_before(turn, estates, loan, payouts)
   claim is_settled_before(turn + 1, estates, loan, payouts)
 
@@ -131,7 +157,15 @@ fn take_turn(edit payouts: List<Payout>, turn: Int, estates: [Estate], loan: Cen
     none
   })
 
-  calls = call_on(standings, loan, loan - payouts.sum(paid_to_bank))
+  // Those that pay before the borrower leave it all that it will be able to pay.
+  wanted = if turn < estates[borrower].turn {
+    Gap(estates, borrower, loan, payouts.map(paid_to_bank))
+      .least_to_close(offers_of(standings, loan))
+  } else {
+    loan - payouts.sum(paid_to_bank)
+  }
+
+  calls = call_on(standings, loan, wanted)
   for at, estate in estates {
     invariant payouts.size == estates.size
     invariant payouts.sum(paid_to_bank)
@@ -178,7 +212,7 @@ fn pots_of(estates: [Estate], payouts: [Payout]) -> List<Cents> {
   pots
 }
 
-fn Estate.standing(self, pot: Cents) -> Standing? { standing(try @bank_rank, pot, @debts) }
+pub fn Estate.standing(self, pot: Cents) -> Standing? { standing(try @bank_rank, pot, @debts) }
 
 fn Estate.pay(self, pot: Cents, asked: Cents) -> Payout {
   proved require @bank_rank is not none or asked == 0

@@ -11,6 +11,7 @@ fn estate(
 test "a parent gets its subsidiaries' surpluses, and doesn't cover their shortfalls" {
   sale = settle(
     [estate(5, 0, none, 1, bank_rank: :unsecured), estate(90, 60, 0, 0), estate(10, 40, 0, 0)],
+    0,
     100,
   )
   expect sale.payouts.map(payout => payout.paid) == [[35, 0], [0, 60], [0, 10]]
@@ -20,6 +21,7 @@ test "a parent gets its subsidiaries' surpluses, and doesn't cover their shortfa
 test "a guarantor pays the bank alongside its own creditors, and passes nothing up" {
   sale = settle(
     [estate(30, 50, none, 1, bank_rank: :unsecured), estate(80, 60, 0, 0, bank_rank: :unsecured)],
+    0,
     100,
   )
   expect sale.payouts.map(payout => payout.paid) == [[20, 10], [50, 30]]
@@ -29,6 +31,7 @@ test "a guarantor pays the bank alongside its own creditors, and passes nothing 
 test "a parent that guarantees the loan pays only what the borrower couldn't" {
   sale = settle(
     [estate(500, 0, none, 1, bank_rank: :unsecured), estate(80, 60, 0, 0, bank_rank: :unsecured)],
+    1,
     100,
   )
   expect sale.payouts.map(asked_by_bank) == [50, 100]

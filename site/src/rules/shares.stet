@@ -36,3 +36,10 @@ pub fn split(pot: Cents, owed: [Cents]) -> List<Cents> {
 
   shares
 }
+
+// Each exact share, rounded up. Unlike those from `split`, none ever falls as the pot grows.
+pub fn rounded_up(pot: Cents, owed: [Cents]) -> List<Cents> {
+  total = owed.sum()
+  if pot >= total { return owed }
+  owed.map(amount => Cents((i128(pot) * amount + total - 1) / total))
+}

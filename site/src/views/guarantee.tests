@@ -26,11 +26,13 @@ test "with every guarantee, the bank is repaid and no more" {
 
   expect tab.is_visible("$60m of $60m")
 
-  // Bakeries could pay 43.93 and Dairy 23.68, so they share the 60 in that proportion.
-  expect tab.texts(css(".bank b")) == ["$0", "$0", "$39m", "$21m", "$0"]
-  expect tab.texts(css("#company-0 .bank .share")) == ["not needed"]
+  // Holdings is left with its own 7.5 and Property's 16. Bakeries could pay 43.93 and Dairy 23.68,
+  // so they share the other 36.5 in that proportion.
+  expect tab.texts(css(".bank b")) == ["$23.5m", "$0", "$23.7m", "$12.8m", "$0"]
+  expect tab.texts(css("#company-0 .bank .share")) == ["39% of $60m"]
+  expect tab.texts(css("#company-4 .bank .share")) == ["not needed"]
   expect tab.texts(css("#company-3 .share"))
-    == ["44% of $47.3m claimed", "44% of $36m", "44% of $18m"]
+    == ["60% of $21.4m claimed", "60% of $36m", "60% of $18m"]
 }
 
 test "the chart stacks what each company pays" {
@@ -44,6 +46,20 @@ test "the chart stacks what each company pays" {
   expect (tab.attribute(css(".layer.tint-0"), "points") else "").split(' ')
       .filter(corner => corner.starts_with("188,"))
     == ["188,140.7", "188,157.4"]
+}
+
+test "the table and the chart's bands show a guarantor paying only the gap" {
+  tab = open_tab("/")
+  tab.click("Dairy guarantees the loan")
+  tab.type("Sale discount", "20")
+  expect tab.texts(css(".payments tr:has(.to-bank) td:nth-child(5)"))
+    == ["$18,000,000.00", "$60,000,000.00"]
+  expect tab.texts(css(".payments tr:has(.to-bank) td:nth-child(6)"))
+    == ["$12,000,000.00", "$48,000,000.00"]
+
+  // Dairy's band has no height up to 15% off, and is a fifth of the loan at 20%.
+  corners = (tab.attribute(css(".layer.tint-3"), "points") else "").split(' ').list()
+  expect [0, 15, 20].map(discount => corners[discount]) == ["38,210.0", "83,210.0", "98,170.0"]
 }
 
 test "a guarantor that borrows is paid once, and is a guarantor again when the loan moves on" {

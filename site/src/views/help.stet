@@ -26,16 +26,20 @@ pub view Help() {
           "The lowest companies pay first. An owner gets what's left, and never has to cover a subsidiary's shortfall."
         </li>
         <li>
-          <b>"A guarantee is a second place in line. "</b>
-          "The bank claims the whole loan from the borrower and from every guarantor, which is why its claims can add up to more than the loan."
+          <b>"The borrower answers first. "</b>
+          "The bank claims the whole loan from it, out of all that it has, including what its subsidiaries pass up."
+        </li>
+        <li>
+          <b>"Guarantors pay only what the borrower can't. "</b>
+          "Together they pay the least that repays the loan. What they pay can no longer rise to the borrower, so that may be more than the gap first seemed. The deepest are called first, and those on one level by what each could pay."
         </li>
         <li>
           <b>"The bank is never overpaid. "</b>
-          "Where a whole claim would bring in too much, it's cut back. A borrower pays before guarantors on its own level, and those share the rest by what each could pay."
+          "A claim is cut back to the smallest that brings in what's wanted, and a guarantor that isn't needed is asked for nothing. If no amount would repay the loan, the bank claims all of it from each, so its claims can add up to more than the loan."
         </li>
       </ol>
       <p class="muted">
-        "This is a teaching model. It leaves out costs, interest, loans within the group, security over single assets, and a guarantor's right to be paid back."
+        "This is a teaching model. It leaves out costs, interest, loans within the group, security over single assets, and a guarantor's right to be paid back, by the borrower or by other guarantors."
       </p>
       <footer><button class="primary" on.click={@is_open = false}>"Close"</button></footer>
     </dialog.Dialog>
