@@ -3,24 +3,10 @@
 // What a guarantor pays the bank can no longer rise to the borrower, so the gap widens as it's
 // filled. The amount is found by trying some, on just the flows between the companies.
 
-import ./calls { standing }
+import ./flows { pots_if }
 import ./money { Cents }
-import ./sale { Estate, is_deal, is_tree }
+import ./sale { Estate, is_deal }
 import ./shares { rounded_up, split }
-
-// What each company has to pay with, if each gives the bank as much as it can of its `to_bank`.
-pub fn pots_if(to_bank: [Cents], estates: [Estate]) -> List<Cents> {
-  proved require is_tree(estates) and to_bank.size == estates.size
-
-  var pots: List<Cents> = estates.map(estate => estate.proceeds)
-  for at, estate in reverse estates {
-    if estate.owner is some(owner) {
-      pots[owner] += max(pots[at] - estate.debts.sum(debt => debt.owed) - to_bank[at], 0)
-    }
-  }
-
-  pots
-}
 
 // A sale in which some guarantors have paid the bank, and the borrower has yet to.
 pub type Gap { estates: [Estate], borrower: Size, loan: Cents, paid: List<Cents> }
@@ -36,7 +22,7 @@ pub fn Gap.new(estates: [Estate], borrower: Size, loan: Cents, take paid: List<C
 fn Gap.is_closed_by(self, shares: [Cents]) -> Bool {
   to_bank: List<Cents> = List.filled_by(@paid.size, at => @paid[at] + shares[at])
   pot = pots_if(to_bank, @estates)[@borrower]
-  to_bank.sum() + (@estates[@borrower].standing(pot)?.pays(@loan) else 0) >= @loan
+  to_bank.sum() + @estates[@borrower].offer(pot, @loan) >= @loan
 }
 
 // Trying each cent is only worth it near the answer, and the page mustn't hang if that's far off.

@@ -1,6 +1,7 @@
 // A corporate group as the analyst outlines it, and what selling it brings.
 
 import json { Json }
+import ./flows
 import ./money { Amount, Cents }
 import ./sale { Estate, Sale, asked_by_bank, is_tree, settle }
 import ./waterfall { Demand, Rank }
@@ -126,6 +127,17 @@ pub fn Group.sell(self, discount: Discount) -> Sale {
     }
   }
 
+  settle(@estates(discount), @position_of(@loan.borrower), @loan.amount)
+}
+
+// What the bank gets in that sale. The page asks this of many groups at each step of the slider.
+pub fn Group.recovery(self, discount: Discount) -> Cents {
+  claim result == @sell(discount).recovered()
+
+  flows.recovery(@estates(discount), @loan.amount)
+}
+
+fn Group.estates(self, discount: Discount) -> List<Estate> {
   deepest = @deepest()
   var estates = List<Estate>()
   for at, company in @companies {
@@ -148,7 +160,7 @@ pub fn Group.sell(self, discount: Discount) -> Sale {
     })
   }
 
-  settle(estates, @position_of(@loan.borrower), @loan.amount)
+  estates
 }
 
 // Whether a sale was made of this group, at some discount.

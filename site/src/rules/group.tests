@@ -119,6 +119,7 @@ test "the bank recovers what it could collect everywhere, up to the loan" (
 ) {
   group = group_from(plan)
   expect group.sell(discount).recovered() == min(collect(group, 0, discount).0, plan.loan)
+  expect group.recovery(discount) == min(collect(group, 0, discount).0, plan.loan)
 }
 
 test "a deeper discount never helps the bank" (plan: Plan, discount: Discount) {

@@ -212,7 +212,10 @@ fn pots_of(estates: [Estate], payouts: [Payout]) -> List<Cents> {
   pots
 }
 
-pub fn Estate.standing(self, pot: Cents) -> Standing? { standing(try @bank_rank, pot, @debts) }
+fn Estate.standing(self, pot: Cents) -> Standing? { standing(try @bank_rank, pot, @debts) }
+
+// What a company would pay the bank out of this pot, if it were asked for the whole loan.
+pub fn Estate.offer(self, pot: Cents, loan: Cents) -> Cents { @standing(pot)?.pays(loan) else 0 }
 
 fn Estate.pay(self, pot: Cents, asked: Cents) -> Payout {
   proved require @bank_rank is not none or asked == 0

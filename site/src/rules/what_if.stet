@@ -29,13 +29,13 @@ pub fn worth_of_guarantee(id: CompanyId, group: Group, discount: Discount) -> In
     }
 
   rank = group.company(id).guarantee else group.loan.rank
-  with_guarantee(id, rank, group).sell(discount).recovered()
-    - with_guarantee(id, none, group).sell(discount).recovered()
+  with_guarantee(id, rank, group).recovery(discount)
+    - with_guarantee(id, none, group).recovery(discount)
 }
 
 pub fn recovery_if_lent_to(id: CompanyId, group: Group, discount: Discount) -> Cents {
   claim result
     == Group { ..group, loan: Loan { ..group.loan, borrower: id } }.sell(discount).recovered()
 
-  pieces.moved(:loan, id, group).sell(discount).recovered()
+  pieces.moved(:loan, id, group).recovery(discount)
 }

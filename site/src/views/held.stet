@@ -24,7 +24,7 @@ pub view HeldPiece(piece: Piece) {
 
 // What the bank would recover if the piece were dropped on this company.
 pub view Forecast(piece: Piece, company: CompanyId) {
-  live recovered = pieces.moved(piece, company, desk.group).sell(desk.discount).recovered()
+  live recovered = pieces.moved(piece, company, desk.group).recovery(desk.discount)
   live now = desk.sale.recovered()
 
   <p class="forecast" class.better={@recovered > @now} class.worse={@recovered < @now}>
