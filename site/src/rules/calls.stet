@@ -49,11 +49,17 @@ pub spec fn offer(standing: Standing?, loan: Int) -> Int {
 }
 
 pub fn offers_of(standings: [Standing?], loan: Cents) -> List<Cents> {
+  claim result.size == standings.size
+  claim every i, standing in standings { result[i] == offer(standing, loan) }
+
   standings.map(standing => standing?.pays(loan) else 0)
 }
 
 // The borrower is asked for the whole loan, even if it has nothing, unless that would overpay.
 pub fn Standing.claim_on_borrower(self, loan: Cents, unpaid: Cents) -> Cents {
+  claim result <= loan and dividend(self, result) == min(dividend(self, loan), unpaid)
+  claim (result == loan) == (dividend(self, loan) <= unpaid)
+
   if @pays(loan) <= unpaid { loan } else { @claim_that_pays(unpaid) }
 }
 
@@ -66,6 +72,7 @@ pub data Call { asked: Cents, brings: Cents }
 pub fn call_on(standings: [Standing?], loan: Cents, unpaid: Cents) -> List<Call> {
   claim result.size == standings.size
   claim result.sum(call => call.brings) <= unpaid
+  claim result.map(call => call.brings) == split(unpaid, offers_of(standings, loan))
   claim every i, call in result {
     match standings[i] {
       some(standing) => call.asked <= loan

@@ -3,7 +3,7 @@
 import json { Json }
 import ./flows
 import ./money { Amount, Cents }
-import ./sale { Estate, Sale, asked_by_bank, is_tree, settle }
+import ./sale { Estate, Sale, asked_by_bank, is_deal, settle }
 import ./waterfall { Demand, Rank }
 
 pub type Name = Text where not it.is_blank(), "needs a name"
@@ -166,6 +166,7 @@ fn Group.estates(self, discount: Discount) -> List<Estate> {
 // Whether a sale was made of this group, at some discount.
 pub spec fn is_sale_of(sale: Sale, group: Group) -> Bool {
   sale.loan == group.loan.amount
+    and sale.borrower == group.position_of(group.loan.borrower)
     and sale.estates.size == group.companies.size
     and (every i in 0..group.companies.size { describes(sale.estates[i], group, i) })
     and every i, first in group.companies {

@@ -1,11 +1,13 @@
 // Paying out a whole group, from the bottom upward.
 
 import ./calls { Standing, call_on, dividend, offers_of, standing }
-import ./gap { Gap }
+import ./flows { collectable, passed, pot_if, whole_claims, whole_claims_bring_most, whole_offer }
+import ./gap { Gap, added, repays }
 import ./money { Cents }
-import ./shares { rounded_down_share }
-import ./waterfall { Demand, Payout, Rank, left_for, owed_at, pay_out }
+import ./shares { rounded_down_share, split }
+import ./waterfall { Demand, Payout, Rank, left_for, owed_at, owed_to_first, pay_out }
 
+part collection
 part conservation
 
 // One company, once its assets have been sold.
@@ -51,10 +53,13 @@ spec fn passed_to(owner: Int, estates: [Estate], payouts: [Payout]) -> Int {
 
 // Whether a payout was made to this company's own debts, and to the bank only if it's owed here.
 spec fn is_payout_of(estate: Estate, payout: Payout) -> Bool {
-  payout.demands.size > 0 and payout.demands[1..] == estate.debts and match estate.bank_rank {
-    some(rank) => payout.demands[0].rank == rank
-    none => payout.demands[0].owed == 0
-  }
+  payout.demands.size > 0
+    and payout.demands[1..] == estate.debts
+    and paid_to_bank(payout) == paid_on(asked_by_bank(payout), payout.pot, estate)
+    and match estate.bank_rank {
+      some(rank) => payout.demands[0].rank == rank
+      none => payout.demands[0].owed == 0
+    }
 }
 
 // Who got what. There's a payout for each estate, which keeps the rules within that company.
@@ -79,16 +84,19 @@ pub type Sale {
         or asked_by_bank(@payouts[i]) == @loan
         or @payouts.sum(paid_to_bank) == @loan)
   }
-  claim is_called_in_turn(@estates, @loan, @payouts)
+  claim is_called_in_turn(@estates, @borrower, @loan, @payouts)
 
-// The bank asks nothing of a company, unless it has asked for the whole loan from each that owes it
-// and has an earlier turn.
-spec fn is_called_in_turn(estates: [Estate], loan: Int, payouts: [Payout]) -> Bool {
+// The bank asks nothing of a guarantor, unless it has asked for the whole loan from each company
+// that owes it and has an earlier turn.
+spec fn is_called_in_turn(estates: [Estate], borrower: Int, loan: Int, payouts: [Payout]) -> Bool {
   require payouts.size == estates.size
 
   every i, first in estates {
     every j, later in estates {
-      if first.turn < later.turn and first.bank_rank is not none and asked_by_bank(payouts[j]) > 0 {
+      if j != borrower
+          and first.turn < later.turn
+          and first.bank_rank is not none
+          and asked_by_bank(payouts[j]) > 0 {
         asked_by_bank(payouts[i]) == loan
       }
     }
@@ -102,7 +110,7 @@ pub fn settle(take estates: List<Estate>, borrower: Size, loan: Cents) -> Sale {
   var payouts = List.filled(estates.size, pay_out(0, []))
   last_turn = estates.map(estate => estate.turn).max() else 0
   for turn in 0..last_turn + 1 {
-    invariant is_settled_before(turn, estates, loan, payouts)
+    invariant is_settled_before(turn, estates, borrower, loan, payouts)
 
     if turn == estates[borrower].turn {
       borrower_pays(edit payouts, estates, borrower, loan)
@@ -115,29 +123,66 @@ pub fn settle(take estates: List<Estate>, borrower: Size, loan: Cents) -> Sale {
 }
 
 // The claims on a Sale, for the companies that have had their turn.
-spec fn is_settled_before(turn: Int, estates: [Estate], loan: Int, payouts: [Payout]) -> Bool {
-  payouts.size == estates.size
+spec fn is_settled_before(
+  turn: Int,
+  estates: [Estate],
+  borrower: Size,
+  loan: Cents,
+  payouts: [Payout],
+) -> Bool {
+  is_deal(estates, borrower)
+    and payouts.size == estates.size
     and payouts.sum(paid_to_bank) <= loan
-    and is_called_in_turn(estates, loan, payouts)
+    and is_called_in_turn(estates, borrower, loan, payouts)
     and every i, estate in estates {
       if estate.turn < turn {
-        is_payout_of(estate, payouts[i])
-          and payouts[i].pot == estate.proceeds + passed_to(i, estates, payouts)
+        has_paid(i, estates, payouts)
           and asked_by_bank(payouts[i]) <= loan
           and (estate.bank_rank is none
             or asked_by_bank(payouts[i]) == loan
-            or payouts.sum(paid_to_bank) == loan)
+            or will_be_repaid(turn, estates, borrower, loan, payouts))
       } else {
         asked_by_bank(payouts[i]) == 0 and paid_to_bank(payouts[i]) == 0
       }
     }
 }
 
+// Whether the bank needs nothing more from guarantors.
+spec fn will_be_repaid(
+  turn: Int,
+  estates: [Estate],
+  borrower: Size,
+  loan: Cents,
+  payouts: [Payout],
+) -> Bool {
+  require borrower < estates.size
+
+  payouts.sum(paid_to_bank) == loan
+    or (turn <= estates[borrower].turn
+      and repays(payouts.map(paid_to_bank), estates, borrower, loan))
+}
+
 fn borrower_pays(edit payouts: List<Payout>, estates: [Estate], borrower: Size, loan: Cents) {
+  proved require borrower < estates.size
+    and is_settled_before(estates[borrower].turn, estates, borrower, loan, payouts)
+  claim is_settled_before(estates[borrower].turn + 1, estates, borrower, loan, payouts)
+
+  proof pot_is_foreseen(
+    borrower,
+    payouts.map(paid_to_bank),
+    estates[borrower].turn,
+    estates,
+    payouts,
+  )
   (estate, pot) = (estates[borrower], pots_of(estates, payouts)[borrower])
   held = estate.standing(pot) else panic("the borrower owes the bank")
   payouts[borrower] =
     estate.pay(pot, held.claim_on_borrower(loan, loan - payouts.sum(paid_to_bank)))
+  prove every i, other in estates {
+    if other.turn <= estate.turn {
+      passed_to(i, estates, payouts) == passed_to(i, estates, old payouts)
+    }
+  }
 }
 
 fn take_turn(
@@ -147,8 +192,9 @@ fn take_turn(
   borrower: Size,
   loan: Cents,
 ) {
-  proved require is_tree(estates) and is_settled_before(turn, estates, loan, payouts)
-  claim is_settled_before(turn + 1, estates, loan, payouts)
+  proved require is_settled_before(turn, estates, borrower, loan, payouts)
+    and turn != estates[borrower].turn
+  claim is_settled_before(turn + 1, estates, borrower, loan, payouts)
 
   pots = pots_of(estates, payouts)
   standings: List<Standing?> = List.filled_by(estates.size, i => if estates[i].turn == turn {
@@ -159,13 +205,23 @@ fn take_turn(
 
   // Those that pay before the borrower leave it all that it will be able to pay.
   wanted = if turn < estates[borrower].turn {
-    Gap(estates, borrower, loan, payouts.map(paid_to_bank))
-      .least_to_close(offers_of(standings, loan))
+    Gap(estates, borrower, loan, payouts.map(paid_to_bank), offers_of(standings, loan))
+      .least_to_close()
   } else {
     loan - payouts.sum(paid_to_bank)
   }
 
   calls = call_on(standings, loan, wanted)
+  spec was_repaid = will_be_repaid(turn, estates, borrower, loan, payouts)
+  spec paid = payouts.map(paid_to_bank)
+  spec brought = calls.map(call => call.brings)
+  prove if was_repaid { added(paid, split(0, offers_of(standings, loan))) == paid }
+  prove if was_repaid { wanted == 0 }
+  prove if brought.sum() == wanted {
+    paid.sum() + wanted == loan
+      or (turn < estates[borrower].turn and repays(added(paid, brought), estates, borrower, loan))
+  }
+
   for at, estate in estates {
     invariant payouts.size == estates.size
     invariant payouts.sum(paid_to_bank)
@@ -175,6 +231,7 @@ fn take_turn(
         is_payout_of(estates[i], payouts[i])
           and payouts[i].pot == pots[i]
           and asked_by_bank(payouts[i]) == calls[i].asked
+          and paid_to_bank(payouts[i]) == calls[i].brings
       } else {
         payouts[i] == (old payouts)[i]
       }
@@ -183,6 +240,13 @@ fn take_turn(
     if estate.turn == turn { payouts[at] = estate.pay(pots[at], calls[at].asked) }
   }
 
+  prove payouts.map(paid_to_bank)
+    == added((old payouts).map(paid_to_bank), calls.map(call => call.brings))
+  prove if was_repaid or calls.sum(call => call.brings) == wanted {
+    will_be_repaid(turn + 1, estates, borrower, loan, payouts)
+  }
+
+  prove is_called_in_turn(estates, borrower, loan, payouts)
   prove every i, estate in estates {
     if estate.turn <= turn {
       passed_to(i, estates, payouts) == passed_to(i, estates, old payouts)
@@ -215,16 +279,55 @@ fn pots_of(estates: [Estate], payouts: [Payout]) -> List<Cents> {
 fn Estate.standing(self, pot: Cents) -> Standing? { standing(try @bank_rank, pot, @debts) }
 
 // What a company would pay the bank out of this pot, if it were asked for the whole loan.
-pub fn Estate.offer(self, pot: Cents, loan: Cents) -> Cents { @standing(pot)?.pays(loan) else 0 }
+pub fn Estate.offer(self, pot: Cents, loan: Cents) -> Cents {
+  claim result == paid_on(loan, pot, self)
+
+  @standing(pot)?.pays(loan) else 0
+}
+
+// What a company with this pot pays on a claim by the bank.
+pub spec fn paid_on(asked: Int, pot: Int, estate: Estate) -> Int {
+  match estate.bank_rank {
+    some(rank) => rounded_down_share(
+      left_for(rank, pot, estate.debts),
+      asked,
+      asked + owed_at(estate.debts, rank),
+    )
+    none => 0
+  }
+}
+
+// The bank gets some of any more that a company has, and never more than that.
+pub proof fn pays_more_from_more(asked: Cents, less: Int, more: Int, estate: Estate) {
+  require less <= more
+  claim 0 <= paid_on(asked, more, estate) - paid_on(asked, less, estate) <= more - less
+}
+
+proof fn pays_more_on_more(less: Cents, more: Cents, pot: Int, estate: Estate) {
+  require less <= more
+  claim paid_on(less, pot, estate) <= paid_on(more, pot, estate)
+}
+
+// If the bank goes short, the other creditors have all the rest.
+pub proof fn bank_leaves_only_debts(asked: Cents, pot: Int, estate: Estate) {
+  claim 0 <= paid_on(asked, pot, estate) <= asked
+  claim estate.bank_rank is none
+    or paid_on(asked, pot, estate) == asked
+    or pot - paid_on(asked, pot, estate) <= owed_by(estate)
+
+  if estate.bank_rank is some(rank) {
+    prove every n in 0..=estate.debts.size {
+      owed_to_first(estate.debts[..n], Int(rank)) + owed_at(estate.debts[..n], rank)
+        <= estate.debts[..n].sum(debt => debt.owed)
+    }
+  }
+}
+
+pub spec fn owed_by(estate: Estate) -> Int { estate.debts.sum(debt => debt.owed) }
 
 fn Estate.pay(self, pot: Cents, asked: Cents) -> Payout {
   proved require @bank_rank is not none or asked == 0
   claim is_payout_of(self, result) and result.pot == pot and asked_by_bank(result) == asked
-  claim paid_to_bank(result) == match @bank_rank {
-    some(rank) =>
-      rounded_down_share(left_for(rank, pot, @debts), asked, asked + owed_at(@debts, rank))
-    none => 0
-  }
 
   bank: List<Demand> = [Demand { rank: @bank_rank else :unsecured, owed: asked }]
   pay_out(pot, bank + @debts)
@@ -233,12 +336,16 @@ fn Estate.pay(self, pot: Cents, asked: Cents) -> Payout {
 pub fn Sale.recovered(self) -> Cents {
   claim result <= @loan and result <= @estates.sum(estate => estate.proceeds)
 
+  // It's what the bank would get by claiming the whole loan from all who owe it, up to the loan.
+  claim result == min(collectable(@estates, @loan), @loan)
+
   // A company that owes the bank passes nothing up unless the whole loan is repaid.
   claim every i, estate in @estates {
     if estate.bank_rank is not none and @payouts[i].surplus > 0 { result == @loan }
   }
 
   proof nothing_is_lost(self)
+  proof all_is_collected(self)
   proof sum_le(@payouts, paid_to_bank, payout => payout.paid.sum())
   @payouts.sum(paid_to_bank)
 }

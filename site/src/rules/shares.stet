@@ -38,8 +38,29 @@ pub fn split(pot: Cents, owed: [Cents]) -> List<Cents> {
 }
 
 // Each exact share, rounded up. Unlike those from `split`, none ever falls as the pot grows.
+pub spec fn ceilings(pot: Int, owed: [Cents]) -> [Int] {
+  total = owed.sum()
+  owed.map(amount => if pot >= total or total == 0 {
+    amount
+  } else {
+    (pot * amount + total - 1) / total
+  })
+}
+
 pub fn rounded_up(pot: Cents, owed: [Cents]) -> List<Cents> {
+  claim result == ceilings(pot, owed)
+
   total = owed.sum()
   if pot >= total { return owed }
   owed.map(amount => Cents((i128(pot) * amount + total - 1) / total))
+}
+
+// No share of a pot is above the ceilings of one that's at least as large.
+pub proof fn ceilings_are_above(larger: Int, pot: Cents, shares: [Cents], owed: [Cents]) {
+  require pot <= larger and shares.size == owed.size
+  require every i, share in shares {
+    share <= owed[i] and is_fair_share(share, pot, owed[i], owed.sum())
+  }
+
+  claim every i, share in shares { share <= ceilings(larger, owed)[i] }
 }
