@@ -86,10 +86,19 @@ pub fn Gap.least_to_close(self) -> Cents {
   // A cent less would leave the loan short.
   claim result == 0 or not @closes_with(split(result - 1, @offers))
 
+  // So would any smaller amount, unless the count gave up before it got that far.
+  claim every less in 0..result {
+    not @closes_at(less, :as_paid)
+      or any lower in 0..less - max_single_cents { @closes_at(lower, :up) }
+  }
+
   unpaid = @loan - @paid.sum()
   if @is_closed_by(0, :as_paid) { return 0 }
   if not @is_closed_by(unpaid, :as_paid) {
-    proof more_never_hurts(self, @offers, split(unpaid - 1, @offers))
+    prove every less in 0..unpaid { not @closes_at(less, :as_paid) } by {
+      more_never_hurts(self, @offers, split(less, @offers))
+    }
+
     return unpaid
   }
 
@@ -97,11 +106,14 @@ pub fn Gap.least_to_close(self) -> Cents {
   // alone could then miss the least. Shares that are all rounded up only grow, so it's safe on
   // those, and they show where to start counting.
   start = @boundary(0, unpaid, :up)
-  proof ceilings_are_above(start - 1, start - 1, split(start - 1, @offers), @offers)
-  proof more_never_hurts(self, ceilings(start - 1, @offers), split(start - 1, @offers))
+  prove every less in 0..start { not @closes_at(less, :as_paid) } by {
+    ceilings_are_above(start - 1, less, split(less, @offers), @offers)
+    more_never_hurts(self, ceilings(start - 1, @offers), split(less, @offers))
+  }
+
   end = min(start + max_single_cents, unpaid)
   for amount in start..end + 1 {
-    invariant not @closes_with(split(amount - 1, @offers))
+    invariant every less in 0..amount { not @closes_at(less, :as_paid) }
 
     if @is_closed_by(amount, :as_paid) { return amount }
   }

@@ -1,14 +1,17 @@
 // Paying out a whole group, from the bottom upward.
 
 import ./calls { Standing, call_on, dividend, offers_of, standing }
-import ./flows { collectable, passed, pot_if, whole_claims, whole_claims_bring_most, whole_offer }
+import ./flows {
+  collectable, passed, pot_if, pots_fall, whole_claims, whole_claims_bring_most, whole_offer,
+}
 import ./gap { Gap, added, repays }
 import ./money { Cents }
-import ./shares { rounded_down_share, split }
+import ./shares { is_fair_share, rounded_down_share, split }
 import ./waterfall { Demand, Payout, Rank, left_for, owed_at, owed_to_first, pay_out }
 
 part collection
 part conservation
+part harm
 
 // One company, once its assets have been sold.
 pub data Estate {
@@ -85,6 +88,24 @@ pub type Sale {
         or @payouts.sum(paid_to_bank) == @loan)
   }
   claim is_called_in_turn(@estates, @borrower, @loan, @payouts)
+  claim answers_in_full(@estates[@borrower], @loan, @payouts[@borrower])
+  // No guarantor is asked for anything if the borrower could repay the loan by itself.
+  claim if needs_no_help(@estates, @borrower, @loan) { spares_guarantors(@borrower, @payouts) }
+
+// The borrower is asked for the whole loan, unless that would bring in too much.
+spec fn answers_in_full(estate: Estate, loan: Int, payout: Payout) -> Bool {
+  asked_by_bank(payout) == loan or paid_on(loan, payout.pot, estate) > paid_to_bank(payout)
+}
+
+spec fn needs_no_help(estates: [Estate], borrower: Size, loan: Cents) -> Bool {
+  require borrower < estates.size
+
+  repays(estates.map(_ => 0), estates, borrower, loan)
+}
+
+spec fn spares_guarantors(borrower: Int, payouts: [Payout]) -> Bool {
+  every i, payout in payouts { i == borrower or asked_by_bank(payout) == 0 }
+}
 
 // The bank asks nothing of a guarantor, unless it has asked for the whole loan from each company
 // that owes it and has an earlier turn.
@@ -108,6 +129,7 @@ pub fn settle(take estates: List<Estate>, borrower: Size, loan: Cents) -> Sale {
   claim result.estates == estates and result.borrower == borrower and result.loan == loan
 
   var payouts = List.filled(estates.size, pay_out(0, []))
+  prove payouts.map(paid_to_bank) == estates.map(_ => 0)
   last_turn = estates.map(estate => estate.turn).max() else 0
   for turn in 0..last_turn + 1 {
     invariant is_settled_before(turn, estates, borrower, loan, payouts)
@@ -134,6 +156,12 @@ spec fn is_settled_before(
     and payouts.size == estates.size
     and payouts.sum(paid_to_bank) <= loan
     and is_called_in_turn(estates, borrower, loan, payouts)
+    and (turn <= estates[borrower].turn
+      or answers_in_full(estates[borrower], loan, payouts[borrower]))
+    and (if needs_no_help(estates, borrower, loan) {
+      spares_guarantors(borrower, payouts)
+        and will_be_repaid(turn, estates, borrower, loan, payouts)
+    })
     and every i, estate in estates {
       if estate.turn < turn {
         has_paid(i, estates, payouts)
