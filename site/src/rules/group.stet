@@ -105,7 +105,7 @@ pub fn Asset.price(self, discount: Discount) -> Cents {
 
 // Sells every asset, and pays the creditors.
 pub fn Group.sell(self, discount: Discount) -> Sale {
-  claim is_sale_of(result, self)
+  claim is_sale_of(result, self) and result.estates == @estates(discount)
   claim every i, company in @companies {
     result.estates[i].proceeds == company.assets.sum(asset => asset.price(discount))
   }
@@ -132,7 +132,7 @@ pub fn Group.sell(self, discount: Discount) -> Sale {
 
 // What the bank gets in that sale. The page asks this of many groups at each step of the slider.
 pub fn Group.recovery(self, discount: Discount) -> Cents {
-  claim result == @sell(discount).recovered()
+  claim if @sell(discount) returns sale { result == sale.recovered() }
 
   flows.recovery(@estates(discount), @loan.amount)
 }
@@ -166,8 +166,8 @@ fn Group.estates(self, discount: Discount) -> List<Estate> {
 // Whether a sale was made of this group, at some discount.
 pub spec fn is_sale_of(sale: Sale, group: Group) -> Bool {
   sale.loan == group.loan.amount
-    and sale.borrower == group.position_of(group.loan.borrower)
     and sale.estates.size == group.companies.size
+    and group.companies[sale.borrower].id == group.loan.borrower
     and (every i in 0..group.companies.size { describes(sale.estates[i], group, i) })
     and every i, first in group.companies {
       every j, later in group.companies {
