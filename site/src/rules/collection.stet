@@ -14,16 +14,6 @@ spec fn has_paid(at: Int, estates: [Estate], payouts: [Payout]) -> Bool {
 proof fn surplus_is_the_rest(taken: Int, estate: Estate, payout: Payout) {
   require is_payout_of(estate, payout) and paid_to_bank(payout) <= taken <= asked_by_bank(payout)
   claim payout.surplus == max(payout.pot - owed_by(estate) - taken, 0)
-
-  prove every n in 0..=estate.debts.size {
-    payout.paid[..n + 1].sum() <= paid_to_bank(payout) + estate.debts[..n].sum(debt => debt.owed)
-  }
-
-  prove every n in 0..=estate.debts.size {
-    payout.surplus == 0
-      or payout.paid[..n + 1].sum()
-        == paid_to_bank(payout) + estate.debts[..n].sum(debt => debt.owed)
-  }
 }
 
 // Whether the companies before this turn have paid, and `to_bank` is what the bank took from them.
@@ -46,7 +36,6 @@ proof fn pot_is_foreseen(at: Int, to_bank: [Int], turn: Int, estates: [Estate], 
   claim estates[at].proceeds + passed_to(at, estates, payouts) == pot_if(at, to_bank, estates)
 
   rest_is_foreseen(at, at + 1, to_bank, turn, estates, payouts)
-  prove every n in 0..=at + 1 { passed_before(n, at, estates, payouts) == 0 }
 }
 
 spec fn passed_before(end: Int, owner: Int, estates: [Estate], payouts: [Payout]) -> Int {
@@ -91,6 +80,25 @@ proof fn pots_are_foreseen(to_bank: [Int], sale: Sale) {
   }
 }
 
+// When a company has more, the bank gets no less, and gains no more than the difference.
+pub proof fn pays_more_from_more(asked: Cents, less: Int, more: Int, estate: Estate) {
+  require less <= more
+  claim 0 <= paid_on(asked, more, estate) - paid_on(asked, less, estate) <= more - less
+}
+
+proof fn pays_more_on_more(less: Cents, more: Cents, pot: Int, estate: Estate) {
+  require less <= more
+  claim paid_on(less, pot, estate) <= paid_on(more, pot, estate)
+}
+
+// If the bank goes short, the other creditors have all the rest.
+pub proof fn bank_leaves_only_debts(asked: Cents, pot: Int, estate: Estate) {
+  claim 0 <= paid_on(asked, pot, estate) <= asked
+  claim estate.bank_rank is none
+    or paid_on(asked, pot, estate) == asked
+    or pot - paid_on(asked, pot, estate) <= owed_by(estate)
+}
+
 // Cutting claims back costs the bank nothing, and gains it nothing.
 proof fn all_is_collected(sale: Sale) {
   claim sale.payouts.sum(paid_to_bank) == min(collectable(sale.estates, sale.loan), sale.loan)
@@ -100,9 +108,6 @@ proof fn all_is_collected(sale: Sale) {
   if paid.sum() < loan {
     pots_are_foreseen(whole_claims(estates, loan), sale)
     prove every i in 0..estates.size { paid[i] == whole_offer(i, estates, loan) }
-    prove every n in 0..=estates.size {
-      paid[..n].sum() == range_list(0, n).sum(at => whole_offer(at, estates, loan))
-    }
   } else {
     pots_are_foreseen(paid, sale)
     prove every i, payout in sale.payouts { paid[i] <= paid_on(loan, payout.pot, estates[i]) } by {

@@ -32,7 +32,6 @@ pub fn pots_if(to_bank: [Cents], estates: [Estate]) -> List<Cents> {
 
   var pots: List<Cents> = estates.map(estate => estate.proceeds)
   for at, estate in reverse estates {
-    invariant pots.size == estates.size
     invariant every i in 0..estates.size {
       pots[i] == estates[i].proceeds + passed(i, max(at, i + 1), to_bank, estates)
     }

@@ -131,6 +131,8 @@ fn Gap.boundary(self, too_little: Cents, enough: Cents, rounding: Rounding) -> C
   var low = too_little, high = enough
   while high - low > 1 {
     invariant too_little <= low < high <= enough
+
+    // Each end that has moved was tried.
     invariant high == enough or @closes_at(high, rounding)
     invariant low == too_little or not @closes_at(low, rounding)
 

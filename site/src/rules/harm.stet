@@ -66,37 +66,8 @@ proof fn creditors_get_less(payout: Payout, plain: Payout) {
 
   prove every at in 1..payout.paid.size { payout.paid[at] <= plain.paid[at] + 1 } by {
     demand = payout.demands[at]
-    prove plain.demands[at] == demand
     prove demand.owed <= owed_at(plain.demands, demand.rank) <= owed_at(payout.demands, demand.rank)
     prove left_for(demand.rank, payout.pot, payout.demands)
       <= left_for(demand.rank, plain.pot, plain.demands)
-    share_is_smaller(
-      demand.owed,
-      payout.paid[at],
-      left_for(demand.rank, payout.pot, payout.demands),
-      owed_at(payout.demands, demand.rank),
-      plain.paid[at],
-      left_for(demand.rank, plain.pot, plain.demands),
-      owed_at(plain.demands, demand.rank),
-    )
-  }
-}
-
-proof fn share_is_smaller(
-  owed: Int,
-  paid: Int,
-  pot: Int,
-  total: Int,
-  plain_paid: Int,
-  plain_pot: Int,
-  plain_total: Int,
-) {
-  require 0 <= pot <= plain_pot and 0 <= owed <= plain_total <= total and paid <= owed
-  require is_fair_share(paid, pot, owed, total)
-    and is_fair_share(plain_paid, plain_pot, owed, plain_total)
-  claim paid <= plain_paid + 1
-
-  if plain_pot < plain_total {
-    prove (paid - 1) * plain_total < plain_pot * owed or paid <= 1
   }
 }

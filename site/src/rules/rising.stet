@@ -72,6 +72,8 @@ proof fn loss_was_spent(from: Int, extra: [Int], more: [Int], less: [Int], estat
 
   if from < estates.size {
     loss_was_spent(from + 1, extra, more, less, estates)
+
+    // The same step is taken on both sides.
     one_more_crosses(from, more, estates)
     one_more_crosses(from, less, estates)
   }
@@ -83,24 +85,16 @@ pub proof fn pot_falls_no_faster(at: Int, more: [Int], less: [Int], estates: [Es
   claim 0 <= pot_if(at, less, estates) - pot_if(at, more, estates) <= more.sum() - less.sum()
 
   extra = range_list(0, estates.size).map(i => more[i] - less[i])
-  pots_fall(more, less, estates)
   loss_was_spent(at + 1, extra, more, less, estates)
-  prove every n in 0..=estates.size { extra[..n].sum() == more[..n].sum() - less[..n].sum() }
   prove every owner in 0..at {
     passed(owner, at + 1, more, estates) <= passed(owner, at + 1, less, estates)
   } by {
     less_rises(owner, at + 1, more, less, estates)
   }
 
-  sum_le(
-    range_list(0, at),
-    owner => passed(owner, at + 1, more, estates),
-    owner => passed(owner, at + 1, less, estates),
-  )
   prove pot_if(at, less, estates) - pot_if(at, more, estates) <= extra[at + 1..].sum()
   prove extra[..at + 1].sum() >= 0
   prove extra[at + 1..].sum() <= extra.sum()
-  prove extra.sum() == more.sum() - less.sum()
 }
 
 // However the bank spreads its claims, they bring no more than whole ones would.
@@ -111,9 +105,6 @@ pub proof fn whole_claims_bring_most(paid: [Int], estates: [Estate], loan: Cents
 
   whole = whole_claims(estates, loan)
   extra = range_list(0, estates.size).map(i => whole_offer(i, estates, loan) - paid[i])
-  prove every i, estate in estates { paid[i] <= whole[i] } by {
-    bank_leaves_only_debts(loan, pot_if(i, paid, estates), estate)
-  }
 
   pots_fall(whole, paid, estates)
   prove every i, estate in estates {
@@ -126,7 +117,4 @@ pub proof fn whole_claims_bring_most(paid: [Int], estates: [Estate], loan: Cents
 
   loss_was_spent(1, extra, whole, paid, estates)
   prove extra.sum() >= 0
-  prove every n in 0..=estates.size {
-    extra[..n].sum() == range_list(0, n).sum(at => whole_offer(at, estates, loan)) - paid[..n].sum()
-  }
 }

@@ -6,8 +6,8 @@ import ./flows {
 }
 import ./gap { Gap, added, repays }
 import ./money { Cents }
-import ./shares { is_fair_share, rounded_down_share, split }
-import ./waterfall { Demand, Payout, Rank, left_for, owed_at, owed_to_first, pay_out }
+import ./shares { rounded_down_share, split }
+import ./waterfall { Demand, Payout, Rank, left_for, owed_at, pay_out }
 
 part collection
 part conservation
@@ -231,7 +231,7 @@ fn take_turn(
     none
   })
 
-  // Those that pay before the borrower leave it all that it will be able to pay.
+  // Guarantors that pay before the borrower are only asked for what it won't be able to pay.
   wanted = if turn < estates[borrower].turn {
     Gap(estates, borrower, loan, payouts.map(paid_to_bank), offers_of(standings, loan))
       .least_to_close()
@@ -240,6 +240,8 @@ fn take_turn(
   }
 
   calls = call_on(standings, loan, wanted)
+
+  // Once the loan is sure to be repaid nobody else is called, and a claim is only cut back then.
   spec was_repaid = will_be_repaid(turn, estates, borrower, loan, payouts)
   spec paid = payouts.map(paid_to_bank)
   spec brought = calls.map(call => call.brings)
@@ -322,32 +324,6 @@ pub spec fn paid_on(asked: Int, pot: Int, estate: Estate) -> Int {
       asked + owed_at(estate.debts, rank),
     )
     none => 0
-  }
-}
-
-// The bank gets some of any more that a company has, and never more than that.
-pub proof fn pays_more_from_more(asked: Cents, less: Int, more: Int, estate: Estate) {
-  require less <= more
-  claim 0 <= paid_on(asked, more, estate) - paid_on(asked, less, estate) <= more - less
-}
-
-proof fn pays_more_on_more(less: Cents, more: Cents, pot: Int, estate: Estate) {
-  require less <= more
-  claim paid_on(less, pot, estate) <= paid_on(more, pot, estate)
-}
-
-// If the bank goes short, the other creditors have all the rest.
-pub proof fn bank_leaves_only_debts(asked: Cents, pot: Int, estate: Estate) {
-  claim 0 <= paid_on(asked, pot, estate) <= asked
-  claim estate.bank_rank is none
-    or paid_on(asked, pot, estate) == asked
-    or pot - paid_on(asked, pot, estate) <= owed_by(estate)
-
-  if estate.bank_rank is some(rank) {
-    prove every n in 0..=estate.debts.size {
-      owed_to_first(estate.debts[..n], Int(rank)) + owed_at(estate.debts[..n], rank)
-        <= estate.debts[..n].sum(debt => debt.owed)
-    }
   }
 }
 
