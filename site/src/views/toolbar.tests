@@ -68,3 +68,34 @@ test "a group that an example replaced can be had back after a reload" {
   tab.click("Open Marlow Holdings: 5 companies, $60m lent to Dairy")
   expect tab.is_visible("$23.7m of $60m")
 }
+
+fn open_text(tab: BrowserTab, text: Str) {
+  tab.add_file("edited.json", "application/json", text.bytes)
+  tab.type(css("input[type=file]"), "edited.json")
+}
+
+fn refusal_of(key: Str) -> Text {
+  "That file has a key that this page doesn't know, \"{key}\", so nothing has changed."
+}
+
+const dairy_debts = `"debts":[{"name":"Farmers","amount":3600000000,"rank":"unsecured"},`
+  + `{"name":"Packagers","amount":1800000000,"rank":"unsecured"}]`
+
+test "a file with a misspelled key is refused, and the key is named" {
+  tab = open_tab("/")
+  tab.click("Download this group")
+  (key, edited) = each(
+    ("debt", dairy_debts.replace("debts", "debt")),
+    ("guarantees", dairy_debts + `,"guarantees":"unsecured"`),
+  )
+  open_text(tab, tab.downloads()[0].text().replace(dairy_debts, edited))
+  expect tab.is_visible("$36m of $60m") and tab.is_disabled("Undo")
+  expect tab.is_visible(refusal_of(key))
+}
+
+test "a file that leaves out a company's debts opens" {
+  tab = open_tab("/")
+  tab.click("Download this group")
+  open_text(tab, tab.downloads()[0].text().replace("," + dairy_debts, each("", `,"debts":null`)))
+  expect tab.is_visible("$60m of $60m") and tab.is_visible("No debts")
+}
