@@ -21,6 +21,8 @@ It's written in Stet, whose pages are experimental. It has only been tried in Ch
 - **Start from** one of four examples or a blank group. Your group is kept in the browser, and can
   be downloaded and opened again. When another replaces it, it's set aside in the same menu, until
   you open or discard it.
+- **A file opens whole or not at all.** One with a key that the page doesn't know is refused, and
+  the message names that key. A company may leave out its assets, debts and guarantee.
 - **Ctrl+Z** undoes the last 200 changes, until the page is reloaded or another tab changes the group.
 
 ## How a sale works

@@ -9,6 +9,7 @@ import widgets/toasts
 import ../desk
 import ../rules/examples { Example }
 import ../rules/group { Group }
+import ../rules/group_file { Refusal }
 import ../shelf
 import ./help { Help }
 import ./set_aside { SetAside }
@@ -97,10 +98,18 @@ action open_file(file: File) {
   queue if running
 
   text = await Files.read_text(file) else ""
-  if json.try_decode<Group>(text) is some(opened) {
-    replace_group(opened)
-  } else {
-    toasts.show("That file isn't a group from this page, so nothing has changed.", kind: :error)
+  opened = group_file.read(text) catch refusal {
+    toasts.show("That file {fault_of(refusal)}, so nothing has changed.", kind: :error)
+    return
+  }
+
+  replace_group(opened)
+}
+
+fn fault_of(refusal: Refusal) -> Text {
+  match refusal {
+    :unknown_key(key) => "has a key that this page doesn't know, \"{key}\""
+    :not_a_group => "isn't a group from this page"
   }
 }
 
