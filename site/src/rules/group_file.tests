@@ -44,3 +44,17 @@ test "a file that's cut short, repeats a key or has the wrong shape is refused" 
   )
   expect read(broken) fails Refusal.not_a_group
 }
+
+// A file's text, cut just after the opening quote of one of its keys.
+fn cut_at_key(file: Str, number: Int) -> (Text, Text) {
+  starts =
+    List.filled_by(file.size, at => at).filter(at => at >= 2 and file[at - 2..at] is `{"` | `,"`)
+  start = starts[number % starts.size]
+  (file[..start], file[start..])
+}
+
+test "an unknown key is named, wherever it is" (plan: Plan, number: u16) {
+  (before, after) = cut_at_key(json.encode(group_from(plan)), number)
+  expect read(before + `old":1,"` + after) fails Refusal.unknown_key("old")
+  expect read(before + "old " + after) fails Refusal.unknown_key("old {after.cut('"').0}")
+}

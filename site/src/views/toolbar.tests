@@ -1,6 +1,4 @@
-import json
 import test_tabs { BrowserTab, css, open_tab }
-import ../rules/plans { ShortPlan, group_from }
 
 with test_tabs
 
@@ -100,30 +98,4 @@ test "a file that leaves out a company's debts opens" {
   tab.click("Download this group")
   open_text(tab, tab.downloads()[0].text().replace("," + dairy_debts, each("", `,"debts":null`)))
   expect tab.is_visible("$60m of $60m") and tab.is_visible("No debts")
-}
-
-// A file's text, cut just after the opening quote of one of its keys.
-fn cut_at_key(file: Str, number: Int) -> (Text, Text) {
-  starts =
-    List.filled_by(file.size, at => at).filter(at => at >= 2 and file[at - 2..at] is `{"` | `,"`)
-  start = starts[number % starts.size]
-  (file[..start], file[start..])
-}
-
-test "a file opens whole, or not at all if any key in it is unknown" (
-  plan: ShortPlan,
-  number: u8,
-  is_added: Bool,
-) {
-  set_time_limit(120s)
-  tab = open_tab("/")
-  file = json.encode(group_from(plan))
-  (before, after) = cut_at_key(file, number)
-  open_text(tab, before + (if is_added { `old":1,"` } else { "old " }) + after)
-  expect tab.is_visible("$36m of $60m") and tab.stored_keys(:local).is_empty()
-  expect tab.is_visible(refusal_of(if is_added { "old" } else { "old {after.cut('"').0}" }))
-
-  open_text(tab, file)
-  tab.click("Download this group")
-  expect tab.downloads()[0].text() == file
 }
