@@ -118,3 +118,18 @@ test "every payment is in reach, whatever the size of a page and however the lis
     expect payees_in_reach(tab) == first + suppliers + ["Founder's loan", "Shareholders"]
   }
 }
+
+fn expect_amounts_in_view(tab: BrowserTab) {
+  panel = tab.bounding_box(css(".payments"))
+  for cell in tab.bounding_boxes(css(".payments tbody td:nth-child(n + 5)")) {
+    expect panel.x <= cell.x and cell.x + cell.width <= panel.x + panel.width
+  }
+}
+
+test "a long name without spaces leaves the amounts in view" {
+  tab = open_tab("/")
+  tab.resize(1280, 800)
+  tab.store(:local, "group", json.encode(with_suppliers(0)).replace("Flour mills", "W".repeat(80)))
+  expect column(tab, 2)[1] == "W".repeat(80)
+  expect_amounts_in_view(tab)
+}
