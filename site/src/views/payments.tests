@@ -133,3 +133,23 @@ test "a long name without spaces leaves the amounts in view" {
   expect column(tab, 2)[1] == "W".repeat(80)
   expect_amounts_in_view(tab)
 }
+
+test "no name, however long, pushes a figure out of view on any screen" {
+  set_time_limit(120s)
+  var group = examples.holding_company()
+  for edit company in group.companies {
+    (company.name, company.guarantee) = ("W".repeat(80), :unsecured)
+    for edit asset in company.assets { asset.name = company.name }
+    for edit debt in company.debts { debt.name = company.name }
+  }
+
+  tab = open_tab("/")
+  tab.store(:local, "group", json.encode(group))
+  for width in [340, 700, 1000, 1100, 1280, 1920] {
+    tab.resize(width, 800)
+    expect_amounts_in_view(tab)
+    for part in ["html", ".recovery", ".borrowers", "#company-0", "#company-2"] {
+      expect not tab.overflows_horizontally(css(part))
+    }
+  }
+}
