@@ -78,4 +78,5 @@ figcaption > span {
   display: inline-flex;
   align-items: center;
   gap: 0.35rem;
+  overflow-wrap: anywhere;
 }

@@ -58,3 +58,9 @@ dd {
 .payments :global(tr:has(.to-bank)) {
   --row-background: color-mix(in oklab, var(--bank-wash) 55%, var(--card));
 }
+
+/* The names give way to the amounts, even if they have no spaces to break at. */
+.payments :global(td.wrap) {
+  min-width: 6.5rem;
+  overflow-wrap: anywhere;
+}

@@ -143,9 +143,11 @@ test "no name, however long, pushes a figure out of view on any screen" {
     for edit debt in company.debts { debt.name = company.name }
   }
 
+  group.companies[4].assets[0].value = money.max_amount
+  group.companies[4].debts[0].amount = money.max_amount
   tab = open_tab("/")
   tab.store(:local, "group", json.encode(group))
-  for width in [340, 700, 1000, 1100, 1280, 1920] {
+  for width in [340, 700, 1000, 1220, 1280, 1920] {
     tab.resize(width, 800)
     expect_amounts_in_view(tab)
     for part in ["html", ".recovery", ".borrowers", "#company-0", "#company-2"] {
