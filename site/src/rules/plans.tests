@@ -1,6 +1,8 @@
 // Generated groups, which the rules' tests and the page's share.
 
+import ./examples
 import ./group { Asset, Company, CompanyId, Debt, Group, Loan }
+import ./outline
 import ./waterfall { Rank }
 
 // The amounts are small, so that ties and odd cents are common.
@@ -80,4 +82,12 @@ pub fn group_from_web(web: Web) -> Group {
 
 fn unsecured(amount: Small?) -> List<(Small, Rank)> {
   if amount is some(owed) { [(owed, :unsecured)] } else { [] }
+}
+
+// "Behind everyone" with four more companies, which make it six branches wide, and one long name.
+pub fn six_branches() -> Group {
+  var group = examples.holding_company()
+  group.companies[2].debts[1].name = "W".repeat(80)
+  for name in ["Snacks", "Frozen", "Confectionery"] { group = outline.with_subsidiary(name, none, 1, group) }
+  outline.with_subsidiary("Cheese", none, 3, group)
 }
