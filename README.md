@@ -18,6 +18,7 @@ It's written in Stet, whose pages are experimental. It has only been tried in Ch
 - **Switch on a guarantee.** Each switch says what it adds at the chosen discount. It starts at the
   loan's rank, and keeps that when the loan's changes. Click it to change it.
 - **Add, rename, move or remove companies** from the buttons on their cards. Two may share a name.
+  In a group of up to twelve, no two share a color.
 - **Start from** one of four examples or a blank group. Your group is kept in the browser, and can
   be downloaded and opened again. When another replaces it, it's set aside in the same menu, until
   you open or discard it.

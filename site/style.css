@@ -33,6 +33,10 @@ body {
 .tint-5 { --tint: #45a5b8 }
 .tint-6 { --tint: #8f8f55 }
 .tint-7 { --tint: #7d8794 }
+.tint-8 { --tint: light-dark(#a3cc29, #b5e034) }
+.tint-9 { --tint: light-dark(#3d35c9, #5c4dff) }
+.tint-10 { --tint: light-dark(#7a4423, #e6c3a1) }
+.tint-11 { --tint: light-dark(#d62bd6, #e83be8) }
 
 .swatch {
   flex: none;

@@ -9,6 +9,7 @@ import ./rules/curve { Curve, curve_of }
 import ./rules/examples
 import ./rules/group { Discount, Group }
 import ./rules/report { Outcome }
+import ./rules/tints { tints_of }
 import ./shelf
 
 live saved_group =
@@ -34,6 +35,7 @@ live version = Version { origin: @origin, group: @group }
 pub live outcome = Outcome(@group, @discount)
 pub live sale = @outcome.sale
 pub live curve = curve_of(@group)
+pub live tints = tints_of(@group)
 pub live can_undo = @history.can_undo()
 pub live can_redo = @history.can_redo()
 pub live is_unreadable = @saved_group.is_unreadable

@@ -19,7 +19,7 @@ pub data Sketch {
 
 pub data Plan { top: Sketch, rest: List<Sketch>, loan: Small, rank: Rank, borrower: u8 }
 
-// A plan that's quick to draw on a page, where each of its companies has its own color.
+// A plan that's quick to draw on a page.
 pub type ShortPlan = Plan where it.rest.size <= 6 and is_short(it.top) and it.rest.all(is_short)
 
 fn is_short(sketch: Sketch) -> Bool { sketch.assets.size <= 4 and sketch.debts.size <= 4 }
@@ -88,6 +88,9 @@ fn unsecured(amount: Small?) -> List<(Small, Rank)> {
 pub fn six_branches() -> Group {
   var group = examples.holding_company()
   group.companies[2].debts[1].name = "W".repeat(80)
-  for name in ["Snacks", "Frozen", "Confectionery"] { group = outline.with_subsidiary(name, none, 1, group) }
+  for name in ["Snacks", "Frozen", "Confectionery"] {
+    group = outline.with_subsidiary(name, none, 1, group)
+  }
+
   outline.with_subsidiary("Cheese", none, 3, group)
 }

@@ -12,7 +12,9 @@ import ./chips { AssetChip, PaymentChip }
 import ./guarantee { Guarantee }
 
 // The class that gives a company its color, here and in the charts.
-pub fn tint(id: CompanyId) -> HtmlName { "tint-{id % 8}" }
+pub fn tint(id: CompanyId) -> HtmlName {
+  "tint-{desk.tints.get(id) else panic("there's no such company")}"
+}
 
 pub view Card(company: Company, position: Size) {
   <article

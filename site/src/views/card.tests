@@ -7,15 +7,17 @@ with test_tabs
 
 const style_sheet: [u8] = embed "../../style.css"
 
-// The color that the style sheet gives to each element that matches.
-fn colors(tab: BrowserTab, selector: Str) -> List<Text> {
-  var found = List<Text>()
-  for line in style_sheet.utf8_lossy().lines() {
-    (tint, some(color)) = line.cut_text(" \{ --tint: ") else continue
-    found.grow_by(tab.count(css(selector + tint)), color)
-  }
+// The color that the style sheet gives to an element.
+fn color_of(tab: BrowserTab, selector: Str) -> Text {
+  classes = tab.attribute(css(selector), "class") else ""
+  tint = classes.split(' ').list().first_where(name => name.starts_with("tint-"))
+    else panic("it has no tint")
+  rule = style_sheet.utf8_lossy().cut_text(".{tint} \{").1 else panic("{tint} has no color")
+  rule.cut('}').0
+}
 
-  found
+fn card_colors(tab: BrowserTab, companies: [Company]) -> List<Text> {
+  companies.map(company => color_of(tab, "#company-{company.id}"))
 }
 
 fn open_group(group: Group) -> BrowserTab {
@@ -25,7 +27,8 @@ fn open_group(group: Group) -> BrowserTab {
 }
 
 test "nine companies have nine colors" {
-  expect Set.of(colors(open_group(plans.six_branches()), ".company")).size == 9
+  group = plans.six_branches()
+  expect Set.of(card_colors(open_group(group), group.companies)).size == 9
 }
 
 // Companies that have come and gone leave gaps between the ids, and a file can have any.
@@ -54,14 +57,11 @@ test "no two of up to twelve companies share a color, and each has the same one 
     loan: Loan { amount: 2000, rank: :secured, borrower: companies[0].id },
   })
 
-  for part in [".company", ".layer", ".payer", ".borrowers button"] {
-    expect Set.of(colors(tab, part)).size == ids.size
-  }
-
-  for at, company in companies {
-    color = colors(tab, "#company-{company.id}")
+  colors = card_colors(tab, companies)
+  expect Set.of(colors).size == ids.size
+  for at, color in colors {
     for part in [".layer", ".payer", ".borrowers button"] {
-      expect colors(tab, "{part}:nth-of-type({at + 1})") == color
+      expect color_of(tab, "{part}:nth-of-type({at + 1})") == color
     }
   }
 }

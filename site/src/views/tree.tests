@@ -57,7 +57,7 @@ fn expect_payers(tab: BrowserTab, group: Group, discount: Discount) {
   for position, books in model.books_of(group, discount) {
     if books.to_bank > 0 {
       // Its band and its line in the legend have the color of its card.
-      tint = "tint-{group.companies[position].id % 8}"
+      tint = "tint-{group.companies[position].id}"
       expect tab.count(css("#company-{group.companies[position].id}.{tint}")) == 1
       expect tab.count(css(".layer.{tint}")) == 1
         and tab.has_text(css(".payer.{tint}"), group.companies[position].name)
