@@ -2,7 +2,7 @@
 
 import json
 import test_tabs { BrowserTab, css, open_tab, role }
-import ../rules/group { Group }
+import ../rules/group { Asset, Company, CompanyId, Debt, Group, Loan }
 import ../rules/plans
 
 with test_tabs
@@ -33,4 +33,35 @@ test "one click shows all of a tree with six branches, and the loan can be dragg
   expect tab.count(css(".company")) == 9 and cut_sides(tab) == (false, false)
   tab.drag(css(".chip.bank"), css("#company-4"))
   expect tab.is_visible("$16m of $60m") and tab.count(css("#company-4 .bank")) == 1
+}
+
+// A group with companies at these depths. Their names and amounts are on the long side.
+fn outlined(depths: [Size]) -> Group {
+  companies = List.filled_by(depths.size, at => Company {
+    id: CompanyId(at),
+    name: "Northern Confectionery {at}",
+    depth: depths[at],
+    assets: [Asset { name: "Manufacturing plant", value: 987_654_321_00 }],
+    debts: [Debt { name: "Convertible noteholders", amount: 876_543_210_00, rank: :subordinated }],
+    guarantee: :subordinated,
+  })
+
+  Group { companies, loan: Loan { amount: 2_345_678_901_00, rank: :unsecured, borrower: 0 } }
+}
+
+test "any tree of six branches fits a window of 1280 px or more, with nothing cut off its cards" {
+  set_time_limit(120s)
+  depths: List<Size> =
+    each([0, 1, 1, 1, 1, 1, 1], [0, 1, 2, 2, 2, 1, 2, 2, 2], [0, 1, 1, 2, 2, 3, 3, 4, 4, 4])
+  tab = open_on_laptop(outlined(depths))
+  widen(tab)
+
+  // The first is what's left of 1280 px beside a scroll bar.
+  for width in [1263, 1280, 1366, 1536, 1920, 2560] {
+    tab.resize(width, 720)
+    expect cut_sides(tab) == (false, false)
+    expect not tab.overflows_horizontally(css(".board"))
+      and not tab.overflows_horizontally(css("html"))
+    for at in 0..depths.size { expect not tab.overflows_horizontally(css("#company-{at}")) }
+  }
 }
