@@ -85,6 +85,33 @@ body {
   max-height: calc(100dvh - 1.5rem);
 }
 
+.above-tree {
+  display: grid;
+  grid-template-columns: minmax(0, 1fr) auto;
+  align-items: center;
+  gap: 0.5rem;
+}
+
+/* A widened tree takes both columns. The chart goes below it, and the dock needs room. */
+@media (width > 60rem) {
+  html:has(.page.widened) {
+    scroll-padding-bottom: 4rem;
+  }
+
+  .page.widened {
+    padding-bottom: 5rem;
+  }
+
+  .widened .stage {
+    grid-column: 1 / -1;
+  }
+
+  .widened .desk > aside {
+    grid-area: 2 / 2;
+    max-height: calc(100dvh - 5rem);
+  }
+}
+
 .unreadable {
   margin-bottom: 0.5rem;
 }
@@ -108,6 +135,15 @@ body {
 
   .desk {
     grid-template-columns: minmax(0, 1fr);
+  }
+
+  /* The tree already has the whole width. */
+  .above-tree {
+    display: block;
+  }
+
+  .above-tree .width {
+    display: none;
   }
 
   .desk > aside {

@@ -1,3 +1,4 @@
+import icons { Icon }
 import widgets/shortcuts
 import widgets/toasts
 import widgets/tooltips
@@ -32,8 +33,9 @@ fn run(command: Command) {
 
 view Page() {
   var keys = shortcuts.Listener()
+  var is_widened = false
 
-  <div class="page" on.keydown={if @keys.press(event, commands) is some(command) { run(command) }}>
+  <div class="page" class.widened={@is_widened} on.keydown={if @keys.press(event, commands) is some(command) { run(command) }}>
     <header class="masthead">
       <hgroup>
         <h1>"Who Gets Paid First"</h1>
@@ -44,16 +46,31 @@ view Page() {
       <Toolbar/>
     </header>
     <main class="desk">
-      <div class="stage"><Unreadable/><Hint/><Tree/></div>
+      <div class="stage">
+        <Unreadable/>
+        <div class="above-tree"><Hint/><WidthButton is_widened={edit @is_widened}/></div>
+        <Tree is_widened={@is_widened}/>
+      </div>
       <aside><Recovery/><Borrowers/></aside>
       <Payments/>
     </main>
-    <Dock/>
+    <Dock is_needed={@is_widened}/>
     if editor.subject is some(subject) { <Editor subject={subject}/> }
     if hand.held is some(piece) { <HeldPiece piece={piece}/> }
     <toasts.ToastList/>
     <tooltips.Tooltips/>
   </div>
+}
+
+// A wide tree can have the chart's room too.
+view WidthButton(edit is_widened: Bool) {
+  <button class="small width" on.click={@is_widened = not @is_widened}>
+    if @is_widened {
+      <Icon name={icons.fold_horizontal}/>"Bring the chart back"
+    } else {
+      <Icon name={icons.unfold_horizontal}/>"Widen the tree"
+    }
+  </button>
 }
 
 view Unreadable() {

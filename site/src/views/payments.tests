@@ -150,7 +150,7 @@ test "no name, however long, pushes a figure out of view on any screen" {
   for width in [340, 700, 1000, 1220, 1280, 1920] {
     tab.resize(width, 800)
     expect_amounts_in_view(tab)
-    for part in ["html", ".recovery", ".borrowers", "#company-0", "#company-2"] {
+    for part in ["html", ".panel.recovery", ".borrowers", "#company-0", "#company-2"] {
       expect not tab.overflows_horizontally(css(part))
     }
   }

@@ -84,7 +84,13 @@ dd {
   font: 700 1.4rem var(--font-heading);
 }
 
-@media (width > 60rem), print {
+@media (width > 60rem) {
+  .dock:not(.needed) {
+    display: none;
+  }
+}
+
+@media print {
   .dock {
     display: none;
   }

@@ -68,9 +68,10 @@ view Thresholds(curve: Curve) {
   </dl>
 }
 
-// On a narrow screen the chart scrolls away, so the result and the discount stay along the bottom.
-pub view Dock() {
-  <div class="dock">
+// On a narrow screen, or below a widened tree, the chart scrolls away. So the result and the
+// discount stay along the bottom.
+pub view Dock(is_needed: Bool) {
+  <div class="dock" class.needed={is_needed}>
     <p>
       <b>{money.percent(desk.sale.recovered(), desk.group.loan.amount)}</b>
       " recovered at {desk.discount}% off"

@@ -1,6 +1,12 @@
 .board {
+  --narrowest: 13rem;
   overflow-x: auto;
   padding-block: 1.75rem 1rem;
+}
+
+/* Six columns then fit a window of 1280 px. */
+.widened {
+  --narrowest: 12rem;
 }
 
 .dragging {
@@ -12,7 +18,7 @@
 .tree {
   isolation: isolate;
   display: grid;
-  grid-template-columns: repeat(var(--columns), minmax(13rem, 22rem));
+  grid-template-columns: repeat(var(--columns), minmax(var(--narrowest), 22rem));
   justify-content: safe center;
 }
 

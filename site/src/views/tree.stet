@@ -9,11 +9,12 @@ import ../rules/pieces
 import ./card { Card }
 import ./held { Forecast }
 
-pub view Tree() {
+pub view Tree(is_widened: Bool) {
   live spans = layout.spans(desk.group)
 
   <section
     class="board"
+    class.widened={is_widened}
     class.dragging={hand.held is not none}
     aria-label="The group"
     on.mount={hand.set_board(element)}

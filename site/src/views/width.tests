@@ -1,7 +1,7 @@
 // How much of a wide tree can be seen. These tests need real layout, so they run in Chromium.
 
 import json
-import test_tabs { BrowserTab, css, open_tab, role }
+import test_tabs { BrowserTab, css, open_tab }
 import ../rules/group { Asset, Company, CompanyId, Debt, Group, Loan }
 import ../rules/plans
 
@@ -12,10 +12,6 @@ fn open_on_laptop(group: Group) -> BrowserTab {
   tab.resize(1280, 720)
   tab.store(:local, "group", json.encode(group))
   tab
-}
-
-fn widen(tab: BrowserTab) {
-  if tab.count(role(:button, "Widen the tree")) > 0 { tab.click("Widen the tree") }
 }
 
 // Whether some card runs past the tree's area, on the left and on the right.
@@ -29,7 +25,7 @@ fn cut_sides(tab: BrowserTab) -> (Bool, Bool) {
 
 test "one click shows all of a tree with six branches, and the loan can be dragged across it" {
   tab = open_on_laptop(plans.six_branches())
-  widen(tab)
+  tab.click("Widen the tree")
   expect tab.count(css(".company")) == 9 and cut_sides(tab) == (false, false)
   tab.drag(css(".chip.bank"), css("#company-4"))
   expect tab.is_visible("$16m of $60m") and tab.count(css("#company-4 .bank")) == 1
@@ -54,7 +50,7 @@ test "any tree of six branches fits a window of 1280 px or more, with nothing cu
   depths: List<Size> =
     each([0, 1, 1, 1, 1, 1, 1], [0, 1, 2, 2, 2, 1, 2, 2, 2], [0, 1, 1, 2, 2, 3, 3, 4, 4, 4])
   tab = open_on_laptop(outlined(depths))
-  widen(tab)
+  tab.click("Widen the tree")
 
   // The first is what's left of 1280 px beside a scroll bar.
   for width in [1263, 1280, 1366, 1536, 1920, 2560] {
@@ -64,4 +60,15 @@ test "any tree of six branches fits a window of 1280 px or more, with nothing cu
       and not tab.overflows_horizontally(css("html"))
     for at in 0..depths.size { expect not tab.overflows_horizontally(css("#company-{at}")) }
   }
+}
+
+test "the discount and the result stay in reach while the chart is below a widened tree" {
+  tab = open_on_laptop(plans.six_branches())
+  expect not tab.is_visible(css(".dock"))
+  tab.click("Widen the tree")
+  expect tab.is_visible(css(".dock"))
+  tab.type("Discount", "20")
+  expect tab.texts(css(".dock p")) == ["80% recovered at 20% off"]
+  tab.click("Bring the chart back")
+  expect not tab.is_visible(css(".dock")) and tab.bounding_box(css(".panel.recovery")).y < 100.0
 }
