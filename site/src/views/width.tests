@@ -1,7 +1,7 @@
 // How much of a wide tree can be seen. These tests need real layout, so they run in Chromium.
 
 import json
-import test_tabs { BrowserTab, css, open_tab }
+import test_tabs { BrowserTab, css, open_tab, wait }
 import ../rules/group { Asset, Company, CompanyId, Debt, Group, Loan }
 import ../rules/plans
 
@@ -71,4 +71,36 @@ test "the discount and the result stay in reach while the chart is below a widen
   expect tab.texts(css(".dock p")) == ["80% recovered at 20% off"]
   tab.click("Bring the chart back")
   expect not tab.is_visible(css(".dock")) and tab.bounding_box(css(".panel.recovery")).y < 100.0
+}
+
+// Whether a sign says that there's more on this side. Its frame clips it, and so does the board.
+fn is_signed(tab: BrowserTab, side: Str) -> Bool {
+  sign = css(".more.{side}", showing: "More to the {side}")
+  tab.is_visible(sign)
+    and [".beyond", ".board"].all(
+      frame => tab.bounding_box(sign).overlaps(tab.bounding_box(css(frame)))
+    )
+}
+
+test "a sign stands on just the sides where some of the tree is out of sight" {
+  set_time_limit(120s)
+  (branches, width, is_widened) = each(
+    (6, 1280, false),
+    (6, 1280, true),
+    (9, 1280, true),
+    (2, 1280, false),
+    (3, 1000, false),
+    (6, 700, false),
+    (6, 390, false),
+  )
+  tab = open_on_laptop(outlined(List.filled_by(branches + 1, at => min(at, 1))))
+  if is_widened { tab.click("Widen the tree") }
+  tab.resize(width, 720)
+  for distance in [0.0, 100.0, 5000.0] {
+    tab.scroll_by(css(".board"), distance, 0.0)
+    wait(1s)
+    expect (is_signed(tab, "left"), is_signed(tab, "right")) == cut_sides(tab)
+  }
+
+  expect not cut_sides(tab).1
 }
