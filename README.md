@@ -20,7 +20,8 @@ It's written in Stet, whose pages are experimental. It has only been tried in Ch
 - **Add, rename, move or remove companies** from the buttons on their cards. Two may share a name.
   In a group of up to twelve, no two share a color.
 - **Widen the tree** gives it the chart's room, which is enough for six branches in a window of
-  1280 px. The chart moves below it, and the discount and the result stay along the bottom.
+  1280 px. The chart moves below it, and the discount and the result stay along the bottom. A
+  sign down the edge shows wherever some of a tree is still out of sight.
 - **Start from** one of four examples or a blank group. Your group is kept in the browser, and can
   be downloaded and opened again. When another replaces it, it's set aside in the same menu, until
   you open or discard it.

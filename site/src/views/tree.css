@@ -16,10 +16,56 @@
 
 /* Rows of cards alternate with rows of pipes. */
 .tree {
+  position: relative;
   isolation: isolate;
   display: grid;
   grid-template-columns: repeat(var(--columns), minmax(var(--narrowest), 22rem));
   justify-content: safe center;
+  min-width: min-content;
+}
+
+/* Each sign rests at its own end of the tree, where this frame clips it. While that end is scrolled
+   out of sight, the sign sticks to the board's edge, which is within the frame. */
+.beyond {
+  --sign: 1.5rem;
+  --rest: calc(var(--sign) + 0.375rem);
+  position: absolute;
+  z-index: 1;
+  inset: 0 var(--rest);
+  display: flex;
+  justify-content: space-between;
+  overflow: clip;
+  pointer-events: none;
+}
+
+.more {
+  position: sticky;
+  display: flex;
+  align-items: center;
+  justify-content: space-around;
+  width: var(--sign);
+  border-radius: 0.4rem;
+  background: var(--soft-ink);
+  color: var(--card);
+  font-size: 0.8rem;
+  font-weight: 600;
+  writing-mode: vertical-rl;
+}
+
+.more span {
+  display: flex;
+  align-items: center;
+  gap: 0.3rem;
+}
+
+.more.left {
+  left: 0;
+  margin-left: calc(-1 * var(--rest));
+}
+
+.more.right {
+  right: 0;
+  margin-right: calc(-1 * var(--rest));
 }
 
 .place {
@@ -117,6 +163,7 @@
     display: flex;
     flex-direction: column;
     gap: 1.5rem;
+    min-width: 0;
   }
 
   .place,
@@ -126,7 +173,8 @@
     width: calc(100% - var(--indent));
   }
 
-  .pipes {
+  .pipes,
+  .beyond {
     display: none;
   }
 

@@ -1,6 +1,7 @@
 // The group as a tree of cards, with pipes that carry each surplus up to its owner.
 
 import browser
+import icons { Icon }
 import ../desk
 import ../hand
 import ../rules/layout { Span }
@@ -40,8 +41,22 @@ pub view Tree(is_widened: Bool) {
         </div>
       }
       for depth in 1..=desk.group.deepest() { <Pipes depth={depth} spans={@spans}/> }
+      <Beyond/>
     </div>
   </section>
+}
+
+// A sign for each side, which tree.css shows while some of the tree is out of sight there. It's
+// repeated on each tier, since a tree can be taller than the window.
+view Beyond() {
+  <div class="beyond" aria-hidden="true">
+    <div class="more left">
+      for _ in 0..=desk.group.deepest() { <span><Icon name={icons.chevrons_left}/>"More to the left"</span> }
+    </div>
+    <div class="more right">
+      for _ in 0..=desk.group.deepest() { <span><Icon name={icons.chevrons_right}/>"More to the right"</span> }
+    </div>
+  </div>
 }
 
 // What leaves a company once its creditors have been paid.
