@@ -116,6 +116,11 @@ body {
   margin-bottom: 0.5rem;
 }
 
+/* A message can quote a name or a key that has no spaces. */
+.toast {
+  overflow-wrap: anywhere;
+}
+
 .panel {
   padding: 0.9rem 1rem;
   border: 1px solid var(--line);

@@ -99,3 +99,10 @@ test "a file that leaves out a company's debts opens" {
   open_text(tab, tab.downloads()[0].text().replace("," + dairy_debts, each("", `,"debts":null`)))
   expect tab.is_visible("$60m of $60m") and tab.is_visible("No debts")
 }
+
+test "a long key stays within its message" {
+  tab = open_tab("/")
+  open_text(tab, `{"` + "W".repeat(80) + `":1}`)
+  expect tab.is_visible(refusal_of("W".repeat(80)))
+    and not tab.overflows_horizontally(css(".toast"))
+}
