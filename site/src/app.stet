@@ -35,7 +35,11 @@ view Page() {
   var keys = shortcuts.Listener()
   var is_widened = false
 
-  <div class="page" class.widened={@is_widened} on.keydown={if @keys.press(event, commands) is some(command) { run(command) }}>
+  <div
+    class="page"
+    class.widened={@is_widened}
+    on.keydown={if @keys.press(event, commands) is some(command) { run(command) }}
+  >
     <header class="masthead">
       <hgroup>
         <h1>"Who Gets Paid First"</h1>

@@ -51,10 +51,14 @@ pub view Tree(is_widened: Bool) {
 view Beyond() {
   <div class="beyond" aria-hidden="true">
     <div class="more left">
-      for _ in 0..=desk.group.deepest() { <span><Icon name={icons.chevrons_left}/>"More to the left"</span> }
+      for _ in 0..=desk.group.deepest() {
+        <span><Icon name={icons.chevrons_left}/>"More to the left"</span>
+      }
     </div>
     <div class="more right">
-      for _ in 0..=desk.group.deepest() { <span><Icon name={icons.chevrons_right}/>"More to the right"</span> }
+      for _ in 0..=desk.group.deepest() {
+        <span><Icon name={icons.chevrons_right}/>"More to the right"</span>
+      }
     </div>
   </div>
 }
