@@ -46,10 +46,21 @@ It's written in Stet, whose pages are experimental. It has only been tried in Ch
   then pays. What a guarantor pays the bank can no longer rise to the borrower, so that may be more
   than the gap first seemed.
 - The deepest guarantors are called first, and those on one level in proportion to what each could
-  pay. One that isn't needed is asked for nothing.
+  pay. One that isn't needed is asked for nothing. One that's called but has nothing for the bank
+  still shows a claim for the whole loan.
 - Where no amount would repay the loan, the borrower and every guarantor are asked for all of it.
 - Guarantors don't pay each other back, and the borrower doesn't pay them back. So one may bear the
   whole gap while another pays nothing. Costs, interest and loans within the group are left out too.
+
+Where three or more guarantors share a level, one more cent can move odd cents between them. That has
+two effects.
+
+- The least amount that repays the loan can overpay it by a few cents. The borrower's claim is then
+  cut back, and those cents go to its other creditors or its owner.
+- Halving can miss the least amount, so the page counts up cent by cent from an amount that's known
+  to be no higher. To stay quick it counts for $10 at most, and then halves after all. A cent less
+  than its answer still leaves the loan short, but some smaller amount may not. That takes a gap that's
+  tiny beside what the guarantors could pay.
 
 ## The rules that it keeps
 
@@ -66,8 +77,12 @@ others do finish is only tested.
 | Creditors of equal rank share in proportion to their claims, each to within a cent. The bank's claim can be more than it's still owed. | `Payout` |
 | No creditor gets more than their debt, and the bank gets no more than its loan, however many companies guarantee it. | `Payout`, `Sale` |
 | The bank's claims are only cut back when it ends up repaid in full. | `Sale` |
-| The bank calls on the deepest companies first, and on the borrower before the guarantors on its level. It asks nothing of one until it has asked those before it for the whole loan. | `Group.sell`, `Sale` |
-| Guarantors that are called together share what's unpaid by what each could pay, to within a cent, and a claim that's cut back is no larger than it has to be. That a sale gives this step the right companies and amounts is only tested. | `call_on` |
+| The bank recovers what it would get by claiming the whole loan from the borrower and every guarantor, up to the loan, whoever ends up paying it. | `Sale.recovered`, `Group.recovery` |
+| The borrower is asked for the whole loan, unless that would overpay the bank. If it could repay the loan by itself, no guarantor is asked for anything. | `Sale` |
+| When the borrower is asked for the whole loan, no owner or shareholder gets more than with no guarantees, and no creditor but the bank gains over a cent. Where odd cents cut its claim back, that nobody gains more than a few is only tested. | `only_the_bank_gains` |
+| A guarantor is asked for nothing until every deeper one has been asked for the whole loan, and so has a borrower on its level or below. | `Group.sell`, `Sale` |
+| Guarantors on a level below the borrower's share an amount that repays the loan, if any does, where a cent less wouldn't. No smaller amount would either, unless the count above gives up. That a sale gives this step the right figures, so that the total over all levels is the least, is only tested. | `Gap.least_to_close` |
+| Guarantors that are called together share what's wanted by what each could pay, to within a cent, and a claim that's cut back is no larger than it has to be. That a sale gives this step the right companies and amounts is only tested. | `call_on` |
 
 | In what the analyst reads | Where |
 |-|-|
@@ -76,6 +91,7 @@ others do finish is only tested.
 | A card lists each of its company's creditors once, best rank first, with the sale's claim and payment. The bank's line is called the loan at the borrower, and a guarantee elsewhere. | `payments_of` |
 | The table lists each of those payments once, under its company's name, and never after one that has to wait for it. With the shareholders' row they add up to the proceeds, and the bank's rows add up to its recovery. | `transfers`, `entries` |
 | The figure beside a borrower is what the bank would recover by lending there, and the one beside a switch is the difference that flipping it makes. | `what_if` |
+| Each company has one of twelve tints, and in a group of up to twelve no two have the same. That the style sheet gives each tint its own color is only tested. | `tints_of` |
 
 | In an edit | Where |
 |-|-|
@@ -85,7 +101,7 @@ others do finish is only tested.
 
 **The proofs stop at the views.** They cover the figures and lists that a view is given. They don't
 cover how it rounds and draws them, the table's pages and sorting, which edit a control asks for, or
-saving and Undo. Nor do they cover the figures that a view works out itself: "Pays", "From
+files, saving and Undo. Nor do they cover the figures that a view works out itself: "Pays", "From
 subsidiaries", the percentages, the forecasts during a drag, and "Up" or "Down" since a change.
 
 That the companies form one tree, with no id used twice and with the borrower in it, is **checked**
@@ -98,6 +114,7 @@ an edit.
 - On generated groups, every payment by every company matches a plain model (model.tests), odd cents
   included, and so do the table's rows and the chart's points. A deeper discount never helps the
   bank, which "Up to" and "From" rely on, and another guarantee never hurts it.
+- Generated files open as they were written, and are refused by name for an unknown key anywhere.
 - Generated input also checks which owners a company is offered, where the tree draws it, and how
   amounts are read and rounded for show.
 - Page tests compare the cards, the headline, the legend, the borrowers and the switches with the
@@ -105,6 +122,9 @@ an edit.
   dragging on an edited group, and read back all that's saved.
 - In generated sessions, no group of your own is lost by being replaced, and a change is never
   compared with another group. Every payment can be reached at each size of the table's pages.
+- In Chromium, trees of six branches fit once widened, a sign stands on just the sides where a tree
+  is cut off, and long names push no amount out of view. Speed is only measured by hand: with 30
+  companies, a step of the slider or a new curve takes about 20 to 60 ms.
 - Page tests also cover the cards, pipes, chart and table against figures that were worked out by
   hand, and dragging, forms, undo, saving, files and a phone's screen.
 
@@ -112,9 +132,10 @@ To run it all: `stet prove --thorough && stet test --thorough --scripts`.
 
 ## The code
 
-site/src/rules has the model, with no page in it. Read `shares`, `waterfall`, `calls`, `sale` and
-`group` in that order. `conservation`, `ownership` and `listing` hold only proofs. `desk`, `shelf`,
-`hand` and `editor` hold the page's state, and site/src/views draws it.
+site/src/rules has the model, with no page in it. Read `shares`, `waterfall`, `calls`, `sale`,
+`flows`, `gap` and `group` in that order. `collection`, `conservation`, `harm`, `rising`, `ownership`
+and `listing` hold only proofs. `desk`, `shelf`, `hand` and `editor` hold the page's state, and
+site/src/views draws it.
 
 The page uses Stet's look, data_table, dialog, menus, toasts, tooltips, shortcuts, icons, undo,
 uploads' file button and sortable's `dragging`. It leaves these parts:
@@ -122,5 +143,6 @@ uploads' file button and sortable's `dragging`. It leaves these parts:
 - **sortable's boards,** since a drop here picks a company and not a place in a list, and a card's
   debts are ordered by rank.
 - **tree_view,** which draws rows, where this needs cards side by side with pipes between them.
-- **zoomable,** whose drag to pan would compete with dragging a piece. A wide tree scrolls.
-- **panes,** since the chart has one good width and goes below the tree on a narrow screen.
+- **zoomable,** whose drag to pan would compete with dragging a piece, and which would shrink the
+  names to fit. A tree that's too wide even when widened scrolls.
+- **panes,** since the chart has one good width and goes below the tree when there's no room for it.
