@@ -15,6 +15,11 @@ It's written in Stet, whose pages are experimental. It has only been tried in Ch
   would then get, and the chart previews the new curve against the old. Escape gives up a drag.
 - **Click** any of them to change its amount, its rank or its company, which needs no dragging.
   Amounts are in dollars, as in `25m` or `1,250.50`, up to a trillion each.
+- **Pledge an asset** in its form: a first charge, and then a second, to two different holders. Each
+  is the bank or one of that company's debts. A charge follows its holder, whatever the names.
+- **A move releases charges:** an asset's own, or those that a debt held, and the page says who lost
+  them. So does removing the debt, without the message. When a first charge goes, the second becomes
+  first. The bank's charges stay where they are when the loan moves or a guarantee is switched off.
 - **Switch on a guarantee.** Each switch says what it adds at the chosen discount. It starts at the
   loan's rank, and keeps that when the loan's changes. Click it to change it.
 - **Add, rename, move or remove companies** from the buttons on their cards. Two may share a name.
@@ -22,17 +27,26 @@ It's written in Stet, whose pages are experimental. It has only been tried in Ch
 - **Widen the tree** gives it the chart's room, which is enough for six branches in a window of
   1280 px. The chart moves below it, and the discount and the result stay along the bottom. A
   sign down the edge shows wherever some of a tree is still out of sight.
-- **Start from** one of four examples or a blank group. Your group is kept in the browser, and can
+- **Start from** one of five examples or a blank group. Your group is kept in the browser, and can
   be downloaded and opened again. When another replaces it, it's set aside in the same menu, until
   you open or discard it.
 - **A file opens whole or not at all.** One with a key that the page doesn't know is refused, and
-  the message names that key. A company may leave out its assets, debts and guarantee.
+  the message names that key. So is one with a charge that the form couldn't have made. A company
+  may leave out its assets, debts and guarantee, and an asset its charges.
 - **Ctrl+Z** undoes the last 200 changes, until the page is reloaded or another tab changes the group.
 
 ## How a sale works
 
+- **Charges are paid before any rank,** even priority. Each holder takes its claim from the assets on
+  which it's first, up to what they fetch, and in proportion to their prices. Each second holder then
+  takes what it's still owed from what's left of the assets on which it's second.
+- The rest joins the unpledged assets and the subsidiaries' surpluses, and is paid by rank. There a
+  holder claims only its shortfall.
 - There are four ranks: priority, secured, unsecured and subordinated. A rank is a place in line for
-  all that a company has, and not a charge on one asset.
+  all that the charges leave, so an ordinary mortgage is a charge with the rank Unsecured.
+- The bank's charge secures just what it claims from that company, and counts in what a guarantor
+  could pay. Where a company neither borrows nor guarantees, it's **idle**: it keeps its place and
+  takes nothing.
 - Each asset's price is rounded down to the cent. When money is shared, the fraction of a cent that
   one share loses is carried on to the next in the list, where the bank comes first in its rank.
 - The deepest companies pay first. A subsidiary's shortfall holds up only its own surplus. Its owner
@@ -49,6 +63,9 @@ It's written in Stet, whose pages are experimental. It has only been tried in Ch
   pay. One that isn't needed is asked for nothing. One that's called but has nothing for the bank
   still shows a claim for the whole loan.
 - Where no amount would repay the loan, the borrower and every guarantor are asked for all of it.
+- The table lists a company's first charges, then its second charges, and then its ranks. A holder
+  that's paid in full has no further rows, and an idle charge has none. A guarantor that's asked for
+  nothing keeps one row, which is for the bank's charge if it has one there.
 - Guarantors don't pay each other back, and the borrower doesn't pay them back. So one may bear the
   whole gap while another pays nothing. Costs, interest and loans within the group are left out too.
 
