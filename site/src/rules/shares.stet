@@ -12,6 +12,12 @@ pub spec fn rounded_down_share(pot: Int, owed: Int, total: Int) -> Int {
   if pot >= total or total == 0 { owed } else { pot * owed / total }
 }
 
+// The share of someone who is listed after others that are owed `earlier`. Those up to any point in
+// the list get their exact share between them, rounded down.
+pub spec fn carried_share(pot: Int, earlier: Int, owed: Int, total: Int) -> Int {
+  rounded_down_share(pot, earlier + owed, total) - rounded_down_share(pot, earlier, total)
+}
+
 // Pays what's owed, in proportion if the pot is too small. The fraction of a cent that one share
 // loses is carried on to the next, so nothing is lost to rounding.
 pub fn split(pot: Cents, owed: [Cents]) -> List<Cents> {
@@ -20,6 +26,9 @@ pub fn split(pot: Cents, owed: [Cents]) -> List<Cents> {
   claim every i in 0..owed.size { result[i] <= owed[i] }
   claim every i in 0..owed.size { is_fair_share(result[i], pot, owed[i], owed.sum()) }
   claim if owed.size > 0 { result[0] == rounded_down_share(pot, owed[0], owed.sum()) }
+  claim every i in 0..owed.size {
+    result[i] == carried_share(pot, owed[..i].sum(), owed[i], owed.sum())
+  }
 
   total = owed.sum()
   if pot >= total { return owed }
@@ -63,4 +72,12 @@ pub proof fn ceilings_are_above(larger: Int, pot: Cents, shares: [Cents], owed: 
   }
 
   claim every i, share in shares { share <= ceilings(larger, owed)[i] }
+}
+
+pub fn add_each(edit totals: List<Cents>, amounts: [Cents]) {
+  proved require totals.size == amounts.size
+  claim totals.size == amounts.size and totals.sum() == old totals.sum() + amounts.sum()
+  claim every i, amount in amounts { totals[i] == (old totals)[i] + amount }
+
+  for at, amount in amounts { totals[at] += amount }
 }

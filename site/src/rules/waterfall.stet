@@ -2,7 +2,7 @@
 
 import json { Json }
 import ./money { Cents }
-import ./shares { is_fair_share, rounded_down_share, split }
+import ./shares { add_each, is_fair_share, rounded_down_share, split }
 
 // The ranks, in the order that they're paid.
 pub table Rank | label: Str {
@@ -95,14 +95,6 @@ pub fn pay_out(pot: Cents, take demands: List<Demand>) -> Payout {
   }
 
   Payout { pot, surplus: pot - paid.sum(), demands, paid }
-}
-
-fn add_each(edit totals: List<Cents>, amounts: [Cents]) {
-  proved require totals.size == amounts.size
-  claim totals.size == amounts.size and totals.sum() == old totals.sum() + amounts.sum()
-  claim every i, amount in amounts { totals[i] == (old totals)[i] + amount }
-
-  for at, amount in amounts { totals[at] += amount }
 }
 
 // Whether this is what the demand at `i` should get.
