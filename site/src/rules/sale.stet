@@ -6,8 +6,9 @@ import ./flows {
 }
 import ./gap { Gap, added, repays }
 import ./money { Cents }
+import ./payout { Payout, pay_out }
 import ./shares { rounded_down_share, split }
-import ./waterfall { Demand, Payout, Rank, left_for, owed_at, pay_out }
+import ./waterfall { Demand, Rank, left_for, owed_at }
 
 part collection
 part conservation
@@ -128,7 +129,7 @@ pub fn settle(take estates: List<Estate>, borrower: Size, loan: Cents) -> Sale {
   proved require is_deal(estates, borrower)
   claim result.estates == estates and result.borrower == borrower and result.loan == loan
 
-  var payouts = List.filled(estates.size, pay_out(0, []))
+  var payouts = List.filled(estates.size, pay_out(0, [], []))
   prove payouts.map(paid_to_bank) == estates.map(_ => 0)
   last_turn = estates.map(estate => estate.turn).max() else 0
   for turn in 0..last_turn + 1 {
@@ -334,7 +335,7 @@ fn Estate.pay(self, pot: Cents, asked: Cents) -> Payout {
   claim is_payout_of(self, result) and result.pot == pot and asked_by_bank(result) == asked
 
   bank: List<Demand> = [Demand { rank: @bank_rank else :unsecured, owed: asked }]
-  pay_out(pot, bank + @debts)
+  pay_out(pot, [], bank + @debts)
 }
 
 pub fn Sale.recovered(self) -> Cents {

@@ -1,4 +1,4 @@
-// How one company's money is paid out: rank by rank, and only then to its owner.
+// How the money that a company's charges leave is paid out: rank by rank, and then to its owner.
 
 import json { Json }
 import ./money { Cents }
@@ -40,8 +40,8 @@ pub spec fn left_for(rank: Rank, pot: Int, demands: [Demand]) -> Int {
   max(pot - owed_to_first(demands, Int(rank)), 0)
 }
 
-// Where a company's pot went. `paid` has an amount for each of the demands.
-pub type Payout {
+// Where a pot went. `paid` has an amount for each of the demands.
+pub type Waterfall {
   pub readonly pot: Cents,
   pub readonly demands: List<Demand>,
   pub readonly paid: List<Cents>,
@@ -70,7 +70,7 @@ pub type Payout {
     )
   }
 
-pub fn pay_out(pot: Cents, take demands: List<Demand>) -> Payout {
+pub fn pay_by_rank(pot: Cents, take demands: List<Demand>) -> Waterfall {
   claim result.pot == pot and result.demands == demands
   claim if demands.first() is some(first) {
     result.paid[0] == rounded_down_share(
@@ -94,7 +94,7 @@ pub fn pay_out(pot: Cents, take demands: List<Demand>) -> Payout {
     add_each(edit paid, shares)
   }
 
-  Payout { pot, surplus: pot - paid.sum(), demands, paid }
+  Waterfall { pot, surplus: pot - paid.sum(), demands, paid }
 }
 
 // Whether this is what the demand at `i` should get.

@@ -1,0 +1,55 @@
+// How one company's money is paid out: to the charges, then by rank, and only then to its owner.
+
+import ./charges { Enforcement, Lot, charged, enforce, fetched }
+import ./money { Cents }
+import ./shares { rounded_down_share }
+import ./waterfall { Demand, Waterfall, left_for, owed_at, pay_by_rank }
+
+// Where a company's pot went. `paid` has the total for each of the demands.
+pub type Payout {
+  pub readonly pot: Cents,
+  pub readonly demands: List<Demand>,
+  pub readonly charges: Enforcement,
+  pub readonly ranked: Waterfall,
+  pub readonly paid: List<Cents>,
+  pub readonly surplus: Cents,
+}
+  claim @paid.size == @demands.size == @charges.first.owed.size == @ranked.demands.size
+  // The ranks share what the charges leave.
+  claim @ranked.pot == @pot - charged(@charges) and @surplus == @ranked.surplus
+  // A creditor's charges secure its whole claim, and it claims only its shortfall at its own rank.
+  claim every i, demand in @demands {
+    by_charges = @charges.first.taken[i] + @charges.second.taken[i]
+    @charges.first.owed[i] == demand.owed
+      and @ranked.demands[i].rank == demand.rank
+      and @ranked.demands[i].owed == demand.owed - by_charges
+      and @paid[i] == by_charges + @ranked.paid[i]
+  }
+  // Every cent is either paid or left over.
+  claim @paid.sum() + @surplus == @pot
+  // Nobody gets more than they asked for.
+  claim every i, demand in @demands { @paid[i] <= demand.owed }
+  // Nothing is left for the owner while anyone is unpaid.
+  claim every i, demand in @demands { @surplus == 0 or @paid[i] == demand.owed }
+
+// The pot includes what the lots fetched.
+pub fn pay_out(pot: Cents, lots: [Lot], take demands: List<Demand>) -> Payout {
+  proved require fetched(lots) <= pot
+  claim result.pot == pot and result.charges.lots == lots and result.demands == demands
+  claim if result.ranked.demands.first() is some(first) {
+    result.ranked.paid[0] == rounded_down_share(
+      left_for(first.rank, result.ranked.pot, result.ranked.demands),
+      first.owed,
+      owed_at(result.ranked.demands, first.rank),
+    )
+  }
+
+  charges = enforce(lots, demands.map(demand => demand.owed))
+  ranked = pay_by_rank(pot - charges.total(), List.filled_by(demands.size, i => Demand {
+    rank: demands[i].rank,
+    owed: charges.shortfall(i),
+  }))
+
+  paid: List<Cents> = List.filled_by(demands.size, i => charges.brings(i) + ranked.paid[i])
+  Payout { pot, demands, charges, surplus: ranked.surplus, ranked, paid }
+}
