@@ -1,46 +1,58 @@
 // How much the bank claims from its borrower and its guarantors.
 //
 // It claims the whole loan from each of them. Only where that would bring in more than it wants
-// does it cut a claim back, to just what brings that in. Either way, the claim then shares with the
-// company's other debts like any other.
+// does it cut a claim back, to just what brings that in. Either way, its charges secure that claim,
+// and the rest of it shares with the company's other debts like any other.
 
+import ./cover { Cover }
 import ./money { Cents }
 import ./shares { is_fair_share, rounded_down_share, split }
-import ./waterfall { Demand, Rank, left_for, owed_at }
+import ./waterfall { Rank, left_for, owed_at }
 
-// Where the bank stands in one company: what reaches its rank, and what it has to share that with.
-pub data Standing { available: Cents, rivals: Cents }
+// Where the bank stands in one company: the most that its charges can bring, what then reaches its
+// rank, and what it has to share that with.
+pub data Standing { secured: Cents = 0, available: Cents, rivals: Cents }
 
-pub fn standing(rank: Rank, pot: Cents, debts: [Demand]) -> Standing {
-  claim result.available == left_for(rank, pot, debts) and result.rivals == owed_at(debts, rank)
+pub fn standing(rank: Rank, pot: Cents, cover: Cover) -> Standing {
+  claim result.secured == cover.for_bank
+  claim result.available == left_for(rank, pot - cover.for_all, cover.shortfalls)
+  claim result.rivals == owed_at(cover.shortfalls, rank)
 
+  debts = cover.shortfalls
   ahead = debts.sum(debt => if debt.rank.is_ahead_of(rank) { debt.owed } else { 0 })
   rivals = debts.sum(debt => if debt.rank == rank { debt.owed } else { 0 })
-  Standing { available: max(pot - ahead, 0), rivals }
+  Standing { secured: cover.for_bank, available: max(pot - cover.for_all - ahead, 0), rivals }
 }
 
 // What a claim of this size would be paid.
 pub spec fn dividend(standing: Standing, asked: Int) -> Int {
-  rounded_down_share(standing.available, asked, asked + standing.rivals)
+  if asked <= standing.secured { return asked }
+  shortfall = asked - standing.secured
+  standing.secured + rounded_down_share(standing.available, shortfall, shortfall + standing.rivals)
 }
 
 pub fn Standing.pays(self, asked: Cents) -> Cents {
   claim result == dividend(self, asked) and result <= asked
 
-  total = asked + @rivals
-  if @available >= total { asked } else { Cents(i128(@available) * asked / total) }
+  if asked <= @secured { return asked }
+  shortfall = asked - @secured
+  total = shortfall + @rivals
+  if @available >= total { asked } else { @secured + Cents(i128(@available) * shortfall / total) }
 }
 
 // The smallest claim that's paid exactly `wanted`.
 fn Standing.claim_that_pays(self, wanted: Cents) -> Cents {
-  proved require wanted < @available
+  proved require wanted < @secured + @available
   claim dividend(self, result) == wanted
   claim every larger: Cents {
     if dividend(self, larger) >= wanted { result <= larger }
   }
 
-  spare = @available - wanted
-  if spare >= @rivals { wanted } else { Cents((i128(wanted) * @rivals + spare - 1) / spare) }
+  if wanted <= @secured { return wanted }
+  by_rank = wanted - @secured
+  spare = @available - by_rank
+  if spare >= @rivals { return wanted }
+  @secured + Cents((i128(by_rank) * @rivals + spare - 1) / spare)
 }
 
 // What a company would pay if it were asked for the whole loan.

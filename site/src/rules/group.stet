@@ -151,13 +151,16 @@ fn Group.estates(self, discount: Discount) -> List<Estate> {
 
     // The lowest tier pays first. Within a tier, the borrower pays before any guarantor is called.
     is_borrower = company.id == @loan.borrower
-    estates.push(Estate {
-      proceeds: company.assets.sum(asset => asset.price(discount)),
-      debts: company.debts.map(debt => Demand { rank: debt.rank, owed: debt.amount }),
-      bank_rank: @bank_rank_at(company),
-      owner: @owner_of(at),
-      turn: 2 * (deepest - company.depth) + if is_borrower { 0 } else { 1 },
-    })
+    estates.push(
+      Estate(
+        proceeds: company.assets.sum(asset => asset.price(discount)),
+        lots: [],
+        debts: company.debts.map(debt => Demand { rank: debt.rank, owed: debt.amount }),
+        bank_rank: @bank_rank_at(company),
+        owner: @owner_of(at),
+        turn: 2 * (deepest - company.depth) + if is_borrower { 0 } else { 1 },
+      )
+    )
   }
 
   estates

@@ -1,6 +1,8 @@
 // Paying out a whole group, from the bottom upward.
 
 import ./calls { Standing, call_on, dividend, offers_of, standing }
+import ./charges { Lot, fetched }
+import ./cover { Cover, is_cover_of }
 import ./flows {
   collectable, passed, pot_if, pots_fall, whole_claims, whole_claims_bring_most, whole_offer,
 }
@@ -15,15 +17,31 @@ part conservation
 part harm
 
 // One company, once its assets have been sold.
-pub data Estate {
-  proceeds: Cents,
-  debts: List<Demand>,
+pub type Estate {
+  pub readonly proceeds: Cents,
+  pub readonly debts: List<Demand>,
+  // The pledged assets, and what their charges can pay.
+  pub readonly cover: Cover,
   // How the bank ranks here, or none if the company neither borrowed nor guarantees the loan.
-  bank_rank: Rank?,
+  pub readonly bank_rank: Rank?,
   // The position of the company that owns this one.
-  owner: Size?,
+  pub readonly owner: Size?,
   // Lower turns pay first, and companies that share a turn pay at the same time.
+  pub readonly turn: Size,
+}
+  claim is_cover_of(@cover, @debts) and fetched(@cover.charges.lots) <= @proceeds
+
+pub fn Estate.new(
+  proceeds: Cents,
+  lots: [Lot],
+  take debts: List<Demand>,
+  bank_rank: Rank?,
+  owner: Size?,
   turn: Size,
+) -> Estate {
+  proved require fetched(lots) <= proceeds
+
+  Estate { proceeds, cover: Cover(lots, debts), debts, bank_rank, owner, turn }
 }
 
 // The first company owns all the others, directly or not. Each is listed after its owner, and pays
@@ -47,6 +65,10 @@ pub fn asked_by_bank(payout: Payout) -> Cents { payout.demands.first()?.owed els
 
 pub fn paid_to_bank(payout: Payout) -> Cents { payout.paid.first() else 0 }
 
+pub fn paid_to_bank_by_charges(payout: Payout) -> Cents {
+  if payout.paid.is_empty() { 0 } else { payout.charges.brings(0) }
+}
+
 // What the subsidiaries of the company at `owner` pass up to it.
 spec fn passed_to(owner: Int, estates: [Estate], payouts: [Payout]) -> Int {
   require payouts.size == estates.size
@@ -55,10 +77,12 @@ spec fn passed_to(owner: Int, estates: [Estate], payouts: [Payout]) -> Int {
     .sum(i => if estates[i].owner == owner { payouts[i].surplus } else { 0 })
 }
 
-// Whether a payout was made to this company's own debts, and to the bank only if it's owed here.
+// Whether a payout was made to this company's own debts and charges, and to the bank only if it's
+// owed here.
 spec fn is_payout_of(estate: Estate, payout: Payout) -> Bool {
   payout.demands.size > 0
     and payout.demands[1..] == estate.debts
+    and payout.charges.lots == estate.cover.charges.lots
     and paid_to_bank(payout) == paid_on(asked_by_bank(payout), payout.pot, estate)
     and match estate.bank_rank {
       some(rank) => payout.demands[0].rank == rank
@@ -307,7 +331,7 @@ fn pots_of(estates: [Estate], payouts: [Payout]) -> List<Cents> {
   pots
 }
 
-fn Estate.standing(self, pot: Cents) -> Standing? { standing(try @bank_rank, pot, @debts) }
+fn Estate.standing(self, pot: Cents) -> Standing? { standing(try @bank_rank, pot, @cover) }
 
 // What a company would pay the bank out of this pot, if it were asked for the whole loan.
 pub fn Estate.offer(self, pot: Cents, loan: Cents) -> Cents {
@@ -318,24 +342,24 @@ pub fn Estate.offer(self, pot: Cents, loan: Cents) -> Cents {
 
 // What a company with this pot pays on a claim by the bank.
 pub spec fn paid_on(asked: Int, pot: Int, estate: Estate) -> Int {
-  match estate.bank_rank {
-    some(rank) => rounded_down_share(
-      left_for(rank, pot, estate.debts),
-      asked,
-      asked + owed_at(estate.debts, rank),
-    )
-    none => 0
-  }
+  rank = estate.bank_rank else return 0
+  cover = estate.cover
+  if asked <= cover.for_bank { return asked }
+  cover.for_bank + rounded_down_share(
+    left_for(rank, pot - cover.for_all, cover.shortfalls),
+    asked - cover.for_bank,
+    asked - cover.for_bank + owed_at(cover.shortfalls, rank),
+  )
 }
 
 pub spec fn owed_by(estate: Estate) -> Int { estate.debts.sum(debt => debt.owed) }
 
 fn Estate.pay(self, pot: Cents, asked: Cents) -> Payout {
-  proved require @bank_rank is not none or asked == 0
+  proved require @proceeds <= pot and (@bank_rank is not none or asked == 0)
   claim is_payout_of(self, result) and result.pot == pot and asked_by_bank(result) == asked
 
   bank: List<Demand> = [Demand { rank: @bank_rank else :unsecured, owed: asked }]
-  pay_out(pot, [], bank + @debts)
+  pay_out(pot, @cover.charges.lots, bank + @debts)
 }
 
 pub fn Sale.recovered(self) -> Cents {
@@ -353,6 +377,13 @@ pub fn Sale.recovered(self) -> Cents {
   proof all_is_collected(self)
   proof sum_le(@payouts, paid_to_bank, payout => payout.paid.sum())
   @payouts.sum(paid_to_bank)
+}
+
+// The part of the recovery that came from the bank's charges.
+pub fn Sale.recovered_by_charges(self) -> Cents {
+  claim result == @payouts.sum(paid_to_bank_by_charges) and result <= @recovered()
+
+  @payouts.sum(paid_to_bank_by_charges)
 }
 
 // Where all the money went.

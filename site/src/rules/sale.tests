@@ -4,8 +4,9 @@ fn estate(
   owner: Size?,
   turn: Size,
   bank_rank: Rank? = none,
+  lots: List<Lot> = [],
 ) -> Estate {
-  Estate { proceeds, debts: [Demand { rank: :unsecured, owed }], bank_rank, owner, turn }
+  Estate(proceeds, lots, [Demand { rank: :unsecured, owed }], bank_rank, owner, turn)
 }
 
 test "a parent gets its subsidiaries' surpluses, and doesn't cover their shortfalls" {
@@ -36,4 +37,20 @@ test "a parent that guarantees the loan pays only what the borrower couldn't" {
   )
   expect sale.payouts.map(asked_by_bank) == [50, 100]
   expect sale.totals() == Totals { proceeds: 580, bank: 100, others: 30, leftover: 450 }
+}
+
+test "the bank's charge secures just what it claims from a guarantor, and is idle elsewhere" {
+  lots: List<Lot> = [Lot { price: 80, first: 0, second: 1 }]
+  sale = settle(
+    [
+      estate(70, 0, none, 1, bank_rank: :unsecured),
+      estate(80, 90, 0, 0, bank_rank: :unsecured, lots: lots),
+      estate(80, 90, 0, 0, lots: lots),
+    ],
+    0,
+    100,
+  )
+  expect sale.payouts.map(asked_by_bank) == [100, 30, 0]
+  expect sale.payouts.map(payout => payout.paid) == [[70, 0], [30, 50], [0, 80]]
+  expect sale.recovered_by_charges() == 30
 }
