@@ -1,6 +1,7 @@
 // A corporate group as the analyst outlines it, and what selling it brings.
 
 import json { Json }
+import ./charges { Lot }
 import ./flows
 import ./money { Amount, Cents }
 import ./sale { Estate, Sale, asked_by_bank, is_deal, settle }
@@ -13,7 +14,14 @@ pub type Discount = Int where 0 <= it <= 100
 // so that taking one for the other doesn't compile.
 pub type CompanyId = distinct Int where 0 <= it <= 1_000_000
 
-pub data Asset is Json { name: Name, value: Amount }
+// Who has a charge on an asset. A debt is known by its position among that company's debts.
+pub type Holder = bank | debt(Size)
+
+pub Holder is Json
+
+pub data Charges is Json { first: Holder, second: Holder? = none } where second != first
+
+pub data Asset is Json { name: Name, value: Amount, charges: Charges? = none }
 pub data Debt is Json { name: Name, amount: Amount, rank: Rank }
 pub data Loan is Json { amount: Amount, rank: Rank, borrower: CompanyId }
 
@@ -34,6 +42,7 @@ pub data Group is Json { companies: List<Company>, loan: Loan }
   where is_outline(companies)
     and has_unique_ids(companies)
     and companies.any(company => company.id == loan.borrower)
+    and companies.all(has_its_holders)
 
 fn is_outline(companies: [Company]) -> Bool {
   companies.size > 0
@@ -45,6 +54,19 @@ fn has_unique_ids(companies: [Company]) -> Bool {
   every later in 0..companies.size {
     every earlier in 0..later { companies[earlier].id != companies[later].id }
   }
+}
+
+// Whether each charge in a company is held by the bank, or by one of its own debts.
+fn has_its_holders(company: Company) -> Bool {
+  company.assets.all(asset => match asset.charges {
+    some(charges) =>
+      company.has_creditor(charges.first) and company.has_creditor(charges.second else :bank)
+    none => true
+  })
+}
+
+fn Company.has_creditor(self, holder: Holder) -> Bool {
+  if holder is :debt(at) { at < @debts.size } else { true }
 }
 
 pub fn Group.position_of(self, id: CompanyId) -> Size {
@@ -103,6 +125,29 @@ pub fn Asset.price(self, discount: Discount) -> Cents {
   @value * (100 - discount) / 100
 }
 
+// A sale lists the bank first among a company's creditors, and then its debts.
+pub fn Holder.position(self) -> Size {
+  match self {
+    :bank => 0
+    :debt(at) => at + 1
+  }
+}
+
+// The pledged assets, as they're sold.
+fn Company.lots(self, discount: Discount) -> List<Lot> {
+  var lots = List<Lot>()
+  for asset in @assets {
+    charges = asset.charges else continue
+    lots.push(Lot {
+      price: asset.price(discount),
+      first: charges.first.position(),
+      second: charges.second?.position(),
+    })
+  }
+
+  lots
+}
+
 // Sells every asset, and pays the creditors.
 pub fn Group.sell(self, discount: Discount) -> Sale {
   claim is_sale_of(result, self) and result.estates == @estates(discount)
@@ -154,7 +199,7 @@ fn Group.estates(self, discount: Discount) -> List<Estate> {
     estates.push(
       Estate(
         proceeds: company.assets.sum(asset => asset.price(discount)),
-        lots: [],
+        lots: company.lots(discount),
         debts: company.debts.map(debt => Demand { rank: debt.rank, owed: debt.amount }),
         bank_rank: @bank_rank_at(company),
         owner: @owner_of(at),

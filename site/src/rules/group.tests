@@ -3,7 +3,7 @@ import ./examples
 import ./ledger
 import ./model { Books }
 import ./outline
-import ./plans { Plan, Web, group_from, group_from_web }
+import ./plans { Plan, Tangle, Web, group_from, group_from_tangle, group_from_web, unpledged }
 import ./report { Outcome }
 import ./sale { Totals, asked_by_bank, paid_to_bank }
 
@@ -15,18 +15,31 @@ fn books_in(sale: Sale) -> List<Books> {
     asked_by_bank: asked_by_bank(payout),
     to_bank: paid_to_bank(payout),
     to_debts: payout.paid[1..].map(cents => Int(cents)),
+    by_first: payout.charges.first.taken.map(cents => Int(cents)),
+    by_second: payout.charges.second.taken.map(cents => Int(cents)),
     surplus: payout.surplus,
   })
 }
 
 test "every company pays every creditor what the model does" (plan: Plan, discount: Discount) {
-  group = group_from(plan)
-  expect books_in(group.sell(discount)) == model.books_of(group, discount)
+  for group in [group_from(plan), unpledged(group_from(plan))] {
+    expect books_in(group.sell(discount)) == model.books_of(group, discount)
+  }
+}
+
+test "tangled charges pay what they do in the model" (tangle: Tangle, discount: Discount) {
+  group = group_from_tangle(tangle)
+  for percent in [0, discount] {
+    books = model.books_of(group, percent)
+    expect books_in(group.sell(percent)) == books
+    expect group.recovery(percent) == books.sum(each => each.to_bank)
+  }
 }
 
 test "guarantors on one level pay the least that repays the loan, as in the model" (web: Web) {
-  group = group_from_web(web)
-  expect books_in(group.sell(0)) == model.books_of(group, 0)
+  for group in [group_from_web(web), unpledged(group_from_web(web))] {
+    expect books_in(group.sell(0)) == model.books_of(group, 0)
+  }
 }
 
 // Rounding can move a cent in each company's sharing, and one for each guarantor.
@@ -40,7 +53,13 @@ fn expect_only_the_bank_gains(group: Group, discount: Discount) {
   }
 }
 
-test "guarantees leave nobody but the bank better off" (plan: Plan, discount: Discount, web: Web) {
+test "guarantees leave nobody but the bank better off" (
+  plan: Plan,
+  discount: Discount,
+  web: Web,
+  tangle: Tangle,
+) {
+  expect_only_the_bank_gains(group_from_tangle(tangle), discount)
   expect_only_the_bank_gains(group_from(plan), discount)
   expect_only_the_bank_gains(group_from_web(web), 0)
 }
@@ -82,8 +101,8 @@ fn firm(id: CompanyId, depth: Size, has: Amount = 1, owes: Amount = 1) -> Compan
   }
 }
 
-// A second model, with no turns and no claims cut back: what the bank would collect from a branch
-// by claiming the whole loan everywhere, and what the branch would pass up.
+// A second model, with no charges, no turns and no claims cut back: what the bank would collect
+// from a branch by claiming the whole loan everywhere, and what the branch would pass up.
 fn collect(group: Group, position: Size, discount: Discount) -> (Int, Int) {
   company = group.companies[position]
   var pot = company.assets.sum(asset => asset.value * (100 - discount) / 100), collected = 0
@@ -117,7 +136,7 @@ test "the bank recovers what it could collect everywhere, up to the loan" (
   plan: Plan,
   discount: Discount,
 ) {
-  group = group_from(plan)
+  group = unpledged(group_from(plan))
   expect group.sell(discount).recovered() == min(collect(group, 0, discount).0, plan.loan)
   expect group.recovery(discount) == min(collect(group, 0, discount).0, plan.loan)
 }

@@ -13,7 +13,13 @@ pub fn read(text: Str) -> Group {
   check_keys(file.at("loan"), ["amount", "rank", "borrower"])
   for company in items_of(file.at("companies")) {
     check_keys(company, ["id", "name", "depth", "assets", "debts", "guarantee"])
-    for asset in items_of(company.at("assets")) { check_keys(asset, ["name", "value"]) }
+    for asset in items_of(company.at("assets")) {
+      check_keys(asset, ["name", "value", "charges"])
+      charges = asset.at("charges")
+      check_keys(charges, ["first", "second"])
+      for place in ["first", "second"] { check_keys(charges.at(place), ["debt"]) }
+    }
+
     for debt in items_of(company.at("debts")) { check_keys(debt, ["name", "amount", "rank"]) }
   }
 

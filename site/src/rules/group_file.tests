@@ -1,5 +1,5 @@
 import ./examples
-import ./group { Name }
+import ./group { Charges, Name }
 import ./plans { Plan, group_from }
 
 test "whatever the page downloads opens again" (plan: Plan, name: Name) {
@@ -57,4 +57,40 @@ test "an unknown key is named, wherever it is" (plan: Plan, number: u16) {
   (before, after) = cut_at_key(json.encode(group_from(plan)), number)
   expect read(before + `old":1,"` + after) fails Refusal.unknown_key("old")
   expect read(before + "old " + after) fails Refusal.unknown_key("old {after.cut('"').0}")
+}
+
+// A company with one debt, and an asset that has these charges.
+fn file_with(charges: Str) -> Text {
+  `{"companies":[{"id":0,"name":"Top","depth":0,"assets":[{"name":"Mill","value":9,"charges":`
+    + charges
+    + `}],"debts":[{"name":"Mortgage","amount":4,"rank":"unsecured"}]}],`
+    + `"loan":{"amount":5,"rank":"unsecured","borrower":0}}`
+}
+
+test "charges are read, and written the same" {
+  file = file_with(`{"first":{"debt":0},"second":"bank"}`)
+  expect read(file).companies[0].assets[0].charges == Charges { first: :debt(0), second: :bank }
+  expect json.encode(read(file)) == file
+}
+
+test "a charge that the form couldn't have made is refused" {
+  charges = each(
+    `{"first":{"debt":1}}`,
+    `{"first":{"debt":-1}}`,
+    `{"first":"bank","second":{"debt":1}}`,
+    `{"first":"Mortgage"}`,
+    `{"first":"debt"}`,
+    `{"first":"bank","second":"bank"}`,
+    `{"first":{"debt":0},"second":{"debt":0}}`,
+    `{"second":"bank"}`,
+    `{"first":null,"second":"bank"}`,
+    `{"first":{"debt":0,"debt":0}}`,
+    `{}`,
+    `["bank"]`,
+  )
+  expect read(file_with(charges)) fails Refusal.not_a_group
+}
+
+test "an asset has no third charge" {
+  expect read(file_with(`{"first":"bank","third":{"debt":0}}`)) fails Refusal.unknown_key("third")
 }

@@ -1,15 +1,18 @@
 // A slow, plain model of a whole sale, written from "How a sale works" in README.md. It calls none
 // of the real code, and has to stay that way, or one slip would change both.
 
-import ./group { Company, Group }
+import ./group { Asset, Company, Group, Holder }
 import ./waterfall { Rank }
 
 // What one company has, and who gets it. `to_debts` is in the order of the company's debts.
+// `by_first` and `by_second` have the part that came from charges, for the bank and then each debt.
 pub data Books {
   pot: Int = 0,
   asked_by_bank: Int = 0,
   to_bank: Int = 0,
   to_debts: List<Int> = [],
+  by_first: List<Int> = [],
+  by_second: List<Int> = [],
   surplus: Int = 0,
 }
 
@@ -34,7 +37,13 @@ fn books_if(group: Group, discount: Int, from_guarantors: Int, from_borrower: In
     pots: List<Int> = together.map(position => pot_of(position, group, discount, books))
     offers: List<Int> = List.filled_by(
       together.size,
-      at => pay(group.companies[together[at]], group, pots[at], group.loan.amount).to_bank,
+      at => pay(
+        group.companies[together[at]],
+        group,
+        discount,
+        pots[at],
+        group.loan.amount,
+      ).to_bank,
     )
 
     is_borrower = together.any(position => group.companies[position].id == group.loan.borrower)
@@ -49,10 +58,10 @@ fn books_if(group: Group, discount: Int, from_guarantors: Int, from_borrower: In
 
       if loads[at] < offers[at] {
         asked = loads[at]
-        while pay(company, group, pots[at], asked).to_bank < loads[at] { asked += 1 }
+        while pay(company, group, discount, pots[at], asked).to_bank < loads[at] { asked += 1 }
       }
 
-      books[position] = pay(company, group, pots[at], asked)
+      books[position] = pay(company, group, discount, pots[at], asked)
     }
 
     if not is_borrower { wanted -= loads.sum() }
@@ -137,21 +146,66 @@ fn pot_of(position: Int, group: Group, discount: Int, books: [Books]) -> Int {
   pot
 }
 
-fn pay(company: Company, group: Group, pot: Int, asked: Int) -> Books {
-  var books = Books { pot, asked_by_bank: asked, to_debts: company.debts.map(_ => 0), surplus: pot }
-  for rank in ranks_in_order {
-    var owed: List<Int> = [if bank_rank(company, group) == rank { asked } else { 0 }]
-    for debt in company.debts {
-      owed.push(if debt.rank == rank { debt.amount } else { 0 })
-    }
+fn pay(company: Company, group: Group, discount: Int, pot: Int, asked: Int) -> Books {
+  // Where the bank has no claim, its charges are idle.
+  var claims: List<Int> = [if bank_rank(company, group) is none { 0 } else { asked }]
+  for debt in company.debts { claims.push(debt.amount) }
 
-    paid = share(books.surplus, owed)
-    books.to_bank += paid[0]
-    for at in 0..company.debts.size { books.to_debts[at] += paid[at + 1] }
-    books.surplus -= paid.sum()
+  var owed = copy claims
+  var worth: List<Int> = company.assets.map(asset => asset.value * (100 - discount) / 100)
+  by_first = take_charges(company.assets.map(first_holder), edit worth, edit owed)
+  by_second = take_charges(company.assets.map(second_holder), edit worth, edit owed)
+
+  var left = pot - by_first.sum() - by_second.sum()
+  for rank in ranks_in_order {
+    in_line: List<Int> = List.filled_by(owed.size, at => if rank_of(at, company, group) == rank {
+      owed[at]
+    } else {
+      0
+    })
+
+    for at, paid in share(left, in_line) {
+      owed[at] -= paid
+      left -= paid
+    }
   }
 
-  books
+  Books {
+    pot,
+    asked_by_bank: asked,
+    to_bank: claims[0] - owed[0],
+    to_debts: List.filled_by(company.debts.size, at => claims[at + 1] - owed[at + 1]),
+    by_first,
+    by_second,
+    surplus: left,
+  }
+}
+
+// A company's creditors are numbered from the bank, which is 0.
+fn rank_of(creditor: Int, company: Company, group: Group) -> Rank? {
+  if creditor == 0 { bank_rank(company, group) } else { company.debts[creditor - 1].rank }
+}
+
+fn number_of(holder: Holder) -> Int {
+  if holder is :debt(at) { at + 1 } else { 0 }
+}
+
+fn first_holder(asset: Asset) -> Int? { number_of(try asset.charges?.first) }
+
+fn second_holder(asset: Asset) -> Int? { number_of(try (try asset.charges).second) }
+
+// What each creditor takes from the assets that it holds, which then comes off both lists.
+fn take_charges(holders: [Int?], edit worth: List<Int>, edit owed: List<Int>) -> List<Int> {
+  var taken = List<Int>()
+  for creditor in 0..owed.size {
+    held = List.filled_by(holders.size, at => at).filter(at => holders[at] == creditor)
+    parts = share(owed[creditor], held.map(at => worth[at]))
+    for at, part in parts { worth[held[at]] -= part }
+    owed[creditor] -= parts.sum()
+    taken.push(parts.sum())
+  }
+
+  taken
 }
 
 // The first few in line get their exact share between them, rounded down.

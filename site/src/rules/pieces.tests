@@ -1,4 +1,6 @@
 import ./examples
+import ./group { Name }
+import ./money { Amount }
 import ./plans { Plan, group_from, pick }
 
 const marlow = examples.holding_company()
@@ -28,11 +30,12 @@ test "the loan keeps its amount and its rank when it moves" (plan: Plan, to: u8)
 // The claims cover the calls that finish, and these show that they do.
 test "an asset that's added, moved and removed leaves no trace" (
   plan: Plan,
-  asset: Asset,
+  name: Name,
+  value: Amount,
   from: u8,
   to: u8,
 ) {
-  group = group_from(plan)
+  (group, asset) = (group_from(plan), Asset { name, value })
   (source, target) = (pick(group.companies, from), pick(group.companies, to))
   start = Place { company: source, at: group.company(source).assets.size }
   end = Place { company: target, at: group.company(target).assets.size }

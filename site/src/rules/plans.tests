@@ -1,20 +1,25 @@
 // Generated groups, which the rules' tests and the page's share.
 
 import ./examples
-import ./group { Asset, Company, CompanyId, Debt, Group, Loan }
+import ./group { Asset, Charges, Company, CompanyId, Debt, Group, Holder, Loan }
 import ./outline
 import ./waterfall { Rank }
 
 // The amounts are small, so that ties and odd cents are common.
 pub type Small = Int where 1 <= it <= 300
 
-// A plan for one company. Its id is the first free one from `id` on.
+// Nobody, the bank, or one of a company's first three debts. With so few, they often meet.
+pub type Pick = Int where 0 <= it <= 4
+
+// A plan for one company. Its id is the first free one from `id` on. Its assets take their first
+// and second holders from `holders`, in turn.
 pub data Sketch {
   id: u8,
   depth: u8,
   assets: List<Small>,
   debts: List<(Small, Rank)>,
   guarantee: Rank?,
+  holders: List<(Pick, Pick)> = [],
 }
 
 pub data Plan { top: Sketch, rest: List<Sketch>, loan: Small, rank: Rank, borrower: u8 }
@@ -43,7 +48,7 @@ pub fn group_from(plan: Plan) -> Group {
     }
 
     for at, value in sketch.assets {
-      company.assets.push(Asset { name: "Asset {id}.{at}", value })
+      company.assets.push(Asset { name: "Asset {id}.{at}", value, charges: charges_on(at, sketch) })
     }
 
     for at, (amount, rank) in sketch.debts {
@@ -57,13 +62,35 @@ pub fn group_from(plan: Plan) -> Group {
   Group { companies, loan }
 }
 
+fn charges_on(asset: Int, sketch: Sketch) -> Charges? {
+  if sketch.holders.is_empty() { return none }
+  picks = sketch.holders[asset % sketch.holders.size]
+  (first, second) = (try holder_from(picks.0, sketch), holder_from(picks.1, sketch))
+  Charges { first, second: if second == first { none } else { second } }
+}
+
+fn holder_from(number: Pick, sketch: Sketch) -> Holder? {
+  if number == 0 { return none }
+  if number == 1 or sketch.debts.is_empty() { return :bank }
+  :debt((number - 2) % sketch.debts.size)
+}
+
+pub fn unpledged(take group: Group) -> Group {
+  var companies = group.companies
+  for edit company in companies {
+    for edit asset in company.assets { asset.charges = none }
+  }
+
+  Group { companies, loan: group.loan }
+}
+
 pub fn pick(companies: [Company], number: u8) -> CompanyId { companies[number % companies.size].id }
 
 // Guarantors on one level, of which some pass a surplus up to the borrower and some don't. The loan
 // is a little more than the borrower has, so nearly every such sale turns on what they pay.
 pub data Web { fleets: List<Fleet>, rivals: Small?, gap: Small } where 1 <= fleets.size <= 6
 
-pub data Fleet { has: Small, owes: Small?, rank: Rank }
+pub data Fleet { has: Small, owes: Small?, rank: Rank, holders: (Pick, Pick)? }
 
 pub fn group_from_web(web: Web) -> Group {
   fleets: List<Sketch> = web.fleets.map(fleet => Sketch {
@@ -72,6 +99,7 @@ pub fn group_from_web(web: Web) -> Group {
     assets: [fleet.has],
     debts: unsecured(fleet.owes),
     guarantee: fleet.rank,
+    holders: [fleet.holders else (0, 0)],
   })
 
   top = Sketch { id: 3, depth: 0, assets: [], debts: unsecured(web.rivals), guarantee: none }
@@ -82,6 +110,36 @@ pub fn group_from_web(web: Web) -> Group {
 
 fn unsecured(amount: Small?) -> List<(Small, Rank)> {
   if amount is some(owed) { [(owed, :unsecured)] } else { [] }
+}
+
+// A parent and two subsidiaries, each with three assets and three debts, where most assets are
+// pledged. So holders share assets, are first on some and second on others, and often go short.
+pub data Tangle { firms: [Firm; 3], loan: Small, rank: Rank, borrower: u8 }
+
+pub data Firm {
+  depth: u8,
+  assets: [(Small, (Pick, Pick)); 3],
+  debts: [(Small, Rank); 3],
+  guarantee: Rank?,
+}
+
+pub fn group_from_tangle(tangle: Tangle) -> Group {
+  sketches: List<Sketch> = tangle.firms.map(firm => Sketch {
+    id: 1,
+    depth: firm.depth,
+    assets: firm.assets.map(asset => asset.0),
+    debts: firm.debts[..],
+    guarantee: firm.guarantee,
+    holders: firm.assets.map(asset => asset.1),
+  })
+
+  group_from(Plan {
+    top: sketches[0],
+    rest: sketches[1..],
+    loan: tangle.loan,
+    rank: tangle.rank,
+    borrower: tangle.borrower,
+  })
 }
 
 // "Behind everyone" with four more companies, which make it six branches wide, and one long name.
