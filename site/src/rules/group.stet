@@ -58,15 +58,13 @@ fn has_unique_ids(companies: [Company]) -> Bool {
 
 // Whether each charge in a company is held by the bank, or by one of its own debts.
 fn has_its_holders(company: Company) -> Bool {
-  company.assets.all(asset => match asset.charges {
-    some(charges) =>
-      company.has_creditor(charges.first) and company.has_creditor(charges.second else :bank)
-    none => true
-  })
+  company.assets.all(
+    asset => company.admits(asset.first_holder()) and company.admits(asset.second_holder())
+  )
 }
 
-fn Company.has_creditor(self, holder: Holder) -> Bool {
-  if holder is :debt(at) { at < @debts.size } else { true }
+fn Company.admits(self, holder: Holder?) -> Bool {
+  if holder is some(:debt(at)) { at < @debts.size } else { true }
 }
 
 pub fn Group.position_of(self, id: CompanyId) -> Size {
@@ -116,6 +114,19 @@ pub fn Group.deepest(self) -> Size {
 // A borrower's own guarantee adds nothing, but is kept in case the loan moves on.
 pub fn Group.bank_rank_at(self, company: Company) -> Rank? {
   if company.id == @loan.borrower { @loan.rank } else { company.guarantee }
+}
+
+pub fn Asset.first_holder(self) -> Holder? { @charges?.first }
+
+pub fn Asset.second_holder(self) -> Holder? { (try @charges).second }
+
+// Where there's no first holder, the second becomes first.
+pub fn charges_for(first: Holder?, second: Holder?) -> Charges? {
+  if first is some(holder) {
+    Charges { first: holder, second }
+  } else {
+    Charges { first: try second }
+  }
 }
 
 // A buyer doesn't pay the odd fraction of a cent.

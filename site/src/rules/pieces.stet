@@ -1,6 +1,6 @@
 // Adding, changing and removing assets and debts, and moving them or the loan to another company.
 
-import ./group { Asset, Company, CompanyId, Debt, Group, Loan }
+import ./group { Asset, Company, CompanyId, Debt, Group, Holder, Loan, charges_for }
 
 // An asset or a debt is known by its company, and its position in that company's list.
 pub data Place { company: CompanyId, at: Size }
@@ -15,13 +15,13 @@ pub fn home_of(piece: Piece, group: Group) -> CompanyId {
 }
 
 pub fn asset_at(place: Place, group: Group) -> Asset {
-  claim result == holder(place, group).assets[place.at]
+  claim result == company_at(place, group).assets[place.at]
 
   group.company(place.company).assets[place.at]
 }
 
 pub fn debt_at(place: Place, group: Group) -> Debt {
-  claim result == holder(place, group).debts[place.at]
+  claim result == company_at(place, group).debts[place.at]
 
   group.company(place.company).debts[place.at]
 }
@@ -34,7 +34,7 @@ spec fn total_debt(companies: [Company]) -> Int {
   companies.sum(company => company.debts.sum(debt => debt.amount))
 }
 
-spec fn holder(place: Place, group: Group) -> Company {
+spec fn company_at(place: Place, group: Group) -> Company {
   group.companies.first_where(company => company.id == place.company) else group.companies[0]
 }
 
@@ -47,6 +47,33 @@ spec fn differs_only_in_debts(after: Company, before: Company, debts: [Debt]) ->
   after.debts == debts and after == Company { ..before, debts: after.debts }
 }
 
+// Whether `after` is `before` without one debt, and without the charges that it held.
+spec fn has_lost_debt(after: Company, before: Company, gone: Size) -> Bool {
+  gone < before.debts.size
+    and after == Company { ..before, assets: after.assets, debts: after.debts }
+    and after.debts == before.debts.without(gone)
+    and after.assets.size == before.assets.size
+    and every i, asset in before.assets { keeps_other_holders(after.assets[i], asset, gone) }
+}
+
+// The other holders keep their charges, and a second holder moves up if the first has gone.
+spec fn keeps_other_holders(after: Asset, before: Asset, gone: Size) -> Bool {
+  (first, second) = (before.first_holder(), before.second_holder())
+  is_first_gone = first == :debt(gone)
+  is_either_gone = is_first_gone or second == :debt(gone)
+  after == Asset { ..before, charges: after.charges }
+    and is_same_holder(after.first_holder(), if is_first_gone { second } else { first }, gone)
+    and is_same_holder(after.second_holder(), if is_either_gone { none } else { second }, gone)
+}
+
+// Whether these name the same creditor, after and before the debt at `gone` leaves the list.
+spec fn is_same_holder(after: Holder?, before: Holder?, gone: Size) -> Bool {
+  match (after, before) {
+    (some(:debt(now)), some(:debt(then))) => then == if now < gone { now } else { now + 1 }
+    else => after == before
+  }
+}
+
 // The group as it would be with this piece in the company `to`.
 pub fn moved(piece: Piece, to: CompanyId, group: Group) -> Group {
   // A move neither makes nor loses any value or debt.
@@ -54,7 +81,7 @@ pub fn moved(piece: Piece, to: CompanyId, group: Group) -> Group {
   claim total_debt(result.companies) == total_debt(group.companies)
   claim result.loan.amount == group.loan.amount
 
-  // The piece arrives just as it left, and all else stays put.
+  // The piece arrives just as it left, but for its charges, and all else stays put.
   claim result.loan == if piece == :loan { Loan { ..group.loan, borrower: to } } else { group.loan }
   claim result.companies.size == group.companies.size
   claim every i, before in group.companies {
@@ -63,15 +90,17 @@ pub fn moved(piece: Piece, to: CompanyId, group: Group) -> Group {
       :asset(place) | :debt(place) if place.company == to => after == before
       :asset(place) if before.id == place.company =>
         differs_only_in_assets(after, before, before.assets.without(place.at))
-      :debt(place) if before.id == place.company =>
-        differs_only_in_debts(after, before, before.debts.without(place.at))
+      :debt(place) if before.id == place.company => has_lost_debt(after, before, place.at)
       :asset(place) if before.id == to => differs_only_in_assets(
         after,
         before,
-        before.assets + [holder(place, group).assets[place.at]],
+        before.assets + [Asset { ..company_at(place, group).assets[place.at], charges: none }],
       )
-      :debt(place) if before.id == to =>
-        differs_only_in_debts(after, before, before.debts + [holder(place, group).debts[place.at]])
+      :debt(place) if before.id == to => differs_only_in_debts(
+        after,
+        before,
+        before.debts + [company_at(place, group).debts[place.at]],
+      )
       else => after == before
     }
   }
@@ -82,11 +111,37 @@ pub fn moved(piece: Piece, to: CompanyId, group: Group) -> Group {
 
   match piece {
     :loan => loan.borrower = to
-    :asset(place) => companies[target].assets.push(companies[source].assets.remove(place.at))
-    :debt(place) => companies[target].debts.push(companies[source].debts.remove(place.at))
+    :asset(place) => {
+      asset = companies[source].assets.remove(place.at)
+      companies[target].assets.push(Asset { ..asset, charges: none })
+    }
+    :debt(place) => {
+      debt = remove_debt(edit companies[source], place.at)
+      companies[target].debts.push(debt)
+    }
   }
 
   Group { companies, loan }
+}
+
+// Takes a debt out of a company, and releases the charges that it held.
+fn remove_debt(edit company: Company, at: Size) -> Debt {
+  claim has_lost_debt(company, old company, at) and result == (old company).debts[at]
+
+  for edit asset in company.assets {
+    asset.charges =
+      charges_for(renumbered(asset.first_holder(), at), renumbered(asset.second_holder(), at))
+  }
+
+  company.debts.remove(at)
+}
+
+fn renumbered(holder: Holder?, gone: Size) -> Holder? {
+  match holder {
+    some(:debt(at)) if at == gone => none
+    some(:debt(at)) if at > gone => :debt(at - 1)
+    else => holder
+  }
 }
 
 // Replaces the asset at this place, or adds one if the place is just past the end of the list.
@@ -150,13 +205,13 @@ pub fn without_debt(place: Place, group: Group) -> Group {
   claim result.loan == group.loan and result.companies.size == group.companies.size
   claim every i, before in group.companies {
     if before.id == place.company {
-      differs_only_in_debts(result.companies[i], before, before.debts.without(place.at))
+      has_lost_debt(result.companies[i], before, place.at)
     } else {
       result.companies[i] == before
     }
   }
 
   var companies = group.companies
-  _ = companies[group.position_of(place.company)].debts.remove(place.at)
+  _ = remove_debt(edit companies[group.position_of(place.company)], place.at)
   Group { ..group, companies }
 }

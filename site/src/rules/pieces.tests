@@ -1,7 +1,7 @@
 import ./examples
 import ./group { Name }
 import ./money { Amount }
-import ./plans { Plan, group_from, pick }
+import ./plans { Plan, Tangle, group_from, group_from_tangle, pick }
 
 const marlow = examples.holding_company()
 
@@ -55,4 +55,56 @@ test "a debt that's added, moved and removed leaves no trace" (
   end = Place { company: target, at: group.company(target).debts.size }
   after = moved(:debt(start), target, with_debt(debt, start, group))
   expect debt_at(end, after) == debt and without_debt(end, after) == group
+}
+
+type Edit = move_asset(to: u8) | move_debt(to: u8) | remove_asset | remove_debt | move_loan
+
+// Each pledged asset with its holders in order, by their names, which the generator keeps apart.
+fn pledges_in(group: Group) -> List<(Text, List<Text>)> {
+  var pledges = List<(Text, List<Text>)>()
+  for company in group.companies {
+    for asset in company.assets {
+      charges = asset.charges else continue
+      holders: List<Holder?> = [charges.first, charges.second]
+      names: List<Text> = holders.filter_map(holder => match try holder {
+        :bank => some("Bank")
+        :debt(at) => some("{company.debts[at].name}")
+      })
+
+      pledges.push((asset.name, names))
+    }
+  }
+
+  pledges.sorted()
+}
+
+test "a piece that leaves its company releases its own charges, and no others" (
+  tangle: Tangle,
+  edits: List<(Edit, u8, u8)>,
+) {
+  var group = group_from_tangle(tangle)
+  for (step, from, number) in edits {
+    company = copy group.company(pick(group.companies, from))
+    if company.assets.is_empty() or company.debts.is_empty() { continue }
+    asset = Place { company: company.id, at: number % company.assets.size }
+    debt = Place { company: company.id, at: number % company.debts.size }
+    var expected = pledges_in(group)
+    group = match step {
+      :move_asset(to) => moved(:asset(asset), pick(group.companies, to), group)
+      :move_debt(to) => moved(:debt(debt), pick(group.companies, to), group)
+      :remove_asset => without_asset(asset, group)
+      :remove_debt => without_debt(debt, group)
+      :move_loan => moved(:loan, company.id, group)
+    }
+
+    if group.company(company.id).assets.size < company.assets.size {
+      expected.retain(pledge => pledge.0 != company.assets[asset.at].name)
+    }
+
+    if group.company(company.id).debts.size < company.debts.size {
+      for edit pledge in expected { pledge.1.retain(name => name != company.debts[debt.at].name) }
+    }
+
+    expect pledges_in(group) == expected.filter(pledge => not pledge.1.is_empty())
+  }
 }
