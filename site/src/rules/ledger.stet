@@ -3,8 +3,12 @@
 import fields
 import ./group { pays_before }
 import ./money { Cents }
-import ./report { Ground, Outcome, Payment, owes, was_made }
+import ./report { Ground, Outcome }
 import ./sale { paid_to_bank }
+import ./stages {
+  Stage, Transfer, is_in_sale, is_listed, outranks, times_listed, total_paid, total_to_bank,
+  transfers_of,
+}
 
 part listing
 
@@ -21,32 +25,17 @@ pub data Entry {
 
 pub Entry is fields.Fields
 
-// A payment, with the position of the company that makes it.
-data Transfer { payer: Size, payment: Payment }
-
-spec fn times_listed(payer: Int, ground: Ground, listed: [Transfer]) -> Int {
-  listed.count(transfer => transfer.payer == payer and transfer.payment.ground == ground)
-}
-
-spec fn total_paid(listed: [Transfer]) -> Int { listed.sum(transfer => transfer.payment.paid) }
-
-spec fn total_to_bank(listed: [Transfer]) -> Int {
-  listed.sum(transfer => if transfer.payment.is_to_bank() { transfer.payment.paid } else { 0 })
-}
-
-// Whether one company makes both, and the first is of a better rank.
-spec fn outranks(first: Transfer, second: Transfer) -> Bool {
-  first.payer == second.payer and first.payment.rank.is_ahead_of(second.payment.rank)
-}
-
 fn transfers(outcome: Outcome) -> List<Transfer> {
   spec companies = outcome.group.companies
-  claim every transfer in result { was_made(transfer.payment, transfer.payer, outcome) }
+  claim every transfer in result { is_in_sale(transfer, outcome) }
 
-  // Each creditor of each company is listed once.
+  // Each creditor of each company is listed once at each of its stages.
   claim every payer in 0..companies.size {
     every ground: Ground {
-      times_listed(payer, ground, result) == if owes(payer, ground, outcome.group) { 1 } else { 0 }
+      every stage: Stage {
+        times_listed(payer, ground, stage, result)
+          == if is_listed(payer, ground, stage, outcome) { 1 } else { 0 }
+      }
     }
   }
 
@@ -72,9 +61,9 @@ fn transfers(outcome: Outcome) -> List<Transfer> {
     invariant lists_payments_of(order[..done], listed, outcome)
 
     spec before = listed
-    payments = report.payments_of(payer, outcome)
-    listed += payments.map(payment => Transfer { payer, payment })
-    proof one_more_payer(order[..done], payer, before, payments, listed, outcome)
+    added = transfers_of(payer, outcome)
+    listed += added
+    proof one_more_payer(order[..done], payer, before, added, listed, outcome)
   }
 
   listed
@@ -89,9 +78,13 @@ pub fn entries(outcome: Outcome) -> List<Entry> {
     (entry, payment) = (result[i], transfer.payment)
     entry.payer == outcome.group.companies[transfer.payer].name
       and entry.payee == payment.name
-      and entry.rank == payment.rank.label
-      and entry.asked == payment.asked
-      and entry.paid == payment.paid
+      and entry.rank == match transfer.stage {
+        :first_charge => "First charge"
+        :second_charge => "Second charge"
+        :by_rank => payment.rank.label
+      }
+      and entry.asked == transfer.asked
+      and entry.paid == transfer.paid
       and entry.is_to_bank == (payment.ground is :loan | :guarantee)
   }
 
@@ -112,9 +105,9 @@ pub fn entries(outcome: Outcome) -> List<Entry> {
       number: ledger.size + 1,
       payer: companies[transfer.payer].name,
       payee: payment.name,
-      rank: payment.rank.label,
-      asked: payment.asked,
-      paid: payment.paid,
+      rank: transfer.label(),
+      asked: transfer.asked,
+      paid: transfer.paid,
       is_to_bank: payment.is_to_bank(),
     })
   }

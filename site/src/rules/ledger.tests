@@ -1,19 +1,24 @@
-import ./group { Discount }
+import ./group { Discount, Group }
 import ./model
-import ./plans { Plan, group_from }
+import ./plans { Plan, Tangle, group_from, group_from_tangle }
 
 test "the ledger lists the model's payments in order, and then the shareholders" (
   plan: Plan,
+  tangle: Tangle,
   discount: Discount,
 ) {
-  group = group_from(plan)
+  expect_as_in_model(group_from(plan), discount)
+  expect_as_in_model(group_from_tangle(tangle), discount)
+}
+
+fn expect_as_in_model(group: Group, discount: Discount) {
   var expected = List<Entry>()
-  for at, row in model.rows_of(group, discount) {
+  for at, (row, rank) in model.table_of(group, discount) {
     expected.push(Entry {
       number: at + 1,
       payer: group.companies[row.position].name,
       payee: row.payee,
-      rank: row.rank.label,
+      rank,
       asked: row.asked,
       paid: row.paid,
       is_to_bank: row.is_to_bank,

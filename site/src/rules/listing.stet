@@ -8,13 +8,13 @@ spec fn lists_payments_of(payers: [Size], listed: [Transfer], outcome: Outcome) 
 
   (estates, payouts) = (outcome.sale.estates, outcome.sale.payouts)
   (every payer in payers { payer < estates.size })
-    and (every transfer in listed {
-      was_made(transfer.payment, transfer.payer, outcome) and payers.has(transfer.payer)
-    })
+    and (every transfer in listed { is_in_sale(transfer, outcome) and payers.has(transfer.payer) })
     and (every payer in 0..estates.size {
       every ground: Ground {
-        times_listed(payer, ground, listed)
-          == if owes(payer, ground, outcome.group) { payers.count_of(payer) } else { 0 }
+        every stage: Stage {
+          times_listed(payer, ground, stage, listed)
+            == if is_listed(payer, ground, stage, outcome) { payers.count_of(payer) } else { 0 }
+        }
       }
     })
     and (every j, later in listed {
@@ -51,7 +51,7 @@ proof fn one_more_payer(
   payers: [Size],
   payer: Size,
   before: [Transfer],
-  payments: [Payment],
+  added: [Transfer],
   after: [Transfer],
   outcome: Outcome,
 ) {
@@ -62,14 +62,12 @@ proof fn one_more_payer(
     other < estates.size and other != payer and estates[other].turn <= estates[payer].turn
   }
 
-  require payments == report.payments_of(payer, outcome)
-  require after == before + payments.map(payment => Transfer { payer, payment })
+  require added == transfers_of(payer, outcome) and after == before + added
 
   claim lists_payments_of(payers + [payer], after, outcome)
 
   all = payers + [payer]
   payouts = outcome.sale.payouts
-  added = payments.map(payment => Transfer { payer, payment })
   prove every transfer in before {
     transfer.payer != payer
       and transfer.payer < estates.size
@@ -77,12 +75,10 @@ proof fn one_more_payer(
   }
 
   prove every j in before.size..after.size {
-    after[j].payer == payer and after[j].payment == payments[j - before.size]
+    after[j].payer == payer and after[j] == added[j - before.size]
   }
 
-  prove every transfer in after {
-    was_made(transfer.payment, transfer.payer, outcome) and all.has(transfer.payer)
-  }
+  prove every transfer in after { is_in_sale(transfer, outcome) and all.has(transfer.payer) }
 
   prove every j, later in after {
     every i in 0..j {
@@ -92,15 +88,18 @@ proof fn one_more_payer(
 
   prove every other in 0..estates.size {
     every ground: Ground {
-      times_listed(other, ground, added)
-        == if other == payer { payments.count(payment => payment.ground == ground) } else { 0 }
+      every stage: Stage {
+        other == payer or times_listed(other, ground, stage, added) == 0
+      }
     }
   }
 
   prove every other in 0..estates.size {
     every ground: Ground {
-      times_listed(other, ground, after)
-        == if owes(other, ground, outcome.group) { all.count_of(other) } else { 0 }
+      every stage: Stage {
+        times_listed(other, ground, stage, after)
+          == if is_listed(other, ground, stage, outcome) { all.count_of(other) } else { 0 }
+      }
     }
   }
 

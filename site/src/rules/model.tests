@@ -70,8 +70,17 @@ fn books_if(group: Group, discount: Int, from_guarantors: Int, from_borrower: In
   books
 }
 
-// One payment by the company at `position`.
-pub data Row { position: Int, payee: Text, rank: Rank, asked: Int, paid: Int, is_to_bank: Bool }
+// All that the company at `position` pays one creditor. A part is none if it has no such charge.
+pub data Row {
+  position: Int,
+  payee: Text,
+  rank: Rank,
+  asked: Int,
+  paid: Int,
+  by_first: Int?,
+  by_second: Int?,
+  is_to_bank: Bool,
+}
 
 // Every payment to a creditor, from first to last. The bank is listed first in its rank.
 pub fn rows_of(group: Group, discount: Int) -> List<Row> {
@@ -79,34 +88,63 @@ pub fn rows_of(group: Group, discount: Int) -> List<Row> {
   var rows = List<Row>()
   for position in paying_order(group).flatten() {
     (company, books) = (group.companies[position], all_books[position])
+    (firsts, seconds) = (company.assets.map(first_holder), company.assets.map(second_holder))
     for rank in ranks_in_order {
-      if bank_rank(company, group) == rank {
-        payee = if company.id == group.loan.borrower { "Bank's loan" } else { "Bank's guarantee" }
+      for creditor in 0..=company.debts.size {
+        if rank_of(creditor, company, group) != rank { continue }
+        (payee, asked, paid): (Str, Int, Int) = if creditor > 0 {
+          debt = company.debts[creditor - 1]
+          (debt.name, debt.amount, books.to_debts[creditor - 1])
+        } else if company.id == group.loan.borrower {
+          ("Bank's loan", books.asked_by_bank, books.to_bank)
+        } else {
+          ("Bank's guarantee", books.asked_by_bank, books.to_bank)
+        }
+
         rows.push(Row {
           position,
           payee,
           rank,
-          asked: books.asked_by_bank,
-          paid: books.to_bank,
-          is_to_bank: true,
-        })
-      }
-
-      for at, debt in company.debts {
-        if debt.rank != rank { continue }
-        rows.push(Row {
-          position,
-          payee: debt.name,
-          rank,
-          asked: debt.amount,
-          paid: books.to_debts[at],
-          is_to_bank: false,
+          asked,
+          paid,
+          by_first: if firsts.has(creditor) { books.by_first[creditor] } else { none },
+          by_second: if seconds.has(creditor) { books.by_second[creditor] } else { none },
+          is_to_bank: creditor == 0,
         })
       }
     }
   }
 
   rows
+}
+
+// The table's rows, each with what it shows as the rank.
+pub fn table_of(group: Group, discount: Int) -> List<(Row, Text)> {
+  all_rows = rows_of(group, discount)
+  var lines = List<(Row, Text)>()
+  for position in paying_order(group).flatten() {
+    var firsts = List<(Row, Text)>(), seconds = List<(Row, Text)>(), ranked = List<(Row, Text)>()
+    for row in all_rows.filter(row => row.position == position) {
+      var rest = copy row
+      if row.by_first is some(paid) {
+        firsts.push((Row { ..rest, paid }, "First charge"))
+        rest = Row { ..rest, asked: rest.asked - paid, paid: rest.paid - paid }
+        if rest.asked == 0 { continue }
+      }
+
+      if row.by_second is some(paid) {
+        seconds.push((Row { ..rest, paid }, "Second charge"))
+        rest = Row { ..rest, asked: rest.asked - paid, paid: rest.paid - paid }
+        if rest.asked == 0 { continue }
+      }
+
+      ranked.push((rest, row.rank.label))
+    }
+
+    lines += firsts + seconds + ranked
+  }
+
+  lines
 }
 
 // The positions of the companies that pay at the same time, from the first to pay to the last.

@@ -2,6 +2,7 @@
 
 import ./group { Discount, Group, is_sale_of }
 import ./money { Cents }
+import ./round { holds }
 import ./sale { Sale, asked_by_bank, paid_to_bank }
 import ./waterfall { Rank }
 
@@ -18,7 +19,31 @@ pub fn Outcome.new(group: Group, discount: Discount) -> Outcome {
 // Why a company pays someone. A debt is known by its position among the company's debts.
 pub type Ground = loan | guarantee | debt(Size)
 
-pub data Payment { key ground: Ground, name: Text, rank: Rank, asked: Cents, paid: Cents }
+// The creditor's position in its company's payout.
+pub spec fn creditor_of(ground: Ground) -> Int {
+  if ground is :debt(at) { at + 1 } else { 0 }
+}
+
+// All that one creditor claims and gets from one company.
+pub data Payment {
+  key ground: Ground,
+  name: Text,
+  rank: Rank,
+  asked: Cents,
+  paid: Cents,
+  // What its first charges and its second brought, or none where it has no such charge.
+  by_first: Cents?,
+  by_second: Cents?,
+}
+
+// None for a creditor that holds no charge.
+pub fn Payment.by_charges(self) -> Cents? {
+  if @by_first is none and @by_second is none {
+    none
+  } else {
+    (@by_first else 0) + (@by_second else 0)
+  }
+}
 
 pub fn Payment.is_to_bank(self) -> Bool { @ground is not :debt(_) }
 
@@ -38,10 +63,15 @@ pub spec fn was_made(payment: Payment, position: Int, outcome: Outcome) -> Bool 
   if not owes(position, payment.ground, group) { return false }
 
   payout = sale.payouts[position]
-  demand = if payment.ground is :debt(at) { at + 1 } else { 0 }
+  demand = creditor_of(payment.ground)
+  (first, second) = (payout.charges.first, payout.charges.second)
   payment.rank == payout.demands[demand].rank
     and payment.asked == payout.demands[demand].owed
     and payment.paid == payout.paid[demand]
+    and (payment.by_first is not none) == holds(demand, first.pledges)
+    and (payment.by_second is not none) == holds(demand, second.pledges)
+    and (payment.by_first else 0) == first.taken[demand]
+    and (payment.by_second else 0) == second.taken[demand]
     and match payment.ground {
       :loan => payment.name == "Bank's loan"
       :guarantee => payment.name == "Bank's guarantee"
@@ -78,6 +108,8 @@ pub fn payments_of(position: Size, outcome: Outcome) -> List<Payment> {
       rank,
       asked: asked_by_bank(payout),
       paid: paid_to_bank(payout),
+      by_first: payout.charges.first.taken_by(0),
+      by_second: payout.charges.second.taken_by(0),
     })
   }
 
@@ -98,6 +130,8 @@ pub fn payments_of(position: Size, outcome: Outcome) -> List<Payment> {
       rank: debt.rank,
       asked: debt.amount,
       paid: payout.paid[at + 1],
+      by_first: payout.charges.first.taken_by(at + 1),
+      by_second: payout.charges.second.taken_by(at + 1),
     })
   }
 

@@ -60,3 +60,15 @@ pub fn Round.new(take pledges: List<Pledge>, take owed: List<Cents>) -> Round {
 
   Round { pledges, owed, taken, drawn }
 }
+
+// What a creditor takes, or none if it has no charge in this round.
+pub fn Round.taken_by(self, creditor: Size) -> Cents? {
+  require creditor < @taken.size
+  claim (result is not none) == holds(creditor, @pledges) and (result else 0) == @taken[creditor]
+
+  if @pledges.any(pledge => pledge.holder == creditor) { @taken[creditor] } else { none }
+}
+
+pub spec fn holds(creditor: Int, pledges: [Pledge]) -> Bool {
+  any pledge in pledges { pledge.holder == creditor }
+}
