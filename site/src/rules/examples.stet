@@ -1,6 +1,6 @@
 // Made-up groups to start from. Each shows one way in which a loan's position matters.
 
-import ./group { Asset, Company, Debt, Group, Loan, Name }
+import ./group { Asset, Charges, Company, Debt, Group, Loan, Name }
 import ./waterfall { Rank }
 
 pub table Example | title: Str            | hint: Str {
@@ -8,6 +8,7 @@ pub table Example | title: Str            | hint: Str {
   trapdoor        | "The trapdoor"        | "The bank looks safe. Now drag the Trademarks into Island IP, which guarantees nothing."
   buyout          | "A leveraged buyout"  | "Each floor of this tower has its own lenders. Drag the loan down, a floor at a time."
   guarantees      | "A web of guarantees" | "Three fleets stand behind an empty borrower. Switch them off to see which one matters."
+  second_in_line  | "Second in line"      | "The bank is first on the Stock, but second on the Mill. Ease the discount until that charge pays, or click the Mill to put the bank first."
   blank           | "A blank group"       | "Add assets, debts and subsidiaries from the card, and click the loan to change it."
 }
 
@@ -17,6 +18,7 @@ pub fn Example.group(self) -> Group {
     :trapdoor => trapdoor()
     :buyout => buyout()
     :guarantees => guarantees()
+    :second_in_line => second_in_line()
     :blank => Group {
       loan: Loan { amount: 10 * million, rank: :unsecured, borrower: 0 },
       companies: [Company { id: 0, name: "Parent company", depth: 0 }],
@@ -175,6 +177,28 @@ fn guarantees() -> Group {
         assets: [asset("Ten tugs", 40)],
         debts: [debt("Shipyard", 25, :unsecured)],
         guarantee: :subordinated,
+      },
+    ],
+  }
+}
+
+fn second_in_line() -> Group {
+  Group {
+    loan: Loan { amount: 50 * million, rank: :unsecured, borrower: 0 },
+    companies: [
+      Company {
+        id: 0,
+        name: "Alder Mills",
+        depth: 0,
+        assets: [
+          Asset { ..asset("Mill", 80), charges: Charges { first: :debt(1), second: :bank } },
+          Asset { ..asset("Stock", 40), charges: Charges { first: :bank } },
+        ],
+        debts: [
+          debt("Wages", 10, :priority),
+          debt("Mortgage", 60, :unsecured),
+          debt("Suppliers", 30, :unsecured),
+        ],
       },
     ],
   }

@@ -120,6 +120,10 @@ pub fn Asset.first_holder(self) -> Holder? { @charges?.first }
 
 pub fn Asset.second_holder(self) -> Holder? { (try @charges).second }
 
+pub fn Asset.is_pledged_to(self, holder: Holder) -> Bool {
+  @first_holder() == holder or @second_holder() == holder
+}
+
 // Where there's no first holder, the second becomes first.
 pub fn charges_for(first: Holder?, second: Holder?) -> Charges? {
   if first is some(holder) {

@@ -77,7 +77,7 @@ view Has(company: Company, position: Size) {
     </div>
     <ul>
       for at, asset in company.assets key at {
-        <li><AssetChip asset={asset} place={Place { company: company.id, at }}/></li>
+        <li><AssetChip asset={asset} at={at} company={company}/></li>
       }
       if desk.group.end_of_branch(position) > position + 1 {
         <li class="received">

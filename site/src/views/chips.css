@@ -45,6 +45,30 @@
   white-space: nowrap;
 }
 
+.charge {
+  width: 100%;
+  color: var(--soft-ink);
+  font-size: 0.74rem;
+  overflow-wrap: anywhere;
+}
+
+.holder {
+  font-weight: 600;
+}
+
+.to-bank .holder {
+  color: var(--bank-ink);
+}
+
+.idle {
+  font-style: italic;
+}
+
+.idle .holder {
+  color: inherit;
+  font-weight: 400;
+}
+
 .name {
   flex: auto;
   overflow-wrap: anywhere;
@@ -81,7 +105,8 @@ small {
   gap: 0.35rem;
 }
 
-.share {
+.share,
+.from-charges {
   text-align: end;
 }
 

@@ -4,19 +4,34 @@ import icons { Icon }
 import ../desk
 import ../editor { Subject }
 import ../hand
-import ../rules/group { Asset, CompanyId }
+import ../rules/group { Asset, Company, CompanyId, Holder }
+import ../rules/holders
 import ../rules/money
 import ../rules/pieces { Piece, Place }
 import ../rules/report { Payment }
 
-pub view AssetChip(asset: Asset, place: Place) {
-  <Chip subject={:piece(:asset(place))} class="asset">
+pub view AssetChip(asset: Asset, at: Size, company: Company) {
+  <Chip subject={:piece(:asset(Place { company: company.id, at }))} class="asset">
     <span class="name">{asset.name}</span>
     <span class="price">
       <small>"{money.brief(asset.value)} → "</small>
       <b>{money.brief(asset.price(desk.discount))}</b>
     </span>
+    if asset.charges is some(charges) {
+      <Charge order="1st" holder={charges.first} company={company}/>
+      if charges.second is some(holder) { <Charge order="2nd" holder={holder} company={company}/> }
+    }
   </Chip>
+}
+
+view Charge(order: Str, holder: Holder, company: Company) {
+  live is_idle = holder == :bank and desk.group.bank_rank_at(company) is none
+
+  <span class="charge" class.to-bank={holder == :bank} class.idle={@is_idle}>
+    "{order} charge: "
+    <span class="holder">{holders.name_of(holder, company)}</span>
+    if @is_idle { " (idle)" }
+  </span>
 }
 
 // The chip fills up as far as the claim is paid.
@@ -43,6 +58,9 @@ pub view PaymentChip(payment: Payment, company: CompanyId) {
       <small class="rank">{payment.rank.label}</small>
       <small class="share">{share_text(payment)}</small>
     </span>
+    if payment.by_charges() is some(cents) {
+      <small class="from-charges">"{money.brief(cents)} from charges"</small>
+    }
   </Chip>
 }
 

@@ -18,8 +18,12 @@ pub view Help() {
           "Each asset fetches its book value less the discount, and the money stays in the company that held it."
         </li>
         <li>
-          <b>"Each company pays by rank. "</b>
-          "Priority debts come first, then secured, unsecured and subordinated. Creditors of one rank share in proportion to their claims."
+          <b>"Charges are paid before any rank. "</b>
+          "Each holder takes its claim from the assets on which it's first, in proportion to their prices. Each second holder then takes what it's still owed from what's left of them. The bank's charge secures just what it claims from that company, so it's idle where the company neither borrows nor guarantees."
+        </li>
+        <li>
+          <b>"The rest is paid by rank. "</b>
+          "Priority debts come first, then secured, unsecured and subordinated. Creditors of one rank share in proportion to their claims, and a holder claims only its shortfall. Secured is a place in line for all that's left, so an ordinary mortgage is a charge with the rank Unsecured."
         </li>
         <li>
           <b>"Only a surplus passes up. "</b>
@@ -39,7 +43,7 @@ pub view Help() {
         </li>
       </ol>
       <p class="muted">
-        "This is a teaching model. It leaves out costs, interest, loans within the group, security over single assets, and a guarantor's right to be paid back, by the borrower or by other guarantors."
+        "This is a teaching model. It leaves out costs, interest, loans within the group, and a guarantor's right to be paid back, by the borrower or by other guarantors."
       </p>
       <footer><button class="primary" on.click={@is_open = false}>"Close"</button></footer>
     </dialog.Dialog>

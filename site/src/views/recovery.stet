@@ -3,7 +3,9 @@
 import ../desk
 import ../hand
 import ../rules/curve { Curve, curve_of }
+import ../rules/group { Group }
 import ../rules/money
+import ../rules/sale { Sale }
 import ./chart { Chart }
 
 // While a piece is held over a company, this shows what dropping it would do.
@@ -18,6 +20,11 @@ pub view Recovery() {
       <div>
         <h2>"The bank recovers"</h2>
         <p class="amount">"{money.brief(@recovered)} of {money.brief(@curve.loan)}"</p>
+        if has_collateral(desk.group) {
+          <Split
+            sale={if hand.preview is some(group) { group.sell(desk.discount) } else { desk.sale }}
+          />
+        }
         if @earlier is some(before) {
           <Difference cents={@recovered - before.recovered(desk.discount)}/>
         } else {
@@ -28,6 +35,18 @@ pub view Recovery() {
     <Chart group={desk.group} curve={@curve} earlier={@earlier}/>
     <Thresholds curve={@curve}/>
   </section>
+}
+
+fn has_collateral(group: Group) -> Bool {
+  group.companies.any(company => company.assets.any(asset => asset.is_pledged_to(:bank)))
+}
+
+view Split(sale: Sale) {
+  live by_charges = sale.recovered_by_charges()
+
+  <p class="from-charges">
+    "{money.brief(@by_charges)} from charges, {money.brief(sale.recovered() - @by_charges)} by rank"
+  </p>
 }
 
 view Difference(cents: Int) {

@@ -3,7 +3,7 @@
 
 import json
 import test_tabs { BrowserTab, css, open_blank_tab }
-import ../rules/group { Discount, Group }
+import ../rules/group { Company, Discount, Group }
 import ../rules/model
 import ../rules/money
 import ../rules/plans { ShortPlan, group_from }
@@ -43,15 +43,45 @@ fn expect_cards(tab: BrowserTab, group: Group, discount: Discount) {
     expect tab.texts(css("{card} .payment .name")) == rows.map(row => row.payee)
     expect tab.texts(css("{card} .payment .rank")) == rows.map(row => Text(row.rank.label))
     expect tab.texts(css("{card} .payment b")) == rows.map(row => money.brief(row.paid))
+    expect tab.texts(css("{card} .from-charges"))
+      == rows
+        .filter(row => row.by_first is not none or row.by_second is not none)
+        .map(row => "{money.brief((row.by_first else 0) + (row.by_second else 0))} from charges")
+    expect tab.texts(css("{card} .charge")) == charges_of(company, group)
     expect tab.texts(css(".outflow"))[position]
       .starts_with(if books.surplus == 0 { "Nothing " } else { "{money.brief(books.surplus)} " })
   }
+}
+
+fn charges_of(company: Company, group: Group) -> List<Text> {
+  is_idle = company.id != group.loan.borrower and company.guarantee is none
+  var lines = List<Text>()
+  for asset in company.assets {
+    charges = asset.charges else continue
+    for (order, holder) in [("1st", some(charges.first)), ("2nd", charges.second)] {
+      lines.push(match holder else continue {
+        :bank => "{order} charge: The bank{if is_idle { " (idle)" } else { "" }}"
+        :debt(at) => "{order} charge: {company.debts[at].name}"
+      })
+    }
+  }
+
+  lines
 }
 
 // The headline and the chart's legend say who pays the bank.
 fn expect_payers(tab: BrowserTab, group: Group, discount: Discount) {
   expect tab.texts(css(".headline .amount"))
     == ["{money.brief(recovered(group, discount))} of {money.brief(group.loan.amount)}"]
+
+  by_charges = model.books_of(group, discount).sum(books => books.by_first[0] + books.by_second[0])
+  by_rank = recovered(group, discount) - by_charges
+  expect tab.texts(css(".headline .from-charges"))
+    == if tab.count(css(".charge.to-bank")) == 0 {
+      List<Text>()
+    } else {
+      ["{money.brief(by_charges)} from charges, {money.brief(by_rank)} by rank"]
+    }
 
   var legend = List<Text>()
   for position, books in model.books_of(group, discount) {
