@@ -1,6 +1,9 @@
 // Pledged assets on the page, against figures that were worked out by hand.
 
+import json
 import test_tabs { BrowserTab, css, open_tab }
+import ./rules/examples { Example }
+import ./rules/plans
 
 with test_tabs
 
@@ -10,6 +13,21 @@ fn open_second_in_line() -> BrowserTab {
   tab.click("Second in line")
   tab
 }
+
+fn open_alder_mills() -> BrowserTab {
+  tab = open_tab("/")
+  tab.store(:local, "group", json.encode(plans.unpledged(Example.second_in_line.group())))
+  tab
+}
+
+// Opens the form of an asset or a debt, fills in these fields, and saves it.
+fn change(tab: BrowserTab, chip: Str, fields: [(Str, Str)]) {
+  open_form(tab, chip)
+  for (label, text) in fields { tab.type(label, text) }
+  tab.click("Save")
+}
+
+fn open_form(tab: BrowserTab, chip: Str) { tab.click(css(".chip .name", text: chip)) }
 
 // Each row of the table at this discount: who's paid, at what rank, and how much of what claim.
 fn rows_at(tab: BrowserTab, discount: Int) -> List<Text> {
@@ -52,4 +70,200 @@ test "in Second in line, the bank's second charge pays what its first doesn't" {
     "Shareholders, Last: $0.00 of –",
   ]
   expect tab.texts(css(".payment .from-charges")) == ["$36m from charges", "$60m from charges"]
+}
+
+test "a mortgage takes its own asset first, and shares by rank for the rest" {
+  tab = open_alder_mills()
+  change(tab, "Mill", [("First charge", "Mortgage")])
+  expect rows_at(tab, 50) == [
+    "Mortgage, First charge: $40m of $60m",
+    "Wages, Priority: $10m of $10m",
+    "Bank's loan, Unsecured: $5m of $50m",
+    "Mortgage, Unsecured: $2m of $20m",
+    "Suppliers, Unsecured: $3m of $30m",
+    "Shareholders, Last: $0.00 of –",
+  ]
+  expect tab.texts(css(".payment .name")) == ["Wages", "Bank's loan", "Mortgage", "Suppliers"]
+  expect paid_at(tab, 50) == ["$10m", "$5m", "$42m", "$3m"]
+  expect tab.texts(css(".from-charges")) == ["$40m from charges"]
+  expect paid_at(tab, 90) == ["$4m", "$0", "$8m", "$0"]
+
+  // The Mortgage is now listed ahead of the bank.
+  change(tab, "Mortgage", [("Rank", "2. Secured")])
+  expect paid_at(tab, 50) == ["$10m", "$50m", "$0", "$0"]
+  expect paid_at(tab, 90) == ["$4m", "$8m", "$0", "$0"]
+}
+
+fn paid_at(tab: BrowserTab, discount: Int) -> List<Text> {
+  tab.type("Sale discount", "{discount}")
+  tab.texts(css(".payment b"))
+}
+
+// The Mortgage is first on both assets, and the bank is second on the Stock.
+fn open_shared_stock() -> BrowserTab {
+  tab = open_alder_mills()
+  change(tab, "Mill", [("First charge", "Mortgage")])
+  change(tab, "Stock", [("First charge", "Mortgage"), ("Second charge", "The bank")])
+  tab
+}
+
+const shared_stock_rows: List<Text> = [
+  "Mortgage, First charge: $60m of $60m",
+  "Bank's loan, Second charge: $16m of $50m",
+  "Wages, Priority: $10m of $10m",
+  "Bank's loan, Unsecured: $11,687,500.00 of $34m",
+  "Suppliers, Unsecured: $10,312,500.00 of $30m",
+  "Shareholders, Last: $0.00 of –",
+]
+
+test "a first holder takes from both its assets, which leaves less for the second" {
+  tab = open_shared_stock()
+  expect rows_at(tab, 10) == shared_stock_rows
+  expect headline(tab) == ["$27.7m of $50m", "$16m from charges, $11.7m by rank"]
+}
+
+test "a charge stays with its holder when names are shared, and goes when its holder does" {
+  tab = open_shared_stock()
+  change(tab, "Mortgage", [("Creditor", "Suppliers")])
+  open_form(tab, "Wages")
+  tab.click("Remove")
+  expect paid_at(tab, 10) == ["$33m", "$60m", "$15m"]
+  expect tab.texts(css(".payment .from-charges")) == ["$16m from charges", "$60m from charges"]
+  expect tab.texts(css(".holder")) == ["Suppliers ($60m)", "Suppliers ($60m)", "The bank"]
+
+  tab.click(css(".payment", showing: "$60m from charges"))
+  tab.click("Remove")
+  tab.type("Sale discount", "50")
+  expect tab.texts(css(".charge")) == ["1st charge: The bank"]
+    and tab.has_text(css(".asset:has(.charge)"), "Stock")
+  expect headline(tab) == ["$40m of $50m", "$20m from charges, $20m by rank"]
+}
+
+test "charges outlast a reload and a download, and a file with an impossible one is refused" {
+  tab = open_shared_stock()
+  tab.reload()
+  expect rows_at(tab, 10) == shared_stock_rows
+  tab.click("Download this group")
+  file = tab.downloads()[0].text()
+  tab.click("Start from")
+  tab.click("Behind everyone")
+  tab.add_file("sound.json", "application/json", file.bytes)
+  tab.type(css("input[type=file]"), "sound.json")
+  expect rows_at(tab, 10) == shared_stock_rows
+
+  saved = tab.stored(:local, "group")
+  edited = file.replace(`"second":"bank"`, each(`"second":{"debt":3}`, `"second":{"debt":1}`))
+  tab.add_file("edited.json", "application/json", edited.bytes)
+  tab.type(css("input[type=file]"), "edited.json")
+  expect tab.is_visible("That file isn't a group from this page, so nothing has changed.")
+  expect rows_at(tab, 10) == shared_stock_rows and tab.stored(:local, "group") == saved
+}
+
+fn choices(tab: BrowserTab, label: Str) -> List<Text> {
+  tab.texts(css("select[aria-label='{label}'] option"))
+}
+
+test "the form gives a first charge and then a second, to two different holders" {
+  tab = open_alder_mills()
+  open_form(tab, "Mill")
+  expect choices(tab, "First charge") == ["None", "The bank", "Wages", "Mortgage", "Suppliers"]
+  expect tab.is_disabled("Second charge")
+  tab.type("First charge", "Wages")
+  expect choices(tab, "Second charge") == ["None", "The bank", "Mortgage", "Suppliers"]
+  tab.type("Second charge", "Suppliers")
+  tab.type("First charge", "Suppliers")
+  tab.click("Save")
+  expect tab.texts(css(".charge")) == ["1st charge: Suppliers", "2nd charge: Wages"]
+
+  change(tab, "Mill", [("Asset", "Old mill"), ("Book value", "70m")])
+  expect tab.texts(css(".charge")) == ["1st charge: Suppliers", "2nd charge: Wages"]
+  change(tab, "Old mill", [("First charge", "None")])
+  expect tab.texts(css(".charge")) == ["1st charge: Wages"]
+  change(tab, "Old mill", [("First charge", "None")])
+  expect tab.count(css(".charge")) == 0
+}
+
+test "the form explains a holder that ranks Secured, and a charge that's idle" {
+  tab = open_tab("/")
+  open_form(tab, "Warehouses")
+  tab.type("First charge", "Mortgage")
+  tab.type("Second charge", "The bank")
+  expect tab.texts(css(".note")).map(note => note.cut(',').0) == [
+    "Mortgage ranks Secured",
+    "This charge is idle while Marlow Property neither borrows nor guarantees. It keeps its place",
+  ]
+  tab.click("Cancel")
+
+  open_form(tab, "Head office")
+  tab.type("First charge", "The bank")
+  expect tab.count(css(".note")) == 0
+  tab.click("Save")
+  change(tab, "Bank's loan", [("Rank", "2. Secured")])
+  open_form(tab, "Head office")
+  expect tab.has_text(css(".note"), "The bank ranks Secured")
+}
+
+test "the form offers the holders of the company that the asset is going to" {
+  tab = open_tab("/")
+  if each(true, false) {
+    change(tab, "Creamery", [("First charge", "Packagers")])
+    open_form(tab, "Creamery")
+  } else {
+    tab.click("Add an asset to Dairy")
+    tab.type("Asset", "Creamery")
+    tab.type("Book value", "60m")
+    tab.type("First charge", "Packagers")
+  }
+
+  tab.type("Held by", "Marlow Property")
+  expect choices(tab, "First charge") == ["None", "The bank", "Mortgage"]
+  expect tab.value("First charge") == ""
+  tab.type("First charge", "Mortgage")
+  tab.click("Save")
+  expect tab.texts(css("#company-4 .asset .name")) == ["Warehouses", "Creamery"]
+  expect tab.texts(css(".charge")) == ["1st charge: Mortgage"]
+}
+
+fn open_pledged_creamery() -> BrowserTab {
+  tab = open_tab("/")
+  change(tab, "Creamery", [("First charge", "The bank")])
+  tab
+}
+
+test "the bank's charge is idle until Dairy guarantees, and then secures just the gap" {
+  tab = open_pledged_creamery()
+  expect tab.texts(css(".charge")) == ["1st charge: The bank (idle)"]
+  expect headline(tab) == ["$36m of $60m", "$0 from charges, $36m by rank"]
+  expect rows_at(tab, 25).all(row => not row.contains("charge"))
+  expect tab.texts(css("#company-3 .worth")) == ["would add $24m"]
+    and tab.is_visible("Lend to Dairy, for 75%")
+
+  tab.click("Dairy guarantees the loan")
+  expect tab.texts(css(".charge")) == ["1st charge: The bank"]
+  expect rows_at(tab, 25)[2..5] == [
+    "Bank's guarantee, First charge: $24m of $24m",
+    "Farmers, Unsecured: $14m of $36m",
+    "Packagers, Unsecured: $7m of $18m",
+  ]
+  expect tab.texts(css(".payer")) == ["Marlow Holdings pays $36m", "Dairy pays $24m"]
+  expect rows_at(tab, 0).filter(row => row.starts_with("Bank's guarantee"))
+    == ["Bank's guarantee, First charge: $0.00 of $0.00"]
+  expect tab.is_visible("$27m is left for shareholders")
+
+  tab.click("Dairy guarantees the loan")
+  expect tab.texts(css(".charge")) == ["1st charge: The bank (idle)"]
+}
+
+test "what a guarantor could pay includes the bank's charge" {
+  tab = open_pledged_creamery()
+  tab.click("Dairy guarantees the loan")
+  tab.click("Bakeries guarantees the loan")
+  expect rows_at(tab, 40)
+      .filter(row => row.starts_with("Bank's"))
+      .map(row => row.cut_text(" of ").0)
+    == [
+      "Bank's guarantee, Unsecured: $24,390,243.90",
+      "Bank's guarantee, First charge: $25,609,756.10",
+      "Bank's loan, Unsecured: $10m",
+    ]
 }

@@ -1,9 +1,13 @@
-// What the page calls the holders of charges.
+// Who may hold a charge, and what the page calls them.
 
 import ./group { Company, Holder }
 import ./money
 
 const bank_name = "The bank"
+
+pub fn creditors_of(company: Company) -> List<Holder> {
+  List.filled_by(company.debts.size + 1, at => if at == 0 { :bank } else { :debt(at - 1) })
+}
 
 // A debt goes by its name. If that's shared it adds its amount, and if that is too, its number.
 pub fn name_of(holder: Holder, company: Company) -> Text {

@@ -2,10 +2,11 @@
 
 import ../desk
 import ../editor
-import ../rules/group { Asset, Debt, Group, Loan, Name }
+import ../rules/group { Asset, CompanyId, Debt, Group, Loan, Name, charges_for }
 import ../rules/money
 import ../rules/pieces { Place }
 import ../rules/waterfall { Rank }
+import ./charge_fields { ChargeFields, Draft }
 import ./fields { AmountField, CompanyField, Form, NameField, RankField }
 
 pub view LoanForm() {
@@ -30,16 +31,28 @@ pub view LoanForm() {
 pub view AssetForm(place: Place, saved: Asset?) {
   var name: Text = saved?.name else ""
   var amount = saved.map(asset => money.editable(asset.value)) else ""
-  var holder = place.company
+  var home = place.company
   var was_tried = false
+
+  // Holders only mean something in their own company, so each company has its own draft.
+  var drafts: Map<CompanyId, Draft> = Map.of(
+    [place.company],
+    id => (id, Draft { first: saved?.first_holder(), second: saved?.second_holder() }),
+  )
+  live draft = @drafts.get(@home) else Draft {}
 
   fn save() {
     asset = Asset {
       name: Name.of(@name.trim()) else return,
       value: money.read(@amount) else return,
+      charges: charges_for(@draft.first, @draft.second),
     }
 
-    editor.save(pieces.moved(:asset(place), @holder, pieces.with_asset(asset, place, desk.group)))
+    if @home == place.company { return editor.save(pieces.with_asset(asset, place, desk.group)) }
+
+    end = Place { company: @home, at: desk.group.company(@home).assets.size }
+    moved = if saved is none { desk.group } else { pieces.moved(:asset(place), @home, desk.group) }
+    editor.save(pieces.with_asset(asset, end, moved))
   }
 
   <Form
@@ -51,7 +64,16 @@ pub view AssetForm(place: Place, saved: Asset?) {
   >
     <NameField label="Asset" name={edit @name} was_tried={@was_tried}/>
     <AmountField label="Book value" text={edit @amount} was_tried={@was_tried}/>
-    <CompanyField label="Held by" id={edit @holder} choices={desk.group.companies}/>
+    <CompanyField label="Held by" id={edit @home} choices={desk.group.companies}/>
+    if @home != place.company and saved?.charges is not none {
+      <small class="muted">"Moving the asset releases the charges that it has now."</small>
+    }
+    <ChargeFields
+      key={@home}
+      company={desk.group.company(@home)}
+      draft={@draft}
+      on.change={@drafts[@home] = value}
+    />
   </Form>
 }
 

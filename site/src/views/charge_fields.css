@@ -1,0 +1,3 @@
+.note {
+  overflow-wrap: anywhere;
+}
