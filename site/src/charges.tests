@@ -267,3 +267,56 @@ test "what a guarantor could pay includes the bank's charge" {
       "Bank's loan, Unsecured: $10m",
     ]
 }
+
+test "dragging a pledged asset away releases its charge, and one Undo brings that back" {
+  tab = open_pledged_creamery()
+  tab.click("Dairy guarantees the loan")
+  tab.type("Sale discount", "50")
+  expect headline(tab) == ["$35m of $60m", "$30m from charges, $5m by rank"]
+  tab.point_at(css(".chip", showing: "Creamery"), 30.0, 10.0)
+  tab.pointer_down()
+  tab.point_at(css("#company-2"), 40.0, 40.0)
+  expect tab.texts(css(".place:has(#company-2) .forecast")) == ["Bank gets 17%"]
+  expect headline(tab) == ["$10m of $60m", "$0 from charges, $10m by rank"]
+  expect tab.count(css(".toast")) == 0
+
+  tab.pointer_up()
+  expect headline(tab) == ["$10m of $60m"]
+  expect tab.is_visible("The bank lost its charge on Creamery.")
+  if each(true, false) {
+    tab.click("Undo")
+    expect tab.texts(css("#company-3 .charge")) == ["1st charge: The bank"]
+    expect headline(tab)[0] == "$35m of $60m"
+  } else {
+    tab.drag(css(".chip", showing: "Creamery"), css("#company-3 h2"))
+    expect tab.texts(css("#company-3 .asset .name")) == ["Creamery"]
+    expect tab.count(css(".charge")) == 0 and tab.count(css(".toast")) == 1
+  }
+}
+
+test "a move by form or by drag says who lost a charge, and one Undo restores them all" {
+  tab = open_tab("/")
+  change(tab, "Ovens", [("First charge", "Wages"), ("Second charge", "Flour mills")])
+  change(tab, "Shops", [("First charge", "The bank"), ("Second charge", "Wages")])
+  before = tab.stored(:local, "group")
+  expect tab.count(css(".toast")) == 0
+
+  (chip, field, notice, kept): (Str, Str, Str, List<Text>) = each(
+    (
+      "Ovens",
+      "Held by",
+      "Wages lost its charge on Ovens. Flour mills lost its charge on Ovens.",
+      ["The bank", "Wages"],
+    ),
+    ("Wages", "Owed by", "Wages lost its charges on Ovens and Shops.", ["Flour mills", "The bank"]),
+  )
+  if each(true, false) {
+    change(tab, chip, [(field, "Dairy")])
+  } else {
+    tab.drag(css(".chip .name", text: chip), css("#company-3 h2"))
+  }
+
+  expect tab.is_visible(notice) and tab.texts(css(".holder")) == kept
+  tab.click("Undo")
+  expect tab.stored(:local, "group") == before
+}

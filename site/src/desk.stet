@@ -8,6 +8,8 @@ import ./hand
 import ./rules/curve { Curve, curve_of }
 import ./rules/examples
 import ./rules/group { Discount, Group }
+import ./rules/holders
+import ./rules/pieces { Piece }
 import ./rules/report { Outcome }
 import ./rules/tints { tints_of }
 import ./shelf
@@ -46,6 +48,12 @@ pub fn set_discount(percent: Discount) {
 }
 
 pub fn change_to(changed: Group) { go_to(Version { origin: @origin, group: changed }) }
+
+// Says who loses a charge by this piece's leaving its company. Call it just before that change.
+pub fn announce_move(piece: Piece) {
+  losses = holders.losses(piece, @group)
+  if not losses.is_empty() { toasts.show(losses.join(" "), kind: :warning, duration: 10s) }
+}
 
 pub fn start_from(other: Group) { go_to(Version { origin: @origin + 1, group: other }) }
 

@@ -66,9 +66,12 @@ fn is_over(selector: Str) -> Bool {
 
 fn put_down() {
   aim()
-  dropped = @preview
+  (lifted, dropped) = (@held, @preview)
   let_go()
-  if dropped is some(group) { desk.change_to(group) }
+  if lifted is some(piece) and dropped is some(group) {
+    desk.announce_move(piece)
+    desk.change_to(group)
+  }
 }
 
 task scroll_while_dragging {

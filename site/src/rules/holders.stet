@@ -1,7 +1,8 @@
 // Who may hold a charge, and what the page calls them.
 
-import ./group { Company, Holder }
+import ./group { Asset, Company, Group, Holder }
 import ./money
+import ./pieces { Piece }
 
 const bank_name = "The bank"
 
@@ -22,4 +23,29 @@ pub fn name_of(holder: Holder, company: Company) -> Text {
   } else {
     "{debt.name} ({amount}, debt {at + 1})"
   }
+}
+
+// A sentence for each holder that loses a charge if this piece leaves its company.
+pub fn losses(piece: Piece, group: Group) -> List<Text> {
+  company = group.company(pieces.home_of(piece, group))
+  match piece {
+    :loan => []
+    :asset(place) => {
+      asset = company.assets[place.at]
+      [asset.first_holder(), asset.second_holder()].filter_map(
+        holder => loss_of(try holder, [asset], company)
+      )
+    }
+    :debt(place) => {
+      held = company.assets.filter(asset => asset.is_pledged_to(:debt(place.at)))
+      if loss_of(:debt(place.at), held, company) is some(loss) { [loss] } else { [] }
+    }
+  }
+}
+
+fn loss_of(holder: Holder, assets: [Asset], company: Company) -> Text? {
+  (name, last) = (name_of(holder, company), (try assets.last()).name)
+  if assets.size == 1 { return "{name} lost its charge on {last}." }
+  others = assets[..assets.size - 1].map(asset => asset.name).join(", ")
+  "{name} lost its charges on {others} and {last}."
 }
