@@ -320,3 +320,11 @@ test "a move by form or by drag says who lost a charge, and one Undo restores th
   tab.click("Undo")
   expect tab.stored(:local, "group") == before
 }
+
+test "a phone has no column for the rank, so it names a charge beside its holder" {
+  tab = open_second_in_line()
+  expect tab.texts(css(".payments .by-charge")) == []
+  tab.resize(390, 700)
+  expect tab.texts(css(".payments .by-charge")) == ["First charge", "First charge", "Second charge"]
+  expect not tab.overflows_horizontally(css("html"))
+}

@@ -21,6 +21,7 @@ pub data Entry {
   asked: Cents?,
   paid: Cents,
   is_to_bank: Bool = false,
+  is_by_charge: Bool = false,
 }
 
 pub Entry is fields.Fields
@@ -86,6 +87,7 @@ pub fn entries(outcome: Outcome) -> List<Entry> {
       and entry.asked == transfer.asked
       and entry.paid == transfer.paid
       and entry.is_to_bank == (payment.ground is :loan | :guarantee)
+      and entry.is_by_charge == (transfer.stage != :by_rank)
   }
 
   claim result.last() is some(last)
@@ -109,6 +111,7 @@ pub fn entries(outcome: Outcome) -> List<Entry> {
       asked: transfer.asked,
       paid: transfer.paid,
       is_to_bank: payment.is_to_bank(),
+      is_by_charge: transfer.stage != :by_rank,
     })
   }
 

@@ -22,6 +22,7 @@ fn expect_as_in_model(group: Group, discount: Discount) {
       asked: row.asked,
       paid: row.paid,
       is_to_bank: row.is_to_bank,
+      is_by_charge: rank.ends_with(" charge"),
     })
   }
 

@@ -47,6 +47,12 @@ dd {
   font-weight: 700;
 }
 
+.by-charge {
+  color: var(--soft-ink);
+  font-weight: 400;
+  white-space: nowrap;
+}
+
 .to-bank {
   font-weight: 700;
 }

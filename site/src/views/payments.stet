@@ -29,6 +29,10 @@ pub view Payments() {
       view cell(entry, field) {
         if field == "payee" {
           <span class="payee" class.to-bank={entry.is_to_bank}>{entry.payee}</span>
+          // A phone has no column for the rank, which is what tells a holder's rows apart.
+          if entry.is_by_charge {
+            <small class="narrow-only by-charge">" {cell_text(entry, "rank")}"</small>
+          }
         } else {
           "{cell_text(entry, field)}"
         }

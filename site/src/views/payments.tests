@@ -1,7 +1,7 @@
 import json
 import test_tabs { BrowserTab, css, open_tab, role }
 import ../rules/examples
-import ../rules/group { Debt, Group }
+import ../rules/group { Charges, Debt, Group }
 
 with test_tabs
 
@@ -141,6 +141,14 @@ test "no name, however long, pushes a figure out of view on any screen" {
     (company.name, company.guarantee) = ("W".repeat(80), :unsecured)
     for edit asset in company.assets { asset.name = company.name }
     for edit debt in company.debts { debt.name = company.name }
+  }
+
+  if each(false, true) {
+    for edit company in group.companies {
+      for edit asset in company.assets {
+        asset.charges = Charges { first: :debt(0), second: :bank }
+      }
+    }
   }
 
   group.companies[4].assets[0].value = money.max_amount

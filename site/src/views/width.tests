@@ -2,7 +2,7 @@
 
 import json
 import test_tabs { BrowserTab, css, open_tab, wait }
-import ../rules/group { Asset, Company, CompanyId, Debt, Group, Loan }
+import ../rules/group { Asset, Charges, Company, CompanyId, Debt, Group, Loan }
 import ../rules/plans
 
 with test_tabs
@@ -49,7 +49,14 @@ test "any tree of six branches fits a window of 1280 px or more, with nothing cu
   set_time_limit(120s)
   depths: List<Size> =
     each([0, 1, 1, 1, 1, 1, 1], [0, 1, 2, 2, 2, 1, 2, 2, 2], [0, 1, 1, 2, 2, 3, 3, 4, 4, 4])
-  tab = open_on_laptop(outlined(depths))
+  var group = outlined(depths)
+  if each(false, true) {
+    for edit company in group.companies {
+      company.assets[0].charges = Charges { first: :debt(0), second: :bank }
+    }
+  }
+
+  tab = open_on_laptop(group)
   tab.click("Widen the tree")
 
   // The first is what's left of 1280 px beside a scroll bar.
