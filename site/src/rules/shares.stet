@@ -38,6 +38,12 @@ pub fn split(pot: Cents, owed: [Cents]) -> List<Cents> {
     invariant 0 <= carried < total and shares.sum() * total + carried == pot * owed[..at].sum()
     invariant if at > 0 { shares[0] == pot * owed[0] / total }
 
+    // Most shares in a round of charges are for nothing, and wide sums are slow in a browser.
+    if amount == 0 {
+      shares.push(0)
+      continue
+    }
+
     due = i128(pot) * amount + carried
     shares.push(Cents(due / total))
     carried = due % total
