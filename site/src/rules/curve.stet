@@ -50,12 +50,13 @@ pub fn Curve.safe_up_to(self) -> Int? {
   if first_loss == 0 { none } else { first_loss - 1 }
 }
 
-// The first discount at which the bank gets nothing.
+// The first discount from which the bank always gets nothing. Odd cents among charges can bring it
+// one at a deeper discount, so that needn't be the first with no recovery.
 pub fn Curve.wiped_out_at(self) -> Int {
-  claim 0 <= result <= 100 and @recovered(result) == 0
-  claim every discount in 0..result { @recovered(discount) > 0 }
+  claim 0 <= result <= 100 and every discount in result..=100 { @recovered(discount) == 0 }
+  claim result == 0 or @recovered(result - 1) > 0
 
-  @points.find_where(point => point.recovered == 0) else 100
+  if @points.find_last_where(point => point.recovered > 0) is some(last) { last + 1 } else { 0 }
 }
 
 // The positions of the companies that pay the bank something at some discount.

@@ -1,6 +1,6 @@
 import ./examples
 import ./model
-import ./plans { Plan, group_from }
+import ./plans { Plan, group_from, in_dollars, unpledged }
 
 const million = 1_000_000_00
 
@@ -27,10 +27,18 @@ test "a loan to a company that can't cover it is never safe" {
 test "a point shows what each company pays the bank in the model" (plan: Plan, discount: Discount) {
   group = group_from(plan)
   by_company: List<Cents> = model.books_of(group, discount).map(books => books.to_bank)
-  curve = curve_of(group)
-  expect curve.points[discount] == Point { recovered: by_company.sum(), by_company }
+  expect curve_of(group).points[discount] == Point { recovered: by_company.sum(), by_company }
+}
 
-  // The page says "Up to" and "From" of these two, so nothing beyond them may differ.
-  expect (by_company.sum() == plan.loan) == (discount <= (curve.safe_up_to() else -1))
-  expect (by_company.sum() == 0) == (discount >= curve.wiped_out_at())
+// The page says "Up to" and "From" of these two. Only odd cents among charges can differ beyond
+// them.
+test "the thresholds take in every discount that repays all, or nothing" (
+  plan: Plan,
+  discount: Discount,
+) {
+  for group in [unpledged(group_from(plan)), in_dollars(group_from(plan))] {
+    (curve, recovered) = (curve_of(group), group.recovery(discount))
+    expect (recovered == group.loan.amount) == (discount <= (curve.safe_up_to() else -1))
+    expect (recovered == 0) == (discount >= curve.wiped_out_at())
+  }
 }

@@ -3,7 +3,9 @@ import ./examples
 import ./ledger
 import ./model { Books }
 import ./outline
-import ./plans { Plan, Tangle, Web, group_from, group_from_tangle, group_from_web, unpledged }
+import ./plans {
+  Plan, Tangle, Web, group_from, group_from_tangle, group_from_web, in_dollars, unpledged,
+}
 import ./report { Outcome }
 import ./sale { Totals, asked_by_bank, paid_to_bank }
 
@@ -141,9 +143,15 @@ test "the bank recovers what it could collect everywhere, up to the loan" (
   expect group.recovery(discount) == min(collect(group, 0, discount).0, plan.loan)
 }
 
-test "a deeper discount never helps the bank" (plan: Plan, discount: Discount) {
-  group = group_from(plan)
-  expect group.sell(min(discount + 1, 100)).recovered() <= group.sell(discount).recovered()
+// With charges it can, by a cent that a rounded price moves. recovery.tests has such a group.
+test "a deeper discount never helps the bank" (plan: Plan, tangle: Tangle, discount: Discount) {
+  for group in [
+    unpledged(group_from(plan)),
+    in_dollars(group_from(plan)),
+    in_dollars(group_from_tangle(tangle)),
+  ] {
+    expect group.sell(min(discount + 1, 100)).recovered() <= group.sell(discount).recovered()
+  }
 }
 
 test "another guarantee never hurts the bank" (plan: Plan, discount: Discount, at: u8, rank: Rank) {

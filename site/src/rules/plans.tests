@@ -84,6 +84,17 @@ pub fn unpledged(take group: Group) -> Group {
   Group { companies, loan: group.loan }
 }
 
+// The same group with dollars for cents, so that no price is rounded.
+pub fn in_dollars(take group: Group) -> Group {
+  var companies = group.companies
+  for edit company in companies {
+    for edit asset in company.assets { asset.value *= 100 }
+    for edit debt in company.debts { debt.amount *= 100 }
+  }
+
+  Group { companies, loan: Loan { ..group.loan, amount: group.loan.amount * 100 } }
+}
+
 pub fn pick(companies: [Company], number: u8) -> CompanyId { companies[number % companies.size].id }
 
 // Guarantors on one level, of which some pass a surplus up to the borrower and some don't. The loan

@@ -63,13 +63,17 @@ view Difference(cents: Int) {
 
 // The discounts at which the bank starts to lose money, and has lost it all.
 view Thresholds(curve: Curve) {
+  // Odd cents among charges can make up the loan again at a deeper discount.
+  live times_repaid = curve.points.count(point => point.recovered == curve.loan)
+
   <dl class="thresholds">
     <div>
       <dt>"Repaid in full"</dt>
       <dd>
         match curve.safe_up_to() {
-          none => "Never"
-          some(0) => "Only at full price"
+          none if @times_repaid == 0 => "Never"
+          none => "Not at full price"
+          some(0) if @times_repaid == 1 => "Only at full price"
           some(deepest) => "Up to {deepest}% off"
         }
       </dd>

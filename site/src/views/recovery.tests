@@ -1,4 +1,7 @@
+import json
 import test_tabs { css, open_tab }
+import ../rules/group { Asset, Charges, Company, Debt, Loan }
+import ../rules/money { Amount }
 
 with test_tabs
 
@@ -33,4 +36,26 @@ test "dragging across the chart sets the discount, until the pointer is let go" 
   tab.pointer_up()
   tab.point_at(chart, 188.0, 50.0)
   expect tab.value("Sale discount") == "0"
+}
+
+test "the thresholds stay true where a deeper discount brings the bank an odd cent" {
+  (values, owed, thresholds): ([Amount; 3], Amount, List<Text>) = each(
+    // The bank gets its cent at full price, and again from 26% to 33% off.
+    ([4, 2, 3], 3, ["Up to 0% off", "From 34% off"]),
+    // It gets it only from 1% to 11% off.
+    ([1, 2, 9], 8, ["Not at full price", "From 12% off"]),
+  )
+
+  var top = Company { id: 0, name: "Top", depth: 0 }
+  top.debts.push(Debt { name: "Notes", amount: owed, rank: :unsecured })
+  top.debts.push(Debt { name: "Tax", amount: 99, rank: :priority })
+  for at, value in values {
+    charges = Charges { first: :debt(0), second: if at == 1 { :bank } else { none } }
+    top.assets.push(Asset { name: "Pen", value, charges })
+  }
+
+  group = Group { companies: [top], loan: Loan { amount: 1, rank: :unsecured, borrower: 0 } }
+  tab = open_tab("/")
+  tab.store(:local, "group", json.encode(group))
+  expect tab.texts(css(".thresholds dd")) == thresholds
 }
