@@ -26,6 +26,8 @@ pub fn standing(rank: Rank, pot: Cents, cover: Cover) -> Standing {
 
 // What a claim of this size would be paid.
 pub spec fn dividend(standing: Standing, asked: Int) -> Int {
+  opaque
+
   if asked <= standing.secured { return asked }
   shortfall = asked - standing.secured
   standing.secured + rounded_down_share(standing.available, shortfall, shortfall + standing.rivals)
@@ -120,6 +122,10 @@ pub fn call_on(standings: [Standing?], loan: Cents, unpaid: Cents) -> List<Call>
   shares = split(unpaid, offers)
   var calls = List<Call>()
   for at, share in shares {
+    invariant calls.size == at and every i, call in calls {
+      call.brings == shares[i] and is_called_for(call, standings[i], loan, unpaid)
+    }
+
     calls.push(match standings[at] {
       some(standing) if share < offers[at] => Call {
         asked: standing.claim_that_pays(share),
@@ -131,4 +137,14 @@ pub fn call_on(standings: [Standing?], loan: Cents, unpaid: Cents) -> List<Call>
   }
 
   calls
+}
+
+// Whether a call asks for the whole loan, or else for the least that brings what it does.
+spec fn is_called_for(call: Call, standing: Standing?, loan: Cents, unpaid: Cents) -> Bool {
+  held = standing else return call.asked == 0 and call.brings == 0
+  call.asked <= loan
+    and call.brings == dividend(held, call.asked)
+    and (call.asked == loan or call.brings < dividend(held, loan) or unpaid == 0)
+    and (unpaid > 0 or call.asked == 0)
+    and (call.asked == 0 or call.asked == loan or dividend(held, call.asked - 1) < call.brings)
 }

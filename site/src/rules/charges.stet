@@ -1,7 +1,9 @@
 // Charges on particular assets, which a company pays before any rank.
 
 import ./money { Cents }
-import ./round { Pledge, Round }
+import ./round { Pledge, Round, pledged_to }
+
+part comparing
 
 // A pledged asset, once it has been sold. Its holders are positions among the company's creditors.
 pub data Lot { price: Cents, first: Size, second: Size? = none }
@@ -69,6 +71,7 @@ pub spec fn charged(charges: Enforcement) -> Int {
 pub fn Enforcement.total(self) -> Cents {
   claim result == charged(self) and result <= fetched(@lots)
 
+  proof rest_is_left(self)
   @first.taken.sum() + @second.taken.sum()
 }
 

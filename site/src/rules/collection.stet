@@ -84,11 +84,31 @@ proof fn pots_are_foreseen(to_bank: [Int], sale: Sale) {
 pub proof fn pays_more_from_more(asked: Cents, less: Int, more: Int, estate: Estate) {
   require less <= more
   claim 0 <= paid_on(asked, more, estate) - paid_on(asked, less, estate) <= more - less
+
+  cover = estate.cover
+  if estate.bank_rank is some(rank) and asked > cover.for_bank {
+    grows_with_pot(
+      left_for(rank, less - cover.for_all, cover.shortfalls),
+      left_for(rank, more - cover.for_all, cover.shortfalls),
+      asked - cover.for_bank,
+      asked - cover.for_bank + owed_at(cover.shortfalls, rank),
+    )
+  }
 }
 
 proof fn pays_more_on_more(less: Cents, more: Cents, pot: Int, estate: Estate) {
   require less <= more
   claim paid_on(less, pot, estate) <= paid_on(more, pot, estate)
+
+  cover = estate.cover
+  if estate.bank_rank is some(rank) and more > cover.for_bank {
+    grows_with_claim(
+      left_for(rank, pot - cover.for_all, cover.shortfalls),
+      max(less - cover.for_bank, 0),
+      more - cover.for_bank,
+      owed_at(cover.shortfalls, rank),
+    )
+  }
 }
 
 // If the bank goes short, the other creditors have all the rest.
@@ -97,6 +117,21 @@ pub proof fn bank_leaves_only_debts(asked: Cents, pot: Int, estate: Estate) {
   claim estate.bank_rank is none
     or paid_on(asked, pot, estate) == asked
     or pot - paid_on(asked, pot, estate) <= owed_by(estate)
+
+  cover = estate.cover
+  if estate.bank_rank is some(rank) and asked > cover.for_bank {
+    (left, rivals) =
+      (left_for(rank, pot - cover.for_all, cover.shortfalls), owed_at(cover.shortfalls, rank))
+    shortfall = asked - cover.for_bank
+    grows_with_claim(left, shortfall, shortfall, rivals)
+    if left < shortfall + rivals {
+      grows_with_pot(left, shortfall + rivals, shortfall, shortfall + rivals)
+      prove left - rounded_down_share(left, shortfall, shortfall + rivals) <= rivals
+      prove owed_to_first(cover.shortfalls, Int(rank)) + rivals
+        <= cover.shortfalls.sum(debt => debt.owed)
+      debts_are_whole(cover, estate.debts)
+    }
+  }
 }
 
 // Cutting claims back costs the bank nothing, and gains it nothing.

@@ -3,8 +3,12 @@
 // A claim by the bank up to what it then gets is met by its charges alone. Any larger one leaves
 // the other creditors with just these shortfalls. So this is enough to tell what any claim brings.
 
-import ./charges { Enforcement, Lot, charged, enforce, fetched, total_price }
+import ./charges {
+  Enforcement, Lot, are_alike, bank_holds_at_most_all, charged, enforce, fetched,
+  more_changes_nothing, same_pledges, total_price,
+}
 import ./money { Cents }
+import ./round { pledged_to }
 import ./waterfall { Demand }
 
 // The bank is the first creditor in `charges`. `shortfalls` has what each debt is still owed.
@@ -41,5 +45,38 @@ pub fn Cover.new(lots: [Lot], debts: [Demand]) -> Cover {
       owed: charges.shortfall(i + 1),
     }),
     charges,
+  }
+}
+
+// What the charges bring on any claim by the bank can be read from the cover.
+pub proof fn cover_foretells(charges: Enforcement, cover: Cover) {
+  require are_alike(charges, cover.charges)
+  claim charges.first.taken[0] + charges.second.taken[0]
+    == min(charges.first.owed[0], cover.for_bank)
+  claim if charges.first.owed[0] > cover.for_bank {
+    charges.first.taken == cover.charges.first.taken
+      and charges.second.taken == cover.charges.second.taken
+  }
+
+  same_pledges(charges, cover.charges)
+  bank_holds_at_most_all(cover.charges)
+  if charges.first.owed[0] >= pledged_to(0, charges.first.pledges) {
+    more_changes_nothing(charges, cover.charges)
+  }
+}
+
+// What the other holders take comes off their debts.
+pub proof fn debts_are_whole(cover: Cover, debts: [Demand]) {
+  require is_cover_of(cover, debts)
+  claim cover.for_all - cover.for_bank + cover.shortfalls.sum(shortfall => shortfall.owed)
+    == debts.sum(debt => debt.owed)
+
+  (first, second) = (cover.charges.first, cover.charges.second)
+  prove every n in 0..=debts.size {
+    first.taken[..n + 1].sum()
+        + second.taken[..n + 1].sum()
+        - cover.for_bank
+        + cover.shortfalls[..n].sum(shortfall => shortfall.owed)
+      == debts[..n].sum(debt => debt.owed)
   }
 }

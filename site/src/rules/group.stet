@@ -1,7 +1,7 @@
 // A corporate group as the analyst outlines it, and what selling it brings.
 
 import json { Json }
-import ./charges { Lot }
+import ./charges { Lot, fetched }
 import ./flows
 import ./money { Amount, Cents }
 import ./sale { Estate, Sale, asked_by_bank, is_deal, settle }
@@ -150,6 +150,9 @@ pub fn Holder.position(self) -> Size {
 
 // The pledged assets, as they're sold.
 fn Company.lots(self, discount: Discount) -> List<Lot> {
+  claim are_lots_of(result, @assets, discount)
+  claim fetched(result) <= @assets.sum(asset => asset.price(discount))
+
   var lots = List<Lot>()
   for asset in @assets {
     charges = asset.charges else continue
@@ -163,11 +166,30 @@ fn Company.lots(self, discount: Discount) -> List<Lot> {
   lots
 }
 
+// Whether there's a lot for each pledged asset, in order, with its price and its holders.
+spec fn are_lots_of(lots: [Lot], assets: [Asset], discount: Discount) -> Bool {
+  pledged = assets.filter(asset => asset.charges is not none)
+  lots.size == pledged.size and every i, asset in pledged {
+    lots[i].price == asset.price(discount)
+      and stands_for(lots[i].first, asset.first_holder())
+      and stands_for(lots[i].second, asset.second_holder())
+  }
+}
+
+spec fn stands_for(position: Size?, holder: Holder?) -> Bool {
+  match holder {
+    some(:bank) => position == 0
+    some(:debt(at)) => position is some(after_bank) and after_bank == at + 1
+    none => position is none
+  }
+}
+
 // Sells every asset, and pays the creditors.
 pub fn Group.sell(self, discount: Discount) -> Sale {
   claim is_sale_of(result, self) and result.estates == @estates(discount)
   claim every i, company in @companies {
     result.estates[i].proceeds == company.assets.sum(asset => asset.price(discount))
+      and are_lots_of(result.estates[i].cover.charges.lots, company.assets, discount)
   }
 
   claim if discount == 100 {
@@ -205,6 +227,7 @@ fn Group.estates(self, discount: Discount) -> List<Estate> {
     invariant every i in 0..at {
       describes(estates[i], self, i)
         and estates[i].proceeds == @companies[i].assets.sum(asset => asset.price(discount))
+        and are_lots_of(estates[i].cover.charges.lots, @companies[i].assets, discount)
         and estates[i].turn / 2 == deepest - @companies[i].depth
         and (estates[i].turn % 2 == 0) == (@companies[i].id == @loan.borrower)
     }

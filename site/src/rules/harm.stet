@@ -25,6 +25,14 @@ pub proof fn only_the_bank_gains(sale: Sale, plain: Sale) {
     every at in 1..payout.paid.size { payout.paid[at] <= plain.payouts[i].paid[at] + 1 }
   }
 
+  // With no guarantor to overpay the bank, its claim on the borrower is never cut back.
+  prove every i, payout in plain.payouts { i == plain.borrower or paid_to_bank(payout) == 0 }
+  prove plain.payouts.sum(paid_to_bank) == paid_to_bank(plain.payouts[plain.borrower]) by {
+    sum_differs_at(plain.payouts, plain.borrower, paid_to_bank, _ => 0)
+  }
+
+  prove asked_by_bank(plain.payouts[plain.borrower]) == plain.loan
+
   (more, less) = (sale.payouts.map(asked_by_bank), plain.payouts.map(asked_by_bank))
   pots_are_foreseen(more, sale)
   pots_are_foreseen(less, plain)
@@ -55,19 +63,98 @@ proof fn ranks_move_nothing(owner: Int, from: Int, to_bank: [Int], sale: Sale, p
   }
 }
 
-// A smaller pot, or one more claim on it, leaves less for each debt.
+// A smaller pot, or a claim by the bank where there was none, leaves less for each debt.
 proof fn creditors_get_less(payout: Payout, plain: Payout) {
   require payout.pot <= plain.pot and payout.demands.size > 0 and plain.demands.size > 0
-  require payout.demands[1..] == plain.demands[1..]
-  require plain.demands[0].owed == 0
-    or (plain.demands[0].rank == payout.demands[0].rank
-      and plain.demands[0].owed <= payout.demands[0].owed)
+  require payout.demands[1..] == plain.demands[1..] and payout.charges.lots == plain.charges.lots
+  require plain.demands[0].owed == 0 or plain.demands[0] == payout.demands[0]
   claim every at in 1..payout.paid.size { payout.paid[at] <= plain.paid[at] + 1 }
 
-  prove every at in 1..payout.paid.size { payout.paid[at] <= plain.paid[at] + 1 } by {
-    demand = payout.demands[at]
-    prove demand.owed <= owed_at(plain.demands, demand.rank) <= owed_at(payout.demands, demand.rank)
-    prove left_for(demand.rank, payout.pot, payout.demands)
-      <= left_for(demand.rank, plain.pot, plain.demands)
+  prove every at in 1..payout.paid.size { payout.demands[at] == plain.demands[at] }
+  prove are_alike(payout.charges, plain.charges)
+
+  if plain.demands[0].owed == 0 {
+    idle_leaves_most(payout.charges, plain.charges)
+  } else {
+    more_changes_nothing(payout.charges, plain.charges)
+    prove payout.charges.second.taken == plain.charges.second.taken
+  }
+
+  ranks_go_shorter(payout.ranked, plain.ranked)
+}
+
+// With a smaller pot and larger claims, nobody's loss is smaller.
+proof fn ranks_go_shorter(worse: Waterfall, better: Waterfall) {
+  require worse.pot <= better.pot and worse.demands.size == better.demands.size
+  require every at, demand in better.demands {
+    demand.owed <= worse.demands[at].owed
+      and (demand.owed == 0 or demand.rank == worse.demands[at].rank)
+  }
+
+  claim every at, demand in better.demands {
+    demand.owed - better.paid[at] <= worse.demands[at].owed - worse.paid[at] + 1
+  }
+
+  prove every at, demand in better.demands {
+    if demand.owed > 0 {
+      demand.owed - better.paid[at] <= worse.demands[at].owed - worse.paid[at] + 1
+    }
+  } by {
+    rank = demand.rank
+    more_is_owed(rank, worse.demands, better.demands)
+    prove demand.owed <= owed_at(better.demands, rank)
+    share_goes_shorter(
+      Share {
+        paid: worse.paid[at],
+        pot: left_for(rank, worse.pot, worse.demands),
+        owed: worse.demands[at].owed,
+        total: owed_at(worse.demands, rank),
+      },
+      Share {
+        paid: better.paid[at],
+        pot: left_for(rank, better.pot, better.demands),
+        owed: demand.owed,
+        total: owed_at(better.demands, rank),
+      },
+    )
+  }
+}
+
+proof fn more_is_owed(rank: Rank, more: [Demand], less: [Demand]) {
+  require more.size == less.size and every at, demand in less {
+    demand.owed <= more[at].owed and (demand.owed == 0 or demand.rank == more[at].rank)
+  }
+
+  claim owed_at(less, rank) <= owed_at(more, rank)
+  claim owed_to_first(less, Int(rank)) <= owed_to_first(more, Int(rank))
+
+  prove every n in 0..=less.size { owed_at(less[..n], rank) <= owed_at(more[..n], rank) }
+  prove every n in 0..=less.size {
+    owed_to_first(less[..n], Int(rank)) <= owed_to_first(more[..n], Int(rank))
+  }
+}
+
+spec data Share { paid: Int, pot: Int, owed: Int, total: Int }
+
+proof fn share_goes_shorter(worse: Share, better: Share) {
+  require is_fair_share(worse.paid, worse.pot, worse.owed, worse.total) and worse.paid <= worse.owed
+  require is_fair_share(better.paid, better.pot, better.owed, better.total)
+  require 0 <= worse.pot <= better.pot
+    and 0 < better.owed <= worse.owed
+    and 0 < better.total <= worse.total
+  claim better.owed - better.paid <= worse.owed - worse.paid + 1
+
+  if better.pot < better.total {
+    (gap, better_gap) = (worse.total - worse.pot, better.total - better.pot)
+    (loss, better_loss) = (worse.owed - worse.paid, better.owed - better.paid)
+    prove (better_loss - 1) * better.total < better_gap * better.owed
+    prove gap * worse.owed < (loss + 1) * worse.total
+    prove worse.pot * better.total <= better.pot * worse.total
+    prove better_gap * worse.total <= gap * better.total
+    prove better_gap * worse.total * better.owed <= gap * better.total * worse.owed
+    prove (better_loss - 1) * better.total * worse.total < better_gap * better.owed * worse.total
+    prove gap * worse.owed * better.total < (loss + 1) * worse.total * better.total
+    prove (better_loss - 1) * (better.total * worse.total)
+      < (loss + 1) * (better.total * worse.total)
   }
 }

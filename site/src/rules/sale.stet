@@ -1,16 +1,16 @@
 // Paying out a whole group, from the bottom upward.
 
 import ./calls { Standing, call_on, dividend, offers_of, standing }
-import ./charges { Lot, fetched }
-import ./cover { Cover, is_cover_of }
+import ./charges { Lot, are_alike, charged, fetched, idle_leaves_most, more_changes_nothing }
+import ./cover { Cover, cover_foretells, debts_are_whole, is_cover_of }
 import ./flows {
   collectable, passed, pot_if, pots_fall, whole_claims, whole_claims_bring_most, whole_offer,
 }
 import ./gap { Gap, added, repays }
 import ./money { Cents }
 import ./payout { Payout, pay_out }
-import ./shares { rounded_down_share, split }
-import ./waterfall { Demand, Rank, left_for, owed_at }
+import ./shares { grows_with_claim, grows_with_pot, is_fair_share, rounded_down_share, split }
+import ./waterfall { Demand, Rank, Waterfall, left_for, owed_at, owed_to_first }
 
 part collection
 part conservation
@@ -359,7 +359,10 @@ fn Estate.pay(self, pot: Cents, asked: Cents) -> Payout {
   claim is_payout_of(self, result) and result.pot == pot and asked_by_bank(result) == asked
 
   bank: List<Demand> = [Demand { rank: @bank_rank else :unsecured, owed: asked }]
-  pay_out(pot, @cover.charges.lots, bank + @debts)
+  payout = pay_out(pot, @cover.charges.lots, bank + @debts)
+  proof cover_foretells(payout.charges, @cover)
+  prove if asked > @cover.for_bank { payout.ranked.demands[1..] == @cover.shortfalls }
+  payout
 }
 
 pub fn Sale.recovered(self) -> Cents {

@@ -37,6 +37,9 @@ pub fn split(pot: Cents, owed: [Cents]) -> List<Cents> {
   for at, amount in owed {
     invariant 0 <= carried < total and shares.sum() * total + carried == pot * owed[..at].sum()
     invariant if at > 0 { shares[0] == pot * owed[0] / total }
+    invariant shares.size == at and every i in 0..at {
+      shares[i] == carried_share(pot, owed[..i].sum(), owed[i], total)
+    }
 
     // Most shares in a round of charges are for nothing, and wide sums are slow in a browser.
     if amount == 0 {
@@ -44,12 +47,54 @@ pub fn split(pot: Cents, owed: [Cents]) -> List<Cents> {
       continue
     }
 
+    proof carrying_rounds_down(shares.sum(), carried, pot, owed[..at].sum(), amount, total)
     due = i128(pot) * amount + carried
     shares.push(Cents(due / total))
     carried = due % total
   }
 
   shares
+}
+
+proof fn carrying_rounds_down(
+  paid: Int,
+  carried: Int,
+  pot: Int,
+  earlier: Int,
+  owed: Int,
+  total: Int,
+) {
+  require 0 <= pot < total and 0 <= earlier and 0 <= owed and 0 <= carried < total
+  require paid * total + carried == pot * earlier
+  claim (pot * owed + carried) / total == carried_share(pot, earlier, owed, total)
+
+  prove pot * earlier / total == paid
+  prove pot * (earlier + owed) == paid * total + (pot * owed + carried)
+}
+
+// A share never falls as the pot grows, and gains no more than the pot does.
+pub proof fn grows_with_pot(less: Int, more: Int, owed: Int, total: Int) {
+  require 0 <= less <= more and 0 <= owed <= total
+  claim 0
+    <= rounded_down_share(more, owed, total) - rounded_down_share(less, owed, total)
+    <= more - less
+
+  if less < total {
+    prove less * owed / total <= owed
+    if more < total {
+      prove less * owed <= more * owed <= less * owed + (more - less) * total
+    } else {
+      prove (owed - (total - less)) * total <= less * owed
+    }
+  }
+}
+
+pub proof fn grows_with_claim(pot: Int, less: Int, more: Int, rivals: Int) {
+  require 0 <= pot and 0 <= less <= more and 0 <= rivals
+  claim 0
+    <= rounded_down_share(pot, less, less + rivals)
+    <= rounded_down_share(pot, more, more + rivals)
+    <= more
 }
 
 // Each exact share, rounded up. Unlike those from `split`, none ever falls as the pot grows.

@@ -4,6 +4,8 @@ import ./money { Cents }
 import ./report { Ground, Outcome, Payment, creditor_of, owes, was_made }
 import ./round { holds }
 
+part staging
+
 pub type Stage = first_charge | second_charge | by_rank
 
 // One stage of a payment, with the position of the company that makes it. `asked` is what was still
@@ -72,6 +74,7 @@ pub spec fn outranks(first: Transfer, second: Transfer) -> Bool {
 
 // The transfers of the company at `payer`, in the order that it makes them.
 pub fn transfers_of(payer: Size, outcome: Outcome) -> List<Transfer> {
+  proved require payer < outcome.sale.payouts.size
   claim every transfer in result { transfer.payer == payer and is_in_sale(transfer, outcome) }
   claim every ground: Ground {
     every stage: Stage {
@@ -88,21 +91,65 @@ pub fn transfers_of(payer: Size, outcome: Outcome) -> List<Transfer> {
   claim total_to_bank(result) == outcome.sale.payouts[payer].paid[0]
 
   payments = report.payments_of(payer, outcome)
-  transfers_at(:first_charge, payer, payments)
-    + transfers_at(:second_charge, payer, payments)
-    + transfers_at(:by_rank, payer, payments)
+  firsts = transfers_at(:first_charge, payer, payments, outcome)
+  seconds = transfers_at(:second_charge, payer, payments, outcome)
+  ranked = transfers_at(:by_rank, payer, payments, outcome)
+  proof stages_add_up(payments)
+  prove every ground: Ground {
+    every stage: Stage {
+      times_listed(payer, ground, stage, firsts + seconds + ranked)
+        == if is_listed(payer, ground, stage, outcome) { 1 } else { 0 }
+    }
+  } by {
+    counts_its_own(ground, stage, firsts, :first_charge, payer, payments, outcome)
+    counts_its_own(ground, stage, seconds, :second_charge, payer, payments, outcome)
+    counts_its_own(ground, stage, ranked, :by_rank, payer, payments, outcome)
+    prove if is_listed(payer, ground, stage, outcome) {
+      payments.count(payment => payment.ground == ground) == 1
+    }
+  }
+
+  firsts + seconds + ranked
 }
 
-fn transfers_at(stage: Stage, payer: Size, payments: [Payment]) -> List<Transfer> {
+fn transfers_at(
+  stage: Stage,
+  payer: Size,
+  payments: [Payment],
+  outcome: Outcome,
+) -> List<Transfer> {
+  proved require every j, later in payments {
+    was_made(later, payer, outcome)
+      and every i in 0..j { not later.rank.is_ahead_of(payments[i].rank) }
+  }
+
+  claim lists_stage(result, stage, payer, payments, outcome)
+
   var listed = List<Transfer>()
-  for payment in payments {
-    if transfer_at(stage, payer, payment) is some(transfer) { listed.push(transfer) }
+  for done, payment in payments {
+    invariant lists_stage(listed, stage, payer, payments[..done], outcome)
+    invariant every transfer in listed {
+      every i in done..payments.size { not payments[i].rank.is_ahead_of(transfer.payment.rank) }
+    }
+
+    if transfer_at(stage, payer, payment, outcome) is some(transfer) { listed.push(transfer) }
   }
 
   listed
 }
 
-fn transfer_at(stage: Stage, payer: Size, payment: Payment) -> Transfer? {
+// Only the claims read `outcome`.
+fn transfer_at(stage: Stage, payer: Size, payment: Payment, outcome: Outcome) -> Transfer? {
+  proved require was_made(payment, payer, outcome)
+  claim (result is not none) == is_listed(payer, payment.ground, stage, outcome)
+  claim (result?.paid else 0) == paid_at(stage, payment)
+  claim if result is some(transfer) {
+    transfer.payer == payer
+      and transfer.payment == payment
+      and transfer.stage == stage
+      and is_in_sale(transfer, outcome)
+  }
+
   (earlier, paid): (Cents?, Cents) = match stage {
     :first_charge => (none, try payment.by_first)
     :second_charge => (payment.by_first, try payment.by_second)

@@ -20,13 +20,16 @@ pub fn with_guarantee(id: CompanyId, guarantee: Rank?, group: Group) -> Group {
 // been given yet would rank as the loan does.
 pub fn worth_of_guarantee(id: CompanyId, group: Group, discount: Discount) -> Int {
   // It's what the bank would lose by switching it off, or gain by switching it on.
-  spec now = group.sell(discount).recovered()
-  claim result
-    == if group.company(id).guarantee is none {
-      with_guarantee(id, group.loan.rank, group).sell(discount).recovered() - now
-    } else {
-      now - with_guarantee(id, none, group).sell(discount).recovered()
-    }
+  spec is_given = group.company(id).guarantee is not none
+  spec flipped = with_guarantee(id, if is_given { none } else { group.loan.rank }, group)
+  claim if group.sell(discount) returns now and flipped.sell(discount) returns then {
+    result
+      == if is_given {
+        now.recovered() - then.recovered()
+      } else {
+        then.recovered() - now.recovered()
+      }
+  }
 
   rank = group.company(id).guarantee else group.loan.rank
   with_guarantee(id, rank, group).recovery(discount)
@@ -34,8 +37,8 @@ pub fn worth_of_guarantee(id: CompanyId, group: Group, discount: Discount) -> In
 }
 
 pub fn recovery_if_lent_to(id: CompanyId, group: Group, discount: Discount) -> Cents {
-  claim result
-    == Group { ..group, loan: Loan { ..group.loan, borrower: id } }.sell(discount).recovered()
+  spec lent = Group { ..group, loan: Loan { ..group.loan, borrower: id } }
+  claim if lent.sell(discount) returns sale { result == sale.recovered() }
 
   pieces.moved(:loan, id, group).recovery(discount)
 }

@@ -1,0 +1,75 @@
+// The proof that a company's stages list all of each payment, and list it once.
+
+part of stages
+
+spec fn paid_at(stage: Stage, payment: Payment) -> Int {
+  (by_first, by_second) = (payment.by_first else 0, payment.by_second else 0)
+  match stage {
+    :first_charge => by_first
+    :second_charge => by_second
+    :by_rank => payment.paid - by_first - by_second
+  }
+}
+
+spec fn paid_to_all(stage: Stage, payments: [Payment]) -> Int {
+  payments.sum(payment => paid_at(stage, payment))
+}
+
+spec fn paid_to_bank(stage: Stage, payments: [Payment]) -> Int {
+  payments.sum(payment => if payment.is_to_bank() { paid_at(stage, payment) } else { 0 })
+}
+
+proof fn stages_add_up(payments: [Payment]) {
+  claim paid_to_all(:first_charge, payments)
+      + paid_to_all(:second_charge, payments)
+      + paid_to_all(:by_rank, payments)
+    == payments.sum(payment => payment.paid)
+  claim paid_to_bank(:first_charge, payments)
+      + paid_to_bank(:second_charge, payments)
+      + paid_to_bank(:by_rank, payments)
+    == payments.sum(payment => if payment.is_to_bank() { payment.paid } else { 0 })
+}
+
+// Whether these are the transfers that one stage makes of some payments.
+spec fn lists_stage(
+  listed: [Transfer],
+  stage: Stage,
+  payer: Size,
+  payments: [Payment],
+  outcome: Outcome,
+) -> Bool {
+  (every transfer in listed {
+    transfer.payer == payer and transfer.stage == stage and is_in_sale(transfer, outcome)
+  })
+    and (every ground: Ground {
+      times_listed(payer, ground, stage, listed)
+        == if is_listed(payer, ground, stage, outcome) {
+          payments.count(payment => payment.ground == ground)
+        } else {
+          0
+        }
+    })
+    and (every j, later in listed {
+      every i in 0..j { not later.payment.rank.is_ahead_of(listed[i].payment.rank) }
+    })
+    and total_paid(listed) == paid_to_all(stage, payments)
+    and total_to_bank(listed) == paid_to_bank(stage, payments)
+}
+
+proof fn counts_its_own(
+  ground: Ground,
+  stage: Stage,
+  listed: [Transfer],
+  own: Stage,
+  payer: Size,
+  payments: [Payment],
+  outcome: Outcome,
+) {
+  require lists_stage(listed, own, payer, payments, outcome)
+  claim times_listed(payer, ground, stage, listed)
+    == if stage == own and is_listed(payer, ground, stage, outcome) {
+      payments.count(payment => payment.ground == ground)
+    } else {
+      0
+    }
+}
