@@ -71,7 +71,6 @@ pub spec fn charged(charges: Enforcement) -> Int {
 pub fn Enforcement.total(self) -> Cents {
   claim result == charged(self) and result <= fetched(@lots)
 
-  proof rest_is_left(self)
   @first.taken.sum() + @second.taken.sum()
 }
 

@@ -123,12 +123,8 @@ pub proof fn bank_leaves_only_debts(asked: Cents, pot: Int, estate: Estate) {
     (left, rivals) =
       (left_for(rank, pot - cover.for_all, cover.shortfalls), owed_at(cover.shortfalls, rank))
     shortfall = asked - cover.for_bank
-    grows_with_claim(left, shortfall, shortfall, rivals)
     if left < shortfall + rivals {
       grows_with_pot(left, shortfall + rivals, shortfall, shortfall + rivals)
-      prove left - rounded_down_share(left, shortfall, shortfall + rivals) <= rivals
-      prove owed_to_first(cover.shortfalls, Int(rank)) + rivals
-        <= cover.shortfalls.sum(debt => debt.owed)
       debts_are_whole(cover, estate.debts)
     }
   }

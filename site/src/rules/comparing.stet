@@ -16,19 +16,6 @@ proof fn rest_is_left(charges: Enforcement) {
   claim total_worth(charges.first.pledges) == fetched(charges.lots)
   claim total_worth(charges.second.pledges) == fetched(charges.lots) - charges.first.taken.sum()
   claim charges.second.taken.sum() <= total_worth(charges.second.pledges)
-
-  prove every n in 0..=charges.lots.size {
-    total_worth(charges.first.pledges[..n]) == fetched(charges.lots[..n])
-  }
-
-  prove every n in 0..=charges.lots.size {
-    total_worth(charges.second.pledges[..n])
-      == fetched(charges.lots[..n]) - charges.first.drawn[..n].sum()
-  }
-
-  prove every n in 0..=charges.lots.size {
-    charges.second.drawn[..n].sum() <= total_worth(charges.second.pledges[..n])
-  }
 }
 
 // The bank's charges are on no more than all the lots.
@@ -38,21 +25,16 @@ pub proof fn bank_holds_at_most_all(charges: Enforcement) {
   claim charges.first.taken[0] + pledged_to(0, charges.second.pledges) <= fetched(charges.lots)
 
   rest_is_left(charges)
-  prove pledged_to(0, charges.first.pledges) <= total_worth(charges.first.pledges)
-  prove pledged_to(0, charges.second.pledges) <= total_worth(charges.second.pledges)
-  prove charges.first.taken[0] <= charges.first.taken.sum()
 }
 
 // The other holders' first charges don't depend on the bank at all.
-proof fn first_round_is_alike(one: Enforcement, other: Enforcement) {
+pub proof fn first_round_is_alike(one: Enforcement, other: Enforcement) {
   require are_alike(one, other)
   claim one.first.pledges == other.first.pledges
   claim every i in 1..one.first.owed.size { one.first.taken[i] == other.first.taken[i] }
   claim every at, lot in one.lots {
     lot.first == 0 or one.first.drawn[at] == other.first.drawn[at]
   }
-
-  prove one.first.pledges == other.first.pledges
 }
 
 // Once the bank claims all that it's first on, a larger claim changes only its own second charges.
@@ -65,15 +47,6 @@ pub proof fn more_changes_nothing(one: Enforcement, other: Enforcement) {
 
   claim one.first.taken == other.first.taken and one.second.pledges == other.second.pledges
   claim every i in 1..one.first.owed.size { one.second.taken[i] == other.second.taken[i] }
-
-  first_round_is_alike(one, other)
-  prove every at in 0..one.lots.size { one.first.drawn[at] == other.first.drawn[at] }
-  prove one.second.pledges == other.second.pledges
-}
-
-pub proof fn same_pledges(one: Enforcement, other: Enforcement) {
-  require are_alike(one, other)
-  claim one.first.pledges == other.first.pledges
 
   first_round_is_alike(one, other)
 }
@@ -103,15 +76,6 @@ proof fn less_is_pledged(holder: Int, less: [Pledge], more: [Pledge]) {
   claim pledged_to(holder, less) <= pledged_to(holder, more)
   claim pledged_to_first(holder, more) - pledged_to_first(holder, less)
     <= total_worth(more) - total_worth(less)
-
-  prove every n in 0..=less.size {
-    pledged_to(holder, less[..n]) <= pledged_to(holder, more[..n])
-  }
-
-  prove every n in 0..=less.size {
-    pledged_to_first(holder, more[..n]) - pledged_to_first(holder, less[..n])
-      <= total_worth(more[..n]) - total_worth(less[..n])
-  }
 }
 
 // The holders lose no more between them than their pledges do.
@@ -140,13 +104,11 @@ pub proof fn idle_leaves_most(active: Enforcement, idle: Enforcement) {
   first_round_is_alike(active, idle)
   prove every at in 0..idle.lots.size { idle.first.drawn[at] <= active.first.drawn[at] }
   (less, more) = (active.second, idle.second)
-  prove are_worth_less(less.pledges, more.pledges)
   prove every i in 1..more.owed.size { less.taken[i] <= more.taken[i] } by {
     less_is_pledged(i, less.pledges, more.pledges)
   }
 
   loss_is_no_larger(more.owed.size, less, more)
-  less_is_pledged(more.owed.size, less.pledges, more.pledges)
   rest_is_left(active)
   rest_is_left(idle)
 }

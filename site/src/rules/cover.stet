@@ -5,7 +5,7 @@
 
 import ./charges {
   Enforcement, Lot, are_alike, bank_holds_at_most_all, charged, enforce, fetched,
-  more_changes_nothing, same_pledges, total_price,
+  first_round_is_alike, more_changes_nothing, total_price,
 }
 import ./money { Cents }
 import ./round { pledged_to }
@@ -58,7 +58,7 @@ pub proof fn cover_foretells(charges: Enforcement, cover: Cover) {
       and charges.second.taken == cover.charges.second.taken
   }
 
-  same_pledges(charges, cover.charges)
+  first_round_is_alike(charges, cover.charges)
   bank_holds_at_most_all(cover.charges)
   if charges.first.owed[0] >= pledged_to(0, charges.first.pledges) {
     more_changes_nothing(charges, cover.charges)

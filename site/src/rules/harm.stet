@@ -27,10 +27,6 @@ pub proof fn only_the_bank_gains(sale: Sale, plain: Sale) {
 
   // With no guarantor to overpay the bank, its claim on the borrower is never cut back.
   prove every i, payout in plain.payouts { i == plain.borrower or paid_to_bank(payout) == 0 }
-  prove plain.payouts.sum(paid_to_bank) == paid_to_bank(plain.payouts[plain.borrower]) by {
-    sum_differs_at(plain.payouts, plain.borrower, paid_to_bank, _ => 0)
-  }
-
   prove asked_by_bank(plain.payouts[plain.borrower]) == plain.loan
 
   (more, less) = (sale.payouts.map(asked_by_bank), plain.payouts.map(asked_by_bank))
@@ -70,9 +66,6 @@ proof fn creditors_get_less(payout: Payout, plain: Payout) {
   require plain.demands[0].owed == 0 or plain.demands[0] == payout.demands[0]
   claim every at in 1..payout.paid.size { payout.paid[at] <= plain.paid[at] + 1 }
 
-  prove every at in 1..payout.paid.size { payout.demands[at] == plain.demands[at] }
-  prove are_alike(payout.charges, plain.charges)
-
   if plain.demands[0].owed == 0 {
     idle_leaves_most(payout.charges, plain.charges)
   } else {
@@ -102,7 +95,6 @@ proof fn ranks_go_shorter(worse: Waterfall, better: Waterfall) {
   } by {
     rank = demand.rank
     more_is_owed(rank, worse.demands, better.demands)
-    prove demand.owed <= owed_at(better.demands, rank)
     share_goes_shorter(
       Share {
         paid: worse.paid[at],
@@ -127,11 +119,6 @@ proof fn more_is_owed(rank: Rank, more: [Demand], less: [Demand]) {
 
   claim owed_at(less, rank) <= owed_at(more, rank)
   claim owed_to_first(less, Int(rank)) <= owed_to_first(more, Int(rank))
-
-  prove every n in 0..=less.size { owed_at(less[..n], rank) <= owed_at(more[..n], rank) }
-  prove every n in 0..=less.size {
-    owed_to_first(less[..n], Int(rank)) <= owed_to_first(more[..n], Int(rank))
-  }
 }
 
 spec data Share { paid: Int, pot: Int, owed: Int, total: Int }
@@ -143,18 +130,4 @@ proof fn share_goes_shorter(worse: Share, better: Share) {
     and 0 < better.owed <= worse.owed
     and 0 < better.total <= worse.total
   claim better.owed - better.paid <= worse.owed - worse.paid + 1
-
-  if better.pot < better.total {
-    (gap, better_gap) = (worse.total - worse.pot, better.total - better.pot)
-    (loss, better_loss) = (worse.owed - worse.paid, better.owed - better.paid)
-    prove (better_loss - 1) * better.total < better_gap * better.owed
-    prove gap * worse.owed < (loss + 1) * worse.total
-    prove worse.pot * better.total <= better.pot * worse.total
-    prove better_gap * worse.total <= gap * better.total
-    prove better_gap * worse.total * better.owed <= gap * better.total * worse.owed
-    prove (better_loss - 1) * better.total * worse.total < better_gap * better.owed * worse.total
-    prove gap * worse.owed * better.total < (loss + 1) * worse.total * better.total
-    prove (better_loss - 1) * (better.total * worse.total)
-      < (loss + 1) * (better.total * worse.total)
-  }
 }

@@ -80,12 +80,6 @@ proof fn one_more_payer(
 
   prove every transfer in after { is_in_sale(transfer, outcome) and all.has(transfer.payer) }
 
-  prove every j, later in after {
-    every i in 0..j {
-      estates[after[i].payer].turn <= estates[later.payer].turn and not outranks(later, after[i])
-    }
-  }
-
   prove every other in 0..estates.size {
     every ground: Ground {
       every stage: Stage {
@@ -105,6 +99,4 @@ proof fn one_more_payer(
 
   prove total_paid(added) == payouts[payer].paid.sum()
     and total_to_bank(added) == paid_to_bank(payouts[payer])
-  prove total_paid(after) == all.sum(each => payouts[each].paid.sum())
-  prove total_to_bank(after) == all.sum(each => paid_to_bank(payouts[each]))
 }

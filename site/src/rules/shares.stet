@@ -36,7 +36,6 @@ pub fn split(pot: Cents, owed: [Cents]) -> List<Cents> {
   var shares = List<Cents>(), carried: i128 = 0
   for at, amount in owed {
     invariant 0 <= carried < total and shares.sum() * total + carried == pot * owed[..at].sum()
-    invariant if at > 0 { shares[0] == pot * owed[0] / total }
     invariant shares.size == at and every i in 0..at {
       shares[i] == carried_share(pot, owed[..i].sum(), owed[i], total)
     }
@@ -67,9 +66,6 @@ proof fn carrying_rounds_down(
   require 0 <= pot < total and 0 <= earlier and 0 <= owed and 0 <= carried < total
   require paid * total + carried == pot * earlier
   claim (pot * owed + carried) / total == carried_share(pot, earlier, owed, total)
-
-  prove pot * earlier / total == paid
-  prove pot * (earlier + owed) == paid * total + (pot * owed + carried)
 }
 
 // A share never falls as the pot grows, and gains no more than the pot does.
@@ -78,15 +74,6 @@ pub proof fn grows_with_pot(less: Int, more: Int, owed: Int, total: Int) {
   claim 0
     <= rounded_down_share(more, owed, total) - rounded_down_share(less, owed, total)
     <= more - less
-
-  if less < total {
-    prove less * owed / total <= owed
-    if more < total {
-      prove less * owed <= more * owed <= less * owed + (more - less) * total
-    } else {
-      prove (owed - (total - less)) * total <= less * owed
-    }
-  }
 }
 
 pub proof fn grows_with_claim(pot: Int, less: Int, more: Int, rivals: Int) {

@@ -15,7 +15,7 @@ spec fn paid_to_all(stage: Stage, payments: [Payment]) -> Int {
   payments.sum(payment => paid_at(stage, payment))
 }
 
-spec fn paid_to_bank(stage: Stage, payments: [Payment]) -> Int {
+spec fn paid_to_bank_at(stage: Stage, payments: [Payment]) -> Int {
   payments.sum(payment => if payment.is_to_bank() { paid_at(stage, payment) } else { 0 })
 }
 
@@ -24,9 +24,9 @@ proof fn stages_add_up(payments: [Payment]) {
       + paid_to_all(:second_charge, payments)
       + paid_to_all(:by_rank, payments)
     == payments.sum(payment => payment.paid)
-  claim paid_to_bank(:first_charge, payments)
-      + paid_to_bank(:second_charge, payments)
-      + paid_to_bank(:by_rank, payments)
+  claim paid_to_bank_at(:first_charge, payments)
+      + paid_to_bank_at(:second_charge, payments)
+      + paid_to_bank_at(:by_rank, payments)
     == payments.sum(payment => if payment.is_to_bank() { payment.paid } else { 0 })
 }
 
@@ -53,7 +53,7 @@ spec fn lists_stage(
       every i in 0..j { not later.payment.rank.is_ahead_of(listed[i].payment.rank) }
     })
     and total_paid(listed) == paid_to_all(stage, payments)
-    and total_to_bank(listed) == paid_to_bank(stage, payments)
+    and total_to_bank(listed) == paid_to_bank_at(stage, payments)
 }
 
 proof fn counts_its_own(
