@@ -2,6 +2,7 @@ import json
 import ./examples
 import ./ledger
 import ./model { Books }
+import ./money
 import ./outline
 import ./plans {
   Plan, Tangle, Web, group_from, group_from_tangle, group_from_web, in_dollars, unpledged,
@@ -225,4 +226,20 @@ test "a borrower that has been moved still pays before its sister's guarantee is
   group.companies[3].guarantee = :secured
   expect group.sell(0).payouts.map(paid_to_bank) == [0, 0, 0, 0, 50 * million]
   expect group.sell(25).payouts.map(paid_to_bank) == [0, 0, 0, 5 * million, 45 * million]
+}
+
+test "the largest amounts are still exact under charges" {
+  most = money.max_amount
+  var top = firm(0, 0, has: most, owes: most)
+  top.assets[0].charges = Charges { first: :debt(0) }
+  top.assets.push(Asset {
+    name: "More",
+    value: most - 1,
+    charges: Charges { first: :debt(0), second: :bank },
+  })
+
+  group = Group { companies: [top], loan: Loan { amount: most, rank: :unsecured, borrower: 0 } }
+  payout = group.sell(0).payouts[0]
+  expect payout.charges.first.drawn == [most / 2, most / 2]
+  expect payout.charges.second.taken == [most / 2 - 1, 0] and payout.paid == [most - 1, most]
 }
