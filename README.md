@@ -16,10 +16,12 @@ It's written in Stet, whose pages are experimental. It has only been tried in Ch
 - **Click** any of them to change its amount, its rank or its company, which needs no dragging.
   Amounts are in dollars, as in `25m` or `1,250.50`, up to a trillion each.
 - **Pledge an asset** in its form: a first charge, and then a second, to two different holders. Each
-  is the bank or one of that company's debts. A charge follows its holder, whatever the names.
+  is the bank or one of that company's debts. A charge follows its holder, whatever the names, and
+  holders that share a name are shown with their amounts. Making the second holder first swaps them.
 - **A move releases charges:** an asset's own, or those that a debt held, and the page says who lost
   them. So does removing the debt, without the message. When a first charge goes, the second becomes
   first. The bank's charges stay where they are when the loan moves or a guarantee is switched off.
+  Once an asset's form names another company, it offers that company's holders.
 - **Switch on a guarantee.** Each switch says what it adds at the chosen discount. It starts at the
   loan's rank, and keeps that when the loan's changes. Click it to change it.
 - **Add, rename, move or remove companies** from the buttons on their cards. Two may share a name.
@@ -79,6 +81,10 @@ two effects.
   than its answer still leaves the loan short, but some smaller amount may not. That takes a gap that's
   tiny beside what the guarantors could pay.
 
+Where one holder is first on several assets, rounded prices can move an odd cent between them. So a
+deeper discount can leave a second holder, such as the bank, a cent more of an asset that's worth
+next to nothing. "Up to" and "From" name only the discounts for which they hold without a break.
+
 ## The rules that it keeps
 
 These are **proved** for every group and discount, in site/src/rules. The proofs are about a sale or
@@ -90,8 +96,12 @@ others do finish is only tested.
 | Payments and leftovers add up to the sale proceeds to the cent, in each company and in the group. | `Payout`, `Sale.totals` |
 | A company pays out just its own assets' proceeds and its subsidiaries' surpluses. | `Group.sell`, `Sale` |
 | Nothing passes up from a company that leaves one of its own creditors short. Nor does anything pass up from the borrower or a guarantor, unless the whole loan is repaid. | `Payout`, `Sale.recovered` |
-| Nobody is paid while a better rank in that company goes short. | `Payout`, `ranks_are_in_order` |
-| Creditors of equal rank share in proportion to their claims, each to within a cent. The bank's claim can be more than it's still owed. | `Payout` |
+| Each first holder takes its claim, up to what its assets fetch, and each second holder what it's still owed, up to what's left of its assets. It takes from them in proportion, with odd cents carried down the list. | `Round`, `Enforcement`, `Group.sell` |
+| The charges on an asset never pay more than it fetched. That money reaches the second holder only once the first one's claim is met, and anyone else only once both are. | `holders_come_in_order` |
+| The bank's charges secure just what it claims from that company, and take nothing where it neither borrows nor guarantees. | `Payout`, `Sale` |
+| The ranks share all that the charges leave, and there a holder claims only its shortfall, at its own rank. | `Payout` |
+| Nobody is paid by rank while a better rank in that company goes short. | `Waterfall`, `ranks_are_in_order` |
+| Creditors of equal rank share in proportion to those claims, each to within a cent. The bank's claim can be more than it's still owed. | `Waterfall` |
 | No creditor gets more than their debt, and the bank gets no more than its loan, however many companies guarantee it. | `Payout`, `Sale` |
 | The bank's claims are only cut back when it ends up repaid in full. | `Sale` |
 | The bank recovers what it would get by claiming the whole loan from the borrower and every guarantor, up to the loan, whoever ends up paying it. | `Sale.recovered`, `Group.recovery` |
@@ -104,33 +114,39 @@ others do finish is only tested.
 | In what the analyst reads | Where |
 |-|-|
 | Each point of the chart is the bank's recovery in the sale at that discount, and each company's band is what it pays the bank there. | `curve_of`, `Curve` |
-| "Repaid in full" ends just before the first discount with a loss, and "Gets nothing" starts at the first with no recovery. The legend has just the companies that ever pay the bank. | `Curve`'s methods |
-| A card lists each of its company's creditors once, best rank first, with the sale's claim and payment. The bank's line is called the loan at the borrower, and a guarantee elsewhere. | `payments_of` |
-| The table lists each of those payments once, under its company's name, and never after one that has to wait for it. With the shareholders' row they add up to the proceeds, and the bank's rows add up to its recovery. | `transfers`, `entries` |
+| "Repaid in full" ends just before the first discount with a loss, and "Gets nothing" starts just after the last with a recovery. The legend has just the companies that ever pay the bank. | `Curve`'s methods |
+| A card lists each of its company's creditors once, best rank first, with the sale's claim and payment, and what its charges brought. The bank's line is called the loan at the borrower, and a guarantee elsewhere. | `payments_of` |
+| The headline's figure for charges is what the bank's first and second charges brought in all the companies. | `Sale.recovered_by_charges` |
+| The table gives each creditor a row for its first charges, one for its second and one for its rank, where it has them, and none after it's paid in full. Each shows what was still owed then, under its company's name, and is never after one that has to wait for it. With the shareholders' row they add up to the proceeds, and the bank's rows add up to its recovery. | `is_listed`, `transfers`, `entries` |
 | The figure beside a borrower is what the bank would recover by lending there, and the one beside a switch is the difference that flipping it makes. | `what_if` |
 | Each company has one of twelve tints, and in a group of up to twelve no two have the same. That the style sheet gives each tint its own color is only tested. | `tints_of` |
 
 | In an edit | Where |
 |-|-|
-| The loan, an asset or a debt arrives just as it left, with its amount and any name or rank, and all else stays put. So the group's total assets and debts stay as they were. | `moved` |
-| Adding, changing or removing an asset or a debt, renaming a company or setting its guarantee changes nothing else. | `pieces`, `with_details`, `with_guarantee` |
+| The loan, an asset or a debt arrives just as it left, with its amount and any name or rank. An asset arrives unpledged, a debt's charges are released, and all else stays put. So the group's total assets and debts stay as they were. | `moved` |
+| When a debt is moved or removed, every other charge stays with its asset and its holder, and a second becomes first if the first has gone. | `has_lost_debt` |
+| But for that, adding, changing or removing an asset or a debt, renaming a company or setting its guarantee changes nothing else. | `pieces`, `with_details`, `with_guarantee` |
 | When a company is added, moved or removed, each that remains keeps its name, assets, debts and guarantee, and the loan keeps its amount and rank. Only the moved company changes owner, or the removed one's subsidiaries, which go to its owner, as the loan does if it was the borrower. | `outline` |
 
 **The proofs stop at the views.** They cover the figures and lists that a view is given. They don't
 cover how it rounds and draws them, the table's pages and sorting, which edit a control asks for, or
 files, saving and Undo. Nor do they cover the figures that a view works out itself: "Pays", "From
-subsidiaries", the percentages, the forecasts during a drag, and "Up" or "Down" since a change.
+subsidiaries", "by rank", the percentages, the forecasts during a drag, and "Up" or "Down" since a
+change. The holders that a card shows on an asset, and who is said to lose a charge, are only tested.
 
 That the companies form one tree, with no id used twice and with the borrower in it, is **checked**
-whenever a group is made or read. So is that a company isn't moved into its own branch. A company's
-id has a type of its own, so code that takes it for a position doesn't compile.
+whenever a group is made or read. So is that an asset's holders differ, and are the bank or that
+company's debts. A company is checked not to move into its own branch. Its id has a type of its own,
+so code that takes it for a position doesn't compile.
 
 The rest is only **tested**. The generated groups' ids differ from their positions, as they do after
 an edit.
 
 - On generated groups, every payment by every company matches a plain model (model.tests), odd cents
-  included, and so do the table's rows and the chart's points. A deeper discount never helps the
-  bank, which "Up to" and "From" rely on, and another guarantee never hurts it.
+  included, and so do the table's rows and the chart's points, with charges and without. Another
+  guarantee never hurts the bank. A deeper discount never helps it, if there are no charges or the
+  amounts are whole dollars.
+- In generated edits, a piece that leaves its company releases its own charges and no others.
 - Generated files open as they were written, and are refused by name for an unknown key anywhere.
 - Generated input also checks which owners a company is offered, where the tree draws it, and how
   amounts are read and rounded for show.
@@ -141,18 +157,22 @@ an edit.
   compared with another group. Every payment can be reached at each size of the table's pages.
 - In Chromium, trees of six branches fit once widened, a sign stands on just the sides where a tree
   is cut off, and long names push no amount out of view. Speed is only measured by hand: with 30
-  companies, a step of the slider or a new curve takes about 20 to 60 ms.
+  companies, a step of the slider or a new curve takes about 30 to 55 ms, or 60 to 75 ms when each
+  has three assets with two charges apiece.
 - Page tests also cover the cards, pipes, chart and table against figures that were worked out by
-  hand, and dragging, forms, undo, saving, files and a phone's screen.
+  hand, and charges, dragging, forms, undo, saving, files and a phone's screen.
 
 To run it all: `stet prove --thorough && stet test --thorough --scripts`.
 
 ## The code
 
-site/src/rules has the model, with no page in it. Read `shares`, `waterfall`, `calls`, `sale`,
-`flows`, `gap` and `group` in that order. `collection`, `conservation`, `harm`, `rising`, `ownership`
-and `listing` hold only proofs. `desk`, `shelf`, `hand` and `editor` hold the page's state, and
-site/src/views draws it.
+site/src/rules has the model, with no page in it. Read `shares`, `waterfall`, `round`, `charges`,
+`payout`, `cover`, `calls`, `sale`, `flows`, `gap` and `group` in that order. `comparing`,
+`collection`, `conservation`, `harm`, `rising`, `ownership`, `staging` and `listing` hold only proofs.
+`desk`, `shelf`, `hand` and `editor` hold the page's state, and site/src/views draws it.
+
+In a file, an asset's charges look like `"charges":{"first":{"debt":1},"second":"bank"}`, where a debt
+is its position in that company's list, from 0.
 
 The page uses Stet's look, data_table, dialog, menus, toasts, tooltips, shortcuts, icons, undo,
 uploads' file button and sortable's `dragging`. It leaves these parts:
@@ -162,4 +182,5 @@ uploads' file button and sortable's `dragging`. It leaves these parts:
 - **tree_view,** which draws rows, where this needs cards side by side with pipes between them.
 - **zoomable,** whose drag to pan would compete with dragging a piece, and which would shrink the
   names to fit. A tree that's too wide even when widened scrolls.
+- **combobox,** since a charge's holder is one of a few, and the forms' other choices are plain selects.
 - **panes,** since the chart has one good width and goes below the tree when there's no room for it.

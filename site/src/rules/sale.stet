@@ -66,6 +66,9 @@ pub fn asked_by_bank(payout: Payout) -> Cents { payout.demands.first()?.owed els
 pub fn paid_to_bank(payout: Payout) -> Cents { payout.paid.first() else 0 }
 
 pub fn paid_to_bank_by_charges(payout: Payout) -> Cents {
+  claim result
+    == (payout.charges.first.taken.first() else 0) + (payout.charges.second.taken.first() else 0)
+
   if payout.paid.is_empty() { 0 } else { payout.charges.brings(0) }
 }
 
