@@ -77,3 +77,10 @@ test "a phone has no pipes, so it names the owner that a surplus passes to" {
   expect tab.texts(css(".outflow .owner"))
     == ["to Marlow Holdings", "to Marlow Foods", "to Marlow Foods", "to Marlow Holdings"]
 }
+
+test "the rules open at their top on a short screen" {
+  tab = open_tab("/")
+  tab.resize(1280, 600)
+  tab.click("How it works")
+  expect tab.bounding_box(css("dialog h2")).y > 0.0
+}

@@ -11,7 +11,8 @@ pub view Help() {
   </button>
   if @is_open {
     <dialog.Dialog aria-label="The rules of the sale" on.close={@is_open = false}>
-      <h2>"How it works"</h2>
+      // With the focus on Close, a short window would open at the end of the list.
+      <h2 tabindex="-1" autofocus>"How it works"</h2>
       <ol>
         <li>
           <b>"Everything is sold. "</b>

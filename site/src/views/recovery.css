@@ -32,6 +32,11 @@ p {
   line-height: 1.3;
 }
 
+/* It always takes two lines, so that the slider below doesn't move as the figures change. */
+.from-charges span {
+  display: block;
+}
+
 .thresholds {
   display: grid;
   grid-template-columns: 1fr 1fr;

@@ -45,7 +45,8 @@ view Split(sale: Sale) {
   live by_charges = sale.recovered_by_charges()
 
   <p class="from-charges">
-    "{money.brief(@by_charges)} from charges, {money.brief(sale.recovered() - @by_charges)} by rank"
+    <span>"{money.brief(@by_charges)} from charges, "</span>
+    <span>"{money.brief(sale.recovered() - @by_charges)} by rank"</span>
   </p>
 }
 
