@@ -9,6 +9,14 @@ and watch the money rise through the tree, paying each company's debts on the wa
 
 It's written in Stet, whose pages are experimental. It has only been tried in Chromium.
 
+## An open question
+
+Should the costs of the sale come ahead of charges? They're to be paid "off the top", but it must
+also hold that a pledged asset's money reaches nobody else until its holders' claims are met. The two
+clash only where the charges leave less than the costs, and there the holders' rule is kept, so the
+costs go short. In "Second in line" at 25% off, the charges take everything: costs of 5% claim $4.5m,
+get nothing, and don't lower the bank's $30m.
+
 ## Using it
 
 - **Drag** the gold loan, an asset or a debt to another company. Each company shows what the bank
@@ -24,6 +32,10 @@ It's written in Stet, whose pages are experimental. It has only been tried in Ch
   Once an asset's form names another company, it offers that company's holders.
 - **Switch on a guarantee.** Each switch says what it adds at the chosen discount. It starts at the
   loan's rank, and keeps that when the loan's changes. Click it to change it.
+- **Set the costs of sale** under the discount, as a whole percentage from 0 to 25 for the whole
+  group. It takes effect on Enter or on leaving the field, and anything else is refused. The setting
+  is saved and downloaded with the group, stays through other edits, and can be undone. The examples,
+  a blank group and a file that doesn't give it have 0.
 - **Add, rename, move or remove companies** from the buttons on their cards. Two may share a name.
   In a group of up to twelve, no two share a color.
 - **Widen the tree** gives it the chart's room, which is enough for six branches in a window of
@@ -33,8 +45,8 @@ It's written in Stet, whose pages are experimental. It has only been tried in Ch
   be downloaded and opened again. When another replaces it, it's set aside in the same menu, until
   you open or discard it.
 - **A file opens whole or not at all.** One with a key that the page doesn't know is refused, and
-  the message names that key. So is one with a charge that the form couldn't have made. A company
-  may leave out its assets, debts and guarantee, and an asset its charges.
+  the message names that key. So is one with a charge or costs that the page couldn't have set. A
+  company may leave out its assets, debts and guarantee, and an asset its charges.
 - **Ctrl+Z** undoes the last 200 changes, until the page is reloaded or another tab changes the group.
 
 ## How a sale works
@@ -42,10 +54,15 @@ It's written in Stet, whose pages are experimental. It has only been tried in Ch
 - **Charges are paid before any rank,** even priority. Each holder takes its claim from the assets on
   which it's first, up to what they fetch, and in proportion to their prices. Each second holder then
   takes what it's still owed from what's left of the assets on which it's second.
-- The rest joins the unpledged assets and the subsidiaries' surpluses, and is paid by rank. There a
-  holder claims only its shortfall.
+- The rest joins the unpledged assets and the subsidiaries' surpluses. It pays the costs of the sale,
+  and is then paid by rank. There a holder claims only its shortfall.
+- **Costs are paid ahead of every rank,** even priority. A company's costs are the group's percentage
+  of what its own assets fetch in all, pledged or not, rounded down to the cent. Money from a
+  subsidiary adds nothing to them, though it can pay them. They go short only where the charges leave
+  too little, and no other company makes that up.
 - There are four ranks: priority, secured, unsecured and subordinated. A rank is a place in line for
-  all that the charges leave, so an ordinary mortgage is a charge with the rank Unsecured.
+  all that the charges and the costs leave, so an ordinary mortgage is a charge with the rank
+  Unsecured.
 - The bank's charge secures just what it claims from that company, and counts in what a guarantor
   could pay. Where a company neither borrows nor guarantees, it's **idle**: it keeps its place and
   takes nothing.
@@ -65,11 +82,13 @@ It's written in Stet, whose pages are experimental. It has only been tried in Ch
   pay. One that isn't needed is asked for nothing. One that's called but has nothing for the bank
   still shows a claim for the whole loan.
 - Where no amount would repay the loan, the borrower and every guarantor are asked for all of it.
-- The table lists a company's first charges, then its second charges, and then its ranks. A holder
-  that's paid in full has no further rows, and an idle charge has none. A guarantor that's asked for
-  nothing keeps one row, which is for the bank's charge if it has one there.
+- The table lists a company's first charges, then its second charges, its costs and its ranks. A
+  holder that's paid in full has no further rows, and an idle charge has none. A guarantor that's
+  asked for nothing keeps one row, which is for the bank's charge if it has one there.
+- Costs of a cent or more have a row and a line on the card, even if they go unpaid. When the setting
+  is above 0, the totals show the costs that were paid apart from the other creditors.
 - Guarantors don't pay each other back, and the borrower doesn't pay them back. So one may bear the
-  whole gap while another pays nothing. Costs, interest and loans within the group are left out too.
+  whole gap while another pays nothing. Interest and loans within the group are left out too.
 
 Where three or more guarantors share a level, one more cent can move odd cents between them. That has
 two effects.
