@@ -13,13 +13,13 @@ import ./waterfall { Rank, left_for, owed_at }
 // rank, and what it has to share that with.
 pub data Standing { secured: Cents = 0, available: Cents, rivals: Cents }
 
-pub fn standing(rank: Rank, pot: Cents, cover: Cover) -> Standing {
+pub fn standing(rank: Rank, pot: Cents, cover: Cover, costs: Cents) -> Standing {
   claim result.secured == cover.for_bank
-  claim result.available == left_for(rank, pot - cover.for_all, cover.shortfalls)
+  claim result.available == left_for(rank, pot - cover.for_all - costs, cover.shortfalls)
   claim result.rivals == owed_at(cover.shortfalls, rank)
 
   debts = cover.shortfalls
-  ahead = debts.sum(debt => if debt.rank.is_ahead_of(rank) { debt.owed } else { 0 })
+  ahead = costs + debts.sum(debt => if debt.rank.is_ahead_of(rank) { debt.owed } else { 0 })
   rivals = debts.sum(debt => if debt.rank == rank { debt.owed } else { 0 })
   Standing { secured: cover.for_bank, available: max(pot - cover.for_all - ahead, 0), rivals }
 }

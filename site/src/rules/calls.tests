@@ -11,8 +11,10 @@ fn calls(standings: [Standing?], unpaid: Cents) -> List<(Int, Int)> {
 
 test "only debts of the bank's own rank are its rivals" {
   debts = Rank.all.map(rank => Demand { rank, owed: 10.pow(Int(rank)) })
-  expect standing(:unsecured, 50, Cover([], debts)) == Standing { available: 39, rivals: 100 }
-  expect standing(:unsecured, 5, Cover([], debts)).available == 0
+  expect standing(:unsecured, 50, Cover([], debts), costs: 0)
+    == Standing { available: 39, rivals: 100 }
+  expect standing(:unsecured, 5, Cover([], debts), costs: 0).available == 0
+  expect standing(:unsecured, 50, Cover([], debts), costs: 9).available == 30
 }
 
 test "the whole loan is claimed from each company that owes it" {
@@ -39,7 +41,7 @@ test "the bank stands on its charges, and then beside what the other holders are
     Demand { rank: :unsecured, owed: 9 },
   ]
   lots: List<Lot> = [Lot { price: 40, first: 1 }, Lot { price: 12, first: 2, second: 0 }]
-  expect standing(:unsecured, 70, Cover(lots, debts))
+  expect standing(:unsecured, 70, Cover(lots, debts), costs: 0)
     == Standing { secured: 3, available: 18, rivals: 20 }
 }
 

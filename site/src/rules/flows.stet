@@ -37,7 +37,8 @@ pub fn pots_if(to_bank: [Cents], estates: [Estate]) -> List<Cents> {
     }
 
     if estate.owner is some(owner) {
-      pots[owner] += max(pots[at] - estate.debts.sum(debt => debt.owed) - to_bank[at], 0)
+      owed = estate.costs + estate.debts.sum(debt => debt.owed)
+      pots[owner] += max(pots[at] - owed - to_bank[at], 0)
     }
   }
 

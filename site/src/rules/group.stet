@@ -237,6 +237,7 @@ fn Group.estates(self, discount: Discount) -> List<Estate> {
     estates.push(
       Estate(
         proceeds: company.assets.sum(asset => asset.price(discount)),
+        costs: 0,
         lots: company.lots(discount),
         debts: company.debts.map(debt => Demand { rank: debt.rank, owed: debt.amount }),
         bank_rank: @bank_rank_at(company),

@@ -8,7 +8,7 @@ import ./flows {
 }
 import ./gap { Gap, added, repays }
 import ./money { Cents }
-import ./payout { Payout, pay_out }
+import ./payout { Payout, outlay, pay_out }
 import ./shares { grows_with_claim, grows_with_pot, is_fair_share, rounded_down_share, split }
 import ./waterfall { Demand, Rank, Waterfall, left_for, owed_at, owed_to_first }
 
@@ -19,6 +19,8 @@ part harm
 // One company, once its assets have been sold.
 pub type Estate {
   pub readonly proceeds: Cents,
+  // What the sale of those assets cost.
+  pub readonly costs: Cents,
   pub readonly debts: List<Demand>,
   // The pledged assets, and what their charges can pay.
   pub readonly cover: Cover,
@@ -33,6 +35,7 @@ pub type Estate {
 
 pub fn Estate.new(
   proceeds: Cents,
+  costs: Cents,
   lots: [Lot],
   take debts: List<Demand>,
   bank_rank: Rank?,
@@ -41,7 +44,7 @@ pub fn Estate.new(
 ) -> Estate {
   proved require fetched(lots) <= proceeds
 
-  Estate { proceeds, cover: Cover(lots, debts), debts, bank_rank, owner, turn }
+  Estate { proceeds, costs, cover: Cover(lots, debts), debts, bank_rank, owner, turn }
 }
 
 // The first company owns all the others, directly or not. Each is listed after its owner, and pays
@@ -80,12 +83,13 @@ spec fn passed_to(owner: Int, estates: [Estate], payouts: [Payout]) -> Int {
     .sum(i => if estates[i].owner == owner { payouts[i].surplus } else { 0 })
 }
 
-// Whether a payout was made to this company's own debts and charges, and to the bank only if it's
-// owed here.
+// Whether a payout was made to this company's own debts, charges and costs, and to the bank only if
+// it's owed here.
 spec fn is_payout_of(estate: Estate, payout: Payout) -> Bool {
   payout.demands.size > 0
     and payout.demands[1..] == estate.debts
     and payout.charges.lots == estate.cover.charges.lots
+    and payout.costs_owed == estate.costs
     and paid_to_bank(payout) == paid_on(asked_by_bank(payout), payout.pot, estate)
     and match estate.bank_rank {
       some(rank) => payout.demands[0].rank == rank
@@ -156,7 +160,7 @@ pub fn settle(take estates: List<Estate>, borrower: Size, loan: Cents) -> Sale {
   proved require is_deal(estates, borrower)
   claim result.estates == estates and result.borrower == borrower and result.loan == loan
 
-  var payouts = List.filled(estates.size, pay_out(0, [], []))
+  var payouts = List.filled(estates.size, pay_out(0, [], [], costs: 0))
   prove payouts.map(paid_to_bank) == estates.map(_ => 0)
   last_turn = estates.map(estate => estate.turn).max() else 0
   for turn in 0..last_turn + 1 {
@@ -334,7 +338,7 @@ fn pots_of(estates: [Estate], payouts: [Payout]) -> List<Cents> {
   pots
 }
 
-fn Estate.standing(self, pot: Cents) -> Standing? { standing(try @bank_rank, pot, @cover) }
+fn Estate.standing(self, pot: Cents) -> Standing? { standing(try @bank_rank, pot, @cover, @costs) }
 
 // What a company would pay the bank out of this pot, if it were asked for the whole loan.
 pub fn Estate.offer(self, pot: Cents, loan: Cents) -> Cents {
@@ -349,20 +353,21 @@ pub spec fn paid_on(asked: Int, pot: Int, estate: Estate) -> Int {
   cover = estate.cover
   if asked <= cover.for_bank { return asked }
   cover.for_bank + rounded_down_share(
-    left_for(rank, pot - cover.for_all, cover.shortfalls),
+    left_for(rank, pot - cover.for_all - estate.costs, cover.shortfalls),
     asked - cover.for_bank,
     asked - cover.for_bank + owed_at(cover.shortfalls, rank),
   )
 }
 
-pub spec fn owed_by(estate: Estate) -> Int { estate.debts.sum(debt => debt.owed) }
+// All that a company owes to anyone but the bank.
+pub spec fn owed_by(estate: Estate) -> Int { estate.costs + estate.debts.sum(debt => debt.owed) }
 
 fn Estate.pay(self, pot: Cents, asked: Cents) -> Payout {
   proved require @proceeds <= pot and (@bank_rank is not none or asked == 0)
   claim is_payout_of(self, result) and result.pot == pot and asked_by_bank(result) == asked
 
   bank: List<Demand> = [Demand { rank: @bank_rank else :unsecured, owed: asked }]
-  payout = pay_out(pot, @cover.charges.lots, bank + @debts)
+  payout = pay_out(pot, @cover.charges.lots, bank + @debts, @costs)
   proof cover_foretells(payout.charges, @cover)
   prove if asked > @cover.for_bank { payout.ranked.demands[1..] == @cover.shortfalls }
   payout
@@ -381,7 +386,7 @@ pub fn Sale.recovered(self) -> Cents {
 
   proof nothing_is_lost(self)
   proof all_is_collected(self)
-  proof sum_le(@payouts, paid_to_bank, payout => payout.paid.sum())
+  proof sum_le(@payouts, paid_to_bank, outlay)
   @payouts.sum(paid_to_bank)
 }
 
@@ -396,19 +401,21 @@ pub fn Sale.recovered_by_charges(self) -> Cents {
 }
 
 // Where all the money went.
-pub data Totals { proceeds: Cents, bank: Cents, others: Cents, leftover: Cents }
+pub data Totals { proceeds: Cents, costs: Cents = 0, bank: Cents, others: Cents, leftover: Cents }
 
 pub fn Sale.totals(self) -> Totals {
   claim result.proceeds == @estates.sum(estate => estate.proceeds)
+  claim result.costs == @payouts.sum(payout => payout.costs_paid)
   claim result.bank == @payouts.sum(paid_to_bank) and result.leftover == @payouts[0].surplus
   claim result.bank + result.others == @payouts.sum(payout => payout.paid.sum())
 
   // Payments and leftovers add up to the proceeds, to the cent.
-  claim result.bank + result.others + result.leftover == result.proceeds
+  claim result.costs + result.bank + result.others + result.leftover == result.proceeds
 
   proof nothing_is_lost(self)
   Totals {
     proceeds: @estates.sum(estate => estate.proceeds),
+    costs: @payouts.sum(payout => payout.costs_paid),
     bank: @recovered(),
     others: @payouts.sum(payout => payout.paid.sum() - paid_to_bank(payout)),
     leftover: @payouts[0].surplus,

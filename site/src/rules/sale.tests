@@ -5,8 +5,9 @@ fn estate(
   turn: Size,
   bank_rank: Rank? = none,
   lots: List<Lot> = [],
+  costs: Cents = 0,
 ) -> Estate {
-  Estate(proceeds, lots, [Demand { rank: :unsecured, owed }], bank_rank, owner, turn)
+  Estate(proceeds, costs, lots, [Demand { rank: :unsecured, owed }], bank_rank, owner, turn)
 }
 
 test "a parent gets its subsidiaries' surpluses, and doesn't cover their shortfalls" {
@@ -53,4 +54,18 @@ test "the bank's charge secures just what it claims from a guarantor, and is idl
   expect sale.payouts.map(asked_by_bank) == [100, 30, 0]
   expect sale.payouts.map(payout => payout.paid) == [[70, 0], [30, 50], [0, 80]]
   expect sale.recovered_by_charges() == 30
+}
+
+test "a guarantor pays its own costs, and the gap that the borrower's costs widen" {
+  sale = settle(
+    [
+      estate(70, 0, none, 1, bank_rank: :unsecured, costs: 7),
+      estate(80, 90, 0, 0, bank_rank: :secured, costs: 8),
+      estate(50, 20, 0, 0, costs: 5),
+    ],
+    0,
+    100,
+  )
+  expect sale.payouts.map(payout => payout.paid) == [[88, 0], [12, 60], [0, 20]]
+  expect sale.totals() == Totals { proceeds: 200, costs: 20, bank: 100, others: 80, leftover: 0 }
 }

@@ -1,4 +1,5 @@
-// How the money that a company's charges leave is paid out: rank by rank, and then to its owner.
+// How the money that a company's charges and costs leave is paid out: rank by rank, and then to its
+// owner.
 
 import json { Json }
 import ./money { Cents }
