@@ -10,6 +10,9 @@ import ./waterfall { Demand, Rank }
 pub type Name = Text where not it.is_blank(), "needs a name"
 pub type Discount = Int where 0 <= it <= 100
 
+// What a sale costs, as a percentage of what it fetches.
+pub type CostPercent = Int where 0 <= it <= 25
+
 // An id stays with its company, while a position changes as the outline does. The type is distinct,
 // so that taking one for the other doesn't compile.
 pub type CompanyId = distinct Int where 0 <= it <= 1_000_000
@@ -38,11 +41,14 @@ pub data Company is Json {
 
 // The companies are listed as in an outline, where each is followed by all that it owns. So no
 // company can own itself, or be cut off from the top.
-pub data Group is Json { companies: List<Company>, loan: Loan }
+pub data Group { companies: List<Company>, loan: Loan, cost_percent: CostPercent = 0 }
   where is_outline(companies)
     and has_unique_ids(companies)
     and companies.any(company => company.id == loan.borrower)
     and companies.all(has_its_holders)
+
+// A group without costs is written as it was before there were any.
+Group is Json { omits_defaults = true }
 
 fn is_outline(companies: [Company]) -> Bool {
   companies.size > 0
@@ -140,6 +146,17 @@ pub fn Asset.price(self, discount: Discount) -> Cents {
   @value * (100 - discount) / 100
 }
 
+// A company's costs are rounded down once, on all that its own assets fetch.
+fn costs_on(proceeds: Cents, percent: CostPercent) -> Cents {
+  claim are_costs_on(result, proceeds, percent)
+
+  Cents(i128(proceeds) * percent / 100)
+}
+
+spec fn are_costs_on(costs: Int, proceeds: Int, percent: Int) -> Bool {
+  costs * 100 <= proceeds * percent < (costs + 1) * 100
+}
+
 // A sale lists the bank first among a company's creditors, and then its debts.
 pub fn Holder.position(self) -> Size {
   match self {
@@ -190,6 +207,7 @@ pub fn Group.sell(self, discount: Discount) -> Sale {
   claim every i, company in @companies {
     result.estates[i].proceeds == company.assets.sum(asset => asset.price(discount))
       and are_lots_of(result.estates[i].cover.charges.lots, company.assets, discount)
+      and are_costs_on(result.estates[i].costs, result.estates[i].proceeds, @cost_percent)
   }
 
   claim if discount == 100 {
@@ -228,16 +246,18 @@ fn Group.estates(self, discount: Discount) -> List<Estate> {
       describes(estates[i], self, i)
         and estates[i].proceeds == @companies[i].assets.sum(asset => asset.price(discount))
         and are_lots_of(estates[i].cover.charges.lots, @companies[i].assets, discount)
+        and are_costs_on(estates[i].costs, estates[i].proceeds, @cost_percent)
         and estates[i].turn / 2 == deepest - @companies[i].depth
         and (estates[i].turn % 2 == 0) == (@companies[i].id == @loan.borrower)
     }
 
     // The lowest tier pays first. Within a tier, the borrower pays before any guarantor is called.
     is_borrower = company.id == @loan.borrower
+    proceeds = company.assets.sum(asset => asset.price(discount))
     estates.push(
       Estate(
-        proceeds: company.assets.sum(asset => asset.price(discount)),
-        costs: 0,
+        proceeds,
+        costs: costs_on(proceeds, @cost_percent),
         lots: company.lots(discount),
         debts: company.debts.map(debt => Demand { rank: debt.rank, owed: debt.amount }),
         bank_rank: @bank_rank_at(company),

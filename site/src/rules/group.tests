@@ -188,6 +188,7 @@ test "a file that an earlier version wrote reads as it did, and is written the s
 
   group = Group { companies: [top], loan: Loan { amount: 500, rank: :secured, borrower: 7 } }
   expect json.try_decode<Group>(saved) == group and json.encode(group) == saved
+  expect group.cost_percent == 0
 }
 
 test "a group that isn't a tree with a borrower in it doesn't read" {
@@ -242,4 +243,26 @@ test "the largest amounts are still exact under charges" {
   payout = group.sell(0).payouts[0]
   expect payout.charges.first.drawn == [most / 2, most / 2]
   expect payout.charges.second.taken == [most / 2 - 1, 0] and payout.paid == [most - 1, most]
+}
+
+test "each company's costs are on its own assets, and not on what rises to it" {
+  sale = Group { ..examples.holding_company(), cost_percent: 5 }.sell(25)
+  expect sale.payouts.map(payout => payout.costs_paid)
+    == [375_000_00, 1_125_000_00, 4_500_000_00, 2_250_000_00, 3 * million]
+  expect sale.recovered() == 27 * million
+}
+
+test "costs are rounded down once in a company, and are exact on the largest amounts" {
+  (value, count, cost_percent, costs): (Amount, Size, CostPercent, Int) = each(
+    (10_19, 2, 5, 1_01),
+    (19, 1, 5, 0),
+    (money.max_amount - 1, 4000, 25, 99_999_999_999_999_000),
+  )
+  var group = Group { ..examples.Example.blank.group(), cost_percent }
+  group.companies[0].assets = List.filled(count, Asset { name: "Asset", value })
+  expect group.sell(0).totals().costs == costs
+}
+
+test "every example starts without costs" {
+  expect examples.Example.all.all(example => example.group().cost_percent == 0)
 }

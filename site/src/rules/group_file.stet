@@ -9,7 +9,7 @@ pub type Refusal = unknown_key(Text) | not_a_group
 // keys are checked here, since `json.decode_strict` doesn't give the one that it stops at.
 pub fn read(text: Str) -> Group {
   file = json.parse(text) catch _ { fail Refusal.not_a_group }
-  check_keys(file.root(), ["companies", "loan"])
+  check_keys(file.root(), ["companies", "loan", "cost_percent"])
   check_keys(file.at("loan"), ["amount", "rank", "borrower"])
   for company in items_of(file.at("companies")) {
     check_keys(company, ["id", "name", "depth", "assets", "debts", "guarantee"])

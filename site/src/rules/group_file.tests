@@ -1,5 +1,5 @@
 import ./examples
-import ./group { Charges, Name }
+import ./group { Charges, CostPercent, Name }
 import ./plans { Plan, group_from }
 
 test "whatever the page downloads opens again" (plan: Plan, name: Name) {
@@ -93,4 +93,20 @@ test "a charge that the form couldn't have made is refused" {
 
 test "an asset has no third charge" {
   expect read(file_with(`{"first":"bank","third":{"debt":0}}`)) fails Refusal.unknown_key("third")
+}
+
+// "Behind everyone", with this text for its costs.
+fn file_costing(percent: Str) -> Text {
+  json.encode(examples.holding_company())
+    .replace(`"loan":`, `"cost_percent":` + percent + `,"loan":`)
+}
+
+test "costs are read, and outlast being written" (cost_percent: CostPercent) {
+  group = Group { ..examples.holding_company(), cost_percent }
+  expect read(file_costing("{cost_percent}")) == group and read(json.encode(group)) == group
+}
+
+test "costs that aren't a whole number from 0 to 25 are refused" {
+  percent = each("26", "-1", "2.5", "0.05", "256", "1e30", `"5"`, `"5%"`, "null", "true", "[5]")
+  expect read(file_costing(percent)) fails Refusal.not_a_group
 }

@@ -26,6 +26,7 @@ spec fn stands_at(position: Int, group: Group, company: Company, owner: CompanyI
 
 // Adds a company after its owner's other subsidiaries.
 pub fn with_subsidiary(name: Name, guarantee: Rank?, owner: CompanyId, group: Group) -> Group {
+  claim result.cost_percent == group.cost_percent
   claim result.loan == group.loan and result.companies.size == group.companies.size + 1
   claim every i, company in group.companies { stands_in(result, company, owner_id(i, group)) }
   claim any id: CompanyId {
@@ -50,6 +51,7 @@ pub fn with_subsidiary(name: Name, guarantee: Rank?, owner: CompanyId, group: Gr
 }
 
 pub fn with_details(id: CompanyId, name: Name, guarantee: Rank?, group: Group) -> Group {
+  claim result.cost_percent == group.cost_percent
   claim result.loan == group.loan and result.companies.size == group.companies.size
   claim every i, before in group.companies {
     result.companies[i]
@@ -70,6 +72,7 @@ pub fn possible_owners(id: CompanyId, group: Group) -> List<Company> {
 
 // Moves a company, with all that it owns, under one of its possible owners.
 pub fn with_owner(id: CompanyId, owner: CompanyId, group: Group) -> Group {
+  claim result.cost_percent == group.cost_percent
   claim result.loan == group.loan and result.companies.size == group.companies.size
   claim every i, company in group.companies {
     stands_in(result, company, if company.id == id { some(owner) } else { owner_id(i, group) })
@@ -101,6 +104,7 @@ pub fn with_owner(id: CompanyId, owner: CompanyId, group: Group) -> Group {
 // Removes a company with its assets and debts. Its owner takes over its subsidiaries, and the loan
 // if it was the borrower.
 pub fn without_company(id: CompanyId, group: Group) -> Group {
+  claim result.cost_percent == group.cost_percent
   claim result.companies.size == group.companies.size - 1
   claim every gone, removed in group.companies {
     if removed.id == id and owner_id(gone, group) is some(heir) {
@@ -128,7 +132,7 @@ pub fn without_company(id: CompanyId, group: Group) -> Group {
   for below in position + 1..group.end_of_branch(position) { companies[below].depth -= 1 }
   _ = companies.remove(position)
   if loan.borrower == id { loan.borrower = companies[owner].id }
-  changed = Group { companies, loan }
+  changed = Group { ..group, companies, loan }
   prove every i, company in group.companies {
     i == position
       or stands_at(

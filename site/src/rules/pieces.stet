@@ -83,6 +83,7 @@ pub fn moved(piece: Piece, to: CompanyId, group: Group) -> Group {
 
   // The piece arrives just as it left, but for its charges, and all else stays put.
   claim result.loan == if piece == :loan { Loan { ..group.loan, borrower: to } } else { group.loan }
+  claim result.cost_percent == group.cost_percent
   claim result.companies.size == group.companies.size
   claim every i, before in group.companies {
     after = result.companies[i]
@@ -121,7 +122,7 @@ pub fn moved(piece: Piece, to: CompanyId, group: Group) -> Group {
     }
   }
 
-  Group { companies, loan }
+  Group { ..group, companies, loan }
 }
 
 // Takes a debt out of a company, and releases the charges that it held.
@@ -146,6 +147,7 @@ fn renumbered(holder: Holder?, gone: Size) -> Holder? {
 
 // Replaces the asset at this place, or adds one if the place is just past the end of the list.
 pub fn with_asset(asset: Asset, place: Place, group: Group) -> Group {
+  claim result.cost_percent == group.cost_percent
   claim result.loan == group.loan and result.companies.size == group.companies.size
   claim every i, before in group.companies {
     if before.id == place.company {
@@ -162,6 +164,7 @@ pub fn with_asset(asset: Asset, place: Place, group: Group) -> Group {
 
 // The same for a debt.
 pub fn with_debt(debt: Debt, place: Place, group: Group) -> Group {
+  claim result.cost_percent == group.cost_percent
   claim result.loan == group.loan and result.companies.size == group.companies.size
   claim every i, before in group.companies {
     if before.id == place.company {
@@ -187,6 +190,7 @@ fn put<T>(edit items: List<T>, at: Size, take item: T) {
 }
 
 pub fn without_asset(place: Place, group: Group) -> Group {
+  claim result.cost_percent == group.cost_percent
   claim result.loan == group.loan and result.companies.size == group.companies.size
   claim every i, before in group.companies {
     if before.id == place.company {
@@ -202,6 +206,7 @@ pub fn without_asset(place: Place, group: Group) -> Group {
 }
 
 pub fn without_debt(place: Place, group: Group) -> Group {
+  claim result.cost_percent == group.cost_percent
   claim result.loan == group.loan and result.companies.size == group.companies.size
   claim every i, before in group.companies {
     if before.id == place.company {

@@ -6,6 +6,7 @@ import ./pieces
 import ./waterfall { Rank }
 
 pub fn with_guarantee(id: CompanyId, guarantee: Rank?, group: Group) -> Group {
+  claim result.cost_percent == group.cost_percent
   claim result.loan == group.loan and result.companies.size == group.companies.size
   claim every i, before in group.companies {
     result.companies[i] == if before.id == id { Company { ..before, guarantee } } else { before }
