@@ -15,6 +15,8 @@ const million = 1_000_000_00
 fn books_in(sale: Sale) -> List<Books> {
   sale.payouts.map(payout => Books {
     pot: payout.pot,
+    costs: payout.costs_owed,
+    to_costs: payout.costs_paid,
     asked_by_bank: asked_by_bank(payout),
     to_bank: paid_to_bank(payout),
     to_debts: payout.paid[1..].map(cents => Int(cents)),
@@ -109,6 +111,7 @@ fn firm(id: CompanyId, depth: Size, has: Amount = 1, owes: Amount = 1) -> Compan
 fn collect(group: Group, position: Size, discount: Discount) -> (Int, Int) {
   company = group.companies[position]
   var pot = company.assets.sum(asset => asset.value * (100 - discount) / 100), collected = 0
+  pot -= pot * group.cost_percent / 100
   for below in position + 1..group.companies.size {
     depth = group.companies[below].depth
     if depth <= company.depth { break }

@@ -3,6 +3,7 @@
 import fields
 import ./group { pays_before }
 import ./money { Cents }
+import ./payout { outlay }
 import ./report { Ground, Outcome }
 import ./sale { paid_to_bank }
 import ./stages {
@@ -49,7 +50,7 @@ fn transfers(outcome: Outcome) -> List<Transfer> {
     }
   }
 
-  claim total_paid(result) == outcome.sale.payouts.sum(payout => payout.paid.sum())
+  claim total_paid(result) == outcome.sale.payouts.sum(outlay)
   claim total_to_bank(result) == outcome.sale.payouts.sum(paid_to_bank)
 
   sale = outcome.sale
@@ -82,7 +83,7 @@ pub fn entries(outcome: Outcome) -> List<Entry> {
       and entry.rank == match transfer.stage {
         :first_charge => "First charge"
         :second_charge => "Second charge"
-        :by_rank => payment.rank.label
+        :by_rank => payment.rank?.label else "Costs"
       }
       and entry.asked == transfer.asked
       and entry.paid == transfer.paid

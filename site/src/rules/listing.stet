@@ -23,7 +23,7 @@ spec fn lists_payments_of(payers: [Size], listed: [Transfer], outcome: Outcome) 
           and not outranks(later, listed[i])
       }
     })
-    and total_paid(listed) == payers.sum(payer => payouts[payer].paid.sum())
+    and total_paid(listed) == payers.sum(payer => outlay(payouts[payer]))
     and total_to_bank(listed) == payers.sum(payer => paid_to_bank(payouts[payer]))
 }
 
@@ -35,7 +35,7 @@ proof fn each_is_listed_once(order: [Size], positions: [Size], outcome: Outcome)
 
   claim every payer in 0..payouts.size { order.count_of(payer) == 1 }
   claim every payer in order { payer < payouts.size }
-  claim order.sum(payer => payouts[payer].paid.sum()) == payouts.sum(payout => payout.paid.sum())
+  claim order.sum(payer => outlay(payouts[payer])) == payouts.sum(outlay)
   claim order.sum(payer => paid_to_bank(payouts[payer])) == payouts.sum(paid_to_bank)
 
   prove every n in 0..=payouts.size {
@@ -97,6 +97,6 @@ proof fn one_more_payer(
     }
   }
 
-  prove total_paid(added) == payouts[payer].paid.sum()
+  prove total_paid(added) == outlay(payouts[payer])
     and total_to_bank(added) == paid_to_bank(payouts[payer])
 }

@@ -8,6 +8,8 @@ import ./waterfall { Rank }
 // `by_first` and `by_second` have the part that came from charges, for the bank and then each debt.
 pub data Books {
   pot: Int = 0,
+  costs: Int = 0,
+  to_costs: Int = 0,
   asked_by_bank: Int = 0,
   to_bank: Int = 0,
   to_debts: List<Int> = [],
@@ -74,7 +76,7 @@ fn books_if(group: Group, discount: Int, from_guarantors: Int, from_borrower: In
 pub data Row {
   position: Int,
   payee: Text,
-  rank: Rank,
+  rank: Text,
   asked: Int,
   paid: Int,
   by_first: Int?,
@@ -82,13 +84,26 @@ pub data Row {
   is_to_bank: Bool,
 }
 
-// Every payment to a creditor, from first to last. The bank is listed first in its rank.
+// Every payment, from first to last. The bank is listed first in its rank.
 pub fn rows_of(group: Group, discount: Int) -> List<Row> {
   all_books = books_of(group, discount)
   var rows = List<Row>()
   for position in paying_order(group).flatten() {
     (company, books) = (group.companies[position], all_books[position])
     (firsts, seconds) = (company.assets.map(first_holder), company.assets.map(second_holder))
+    if books.costs >= 1 {
+      rows.push(Row {
+        position,
+        payee: "Costs of sale",
+        rank: "Costs",
+        asked: books.costs,
+        paid: books.to_costs,
+        by_first: none,
+        by_second: none,
+        is_to_bank: false,
+      })
+    }
+
     for rank in ranks_in_order {
       for creditor in 0..=company.debts.size {
         if rank_of(creditor, company, group) != rank { continue }
@@ -104,7 +119,7 @@ pub fn rows_of(group: Group, discount: Int) -> List<Row> {
         rows.push(Row {
           position,
           payee,
-          rank,
+          rank: rank.label,
           asked,
           paid,
           by_first: if firsts.has(creditor) { books.by_first[creditor] } else { none },
@@ -138,7 +153,7 @@ pub fn table_of(group: Group, discount: Int) -> List<(Row, Text)> {
         if rest.asked == 0 { continue }
       }
 
-      ranked.push((rest, row.rank.label))
+      ranked.push((rest, row.rank))
     }
 
     lines += firsts + seconds + ranked
@@ -191,10 +206,13 @@ fn pay(company: Company, group: Group, discount: Int, pot: Int, asked: Int) -> B
 
   var owed = copy claims
   var worth: List<Int> = company.assets.map(asset => asset.value * (100 - discount) / 100)
+  costs = worth.sum() * group.cost_percent / 100
   by_first = take_charges(company.assets.map(first_holder), edit worth, edit owed)
   by_second = take_charges(company.assets.map(second_holder), edit worth, edit owed)
 
   var left = pot - by_first.sum() - by_second.sum()
+  to_costs = min(costs, left)
+  left -= to_costs
   for rank in ranks_in_order {
     in_line: List<Int> = List.filled_by(owed.size, at => if rank_of(at, company, group) == rank {
       owed[at]
@@ -210,6 +228,8 @@ fn pay(company: Company, group: Group, discount: Int, pot: Int, asked: Int) -> B
 
   Books {
     pot,
+    costs,
+    to_costs,
     asked_by_bank: asked,
     to_bank: claims[0] - owed[0],
     to_debts: List.filled_by(company.debts.size, at => claims[at + 1] - owed[at + 1]),

@@ -23,6 +23,7 @@ test "each change to the outline changes just the owners that it should" (
   steps: List<Step>,
 ) {
   var group = plan.map(group_from) else examples.holding_company()
+  cost_percent = group.cost_percent
   for step in steps {
     var expected = owners(group), companies = copy group.companies, loan = copy group.loan
     match step {
@@ -57,6 +58,7 @@ test "each change to the outline changes just the owners that it should" (
 
     expect owners(group) == expected.sorted()
     expect contents(group.companies) == contents(companies) and group.loan == loan
+    expect group.cost_percent == cost_percent
   }
 }
 

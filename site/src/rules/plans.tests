@@ -1,7 +1,7 @@
 // Generated groups, which the rules' tests and the page's share.
 
 import ./examples
-import ./group { Asset, Charges, Company, CompanyId, Debt, Group, Holder, Loan }
+import ./group { Asset, Charges, Company, CompanyId, CostPercent, Debt, Group, Holder, Loan }
 import ./outline
 import ./waterfall { Rank }
 
@@ -22,7 +22,15 @@ pub data Sketch {
   holders: List<(Pick, Pick)> = [],
 }
 
-pub data Plan { top: Sketch, rest: List<Sketch>, loan: Small, rank: Rank, borrower: u8 }
+// The costs are optional, so that groups without any stay common.
+pub data Plan {
+  top: Sketch,
+  rest: List<Sketch>,
+  loan: Small,
+  rank: Rank,
+  borrower: u8,
+  costs: CostPercent?,
+}
 
 // A plan that's quick to draw on a page.
 pub type ShortPlan = Plan where it.rest.size <= 6 and is_short(it.top) and it.rest.all(is_short)
@@ -59,7 +67,7 @@ pub fn group_from(plan: Plan) -> Group {
   }
 
   loan = Loan { amount: plan.loan, rank: plan.rank, borrower: pick(companies, plan.borrower) }
-  Group { companies, loan }
+  Group { companies, loan, cost_percent: plan.costs else 0 }
 }
 
 fn charges_on(asset: Int, sketch: Sketch) -> Charges? {
@@ -75,31 +83,34 @@ fn holder_from(number: Pick, sketch: Sketch) -> Holder? {
   :debt((number - 2) % sketch.debts.size)
 }
 
-pub fn unpledged(take group: Group) -> Group {
+pub fn unpledged(group: Group) -> Group {
   var companies = group.companies
   for edit company in companies {
     for edit asset in company.assets { asset.charges = none }
   }
 
-  Group { companies, loan: group.loan }
+  Group { ..group, companies }
 }
 
-// The same group with dollars for cents, so that no price is rounded.
-pub fn in_dollars(take group: Group) -> Group {
+// The same group with dollars for cents, so that no price is rounded. If it has costs, they're
+// hundreds of dollars, so that those aren't rounded either.
+pub fn in_dollars(group: Group) -> Group {
+  scale = if group.cost_percent == 0 { 100 } else { 100_00 }
   var companies = group.companies
   for edit company in companies {
-    for edit asset in company.assets { asset.value *= 100 }
-    for edit debt in company.debts { debt.amount *= 100 }
+    for edit asset in company.assets { asset.value *= scale }
+    for edit debt in company.debts { debt.amount *= scale }
   }
 
-  Group { companies, loan: Loan { ..group.loan, amount: group.loan.amount * 100 } }
+  Group { ..group, companies, loan: Loan { ..group.loan, amount: group.loan.amount * scale } }
 }
 
 pub fn pick(companies: [Company], number: u8) -> CompanyId { companies[number % companies.size].id }
 
 // Guarantors on one level, of which some pass a surplus up to the borrower and some don't. The loan
 // is a little more than the borrower has, so nearly every such sale turns on what they pay.
-pub data Web { fleets: List<Fleet>, rivals: Small?, gap: Small } where 1 <= fleets.size <= 6
+pub data Web { fleets: List<Fleet>, rivals: Small?, gap: Small, costs: CostPercent? }
+  where 1 <= fleets.size <= 6
 
 pub data Fleet { has: Small, owes: Small?, rank: Rank, holders: (Pick, Pick)? }
 
@@ -114,8 +125,11 @@ pub fn group_from_web(web: Web) -> Group {
   })
 
   top = Sketch { id: 3, depth: 0, assets: [], debts: unsecured(web.rivals), guarantee: none }
-  var group = group_from(Plan { top, rest: fleets, loan: 1, rank: :unsecured, borrower: 0 })
-  group.loan.amount = web.gap + web.fleets.sum(fleet => max(fleet.has - (fleet.owes else 0), 0))
+  var group =
+    group_from(Plan { top, rest: fleets, loan: 1, rank: :unsecured, borrower: 0, costs: web.costs })
+  kept = 100 - group.cost_percent
+  group.loan.amount =
+    web.gap + web.fleets.sum(fleet => max(fleet.has * kept / 100 - (fleet.owes else 0), 0))
   group
 }
 
@@ -125,7 +139,7 @@ fn unsecured(amount: Small?) -> List<(Small, Rank)> {
 
 // A parent and two subsidiaries, each with three assets and three debts, where most assets are
 // pledged. So holders share assets, are first on some and second on others, and often go short.
-pub data Tangle { firms: [Firm; 3], loan: Small, rank: Rank, borrower: u8 }
+pub data Tangle { firms: [Firm; 3], loan: Small, rank: Rank, borrower: u8, costs: CostPercent? }
 
 pub data Firm {
   depth: u8,
@@ -150,6 +164,7 @@ pub fn group_from_tangle(tangle: Tangle) -> Group {
     loan: tangle.loan,
     rank: tangle.rank,
     borrower: tangle.borrower,
+    costs: tangle.costs,
   })
 }
 

@@ -2,6 +2,7 @@
 
 import ./group { Discount, Group, is_sale_of }
 import ./money { Cents }
+import ./payout { outlay }
 import ./round { holds }
 import ./sale { Sale, asked_by_bank, paid_to_bank }
 import ./waterfall { Rank }
@@ -17,9 +18,9 @@ pub fn Outcome.new(group: Group, discount: Discount) -> Outcome {
 }
 
 // Why a company pays someone. A debt is known by its position among the company's debts.
-pub type Ground = loan | guarantee | debt(Size)
+pub type Ground = costs | loan | guarantee | debt(Size)
 
-// The creditor's position in its company's payout.
+// The creditor's position in its company's payout. The costs have none.
 pub spec fn creditor_of(ground: Ground) -> Int {
   if ground is :debt(at) { at + 1 } else { 0 }
 }
@@ -28,7 +29,8 @@ pub spec fn creditor_of(ground: Ground) -> Int {
 pub data Payment {
   key ground: Ground,
   name: Text,
-  rank: Rank,
+  // None for the costs, which are ahead of every rank.
+  rank: Rank?,
   asked: Cents,
   paid: Cents,
   // What its first charges and its second brought, or none where it has no such charge.
@@ -45,11 +47,20 @@ pub fn Payment.by_charges(self) -> Cents? {
   }
 }
 
-pub fn Payment.is_to_bank(self) -> Bool { @ground is not :debt(_) }
+pub fn Payment.is_to_bank(self) -> Bool { @ground is :loan | :guarantee }
+
+pub fn Payment.rank_label(self) -> Str { @rank?.label else "Costs" }
+
+pub spec fn Payment.is_ahead_of(self, other: Payment) -> Bool {
+  later = other.rank else return false
+  if @rank is some(rank) { rank.is_ahead_of(later) } else { true }
+}
 
 // Whether the company at `position` has this reason to pay.
-pub spec fn owes(position: Int, ground: Ground, group: Group) -> Bool {
+pub spec fn owes(position: Int, ground: Ground, outcome: Outcome) -> Bool {
+  group = outcome.group
   0 <= position < group.companies.size and match ground {
+    :costs => outcome.sale.estates[position].costs > 0
     :loan => group.companies[position].id == group.loan.borrower
     :guarantee => group.companies[position].id != group.loan.borrower
       and group.companies[position].guarantee is not none
@@ -60,9 +71,18 @@ pub spec fn owes(position: Int, ground: Ground, group: Group) -> Bool {
 // Whether the company at `position` made this payment in the sale, and it has the right name.
 pub spec fn was_made(payment: Payment, position: Int, outcome: Outcome) -> Bool {
   (group, sale) = (outcome.group, outcome.sale)
-  if not owes(position, payment.ground, group) { return false }
+  if not owes(position, payment.ground, outcome) { return false }
 
   payout = sale.payouts[position]
+  if payment.ground == :costs {
+    return payment.name == "Costs of sale"
+      and payment.rank is none
+      and payment.asked == payout.costs_owed
+      and payment.paid == payout.costs_paid
+      and payment.by_first is none
+      and payment.by_second is none
+  }
+
   demand = creditor_of(payment.ground)
   (first, second) = (payout.charges.first, payout.charges.second)
   payment.rank == payout.demands[demand].rank
@@ -73,33 +93,46 @@ pub spec fn was_made(payment: Payment, position: Int, outcome: Outcome) -> Bool 
     and (payment.by_first else 0) == first.taken[demand]
     and (payment.by_second else 0) == second.taken[demand]
     and match payment.ground {
+      :costs => false
       :loan => payment.name == "Bank's loan"
       :guarantee => payment.name == "Bank's guarantee"
       :debt(at) => payment.name == group.companies[position].debts[at].name
     }
 }
 
-// The payments of the company at `position`, best rank first.
+// The payments of the company at `position`: any costs, and then the best rank first.
 pub fn payments_of(position: Size, outcome: Outcome) -> List<Payment> {
   claim every payment in result { was_made(payment, position, outcome) }
 
   // Each creditor is listed once.
   claim every ground: Ground {
     result.count(payment => payment.ground == ground)
-      == if owes(position, ground, outcome.group) { 1 } else { 0 }
+      == if owes(position, ground, outcome) { 1 } else { 0 }
   }
 
   claim every j, later in result {
-    every i in 0..j { not later.rank.is_ahead_of(result[i].rank) }
+    every i in 0..j { not later.is_ahead_of(result[i]) }
   }
 
-  claim result.sum(payment => payment.paid) == outcome.sale.payouts[position].paid.sum()
+  claim result.sum(payment => payment.paid) == outlay(outcome.sale.payouts[position])
   claim result.sum(payment => if payment.is_to_bank() { payment.paid } else { 0 })
     == outcome.sale.payouts[position].paid[0]
 
   group = outcome.group
   (company, payout) = (group.companies[position], outcome.sale.payouts[position])
   var payments = List<Payment>()
+  if payout.costs_owed > 0 {
+    payments.push(Payment {
+      ground: :costs,
+      name: "Costs of sale",
+      rank: none,
+      asked: payout.costs_owed,
+      paid: payout.costs_paid,
+      by_first: none,
+      by_second: none,
+    })
+  }
+
   if group.bank_rank_at(company) is some(rank) {
     is_borrower = company.id == group.loan.borrower
     payments.push(Payment {
@@ -116,7 +149,7 @@ pub fn payments_of(position: Size, outcome: Outcome) -> List<Payment> {
   for at, debt in company.debts {
     invariant every ground: Ground {
       payments.count(payment => payment.ground == ground)
-        == if owes(position, ground, group)
+        == if owes(position, ground, outcome)
             and (if ground is :debt(done) { done < at } else { true }) {
               1
             } else {
@@ -135,5 +168,5 @@ pub fn payments_of(position: Size, outcome: Outcome) -> List<Payment> {
     })
   }
 
-  payments.sorted_by(payment => Int(payment.rank))
+  payments.sorted_by(payment => if payment.rank is some(rank) { Int(rank) } else { -1 })
 }

@@ -1,11 +1,13 @@
 // A company's payments, taken apart into the stages at which they're made.
 
 import ./money { Cents }
+import ./payout { outlay }
 import ./report { Ground, Outcome, Payment, creditor_of, owes, was_made }
 import ./round { holds }
 
 part staging
 
+// The costs are paid with the ranks, as if they were the best of them.
 pub type Stage = first_charge | second_charge | by_rank
 
 // One stage of a payment, with the position of the company that makes it. `asked` is what was still
@@ -16,14 +18,15 @@ pub fn Transfer.label(self) -> Str {
   match @stage {
     :first_charge => "First charge"
     :second_charge => "Second charge"
-    :by_rank => @payment.rank.label
+    :by_rank => @payment.rank_label()
   }
 }
 
 // A creditor has a transfer for each kind of charge that it holds and one for its rank, but no more
 // once it's paid in full. Where the bank has no ground, its charges are idle, and have none.
 pub spec fn is_listed(payer: Int, ground: Ground, stage: Stage, outcome: Outcome) -> Bool {
-  if not owes(payer, ground, outcome.group) { return false }
+  if not owes(payer, ground, outcome) { return false }
+  if ground == :costs { return stage == :by_rank }
 
   (payout, creditor) = (outcome.sale.payouts[payer], creditor_of(ground))
   is_first = holds(creditor, payout.charges.first.pledges)
@@ -38,6 +41,9 @@ pub spec fn is_listed(payer: Int, ground: Ground, stage: Stage, outcome: Outcome
 // Whether a transfer has the figures of its stage in the sale.
 pub spec fn is_in_sale(transfer: Transfer, outcome: Outcome) -> Bool {
   if not was_made(transfer.payment, transfer.payer, outcome) { return false }
+  if transfer.payment.ground == :costs {
+    return transfer.asked == transfer.payment.asked and transfer.paid == transfer.payment.paid
+  }
 
   (payout, creditor) = (outcome.sale.payouts[transfer.payer], creditor_of(transfer.payment.ground))
   (first, second) = (payout.charges.first, payout.charges.second)
@@ -69,7 +75,7 @@ pub spec fn total_to_bank(listed: [Transfer]) -> Int {
 pub spec fn outranks(first: Transfer, second: Transfer) -> Bool {
   first.payer == second.payer
     and (Int(first.stage) < Int(second.stage)
-      or (first.stage == second.stage and first.payment.rank.is_ahead_of(second.payment.rank)))
+      or (first.stage == second.stage and first.payment.is_ahead_of(second.payment)))
 }
 
 // The transfers of the company at `payer`, in the order that it makes them.
@@ -87,7 +93,7 @@ pub fn transfers_of(payer: Size, outcome: Outcome) -> List<Transfer> {
     every i in 0..j { not outranks(later, result[i]) }
   }
 
-  claim total_paid(result) == outcome.sale.payouts[payer].paid.sum()
+  claim total_paid(result) == outlay(outcome.sale.payouts[payer])
   claim total_to_bank(result) == outcome.sale.payouts[payer].paid[0]
 
   payments = report.payments_of(payer, outcome)
@@ -119,8 +125,7 @@ fn transfers_at(
   outcome: Outcome,
 ) -> List<Transfer> {
   proved require every j, later in payments {
-    was_made(later, payer, outcome)
-      and every i in 0..j { not later.rank.is_ahead_of(payments[i].rank) }
+    was_made(later, payer, outcome) and every i in 0..j { not later.is_ahead_of(payments[i]) }
   }
 
   claim lists_stage(result, stage, payer, payments, outcome)
@@ -129,7 +134,7 @@ fn transfers_at(
   for done, payment in payments {
     invariant lists_stage(listed, stage, payer, payments[..done], outcome)
     invariant every transfer in listed {
-      every i in done..payments.size { not payments[i].rank.is_ahead_of(transfer.payment.rank) }
+      every i in done..payments.size { not payments[i].is_ahead_of(transfer.payment) }
     }
 
     if transfer_at(stage, payer, payment, outcome) is some(transfer) { listed.push(transfer) }

@@ -50,7 +50,7 @@ spec fn lists_stage(
         }
     })
     and (every j, later in listed {
-      every i in 0..j { not later.payment.rank.is_ahead_of(listed[i].payment.rank) }
+      every i in 0..j { not later.payment.is_ahead_of(listed[i].payment) }
     })
     and total_paid(listed) == paid_to_all(stage, payments)
     and total_to_bank(listed) == paid_to_bank_at(stage, payments)

@@ -111,7 +111,7 @@ view Pays(company: Company, position: Size) {
       for payment in @payments {
         <li><PaymentChip payment={payment} company={company.id}/></li>
       }
-      if @payments.is_empty() { <li class="nothing">"No debts"</li> }
+      if @payments.all(payment => payment.ground == :costs) { <li class="nothing">"No debts"</li> }
     </ul>
   </div>
 }

@@ -15,12 +15,16 @@
   -webkit-touch-callout: none;
 }
 
-.chip:hover {
+button.chip:hover {
   border-color: var(--soft-ink);
 }
 
 .fixed {
   cursor: pointer;
+}
+
+.costs {
+  cursor: default;
 }
 
 .lifted {

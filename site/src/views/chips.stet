@@ -34,34 +34,47 @@ view Charge(order: Str, holder: Holder, company: Company) {
   </span>
 }
 
-// The chip fills up as far as the claim is paid.
+// The chip fills up as far as the claim is paid. The costs have no form, and can't be dragged.
 pub view PaymentChip(payment: Payment, company: CompanyId) {
   live filled = 100.0 * F64(payment.paid) / F64(max(payment.asked, 1))
-  live subject: Subject = match payment.ground {
+  live is_short = payment.paid < payment.asked
+  live subject: Subject? = match payment.ground {
+    :costs => none
     :loan => :piece(:loan)
     :debt(at) => :piece(:debt(Place { company, at }))
     :guarantee => :company(company)
   }
 
-  <Chip
-    subject={@subject}
-    class="payment"
-    class.bank={payment.is_to_bank()}
-    class.short={payment.paid < payment.asked}
-    style.--filled="{@filled}%"
-  >
-    <span class="line">
-      <span class="name">{payment.name}</span>
-      <b>{money.brief(payment.paid)}</b>
-    </span>
-    <span class="line">
-      <small class="rank">{payment.rank.label}</small>
-      <small class="share">{share_text(payment)}</small>
-    </span>
-    if payment.by_charges() is some(cents) {
-      <small class="from-charges">"{money.brief(cents)} from charges"</small>
-    }
-  </Chip>
+  if @subject is some(subject) {
+    <Chip
+      subject={subject}
+      class="payment"
+      class.bank={payment.is_to_bank()}
+      class.short={@is_short}
+      style.--filled="{@filled}%"
+    >
+      <Figures payment={payment}/>
+    </Chip>
+  } else {
+    <div class="chip payment costs" class.short={@is_short} style.--filled="{@filled}%">
+      <Icon name={icons.receipt} class="grip"/>
+      <Figures payment={payment}/>
+    </div>
+  }
+}
+
+view Figures(payment: Payment) {
+  <span class="line">
+    <span class="name">{payment.name}</span>
+    <b>{money.brief(payment.paid)}</b>
+  </span>
+  <span class="line">
+    <small class="rank">{payment.rank_label()}</small>
+    <small class="share">{share_text(payment)}</small>
+  </span>
+  if payment.by_charges() is some(cents) {
+    <small class="from-charges">"{money.brief(cents)} from charges"</small>
+  }
 }
 
 // A chip opens the form for its subject. A guarantee belongs to its company, so it can't be

@@ -41,7 +41,7 @@ fn expect_cards(tab: BrowserTab, group: Group, discount: Discount) {
     expect tab.texts(css("{card} .received b"))
       .all(shown => shown == money.brief(books.pot - prices.sum()))
     expect tab.texts(css("{card} .payment .name")) == rows.map(row => row.payee)
-    expect tab.texts(css("{card} .payment .rank")) == rows.map(row => Text(row.rank.label))
+    expect tab.texts(css("{card} .payment .rank")) == rows.map(row => row.rank)
     expect tab.texts(css("{card} .payment b")) == rows.map(row => money.brief(row.paid))
     expect tab.texts(css("{card} .from-charges"))
       == rows
