@@ -34,8 +34,9 @@ test "the pipes run dry as the discount deepens" {
 test "the rules of the sale can be read" {
   tab = open_tab("/")
   tab.click("How it works")
-  expect tab.count(css("dialog li")) == 7
+  expect tab.count(css("dialog li")) == 8
   expect tab.has_text(css("dialog"), "Charges are paid before any rank.")
+  expect tab.has_text(css("dialog"), "The costs of the sale come next.")
   expect tab.has_text(css("dialog"), "Guarantors pay only what the borrower can't.")
   tab.click("Close")
   expect tab.count(css("dialog")) == 0

@@ -5,6 +5,7 @@ import ../rules/curve { Curve }
 import ../rules/group { Group }
 import ../rules/money { Cents }
 import ./card { tint }
+import ./costs { CostsField }
 
 // The plot is three units wide and two high for each percent, inside a margin for its labels.
 const width = 350.0
@@ -70,6 +71,7 @@ pub view Chart(group: Group, curve: Curve, earlier: Curve?) {
       />
       <span>"Assets sell at " <b>"{desk.discount}% off"</b> " their book value"</span>
     </label>
+    <CostsField/>
     <figcaption>
       for position in curve.payers() {
         company = group.companies[position]

@@ -23,6 +23,10 @@ pub view Help() {
           "Each holder takes its claim from the assets on which it's first, in proportion to their prices. Each second holder then takes what it's still owed from what's left of them. The bank's charge secures just what it claims from that company, so it's idle where the company neither borrows nor guarantees."
         </li>
         <li>
+          <b>"The costs of the sale come next. "</b>
+          "Each company owes the percentage that you set of what its own assets fetch, rounded down to the cent. Money from a subsidiary adds nothing to that. It pays them ahead of even its priority debts, but they never take from the holder of a charge, so they go short if the charges leave too little."
+        </li>
+        <li>
           <b>"The rest is paid by rank. "</b>
           "Priority debts come first, then secured, unsecured and subordinated. Creditors of one rank share in proportion to their claims, and a holder claims only its shortfall. Secured is a place in line for all that's left, so an ordinary mortgage is a charge with the rank Unsecured."
         </li>
@@ -44,7 +48,7 @@ pub view Help() {
         </li>
       </ol>
       <p class="muted">
-        "This is a teaching model. It leaves out costs, interest, loans within the group, and a guarantor's right to be paid back, by the borrower or by other guarantors."
+        "This is a teaching model. It leaves out interest, loans within the group, and a guarantor's right to be paid back, by the borrower or by other guarantors."
       </p>
       <footer><button class="primary" on.click={@is_open = false}>"Close"</button></footer>
     </dialog.Dialog>

@@ -3,6 +3,7 @@ h2 {
   font-size: 1.05rem;
 }
 
+.costs { --tint: var(--soft-ink) }
 .others { --tint: #9aa7a3 }
 .bank { --tint: var(--bank) }
 .leftover { --tint: var(--flow) }

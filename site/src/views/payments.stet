@@ -63,11 +63,18 @@ view Reconciliation() {
   fn width(part: Cents) -> F64 { 100.0 * F64(part) / F64(max(@totals.proceeds, 1)) }
 
   <div class="bar" aria-hidden="true">
+    <span class="costs" style.width="{width(@totals.costs)}%"></span>
     <span class="others" style.width="{width(@totals.others)}%"></span>
     <span class="bank" style.width="{width(@totals.bank)}%"></span>
     <span class="leftover" style.width="{width(@totals.leftover)}%"></span>
   </div>
   <dl class="totals">
+    if desk.group.cost_percent > 0 {
+      <div>
+        <dt><span class="swatch costs"></span>"Costs of sale"</dt>
+        <dd>{money.exact(@totals.costs)}</dd>
+      </div>
+    }
     <div>
       <dt><span class="swatch others"></span>"Other creditors"</dt>
       <dd>{money.exact(@totals.others)}</dd>

@@ -143,7 +143,9 @@ test "no name, however long, pushes a figure out of view on any screen" {
     for edit debt in company.debts { debt.name = company.name }
   }
 
-  if each(false, true) {
+  (has_charges, has_costs) = each((false, false), (true, false), (true, true))
+  if has_costs { group.cost_percent = 25 }
+  if has_charges {
     for edit company in group.companies {
       for edit asset in company.assets {
         asset.charges = Charges { first: :debt(0), second: :bank }

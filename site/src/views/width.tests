@@ -50,7 +50,9 @@ test "any tree of six branches fits a window of 1280 px or more, with nothing cu
   depths: List<Size> =
     each([0, 1, 1, 1, 1, 1, 1], [0, 1, 2, 2, 2, 1, 2, 2, 2], [0, 1, 1, 2, 2, 3, 3, 4, 4, 4])
   var group = outlined(depths)
-  if each(false, true) {
+  (has_charges, has_costs) = each((false, false), (true, false), (true, true))
+  if has_costs { group.cost_percent = 25 }
+  if has_charges {
     for edit company in group.companies {
       company.assets[0].charges = Charges { first: :debt(0), second: :bank }
     }

@@ -1,0 +1,239 @@
+// The costs of the sale on the page, against figures that were worked out by hand.
+
+import test_tabs { BrowserTab, css, open_tab, wait }
+
+with test_tabs
+
+fn enter_costs(tab: BrowserTab, text: Str) {
+  tab.type("Costs of sale", text)
+  tab.press_in("Costs of sale", "enter")
+}
+
+// "Behind everyone" at 25% off, with costs of 5%.
+fn open_with_costs() -> BrowserTab {
+  tab = open_tab("/")
+  enter_costs(tab, "5")
+  tab
+}
+
+fn start_from(tab: BrowserTab, title: Str) {
+  tab.click("Start from")
+  tab.click(title)
+}
+
+// Each row of the table: who pays whom, at what rank, and how much of what claim.
+fn rows(tab: BrowserTab) -> List<Text> {
+  cells = [3, 2, 4, 6, 5].map(number => tab.texts(css(".payments tbody td:nth-child({number})")))
+  List.filled_by(
+    cells[0].size,
+    at => "{cells[0][at]} to {cells[1][at]}, {cells[2][at]}: {cells[3][at]} of {cells[4][at]}"
+      .replace(",000,000.00", "m")
+      .replace(".00", ""),
+  )
+}
+
+fn cost_rows(tab: BrowserTab) -> List<Text> { rows(tab).filter(row => row.contains("Costs")) }
+
+fn totals(tab: BrowserTab) -> List<Text> {
+  amounts = tab.texts(css(".totals dd"))
+  List.filled_by(amounts.size, at => "{tab.texts(css(".totals dt"))[at]} {amounts[at]}")
+}
+
+fn has_no_costs(tab: BrowserTab) -> Bool {
+  tab.count(css(".chip.costs")) == 0 and cost_rows(tab).is_empty()
+}
+
+test "costs of 5% take the bank from $36m to $27m" {
+  tab = open_with_costs()
+  expect cost_rows(tab) == [
+    "Bakeries to Costs of sale, Costs: $4,500,000 of $4,500,000",
+    "Dairy to Costs of sale, Costs: $2,250,000 of $2,250,000",
+    "Marlow Foods to Costs of sale, Costs: $1,125,000 of $1,125,000",
+    "Marlow Property to Costs of sale, Costs: $3m of $3m",
+    "Marlow Holdings to Costs of sale, Costs: $375,000 of $375,000",
+  ]
+  expect tab.texts(css(".chip.costs b")) == ["$375k", "$1.13m", "$4.5m", "$2.25m", "$3m"]
+  expect tab.texts(css("#company-3 .payment .name")) == ["Costs of sale", "Farmers", "Packagers"]
+  expect rows(tab)[4..6] == [
+    "Dairy to Farmers, Unsecured: $28,500,000 of $36m",
+    "Dairy to Packagers, Unsecured: $14,250,000 of $18m",
+  ]
+  expect totals(tab) == [
+    "Costs of sale $11,250,000.00",
+    "Other creditors $186,750,000.00",
+    "The bank $27,000,000.00",
+    "Shareholders $0.00",
+    "Sale proceeds $225,000,000.00",
+  ]
+  expect tab.attribute(css(".bar .costs"), "style") == "width: 5%;"
+  expect tab.texts(css(".headline p")) == ["$27m of $60m", "Down $9m on the last change"]
+  expect tab.texts(css(".thresholds dd"))[0] == "Up to 10% off"
+  expect tab.is_visible("Lend to Bakeries, for 69%")
+  expect tab.texts(css("#company-3 .worth")) == ["would add $22.5m"]
+}
+
+test "costs are paid ahead of wages" {
+  tab = open_tab("/")
+  enter_costs(tab, "10")
+  tab.type("Sale discount", "90")
+  expect rows(tab).filter(row => row.starts_with("Bakeries")) == [
+    "Bakeries to Costs of sale, Costs: $1,200,000 of $1,200,000",
+    "Bakeries to Wages, Priority: $8m of $8m",
+    "Bakeries to Flour mills, Unsecured: $2,800,000 of $52m",
+  ]
+  expect tab.is_visible("$900k of $60m")
+}
+
+test "costs follow the discount, and a sale that brings nothing has none" {
+  tab = open_with_costs()
+  tab.type("Sale discount", "0")
+  expect tab.texts(css(".totals dd"))
+    == ["$15,000,000.00", "$213,000,000.00", "$60,000,000.00", "$12,000,000.00", "$300,000,000.00"]
+  tab.type("Sale discount", "100")
+  expect has_no_costs(tab) and totals(tab)[0] == "Costs of sale $0.00"
+}
+
+test "a guarantor makes up for the costs, and adds nothing to them" {
+  tab = open_with_costs()
+  tab.click("Bakeries guarantees the loan")
+  expect tab.texts(css(".payments tr:has(.to-bank) td:nth-child(3)"))
+    == ["Bakeries", "Marlow Holdings"]
+  expect tab.texts(css(".payments tr:has(.to-bank) td:nth-child(6)"))
+    == ["$39,875,000.00", "$20,125,000.00"]
+  expect totals(tab)[0] == "Costs of sale $11,250,000.00"
+}
+
+test "one Undo takes the setting back, even from within its field" {
+  tab = open_with_costs()
+  uses_keys = each(false, true)
+  if uses_keys { tab.press_in("Costs of sale", "control+z") } else { tab.click("Undo") }
+  expect tab.value("Costs of sale") == "0" and tab.is_visible("$36m of $60m")
+  expect has_no_costs(tab) and totals(tab).size == 4 and tab.is_disabled("Undo")
+  if uses_keys { tab.press_in("Costs of sale", "control+shift+z") } else { tab.click("Redo") }
+  expect tab.value("Costs of sale") == "5" and tab.is_visible("$27m of $60m")
+  tab.reload()
+  expect tab.value("Costs of sale") == "5" and tab.is_visible("$27m of $60m")
+}
+
+test "an entry counts once it's finished, and until then Ctrl+Z leaves the group alone" {
+  tab = open_with_costs()
+  tab.type("Costs of sale", "2")
+  tab.press_in("Costs of sale", "control+z")
+  tab.type("Costs of sale", " 25 ")
+  expect tab.is_visible("$27m of $60m")
+  tab.focus("Sale discount")
+  expect tab.value("Costs of sale") == "25" and totals(tab)[0] == "Costs of sale $56,250,000.00"
+  tab.click("Undo")
+  expect tab.value("Costs of sale") == "5"
+}
+
+test "anything but a whole number from 0 to 25 is refused" {
+  tab = open_with_costs()
+  enter_costs(tab, each("26", "-1", "2.5", "2,5", "", "five", "1e1", "99999999999999999999"))
+  expect tab.is_visible(
+    "Costs of sale have to be a whole number from 0 to 25, so nothing has changed."
+  )
+  expect tab.value("Costs of sale") == "5" and tab.is_visible("$27m of $60m")
+  tab.click("Undo")
+  expect tab.value("Costs of sale") == "0" and tab.is_disabled("Undo")
+}
+
+fn open_file(tab: BrowserTab, name: Str, text: Str) {
+  tab.add_file(name, "application/json", text.bytes)
+  tab.type(css("input[type=file]"), name)
+}
+
+test "the setting is downloaded with its group, and a file with an impossible one is refused" {
+  tab = open_with_costs()
+  tab.click("Download this group")
+  file = tab.downloads()[0].text()
+  start_from(tab, "Behind everyone")
+  edited = file.replace(`"cost_percent":5`, `"cost_percent":` + each("26", "-1", "2.5"))
+  open_file(tab, "edited.json", edited)
+  expect tab.is_visible("That file isn't a group from this page, so nothing has changed.")
+  expect tab.value("Costs of sale") == "0" and tab.is_visible("$36m of $60m")
+  open_file(tab, "mine.json", file)
+  expect tab.value("Costs of sale") == "5" and tab.is_visible("$27m of $60m")
+  open_file(tab, "older.json", file.replace(`,"cost_percent":5`, ""))
+  expect tab.value("Costs of sale") == "0" and tab.is_visible("$36m of $60m")
+}
+
+test "another tab follows the setting" {
+  (first, second) = (open_tab("/"), open_tab("/"))
+  enter_costs(first, "5")
+  wait(1s)
+  expect second.value("Costs of sale") == "5" and second.is_visible("$27m of $60m")
+}
+
+fn hold_over_property(tab: BrowserTab, chip: Str) {
+  tab.point_at(css("#company-2 .chip", showing: chip), 30.0, 10.0)
+  tab.pointer_down()
+  tab.point_at(css("#company-4"), 40.0, 40.0)
+}
+
+test "a drag's forecasts count costs, which go with the asset" {
+  tab = open_with_costs()
+  hold_over_property(tab, "Shops")
+
+  // Bakeries would pass nothing up. Property would pass up 97.5 - 4.875 - 44, to add to 7.125.
+  expect tab.texts(css(".place:has(#company-4) .forecast")) == ["Bank gets 93%"]
+  tab.pointer_up()
+  expect tab.value("Costs of sale") == "5" and tab.is_visible("$55.8m of $60m")
+  expect cost_rows(tab)[0] == "Bakeries to Costs of sale, Costs: $2,625,000 of $2,625,000"
+  expect cost_rows(tab)[3] == "Marlow Property to Costs of sale, Costs: $4,875,000 of $4,875,000"
+}
+
+test "a drag that starts while an entry is unfinished keeps both" {
+  tab = open_tab("/")
+  tab.type("Costs of sale", "5")
+  hold_over_property(tab, "Shops")
+  tab.pointer_up()
+  expect tab.value("Costs of sale") == "5" and tab.is_visible("$55.8m of $60m")
+}
+
+test "the costs on a card can't be dragged" {
+  tab = open_with_costs()
+  before = rows(tab)
+  hold_over_property(tab, "Costs of sale")
+  expect tab.count(css(".held, .forecast")) == 0
+  tab.pointer_up()
+  expect rows(tab) == before and tab.count(css("dialog")) == 0
+}
+
+test "costs are rounded down on all that a company's assets fetch" {
+  tab = open_with_costs()
+  start_from(tab, "A blank group")
+  expect tab.value("Costs of sale") == "0"
+  for name in ["Pen", "Ink"] {
+    tab.click("Add an asset to Parent company")
+    tab.type("Asset", name)
+    tab.type("Book value", "10.19")
+    tab.click("Save")
+  }
+
+  enter_costs(tab, "5")
+  tab.type("Sale discount", "0")
+  expect tab.texts(css(".payment b")) == ["$1.01", "$19.37"]
+  expect tab.texts(css(".totals dd")) == ["$1.01", "$0.00", "$19.37", "$0.00", "$20.38"]
+}
+
+test "costs take nothing from a holder, and go short where the charges leave too little" {
+  tab = open_tab("/")
+  start_from(tab, "Second in line")
+  enter_costs(tab, "5")
+  expect tab.is_visible("$30m of $50m") and totals(tab)[0] == "Costs of sale $0.00"
+  expect tab.texts(css(".costs.short .share")) == ["0% of $4.5m"]
+
+  // The charges take 110 of the 114 that the assets fetch, and then of all 120.
+  tab.type("Sale discount", "5")
+  expect rows(tab)[2..5] == [
+    "Alder Mills to Bank's loan, Second charge: $12m of $12m",
+    "Alder Mills to Costs of sale, Costs: $4m of $5,700,000",
+    "Alder Mills to Wages, Priority: $0 of $10m",
+  ]
+  tab.type("Sale discount", "0")
+  expect rows(tab)[3..5] == [
+    "Alder Mills to Costs of sale, Costs: $6m of $6m",
+    "Alder Mills to Wages, Priority: $4m of $10m",
+  ]
+}
