@@ -88,8 +88,8 @@ pub proof fn pays_more_from_more(asked: Cents, less: Int, more: Int, estate: Est
   cover = estate.cover
   if estate.bank_rank is some(rank) and asked > cover.for_bank {
     grows_with_pot(
-      left_for(rank, less - cover.for_all, cover.shortfalls),
-      left_for(rank, more - cover.for_all, cover.shortfalls),
+      left_for(rank, less - cover.for_all - estate.costs, cover.shortfalls),
+      left_for(rank, more - cover.for_all - estate.costs, cover.shortfalls),
       asked - cover.for_bank,
       asked - cover.for_bank + owed_at(cover.shortfalls, rank),
     )
@@ -103,7 +103,7 @@ proof fn pays_more_on_more(less: Cents, more: Cents, pot: Int, estate: Estate) {
   cover = estate.cover
   if estate.bank_rank is some(rank) and more > cover.for_bank {
     grows_with_claim(
-      left_for(rank, pot - cover.for_all, cover.shortfalls),
+      left_for(rank, pot - cover.for_all - estate.costs, cover.shortfalls),
       max(less - cover.for_bank, 0),
       more - cover.for_bank,
       owed_at(cover.shortfalls, rank),
@@ -120,8 +120,10 @@ pub proof fn bank_leaves_only_debts(asked: Cents, pot: Int, estate: Estate) {
 
   cover = estate.cover
   if estate.bank_rank is some(rank) and asked > cover.for_bank {
-    (left, rivals) =
-      (left_for(rank, pot - cover.for_all, cover.shortfalls), owed_at(cover.shortfalls, rank))
+    (left, rivals) = (
+      left_for(rank, pot - cover.for_all - estate.costs, cover.shortfalls),
+      owed_at(cover.shortfalls, rank),
+    )
     shortfall = asked - cover.for_bank
     if left < shortfall + rivals {
       grows_with_pot(left, shortfall + rivals, shortfall, shortfall + rivals)

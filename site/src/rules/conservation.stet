@@ -4,7 +4,7 @@ part of sale
 
 // Every surplus but the top company's is in exactly one pot, so those cancel out.
 proof fn nothing_is_lost(sale: Sale) {
-  claim sale.payouts.sum(payout => payout.paid.sum()) + sale.payouts[0].surplus
+  claim sale.payouts.sum(outlay) + sale.payouts[0].surplus
     == sale.estates.sum(estate => estate.proceeds)
 
   (estates, payouts) = (sale.estates, sale.payouts)
@@ -23,9 +23,7 @@ proof fn nothing_is_lost(sale: Sale) {
   )
   prove every n in 1..=estates.size {
     range_list(0, n).sum(i => received(sale, i)) - range_list(0, n).sum(i => passed_up(sale, i))
-      == payouts[..n].sum(payout => payout.paid.sum())
-        + payouts[0].surplus
-        - estates[..n].sum(estate => estate.proceeds)
+      == payouts[..n].sum(outlay) + payouts[0].surplus - estates[..n].sum(estate => estate.proceeds)
   }
 }
 

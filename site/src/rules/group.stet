@@ -210,6 +210,17 @@ pub fn Group.sell(self, discount: Discount) -> Sale {
       and are_costs_on(result.estates[i].costs, result.estates[i].proceeds, @cost_percent)
   }
 
+  // However deep the tree, costs never take more than their percentage of the proceeds.
+  claim result.payouts.sum(payout => payout.costs_paid) * 100
+    <= result.estates.sum(estate => estate.proceeds) * @cost_percent
+
+  // Only a charge can leave them short.
+  claim every i, company in @companies {
+    if company.assets.all(asset => asset.charges is none) {
+      result.payouts[i].costs_paid == result.estates[i].costs
+    }
+  }
+
   claim if discount == 100 {
     every estate in result.estates { estate.proceeds == 0 }
   }
@@ -227,7 +238,19 @@ pub fn Group.sell(self, discount: Discount) -> Sale {
     }
   }
 
-  settle(@estates(discount), @position_of(@loan.borrower), @loan.amount)
+  sale = settle(@estates(discount), @position_of(@loan.borrower), @loan.amount)
+  proof costs_stay_within(@cost_percent, sale.estates.size, sale)
+  sale
+}
+
+// What holds of each company's costs holds of the first `count` together.
+proof fn costs_stay_within(percent: CostPercent, count: Size, sale: Sale) {
+  require count <= sale.estates.size
+  require every estate in sale.estates { are_costs_on(estate.costs, estate.proceeds, percent) }
+  claim sale.payouts[..count].sum(payout => payout.costs_paid) * 100
+    <= sale.estates[..count].sum(estate => estate.proceeds) * percent
+
+  if count > 0 { costs_stay_within(percent, count - 1, sale) }
 }
 
 // What the bank gets in that sale. The page asks this of many groups at each step of the slider.

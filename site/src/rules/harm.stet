@@ -63,6 +63,7 @@ proof fn ranks_move_nothing(owner: Int, from: Int, to_bank: [Int], sale: Sale, p
 proof fn creditors_get_less(payout: Payout, plain: Payout) {
   require payout.pot <= plain.pot and payout.demands.size > 0 and plain.demands.size > 0
   require payout.demands[1..] == plain.demands[1..] and payout.charges.lots == plain.charges.lots
+  require payout.costs_owed == plain.costs_owed
   require plain.demands[0].owed == 0 or plain.demands[0] == payout.demands[0]
   claim every at in 1..payout.paid.size { payout.paid[at] <= plain.paid[at] + 1 }
 

@@ -407,7 +407,7 @@ pub fn Sale.totals(self) -> Totals {
   claim result.proceeds == @estates.sum(estate => estate.proceeds)
   claim result.costs == @payouts.sum(payout => payout.costs_paid)
   claim result.bank == @payouts.sum(paid_to_bank) and result.leftover == @payouts[0].surplus
-  claim result.bank + result.others == @payouts.sum(payout => payout.paid.sum())
+  claim result.costs + result.bank + result.others == @payouts.sum(outlay)
 
   // Payments and leftovers add up to the proceeds, to the cent.
   claim result.costs + result.bank + result.others + result.leftover == result.proceeds

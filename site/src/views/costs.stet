@@ -5,8 +5,8 @@ import widgets/toasts
 import ../desk
 import ../rules/group { CostPercent, Group }
 
-// An entry only counts once it's finished, or a refused 26 would leave its 2 behind. The field takes
-// plain text, since a browser's number field drops what it doesn't like, and reads 2,5 as 25.
+// An entry only counts once it's finished, or a refused 26 would leave its 2 behind. The field
+// takes plain text, since a browser's number field drops what it doesn't like, and reads 2,5 as 25.
 pub view CostsField() {
   var draft: Text? = none
 
