@@ -1,4 +1,5 @@
 import ./examples
+import ./group { Asset, Charges, Debt }
 import ./model
 import ./plans { Plan, group_from, in_dollars, unpledged }
 
@@ -41,4 +42,18 @@ test "the thresholds take in every discount that repays all, or nothing" (
     expect (recovered == group.loan.amount) == (discount <= (curve.safe_up_to() else -1))
     expect (recovered == 0) == (discount >= curve.wiped_out_at())
   }
+}
+
+test "a deeper discount can save a cent of costs that an unpledged asset was paying" {
+  var group = Group { ..examples.Example.blank.group(), cost_percent: 5 }
+  group.companies[0].debts = [Debt { name: "Notes", amount: 99, rank: :subordinated }]
+  group.companies[0].assets = [
+    Asset { name: "Pen", value: 30, charges: Charges { first: :debt(0) } },
+    Asset { name: "Ink", value: 2 },
+  ]
+
+  // The Ink fetches a cent up to 50% off, and the costs are a cent while the Pen fetches 19.
+  curve = curve_of(group)
+  expect [36, 37, 50, 51].map(discount => curve.recovered(discount)) == [0, 1, 1, 0]
+  expect curve.wiped_out_at() == 51
 }
