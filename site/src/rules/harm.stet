@@ -25,6 +25,9 @@ pub proof fn only_the_bank_gains(sale: Sale, plain: Sale) {
     every at in 1..payout.paid.size { payout.paid[at] <= plain.payouts[i].paid[at] + 1 }
   }
 
+  // Nor do the costs of the sale.
+  claim every i, payout in sale.payouts { payout.costs_paid <= plain.payouts[i].costs_paid }
+
   // With no guarantor to overpay the bank, its claim on the borrower is never cut back.
   prove every i, payout in plain.payouts { i == plain.borrower or paid_to_bank(payout) == 0 }
   prove asked_by_bank(plain.payouts[plain.borrower]) == plain.loan
@@ -43,7 +46,8 @@ pub proof fn only_the_bank_gains(sale: Sale, plain: Sale) {
   }
 
   prove every i, payout in sale.payouts {
-    every at in 1..payout.paid.size { payout.paid[at] <= plain.payouts[i].paid[at] + 1 }
+    payout.costs_paid <= plain.payouts[i].costs_paid
+      and every at in 1..payout.paid.size { payout.paid[at] <= plain.payouts[i].paid[at] + 1 }
   } by {
     creditors_get_less(payout, plain.payouts[i])
   }
@@ -66,6 +70,7 @@ proof fn creditors_get_less(payout: Payout, plain: Payout) {
   require payout.costs_owed == plain.costs_owed
   require plain.demands[0].owed == 0 or plain.demands[0] == payout.demands[0]
   claim every at in 1..payout.paid.size { payout.paid[at] <= plain.paid[at] + 1 }
+  claim payout.costs_paid <= plain.costs_paid
 
   if plain.demands[0].owed == 0 {
     idle_leaves_most(payout.charges, plain.charges)
