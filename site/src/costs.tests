@@ -158,6 +158,16 @@ test "the setting is downloaded with its group, and a file with an impossible on
   expect tab.value("Costs of sale") == "0" and tab.is_visible("$36m of $60m")
 }
 
+test "the setting stays when the loan changes or a company is removed" {
+  tab = open_with_costs()
+  tab.click(css(".chip.bank"))
+  tab.type("Amount owed", "50m")
+  tab.click("Save")
+  tab.click("Change Dairy")
+  tab.click("Remove")
+  expect tab.value("Costs of sale") == "5" and tab.is_visible("$27m of $50m")
+}
+
 test "another tab follows the setting" {
   (first, second) = (open_tab("/"), open_tab("/"))
   enter_costs(first, "5")
