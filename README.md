@@ -102,7 +102,9 @@ two effects.
 
 Where one holder is first on several assets, rounded prices can move an odd cent between them. So a
 deeper discount can leave a second holder, such as the bank, a cent more of an asset that's worth
-next to nothing. "Up to" and "From" name only the discounts for which they hold without a break.
+next to nothing. Likewise, a pledged asset's costs can round down a cent before the price of the
+asset that pays them does. "Up to" and "From" name only the discounts for which they hold without a
+break.
 
 ## The rules that it keeps
 
@@ -112,20 +114,22 @@ others do finish is only tested.
 
 | In a sale | Where |
 |-|-|
-| Payments and leftovers add up to the sale proceeds to the cent, in each company and in the group. | `Payout`, `Sale.totals` |
+| Costs, payments and leftovers add up to the sale proceeds to the cent, in each company and in the group. | `Payout`, `Sale.totals` |
 | A company pays out just its own assets' proceeds and its subsidiaries' surpluses. | `Group.sell`, `Sale` |
-| Nothing passes up from a company that leaves one of its own creditors short. Nor does anything pass up from the borrower or a guarantor, unless the whole loan is repaid. | `Payout`, `Sale.recovered` |
+| Nothing passes up from a company that leaves its costs or one of its own creditors short. Nor does anything pass up from the borrower or a guarantor, unless the whole loan is repaid. | `Payout`, `Sale.recovered` |
 | Each first holder takes its claim, up to what its assets fetch, and each second holder what it's still owed, up to what's left of its assets. It takes from them in proportion, with odd cents carried down the list. | `Round`, `Enforcement`, `Group.sell` |
 | The charges on an asset never pay more than it fetched. That money reaches the second holder only once the first one's claim is met, and anyone else only once both are. | `holders_come_in_order` |
 | The bank's charges secure just what it claims from that company, and take nothing where it neither borrows nor guarantees. | `Payout`, `Sale` |
-| The ranks share all that the charges leave, and there a holder claims only its shortfall, at its own rank. | `Payout` |
+| A company owes costs of the group's percentage of what its own assets fetch, rounded down to the cent. So it owes none at 0%, and the costs paid never take more than that percentage of the sale proceeds, however deep the tree. | `Group.sell` |
+| Costs are paid from all that the charges leave, and nobody is paid by rank while they go short. They're paid in full by a company that has pledged nothing. | `Payout`, `Group.sell` |
+| The ranks share all that the charges and the costs leave, and there a holder claims only its shortfall, at its own rank. | `Payout` |
 | Nobody is paid by rank while a better rank in that company goes short. | `Waterfall`, `ranks_are_in_order` |
 | Creditors of equal rank share in proportion to those claims, each to within a cent. The bank's claim can be more than it's still owed. | `Waterfall` |
 | No creditor gets more than their debt, and the bank gets no more than its loan, however many companies guarantee it. | `Payout`, `Sale` |
 | The bank's claims are only cut back when it ends up repaid in full. | `Sale` |
 | The bank recovers what it would get by claiming the whole loan from the borrower and every guarantor, up to the loan, whoever ends up paying it. | `Sale.recovered`, `Group.recovery` |
 | The borrower is asked for the whole loan, unless that would overpay the bank. If it could repay the loan by itself, no guarantor is asked for anything. | `Sale` |
-| When the borrower is asked for the whole loan, no owner or shareholder gets more than with no guarantees, and no creditor but the bank gains over a cent. Where odd cents cut its claim back, that nobody gains more than a few is only tested. | `only_the_bank_gains` |
+| When the borrower is asked for the whole loan, no owner or shareholder gets more than with no guarantees, nor do the costs, and no creditor but the bank gains over a cent. Where odd cents cut its claim back, that nobody gains more than a few is only tested. | `only_the_bank_gains` |
 | A guarantor is asked for nothing until every deeper one has been asked for the whole loan, and so has a borrower on its level or below. | `Group.sell`, `Sale` |
 | Guarantors on a level below the borrower's share an amount that repays the loan, if any does, where a cent less wouldn't. No smaller amount would either, unless the count above gives up. That a sale gives this step the right figures, so that the total over all levels is the least, is only tested. | `Gap.least_to_close` |
 | Guarantors that are called together share what's wanted by what each could pay, to within a cent, and a claim that's cut back is no larger than it has to be. That a sale gives this step the right companies and amounts is only tested. | `call_on` |
@@ -134,9 +138,9 @@ others do finish is only tested.
 |-|-|
 | Each point of the chart is the bank's recovery in the sale at that discount, and each company's band is what it pays the bank there. | `curve_of`, `Curve` |
 | "Repaid in full" ends just before the first discount with a loss, and "Gets nothing" starts just after the last with a recovery. The legend has just the companies that ever pay the bank. | `Curve`'s methods |
-| A card lists each of its company's creditors once, best rank first, with the sale's claim and payment, and what its charges brought. The bank's line is called the loan at the borrower, and a guarantee elsewhere. | `payments_of` |
+| A card lists each of its company's creditors once, best rank first, with the sale's claim and payment, and what its charges brought. Ahead of them it lists the costs, just where they come to a cent or more. The bank's line is called the loan at the borrower, and a guarantee elsewhere. | `payments_of` |
 | The headline's figure for charges is what the bank's first and second charges brought in all the companies. | `Sale.recovered_by_charges` |
-| The table gives each creditor a row for its first charges, one for its second and one for its rank, where it has them, and none after it's paid in full. Each shows what was still owed then, under its company's name, and is never after one that has to wait for it. With the shareholders' row they add up to the proceeds, and the bank's rows add up to its recovery. | `is_listed`, `transfers`, `entries` |
+| The table gives each creditor a row for its first charges, one for its second and one for its rank, where it has them, and none after it's paid in full. Costs of a cent or more have one row. Each shows what was still owed then, under its company's name, and is never after one that has to wait for it. With the shareholders' row they add up to the proceeds, and the bank's rows add up to its recovery. | `is_listed`, `transfers`, `entries` |
 | The figure beside a borrower is what the bank would recover by lending there, and the one beside a switch is the difference that flipping it makes. | `what_if` |
 | Each company has one of twelve tints, and in a group of up to twelve no two have the same. That the style sheet gives each tint its own color is only tested. | `tints_of` |
 
@@ -145,6 +149,7 @@ others do finish is only tested.
 | The loan, an asset or a debt arrives just as it left, with its amount and any name or rank. An asset arrives unpledged, a debt's charges are released, and all else stays put. So the group's total assets and debts stay as they were. | `moved` |
 | When a debt is moved or removed, every other charge stays with its asset and its holder, and a second becomes first if the first has gone. | `has_lost_debt` |
 | But for that, adding, changing or removing an asset or a debt, renaming a company or setting its guarantee changes nothing else. | `pieces`, `with_details`, `with_guarantee` |
+| Each of these edits, and the next, leaves the setting for costs as it was. | `pieces`, `outline`, `with_guarantee` |
 | When a company is added, moved or removed, each that remains keeps its name, assets, debts and guarantee, and the loan keeps its amount and rank. Only the moved company changes owner, or the removed one's subsidiaries, which go to its owner, as the loan does if it was the borrower. | `outline` |
 
 **The proofs stop at the views.** They cover the figures and lists that a view is given. They don't
@@ -152,21 +157,24 @@ cover how it rounds and draws them, the table's pages and sorting, which edit a 
 files, saving and Undo. Nor do they cover the figures that a view works out itself: "Pays", "From
 subsidiaries", "by rank", the percentages, the forecasts during a drag, and "Up" or "Down" since a
 change. The holders that a card shows on an asset, and who is said to lose a charge, are only tested.
+So are the field for costs, and that the loan's form keeps the setting.
 
 That the companies form one tree, with no id used twice and with the borrower in it, is **checked**
 whenever a group is made or read. So is that an asset's holders differ, and are the bank or that
-company's debts. A company is checked not to move into its own branch. Its id has a type of its own,
-so code that takes it for a position doesn't compile.
+company's debts, and that the costs are a whole percentage from 0 to 25. A company is checked not to
+move into its own branch. Its id has a type of its own, so code that takes it for a position doesn't
+compile.
 
 The rest is only **tested**. The generated groups' ids differ from their positions, as they do after
 an edit.
 
 - On generated groups, every payment by every company matches a plain model (model.tests), odd cents
-  included, and so do the table's rows and the chart's points, with charges and without. Another
-  guarantee never hurts the bank. A deeper discount never helps it, if there are no charges or the
-  amounts are whole dollars.
+  included, and so do the table's rows and the chart's points, with charges and costs and without.
+  Another guarantee never hurts the bank. A deeper discount never helps it, if there are no charges
+  or the amounts are whole dollars, or hundreds of dollars where there are costs.
 - In generated edits, a piece that leaves its company releases its own charges and no others.
 - Generated files open as they were written, and are refused by name for an unknown key anywhere.
+  A file from before there were costs opens at 0%.
 - Generated input also checks which owners a company is offered, where the tree draws it, and how
   amounts are read and rounded for show.
 - Page tests compare the cards, the headline, the legend, the borrowers and the switches with the
@@ -177,9 +185,9 @@ an edit.
 - In Chromium, trees of six branches fit once widened, a sign stands on just the sides where a tree
   is cut off, and long names push no amount out of view. Speed is only measured by hand: with 30
   companies, a step of the slider or a new curve takes about 30 to 55 ms, or 60 to 75 ms when each
-  has three assets with two charges apiece.
+  has three assets with two charges apiece. Costs add up to about 20 ms to a step.
 - Page tests also cover the cards, pipes, chart and table against figures that were worked out by
-  hand, and charges, dragging, forms, undo, saving, files and a phone's screen.
+  hand, and charges, costs, dragging, forms, undo, saving, files and a phone's screen.
 
 To run it all: `stet prove --thorough && stet test --thorough --scripts`.
 
@@ -191,7 +199,8 @@ site/src/rules has the model, with no page in it. Read `shares`, `waterfall`, `r
 `desk`, `shelf`, `hand` and `editor` hold the page's state, and site/src/views draws it.
 
 In a file, an asset's charges look like `"charges":{"first":{"debt":1},"second":"bank"}`, where a debt
-is its position in that company's list, from 0.
+is its position in that company's list, from 0. The group's costs look like `"cost_percent":5`, and are
+left out at 0.
 
 The page uses Stet's look, data_table, dialog, menus, toasts, tooltips, shortcuts, icons, undo,
 uploads' file button and sortable's `dragging`. It leaves these parts:
