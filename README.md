@@ -120,8 +120,8 @@ others do finish is only tested.
 | Each first holder takes its claim, up to what its assets fetch, and each second holder what it's still owed, up to what's left of its assets. It takes from them in proportion, with odd cents carried down the list. | `Round`, `Enforcement`, `Group.sell` |
 | The charges on an asset never pay more than it fetched. That money reaches the second holder only once the first one's claim is met, and anyone else only once both are. | `holders_come_in_order` |
 | The bank's charges secure just what it claims from that company, and take nothing where it neither borrows nor guarantees. | `Payout`, `Sale` |
-| A company owes costs of the group's percentage of what its own assets fetch, rounded down to the cent. So it owes none at 0%, and the costs paid never take more than that percentage of the sale proceeds, however deep the tree. | `Group.sell` |
-| Costs are paid from all that the charges leave, and nobody is paid by rank while they go short. They're paid in full by a company that has pledged nothing. | `Payout`, `Group.sell` |
+| A company's costs are the percentage that you set of what its own assets fetch, rounded down to the cent. The group's costs never take more than that percentage of the sale proceeds, however deep the tree. | `Group.sell` |
+| Costs are paid after the charges and before any rank. They go short only where the charges leave too little, and then nobody there is paid by rank. | `Payout`, `Group.sell` |
 | The ranks share all that the charges and the costs leave, and there a holder claims only its shortfall, at its own rank. | `Payout` |
 | Nobody is paid by rank while a better rank in that company goes short. | `Waterfall`, `ranks_are_in_order` |
 | Creditors of equal rank share in proportion to those claims, each to within a cent. The bank's claim can be more than it's still owed. | `Waterfall` |
@@ -129,10 +129,16 @@ others do finish is only tested.
 | The bank's claims are only cut back when it ends up repaid in full. | `Sale` |
 | The bank recovers what it would get by claiming the whole loan from the borrower and every guarantor, up to the loan, whoever ends up paying it. | `Sale.recovered`, `Group.recovery` |
 | The borrower is asked for the whole loan, unless that would overpay the bank. If it could repay the loan by itself, no guarantor is asked for anything. | `Sale` |
-| When the borrower is asked for the whole loan, no owner or shareholder gets more than with no guarantees, nor do the costs, and no creditor but the bank gains over a cent. Where odd cents cut its claim back, that nobody gains more than a few is only tested. | `only_the_bank_gains` |
-| A guarantor is asked for nothing until every deeper one has been asked for the whole loan, and so has a borrower on its level or below. | `Group.sell`, `Sale` |
-| Guarantors on a level below the borrower's share an amount that repays the loan, if any does, where a cent less wouldn't. No smaller amount would either, unless the count above gives up. That a sale gives this step the right figures, so that the total over all levels is the least, is only tested. | `Gap.least_to_close` |
-| Guarantors that are called together share what's wanted by what each could pay, to within a cent, and a claim that's cut back is no larger than it has to be. That a sale gives this step the right companies and amounts is only tested. | `call_on` |
+| Only the bank gains by guarantees. They never raise a surplus or the costs that are paid, and no other creditor gains over a cent. This is proved only for sales in which the borrower is asked for the whole loan. | `only_the_bank_gains` |
+| A guarantor is called only once every deeper one has been asked for the whole loan. It also waits for the borrower, if that's on its level or deeper. | `Group.sell`, `Sale` |
+| Each level of guarantors below the borrower pays the least that repays the loan, or all that it can if no amount would. Where the search for that amount stops counting after $10, it's proved only that a cent less wouldn't do. | `Gap.least_to_close` |
+| Guarantors that are called together share what's wanted by what each could pay, to within a cent, and a claim that's cut back is no larger than it has to be. | `call_on` |
+
+**How much the guarantors pay is only partly proved.** The last two rules are proved as separate
+steps, and it's only tested that a sale gives them the right companies and amounts. So it's also only
+tested that the guarantors never pay more than a few cents too much. If they did, the borrower would
+be asked for less than the whole loan, and its creditors or shareholders could gain. "The least" is
+for one level at a time, deepest first, so the total can be more than if a deep guarantor were spared.
 
 | In what the analyst reads | Where |
 |-|-|
@@ -140,7 +146,9 @@ others do finish is only tested.
 | "Repaid in full" ends just before the first discount with a loss, and "Gets nothing" starts just after the last with a recovery. The legend has just the companies that ever pay the bank. | `Curve`'s methods |
 | A card lists each of its company's creditors once, best rank first, with the sale's claim and payment, and what its charges brought. Ahead of them it lists the costs, just where they come to a cent or more. The bank's line is called the loan at the borrower, and a guarantee elsewhere. | `payments_of` |
 | The headline's figure for charges is what the bank's first and second charges brought in all the companies. | `Sale.recovered_by_charges` |
-| The table gives each creditor a row for its first charges, one for its second and one for its rank, where it has them, and none after it's paid in full. Costs of a cent or more have one row. Each shows what was still owed then, under its company's name, and is never after one that has to wait for it. With the shareholders' row they add up to the proceeds, and the bank's rows add up to its recovery. | `is_listed`, `transfers`, `entries` |
+| The table gives a creditor one row each for its first charges, its second charges and its rank, until it's paid in full. Costs of a cent or more have one row. | `is_listed`, `transfers` |
+| The rows are in the order of payment. Each names the company that pays, and shows what was still owed at that step and what was paid. | `transfers`, `entries` |
+| With the shareholders' row, the rows add up to the proceeds. The bank's rows add up to its recovery. | `entries` |
 | The figure beside a borrower is what the bank would recover by lending there, and the one beside a switch is the difference that flipping it makes. | `what_if` |
 | Each company has one of twelve tints, and in a group of up to twelve no two have the same. That the style sheet gives each tint its own color is only tested. | `tints_of` |
 
@@ -148,9 +156,10 @@ others do finish is only tested.
 |-|-|
 | The loan, an asset or a debt arrives just as it left, with its amount and any name or rank. An asset arrives unpledged, a debt's charges are released, and all else stays put. So the group's total assets and debts stay as they were. | `moved` |
 | When a debt is moved or removed, every other charge stays with its asset and its holder, and a second becomes first if the first has gone. | `has_lost_debt` |
-| But for that, adding, changing or removing an asset or a debt, renaming a company or setting its guarantee changes nothing else. | `pieces`, `with_details`, `with_guarantee` |
-| Each of these edits, and the next, leaves the setting for costs as it was. | `pieces`, `outline`, `with_guarantee` |
-| When a company is added, moved or removed, each that remains keeps its name, assets, debts and guarantee, and the loan keeps its amount and rank. Only the moved company changes owner, or the removed one's subsidiaries, which go to its owner, as the loan does if it was the borrower. | `outline` |
+| Otherwise, adding, changing or removing an asset or a debt, renaming a company or setting its guarantee changes nothing else. | `pieces`, `with_details`, `with_guarantee` |
+| When a company is added, moved or removed, each that remains keeps its name, assets, debts and guarantee, and the loan keeps its amount and rank. | `outline` |
+| A company that's moved gets the owner that you chose. A removed company's subsidiaries go to its owner, and so does the loan if it was the borrower. No other company changes owner. | `outline` |
+| None of these edits changes the setting for costs. | `pieces`, `outline`, `with_guarantee` |
 
 **The proofs stop at the views.** They cover the figures and lists that a view is given. They don't
 cover how it rounds and draws them, the table's pages and sorting, which edit a control asks for, or
