@@ -65,3 +65,73 @@ Chromium.
   companies, which opened in 1.4 s and took 0.4 s for a step of the slider.
 
 I didn't look for more of the guarantors' odd cents, whose limits the owner has accepted.
+
+## 2027-01-09, of 1fd3adc (a second look at the same code)
+
+I looked where the review above didn't, and found no wrong figure and two more bugs in the page. Its
+two bugs still stand, since no code has changed. All of this was seen on the released page, in
+Chromium. A window's size is the room that the page has in it.
+
+### Bugs, worst first
+
+**3. The end of "If the bank lent to…" can't be scrolled into view.**
+
+- **Input.** In a window of 1366 × 650, as on a small laptop, switch on all four guarantees in
+  "Behind everyone". Scroll to the bottom of the page, and then turn the wheel over the list.
+- **Right answer.** Every company's row can be read and clicked. It's the one place that compares
+  all the borrowers, and the owner's tickets ask for groups of nine, twelve and thirty companies.
+- **What it did.** The list stopped at Bakeries. Dairy and Marlow Property stayed below the window's
+  edge, and the list had no scroll bar of its own. Larger groups lose rows in larger windows too, as
+  below, where each is a parent and its direct subsidiaries. Tab puts the focus on a hidden row
+  without showing it. "Widen the tree" doesn't bring them all back, but a window of 950 px across did.
+
+  | Window | Companies | Rows in reach, with no guarantees | With every subsidiary guaranteeing |
+  |-|-|-|-|
+  | 1366 × 650 | 9 | 5 | 2 |
+  | 1366 × 768 | 12 | 9 | 5 |
+  | 1366 × 768 | 30 | 9 | 0 |
+  | 1920 × 950 | 30 | 15 | 4 |
+
+  With 30 companies and guarantees at 1366 × 650, "Repaid in full" and "Gets nothing" were out of
+  reach as well.
+
+**4. A double click in Start from can also change the discount.** This one is small.
+
+- **Input.** In a window of 1366 × 768, at 25% off, choose Start from and double-click the middle of
+  "A web of guarantees".
+- **Right answer.** The example opens at 25% off, with $57.3m of $100m, as it does on one click.
+- **What it did.** It opened at 0% off, and the headline said 100%, "with everything as it stands".
+  "A blank group" also went to 0% off. The other four examples kept the discount.
+
+### For the owner to decide
+
+- **Switching a guarantee off and on again changes its rank, without saying so.** The hint of "A web
+  of guarantees" says "Switch them off to see which one matters". At 25% off, switch Tern Tugs off
+  and back on. The bank's $57.3m becomes $76.3m, since a Subordinated guarantee has come back as
+  Unsecured. At 10% off, $92.9m becomes full repayment. The same switch says "would add $20.7m" just
+  after taking away $1.67m. This follows README.md's "It starts at the loan's rank", and Undo does
+  restore the rank, but an analyst who tries each switch in turn ends up overstating the recovery.
+  I'd settle this one first.
+- **Companies that share a name look alike in the forms.** Rename Dairy to Bakeries, and the loan's
+  form offers "Bakeries" twice, with only their order to tell them apart. Holders that share a name
+  do get their amounts.
+- **The discount isn't kept once the browser is closed.** The group came back, but 60% off had
+  become 25%. README.md promises only the group.
+- **The print layout cuts off a wide tree.** At about a sheet's width, a tree of six branches showed
+  three of them whole, and hid what the parent pays the bank.
+
+### What I tried, and found sound
+
+- 700 random uses of the forms, switches and borrowers, in 14 sessions, with repeated names and
+  removals. Undo all the way back, Redo all the way on and a reload each gave the same cards and
+  figures as before, and nothing panicked.
+- 3,120 sales of 260 random groups, each with and without its guarantees. Nobody but the bank gained
+  over a cent. Only one of them cut back the borrower's claim, so that unproved case is barely tried.
+- 29 guarantors on one level, with the borrower's other debts from $50m down to $10, to draw out the
+  search for the least amount. A step of the slider or a switch took at most 65 ms. With 500 debts in
+  one company it took under 0.2 s.
+- Double clicks and taps that land on a form's Remove or Cancel, and double clicks on a borrower.
+  Ctrl+Z in and out of forms, Escape during a drag, a drag that scrolls the page, a drag by touch,
+  and letting go of the chart outside it.
+- Blank and odd names, every kind of swap between a first and a second holder, a table of five pages
+  whose group is replaced, "Keep it" by mouse, dark mode, and closing and reopening the browser.
