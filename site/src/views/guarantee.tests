@@ -1,4 +1,4 @@
-import test_tabs { css, open_tab }
+import test_tabs { BrowserTab, css, open_tab }
 
 with test_tabs
 
@@ -93,4 +93,113 @@ test "a guarantor is asked for nothing when the borrower can repay the loan" {
   expect tab.texts(css("#company-3 .bank .share")) == ["not needed"]
   expect tab.texts(css("#company-0 .payment b")) == ["$60m", "$15m"]
   expect tab.texts(css(".payer")) == ["Marlow Holdings pays $60m", "Dairy pays $0"]
+}
+
+fn open_web() -> BrowserTab {
+  tab = open_tab("/")
+  tab.click("Start from")
+  tab.click("A web of guarantees")
+  tab
+}
+
+// What the bank gets, to the cent.
+fn recovered(tab: BrowserTab) -> Text { tab.texts(css(".totals div:has(.bank) dd"))[0] }
+
+fn open_file(tab: BrowserTab, text: Str) {
+  tab.add_file("group.json", "application/json", text.bytes)
+  tab.type(css("input[type=file]"), "group.json")
+}
+
+fn rank_loan(tab: BrowserTab, rank: Str) {
+  tab.click(css(".chip", showing: "Bank's loan"))
+  tab.type("Rank", rank)
+  tab.click("Save")
+}
+
+fn rank_guarantee(tab: BrowserTab, company: Str, rank: Str) {
+  tab.click("Change {company}")
+  tab.type("Guarantee's rank", rank)
+  tab.click("Save")
+}
+
+test "a guarantee comes back at the rank that it was switched off at" {
+  tab = open_web()
+  expect recovered(tab) == "$57,261,904.75"
+  tab.click("Tern Tugs guarantees the loan")
+  match each("nothing", "reload", "file", "rename") {
+    "reload" => tab.reload()
+    "file" => {
+      tab.click("Download this group")
+      tab.click("Start from")
+      tab.click("A blank group")
+      open_file(tab, tab.downloads()[0].text())
+    }
+    "rename" => {
+      tab.click("Change Tern Tugs")
+      tab.type("Company", "Harbor Tugs")
+      tab.click("Save")
+    }
+    else => {}
+  }
+
+  expect recovered(tab) == "$55,595,238.08"
+  promise = tab.texts(css("#company-3 .worth"))
+  tab.click(css("#company-3 [role=switch]"))
+  expect recovered(tab) == "$57,261,904.75"
+  expect promise == ["would add $1.67m, as Subordinated"]
+  expect tab.texts(css("#company-3 .bank .rank")) == ["Subordinated"]
+  expect tab.texts(css("#company-3 .worth")) == ["adds $1.67m"]
+  tab.type("Sale discount", "10")
+  expect recovered(tab) == "$92,904,761.90"
+}
+
+test "a file that remembers a rank that doesn't exist is refused" {
+  tab = open_web()
+  tab.click("Tern Tugs guarantees the loan")
+  tab.click("Download this group")
+  tab.click("Undo")
+  open_file(tab, tab.downloads()[0].text().replace("subordinated", "mezzanine"))
+  expect tab.is_visible("That file isn't a group from this page, so nothing has changed.")
+  expect recovered(tab) == "$57,261,904.75"
+}
+
+test "choosing No guarantee does the same as the switch" {
+  tab = open_web()
+  rank_guarantee(tab, "Tern Ferries", "2. Secured")
+  expect recovered(tab) == "$74,833,333.33"
+  rank_guarantee(tab, "Tern Ferries", "No guarantee")
+  expect recovered(tab) == "$27,666,666.66"
+  expect tab.texts(css("#company-2 .worth")) == ["would add $47.2m, as Secured"]
+  tab.click("Tern Ferries guarantees the loan")
+  expect recovered(tab) == "$74,833,333.33"
+}
+
+test "choosing a rank replaces the one that's remembered" {
+  tab = open_web()
+  tab.click("Tern Tugs guarantees the loan")
+  rank_guarantee(tab, "Tern Tugs", "3. Unsecured")
+  tab.click("Tern Tugs guarantees the loan")
+  expect tab.texts(css("#company-3 .worth")) == ["would add $20.7m"]
+}
+
+test "a remembered rank outlasts a change to the loan's" {
+  tab = open_web()
+  tab.click("Tern Tugs guarantees the loan")
+
+  // It stays even if the loan has had that same rank meanwhile.
+  if each(false, true) { rank_loan(tab, "4. Subordinated") }
+  rank_loan(tab, "2. Secured")
+  expect tab.texts(css("#company-3 .worth")) == ["would add nothing, as Subordinated"]
+  tab.click("Tern Tugs guarantees the loan")
+  expect recovered(tab) == "$57,261,904.75"
+}
+
+test "a guarantee that's switched off at the loan's rank goes on following the loan" {
+  tab = open_tab("/")
+  tab.click("Dairy guarantees the loan")
+  tab.click("Dairy guarantees the loan")
+  rank_loan(tab, "4. Subordinated")
+  tab.click("Dairy guarantees the loan")
+  expect tab.texts(css("#company-3 .bank .rank")) == ["Subordinated"]
+  expect recovered(tab) == "$28,800,000.00"
 }
