@@ -50,17 +50,15 @@ pub fn with_subsidiary(name: Name, guarantee: Rank?, owner: CompanyId, group: Gr
   grown
 }
 
-pub fn with_details(id: CompanyId, name: Name, guarantee: Rank?, group: Group) -> Group {
+pub fn with_name(id: CompanyId, name: Name, group: Group) -> Group {
   claim result.cost_percent == group.cost_percent
   claim result.loan == group.loan and result.companies.size == group.companies.size
   claim every i, before in group.companies {
-    result.companies[i]
-      == if before.id == id { Company { ..before, name, guarantee } } else { before }
+    result.companies[i] == if before.id == id { Company { ..before, name } } else { before }
   }
 
   var companies = group.companies
-  edit company = companies[group.position_of(id)]
-  (company.name, company.guarantee) = (name, guarantee)
+  companies[group.position_of(id)].name = name
   Group { ..group, companies }
 }
 

@@ -17,24 +17,36 @@ pub fn with_guarantee(id: CompanyId, guarantee: Rank?, group: Group) -> Group {
   Group { ..group, companies }
 }
 
-// What one company's guarantee adds to the recovery, with the others as they are. One that hasn't
-// been given yet would rank as the loan does.
+// The group once a company's switch has been flipped. A guarantee starts at the loan's rank.
+pub fn flipped(id: CompanyId, group: Group) -> Group {
+  claim (result.company(id).guarantee is none) != (group.company(id).guarantee is none)
+
+  is_given = group.company(id).guarantee is not none
+  with_guarantee(id, if is_given { none } else { group.loan.rank }, group)
+}
+
+// Trying a group without one of its guarantees does no harm, whether that's taken away by its
+// switch or by its company's form.
+pub proof fn off_and_on_changes_nothing(id: CompanyId, group: Group) {
+  require group.companies.any(company => company.id == id and company.guarantee is not none)
+  claim flipped(id, group) == with_guarantee(id, none, group)
+  claim flipped(id, flipped(id, group)) == group
+}
+
+// What one company's guarantee adds to the recovery, with the others as they are.
 pub fn worth_of_guarantee(id: CompanyId, group: Group, discount: Discount) -> Int {
   // It's what the bank would lose by switching it off, or gain by switching it on.
-  spec is_given = group.company(id).guarantee is not none
-  spec flipped = with_guarantee(id, if is_given { none } else { group.loan.rank }, group)
-  claim if group.sell(discount) returns now and flipped.sell(discount) returns then {
+  claim if group.sell(discount) returns now and flipped(id, group).sell(discount) returns then {
     result
-      == if is_given {
-        now.recovered() - then.recovered()
-      } else {
+      == if group.company(id).guarantee is none {
         then.recovered() - now.recovered()
+      } else {
+        now.recovered() - then.recovered()
       }
   }
 
-  rank = group.company(id).guarantee else group.loan.rank
-  with_guarantee(id, rank, group).recovery(discount)
-    - with_guarantee(id, none, group).recovery(discount)
+  gain = flipped(id, group).recovery(discount) - group.recovery(discount)
+  if group.company(id).guarantee is none { gain } else { -gain }
 }
 
 pub fn recovery_if_lent_to(id: CompanyId, group: Group, discount: Discount) -> Cents {

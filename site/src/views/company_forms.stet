@@ -6,6 +6,7 @@ import ../editor
 import ../rules/group { Company, CompanyId, Name }
 import ../rules/outline
 import ../rules/waterfall { Rank }
+import ../rules/what_if
 import ./fields { CompanyField, Form, NameField, RankOptions }
 
 pub view SubsidiaryForm(parent: CompanyId) {
@@ -36,9 +37,9 @@ pub view CompanyForm(company: Company) {
   live is_top = company.depth == 0
 
   fn save() {
-    renamed =
-      outline.with_details(company.id, Name.of(@name.trim()) else return, @guarantee, desk.group)
-    editor.save(if @is_top { renamed } else { outline.with_owner(company.id, @owner, renamed) })
+    renamed = outline.with_name(company.id, Name.of(@name.trim()) else return, desk.group)
+    changed = what_if.with_guarantee(company.id, @guarantee, renamed)
+    editor.save(if @is_top { changed } else { outline.with_owner(company.id, @owner, changed) })
   }
 
   fn remove() {

@@ -10,19 +10,13 @@ pub view Guarantee(id: CompanyId) {
   live is_given = @company.guarantee is not none
   live worth = what_if.worth_of_guarantee(id, desk.group, desk.discount)
 
-  fn set_given(is_on: Bool) {
-    desk.change_to(
-      what_if.with_guarantee(id, if is_on { desk.group.loan.rank } else { none }, desk.group)
-    )
-  }
-
   <label class="guarantee">
     <input
       type="checkbox"
       role="switch"
       aria-label="{@company.name} guarantees the loan"
       checked={@is_given}
-      on.change={set_given(checked)}
+      on.change={desk.change_to(what_if.flipped(id, desk.group))}
     />
     <span>"Guarantee"</span>
     <span class="worth" class.some={@worth > 0}>
