@@ -32,6 +32,10 @@ get nothing, and don't lower the bank's $30m.
   Once an asset's form names another company, it offers that company's holders.
 - **Switch on a guarantee.** Each switch says what it adds at the chosen discount. It starts at the
   loan's rank, and keeps that when the loan's changes. Click it to change it.
+- **A guarantee remembers its rank** if it's switched off at one other than the loan's, by the switch
+  or by "No guarantee" in the company's form. The switch then names that rank, says what it would add
+  there, and brings it back there. The rank takes no part in a sale, stays through other edits, even
+  if the loan comes to share it, and is saved and downloaded. Choosing a rank in the form replaces it.
 - **Set the costs of sale** under the discount, as a whole percentage from 0 to 25 for the whole
   group. It takes effect on Enter or on leaving the field, and anything else is refused. The setting
   is saved and downloaded with the group, stays through other edits, and can be undone. The examples,
@@ -45,8 +49,9 @@ get nothing, and don't lower the bank's $30m.
   be downloaded and opened again. When another replaces it, it's set aside in the same menu, until
   you open or discard it.
 - **A file opens whole or not at all.** One with a key that the page doesn't know is refused, and
-  the message names that key. So is one with a charge or costs that the page couldn't have set. A
-  company may leave out its assets, debts and guarantee, and an asset its charges.
+  the message names that key. So is one with a charge, costs or a remembered rank that the page
+  couldn't have set. A company may leave out its assets, debts, guarantee and remembered rank, and an
+  asset its charges.
 - **Ctrl+Z** undoes the last 200 changes, until the page is reloaded or another tab changes the group.
 
 ## How a sale works
@@ -157,7 +162,9 @@ for one level at a time, deepest first, so the total can be more than if a deep 
 | The loan, an asset or a debt arrives just as it left, with its amount and any name or rank. An asset arrives unpledged, a debt's charges are released, and all else stays put. So the group's total assets and debts stay as they were. | `moved` |
 | When a debt is moved or removed, every other charge stays with its asset and its holder, and a second becomes first if the first has gone. | `has_lost_debt` |
 | Otherwise, adding, changing or removing an asset or a debt, renaming a company or setting its guarantee changes nothing else. | `pieces`, `with_name`, `with_guarantee` |
-| When a company is added, moved or removed, each that remains keeps its name, assets, debts and guarantee, and the loan keeps its amount and rank. | `outline` |
+| Switching a guarantee off and straight on again leaves the group as it was, and "No guarantee" is the same edit as switching it off. | `off_and_on_changes_nothing` |
+| A guarantee that's switched off remembers its rank just if that isn't the loan's. It comes back at the rank that it remembers, and otherwise at the loan's. | `with_guarantee`, `flipped` |
+| When a company is added, moved or removed, each that remains keeps its name, assets, debts, guarantee and remembered rank, and the loan keeps its amount and rank. | `outline` |
 | A company that's moved gets the owner that you chose. A removed company's subsidiaries go to its owner, and so does the loan if it was the borrower. No other company changes owner. | `outline` |
 | None of these edits changes the setting for costs. | `pieces`, `outline`, `with_guarantee` |
 
@@ -170,17 +177,18 @@ So are the field for costs, and that the loan's form keeps the setting.
 
 That the companies form one tree, with no id used twice and with the borrower in it, is **checked**
 whenever a group is made or read. So is that an asset's holders differ, and are the bank or that
-company's debts, and that the costs are a whole percentage from 0 to 25. A company is checked not to
-move into its own branch. Its id has a type of its own, so code that takes it for a position doesn't
-compile.
+company's debts, that the costs are a whole percentage from 0 to 25, and that only a guarantee that's
+off remembers a rank. A company is checked not to move into its own branch. Its id has a type of its
+own, so code that takes it for a position doesn't compile.
 
 The rest is only **tested**. The generated groups' ids differ from their positions, as they do after
 an edit.
 
 - On generated groups, every payment by every company matches a plain model (model.tests), odd cents
   included, and so do the table's rows and the chart's points, with charges and costs and without.
-  Another guarantee never hurts the bank. A deeper discount never helps it, if there are no charges
-  or the amounts are whole dollars, or hundreds of dollars where there are costs.
+  The groups remember ranks, which the model never reads. Another guarantee never hurts the bank. A
+  deeper discount never helps it, if there are no charges or the amounts are whole dollars, or
+  hundreds of dollars where there are costs.
 - In generated edits, a piece that leaves its company releases its own charges and no others.
 - Generated files open as they were written, and are refused by name for an unknown key anywhere.
   A file from before there were costs opens at 0%.
@@ -209,7 +217,7 @@ site/src/rules has the model, with no page in it. Read `shares`, `waterfall`, `r
 
 In a file, an asset's charges look like `"charges":{"first":{"debt":1},"second":"bank"}`, where a debt
 is its position in that company's list, from 0. The group's costs look like `"cost_percent":5`, and are
-left out at 0.
+left out at 0. A company's remembered rank looks like `"remembered_rank":"subordinated"`.
 
 The page uses Stet's look, data_table, dialog, menus, toasts, tooltips, shortcuts, icons, undo,
 uploads' file button and sortable's `dragging`. It leaves these parts:

@@ -37,7 +37,9 @@ pub data Company is Json {
   debts: List<Debt> = [],
   // How the bank ranks under this company's guarantee, if it gives one.
   guarantee: Rank? = none,
-}
+  // The rank that its guarantee was switched off at, unless that was the loan's. No sale reads it.
+  remembered_rank: Rank? = none,
+} where guarantee is none or remembered_rank is none
 
 // The companies are listed as in an outline, where each is followed by all that it owns. So no
 // company can own itself, or be cut off from the top.

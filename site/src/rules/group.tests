@@ -162,7 +162,7 @@ test "another guarantee never hurts the bank" (plan: Plan, discount: Discount, a
   group = group_from(plan)
   var companies = copy group.companies
   edit company = companies[at % companies.size]
-  company.guarantee = company.guarantee else rank
+  company = Company { ..company, guarantee: company.guarantee else rank, remembered_rank: none }
   expect Group { ..group, companies }.sell(discount).recovered() >= group.sell(discount).recovered()
 }
 

@@ -12,7 +12,7 @@ pub fn read(text: Str) -> Group {
   check_keys(file.root(), ["companies", "loan", "cost_percent"])
   check_keys(file.at("loan"), ["amount", "rank", "borrower"])
   for company in items_of(file.at("companies")) {
-    check_keys(company, ["id", "name", "depth", "assets", "debts", "guarantee"])
+    check_keys(company, ["id", "name", "depth", "assets", "debts", "guarantee", "remembered_rank"])
     for asset in items_of(company.at("assets")) {
       check_keys(asset, ["name", "value", "charges"])
       charges = asset.at("charges")

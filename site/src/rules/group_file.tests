@@ -110,3 +110,11 @@ test "costs that aren't a whole number from 0 to 25 are refused" {
   percent = each("26", "-1", "2.5", "0.05", "256", "1e30", `"5"`, `"5%"`, "null", "true", "[5]")
   expect read(file_costing(percent)) fails Refusal.not_a_group
 }
+
+test "a remembered rank is read, unless there's no such rank or the guarantee is on" {
+  file = json.encode(examples.Example.blank.group())
+    .replace(`"depth":0`, `"depth":0,"remembered_rank":"secured"`)
+  expect read(file).companies[0].remembered_rank == :secured
+  broken = each(`"mezzanine"`, `"Secured"`, "1", `"secured","guarantee":"secured"`)
+  expect read(file.replace(`"secured"`, broken)) fails Refusal.not_a_group
+}

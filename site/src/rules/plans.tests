@@ -12,13 +12,14 @@ pub type Small = Int where 1 <= it <= 300
 pub type Pick = Int where 0 <= it <= 4
 
 // A plan for one company. Its id is the first free one from `id` on. Its assets take their first
-// and second holders from `holders`, in turn.
+// and second holders from `holders`, in turn. It only remembers a rank if it gives no guarantee.
 pub data Sketch {
   id: u8,
   depth: u8,
   assets: List<Small>,
   debts: List<(Small, Rank)>,
   guarantee: Rank?,
+  remembered_rank: Rank? = none,
   holders: List<(Pick, Pick)> = [],
 }
 
@@ -53,6 +54,7 @@ pub fn group_from(plan: Plan) -> Group {
       name: "Company {id}",
       depth: if companies.last() is some(last) { 1 + sketch.depth % (last.depth + 1) } else { 0 },
       guarantee: sketch.guarantee,
+      remembered_rank: if sketch.guarantee is none { sketch.remembered_rank } else { none },
     }
 
     for at, value in sketch.assets {

@@ -5,24 +5,58 @@ import ./money { Cents }
 import ./pieces
 import ./waterfall { Rank }
 
+// Gives a company a guarantee at this rank, or switches off the one that it has.
 pub fn with_guarantee(id: CompanyId, guarantee: Rank?, group: Group) -> Group {
   claim result.cost_percent == group.cost_percent
   claim result.loan == group.loan and result.companies.size == group.companies.size
   claim every i, before in group.companies {
-    result.companies[i] == if before.id == id { Company { ..before, guarantee } } else { before }
+    after = result.companies[i]
+    if before.id == id {
+      after.guarantee == guarantee and differs_only_in_guarantee(after, before)
+    } else {
+      after == before
+    }
+  }
+
+  // One that's already off stays as it is. Otherwise just a rank other than the loan's is kept.
+  spec was = group.company(id)
+  spec remembered = result.company(id).remembered_rank
+  claim if guarantee is none {
+    match was.guarantee {
+      none => remembered == was.remembered_rank
+      some(rank) if rank == group.loan.rank => remembered is none
+      some(rank) => remembered == rank
+    }
   }
 
   var companies = group.companies
-  companies[group.position_of(id)].guarantee = guarantee
+  edit company = companies[group.position_of(id)]
+  if guarantee == company.guarantee { return group }
+
+  remembers = guarantee is none and company.guarantee != group.loan.rank
+  remembered_rank = if remembers { company.guarantee } else { none }
+  company = Company { ..company, guarantee, remembered_rank }
   Group { ..group, companies }
 }
 
-// The group once a company's switch has been flipped. A guarantee starts at the loan's rank.
-pub fn flipped(id: CompanyId, group: Group) -> Group {
-  claim (result.company(id).guarantee is none) != (group.company(id).guarantee is none)
+spec fn differs_only_in_guarantee(after: Company, before: Company) -> Bool {
+  Company { ..after, guarantee: none, remembered_rank: none }
+    == Company { ..before, guarantee: none, remembered_rank: none }
+}
 
-  is_given = group.company(id).guarantee is not none
-  with_guarantee(id, if is_given { none } else { group.loan.rank }, group)
+// The group once a company's switch has been flipped.
+pub fn flipped(id: CompanyId, group: Group) -> Group {
+  // A guarantee comes back at the rank that it remembers, and any other starts at the loan's.
+  spec was = group.company(id)
+  claim result.company(id).guarantee == match (was.guarantee, was.remembered_rank) {
+    (some(_), _) => none
+    (none, some(rank)) => some(rank)
+    (none, none) => some(group.loan.rank)
+  }
+
+  company = group.company(id)
+  rank = company.remembered_rank else group.loan.rank
+  with_guarantee(id, if company.guarantee is none { rank } else { none }, group)
 }
 
 // Trying a group without one of its guarantees does no harm, whether that's taken away by its

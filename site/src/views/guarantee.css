@@ -27,3 +27,16 @@ input:checked {
   color: var(--bank-ink);
   font-weight: 600;
 }
+
+.remembered {
+  display: inline-block;
+}
+
+/* A narrow card has no room for a rank beside the switch, which keeps its place above it. */
+@container (max-width: 14.5rem) {
+  .guarantee:has(.remembered) {
+    flex-wrap: wrap;
+    row-gap: 0;
+    line-height: 1.7rem;
+  }
+}

@@ -21,6 +21,9 @@ pub view Guarantee(id: CompanyId) {
     <span>"Guarantee"</span>
     <span class="worth" class.some={@worth > 0}>
       "{if @is_given { "adds" } else { "would add" }} {if @worth > 0 { money.brief(@worth) } else { "nothing" }}"
+      if @company.remembered_rank is some(rank) {
+        ", " <span class="remembered">"as {rank.label}"</span>
+      }
     </span>
   </label>
 }

@@ -125,7 +125,7 @@ test "a card's buttons and its switch change that company alone" {
 
   var companies = edited.companies
   companies[3].guarantee = :secured
-  companies[1].guarantee = none
+  companies[1] = Company { ..companies[1], guarantee: none, remembered_rank: :priority }
   companies[0].assets.push(Asset { name: "Art", value: 2_00 })
   companies[2].debts.push(Debt { name: "Bonds", amount: 3_00, rank: :unsecured })
   companies.insert(3, Company { id: 4, name: "New", depth: 2, guarantee: :priority })
@@ -139,4 +139,23 @@ test "a guarantee outlasts a change to the loan, and keeps its own rank" {
   tab.click("Save")
   expect saved(tab)
     == Group { ..edited, loan: Loan { amount: 50_01, rank: :unsecured, borrower: 3 } }
+}
+
+test "a remembered rank stays while its company borrows, is changed and is moved" {
+  tab = open_edited()
+  tab.click("Middle guarantees the loan")
+  tab.click(css(".borrowers button", showing: "Middle"))
+  tab.click("Change Middle")
+  tab.type("Owned by", "Side")
+  tab.click("Save")
+  tab.click(css(".chip", showing: "Middle tax"))
+  tab.click("Remove")
+  tab.click("Change Side")
+  tab.click("Remove")
+  tab.click(css(".borrowers button", showing: "Bottom"))
+  tab.click("Middle guarantees the loan")
+
+  var companies: List<Company> = edited.companies[..3]
+  _ = companies[1].debts.pop()
+  expect saved(tab) == Group { ..edited, companies }
 }

@@ -108,10 +108,18 @@ fn expect_choices(tab: BrowserTab, group: Group, discount: Discount) {
     if company.id == group.loan.borrower { continue }
 
     is_given = company.guarantee is not none
-    switched.companies[position].guarantee = if is_given { none } else { group.loan.rank }
+    rank = company.remembered_rank else group.loan.rank
+    switched.companies[position] = Company {
+      ..company,
+      guarantee: if is_given { none } else { rank },
+      remembered_rank: none,
+    }
+
     worth = (recovered(switched, discount) - recovered(group, discount)).abs()
     verb = if is_given { "adds" } else { "would add" }
-    worths.push(if worth == 0 { "{verb} nothing" } else { "{verb} {money.brief(worth)}" })
+    amount: Text = if worth == 0 { "nothing" } else { money.brief(worth) }
+    named: Text = if company.remembered_rank is none { "" } else { ", as {rank.label}" }
+    worths.push("{verb} {amount}{named}")
   }
 
   expect tab.texts(css(".borrowers b")) == shares

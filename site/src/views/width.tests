@@ -113,3 +113,15 @@ test "a sign stands on just the sides where some of the tree is out of sight" {
 
   expect not cut_sides(tab).1
 }
+
+test "a switch that names a rank fits the narrowest card, and stays under the pointer" {
+  tab = open_on_laptop(outlined(List.filled_by(each(2, 7), at => min(at, 1))))
+  tab.click("Widen the tree")
+  switch = css("#company-1 [role=switch]")
+  before = tab.bounding_box(switch)
+  tab.click(switch)
+  expect tab.has_text(css("#company-1 .worth"), "as Subordinated")
+  expect not tab.overflows_horizontally(css("#company-1 .role"))
+  expect tab.bounding_box(switch).x == before.x
+  expect (tab.bounding_box(switch).y - before.y).abs() < 1.0
+}
