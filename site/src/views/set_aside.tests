@@ -1,4 +1,7 @@
+import json
 import test_tabs { BrowserTab, css, open_tab, wait }
+import ../rules/examples { Example }
+import ../rules/group { Group }
 
 with test_tabs
 
@@ -78,4 +81,51 @@ test "a group stays set aside if opening it can't be saved" {
   tab.reload()
   start_from(tab, "A group that you set aside…")
   expect tab.texts(css(".shelf .loan")) == ["$150m", "$60m"]
+}
+
+// A shelf of groups whose top companies are G1 and so on, with these numbers.
+fn store_shelf(tab: BrowserTab, numbers: [Int]) {
+  groups: List<Group> = numbers.map(number => {
+    var group = Example.blank.group()
+    group.companies[0].name = "G{number}"
+    group
+  })
+
+  tab.store(:local, "shelf", json.encode(groups))
+}
+
+fn down_from(count: Int) -> List<Int> { List.filled_by(count, at => count - at) }
+
+// Opens the list on a laptop, with this many groups in it. The last to be set aside is first.
+fn open_shelf_of(count: Int) -> BrowserTab {
+  tab = open_tab("/")
+  tab.resize(1366, 768)
+  store_shelf(tab, down_from(count))
+  start_from(tab, "A group that you set aside…")
+  tab
+}
+
+fn discard_button(number: Int) -> Text { "Discard G{number}: 1 company, $10m lent to G{number}" }
+
+fn expect_listed(tab: BrowserTab, numbers: [Int]) {
+  expect tab.texts(css(".shelf small"))
+    == numbers.map(number => "1 company, $10m lent to G{number}")
+}
+
+test "a double click discards one group" {
+  tab = open_shelf_of(12)
+  tab.double_click(discard_button(12))
+  expect_listed(tab, down_from(11))
+  tab.reload()
+  start_from(tab, "A group that you set aside…")
+  expect_listed(tab, down_from(11))
+}
+
+test "pressing Enter twice discards one group, and the keyboard can then discard the next" {
+  tab = open_shelf_of(2)
+  tab.press_in(discard_button(2), "enter")
+  tab.press("enter")
+  expect_listed(tab, [1])
+  for key in ["tab", "tab", "enter"] { tab.press(key) }
+  expect tab.is_visible("There are none left.")
 }
