@@ -96,10 +96,10 @@ fn store_shelf(tab: BrowserTab, numbers: [Int]) {
 
 fn down_from(count: Int) -> List<Int> { List.filled_by(count, at => count - at) }
 
-// Opens the list on a laptop, with this many groups in it. The last to be set aside is first.
-fn open_shelf_of(count: Int) -> BrowserTab {
+// Opens the list with this many groups in it. The last to be set aside is first.
+fn open_shelf_of(count: Int, width: Int = 1366) -> BrowserTab {
   tab = open_tab("/")
-  tab.resize(1366, 768)
+  tab.resize(width, 768)
   store_shelf(tab, down_from(count))
   start_from(tab, "A group that you set aside…")
   tab
@@ -128,4 +128,57 @@ test "pressing Enter twice discards one group, and the keyboard can then discard
   expect_listed(tab, [1])
   for key in ["tab", "tab", "enter"] { tab.press(key) }
   expect tab.is_visible("There are none left.")
+}
+
+type Twice = click | tap | enter | space | held_enter
+
+fn press_twice(tab: BrowserTab, button: Str, way: Twice) {
+  match way {
+    :click => tab.double_click(button)
+    :tap => {
+      tab.focus(button)
+      (aim, frame) = (tab.bounding_box(button), tab.bounding_box(css("dialog")))
+      tab.tap(button)
+      now = tab.bounding_box(css("dialog"))
+      tab.finger_down(
+        css("dialog"),
+        aim.x + aim.width / 2.0 - frame.x,
+        aim.y + aim.height / 2.0 - now.y,
+      )
+      tab.finger_up()
+    }
+    :enter | :space => {
+      tab.press_in(button, way.name)
+      tab.press(way.name)
+    }
+    :held_enter => {
+      tab.focus(button)
+      tab.key_down("enter")
+      tab.key_repeat("enter")
+      tab.key_up("enter")
+    }
+  }
+}
+
+// A short list closes up from both ends, and a long one scrolls, so different things move in.
+test "however Discard is pressed twice, just the chosen group goes, and the next one can follow" {
+  set_time_limit(120s)
+  way = each(Twice.click, :tap, :enter, :space, :held_enter)
+  tab = open_shelf_of(13, width: if way == :tap { 390 } else { 1366 })
+  var left = down_from(13)
+  for chosen in [13, 12, 1, 7, 11, 2, 6, 10, 3] {
+    press_twice(tab, discard_button(chosen), way)
+    left.retain(number => number != chosen)
+    expect_listed(tab, left)
+    wait(1m)
+  }
+}
+
+test "the focus stays with its group while another tab changes the list" {
+  tab = open_shelf_of(3)
+  tab.focus(discard_button(2))
+  changed: List<Int> = each([4, 3, 2, 1], [2, 1], [2, 3, 1], [3, 1])
+  store_shelf(tab, changed)
+  tab.press("enter")
+  expect_listed(tab, changed.filter(number => number != 2))
 }
