@@ -47,7 +47,9 @@ get nothing, and don't lower the bank's $30m.
   sign down the edge shows wherever some of a tree is still out of sight.
 - **Start from** one of five examples or a blank group. Your group is kept in the browser, and can
   be downloaded and opened again. When another replaces it, it's set aside in the same menu, until
-  you open or discard it.
+  you open or discard it. After Discard the focus goes to the next row, and Tab leads to its buttons.
+- **A double click or tap counts once** if its first click leaves something else under the pointer.
+  So to discard several groups without moving the mouse, pause between clicks.
 - **A file opens whole or not at all.** One with a key that the page doesn't know is refused, and
   the message names that key. So is one with a charge, costs or a remembered rank that the page
   couldn't have set. A company may leave out its assets, debts, guarantee and remembered rank, and an
@@ -203,6 +205,9 @@ an edit.
   is cut off, and long names push no amount out of view. Speed is only measured by hand: with 30
   companies, a step of the slider or a new curve takes about 30 to 55 ms, or 60 to 75 ms when each
   has three assets with two charges apiece. Costs add up to about 20 ms to a step.
+- Discard takes just the chosen group when it's pressed twice, by mouse, finger or keyboard, or while
+  another tab changes the list. A double click in Start from, or one that opens or closes a dialog,
+  does what one click does.
 - Page tests also cover the cards, pipes, chart and table against figures that were worked out by
   hand, and charges, costs, dragging, forms, undo, saving, files and a phone's screen.
 
@@ -213,7 +218,7 @@ To run it all: `stet prove --thorough && stet test --thorough --scripts`.
 site/src/rules has the model, with no page in it. Read `shares`, `waterfall`, `round`, `charges`,
 `payout`, `cover`, `calls`, `sale`, `flows`, `gap` and `group` in that order. `comparing`,
 `collection`, `conservation`, `harm`, `rising`, `ownership`, `staging` and `listing` hold only proofs.
-`desk`, `shelf`, `hand` and `editor` hold the page's state, and site/src/views draws it.
+`desk`, `shelf`, `hand`, `press` and `editor` hold the page's state, and site/src/views draws it.
 
 In a file, an asset's charges look like `"charges":{"first":{"debt":1},"second":"bank"}`, where a debt
 is its position in that company's list, from 0. The group's costs look like `"cost_percent":5`, and are

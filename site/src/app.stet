@@ -6,6 +6,7 @@ import ./desk
 import ./views/company_forms { CompanyForm, SubsidiaryForm }
 import ./editor { Subject }
 import ./hand
+import ./press
 import ./shelf
 import ./views/payments { Payments }
 import ./views/piece_forms { AssetForm, DebtForm, LoanForm }
@@ -38,6 +39,7 @@ view Page() {
   <div
     class="page"
     class.widened={@is_widened}
+    on.mount={press.watch()}
     on.keydown={if @keys.press(event, commands) is some(command) { run(command) }}
   >
     <header class="masthead">

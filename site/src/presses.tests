@@ -32,6 +32,7 @@ test "a double click that opens or closes a dialog does what one click does" {
     ["Change Dairy", "Save"],
     ["Change Dairy", "Remove"],
     ["Add an asset to Dairy", "Cancel"],
+    ["How it works"],
     ["How it works", "Close"],
     [
       "Lend to Dairy, for 39%",

@@ -1,6 +1,7 @@
 // The bank's recovery across all discounts, shaded by which company pays it.
 
 import ../desk
+import ../press
 import ../rules/curve { Curve }
 import ../rules/group { Group }
 import ../rules/money { Cents }
@@ -31,15 +32,13 @@ pub view Chart(group: Group, curve: Curve, earlier: Curve?) {
       viewBox="0 0 {width} 232"
       role="img"
       aria-label="The share of the loan that's recovered at each discount"
-      on.pointerdown={
-        @is_scrubbing = event.button == 0
-        if @is_scrubbing and not event.touch { scrub(event) }
+      on.pointerdown={@is_scrubbing = event.button == 0}
+      // A tap sends this too, once the finger has lifted.
+      on.mousedown={
+        if press.is_stray { @is_scrubbing = false } else if event.button == 0 { scrub(event) }
       }
       on.pointermove={if @is_scrubbing { scrub(event) }}
-      on.pointerup={
-        if @is_scrubbing { scrub(event) }
-        @is_scrubbing = false
-      }
+      on.pointerup={@is_scrubbing = false}
       on.pointercancel={@is_scrubbing = false}
     >
       <Grid/>

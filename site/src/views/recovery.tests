@@ -38,6 +38,18 @@ test "dragging across the chart sets the discount, until the pointer is let go" 
   expect tab.value("Sale discount") == "0"
 }
 
+test "a finger sets the discount by tapping the chart, or sliding across it" {
+  tab = open_tab("/")
+  chart = css(".chart svg")
+  tab.finger_down(chart, 188.0, 50.0)
+  tab.finger_up()
+  expect tab.value("Sale discount") == "50"
+  tab.finger_down(chart, 98.0, 50.0)
+  tab.finger_move(chart, 278.0, 50.0)
+  tab.finger_up()
+  expect tab.value("Sale discount") == "80"
+}
+
 test "the thresholds stay true where a deeper discount brings the bank an odd cent" {
   (values, owed, thresholds): ([Amount; 3], Amount, List<Text>) = each(
     // The bank gets its cent at full price, and again from 26% to 33% off.

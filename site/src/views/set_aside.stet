@@ -10,8 +10,9 @@ pub view SetAside(on.open: Group, on.close) {
   <dialog.Dialog aria-label="Groups that you set aside" on.close={on.close()}>
     <h2>"Groups that you set aside"</h2>
     <ul class="list shelf" tabindex="-1">
-      for at, group in shelf.groups key at {
-        <Row group={group} on.open={on.open(group)}/>
+      // A row belongs to its group, so that the focus never finds itself on another's Discard.
+      for at, group in shelf.groups key group {
+        <Row group={group} at={at} on.open={on.open(group)}/>
       }
     </ul>
     if shelf.groups.is_empty() { <p class="muted">"There are none left."</p> }
@@ -19,29 +20,32 @@ pub view SetAside(on.open: Group, on.close) {
   </dialog.Dialog>
 }
 
-view Row(group: Group, on.open) {
+view Row(group: Group, at: Size, on.open) {
   live name = group.companies[0].name
   live size = group.companies.size.with_noun("company", "companies")
   live loan = money.brief(group.loan.amount)
   live borrower = group.company(group.loan.borrower).name
   live label = "{@name}: {@size}, {@loan} lent to {@borrower}"
 
-  <li>
+  <li id="shelf-{at}" tabindex="-1">
     <div>
       {@name}
       <small>"{@size}, " <span class="loan">{@loan}</span> " lent to {@borrower}"</small>
     </div>
     <button class="small" aria-label="Open {@label}" on.click={on.open()}>"Open"</button>
-    <button class="small ghost danger" aria-label="Discard {@label}" on.click={discard(group)}>
+    <button class="small ghost danger" aria-label="Discard {@label}" on.click={discard(group, at)}>
       "Discard"
     </button>
   </li>
 }
 
-action discard(group: Group) {
+action discard(group: Group, at: Size) {
   overlap if running
 
   shelf.remove(group)
+
+  // The keyboard keeps its place, on a row and not on a button that another Enter would press.
+  if not shelf.groups.is_empty() { Window.focus("shelf-{min(at, shelf.groups.size - 1)}") }
   if await toasts.show_with_button("{group.companies[0].name} was discarded.", "Keep it") {
     shelf.put(group)
   }

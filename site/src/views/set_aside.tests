@@ -182,3 +182,20 @@ test "the focus stays with its group while another tab changes the list" {
   tab.press("enter")
   expect_listed(tab, changed.filter(number => number != 2))
 }
+
+test "the keyboard keeps its place in the list, to discard several in turn" {
+  tab = open_shelf_of(5)
+  tab.press_in(discard_button(3), "enter")
+  for _ in 0..3 {
+    for key in ["tab", "tab", "enter"] { tab.press(key) }
+  }
+
+  expect_listed(tab, [5])
+}
+
+test "a list that has a group twice, after an edit by hand, still shows" {
+  tab = open_shelf_of(1)
+  store_shelf(tab, [2, 1, 2])
+  tab.click(discard_button(1))
+  expect_listed(tab, [2, 2])
+}
