@@ -1,15 +1,22 @@
 // Whether all of the column beside the tree can be reached. These tests run in Chromium.
 
+import json
 import test_tabs { BrowserTab, css, open_tab }
+import ../rules/group { Asset, Company, CompanyId, Debt, Group, Loan }
+import ../rules/waterfall { Rank }
 
 with test_tabs
 
-// Whether this is wholly in a window of this height, clear of the dock and of the column's edges.
-fn is_in_view(tab: BrowserTab, target: Str, height: Int) -> Bool {
-  (box, column) = (tab.bounding_box(target), tab.bounding_box(css("aside")))
-  floor = if tab.is_visible(css(".dock")) { tab.bounding_box(css(".dock")).y } else { F64(height) }
-  box.y > max(column.y, 0.0) - 1.0
-    and box.y + box.height < min(column.y + column.height, floor) + 1.0
+// For each match, whether it's wholly in a window of this height, and clear of the dock. The column
+// and its panel each cut off what's outside them.
+fn in_view(tab: BrowserTab, panel: Str, target: Str, height: Int) -> List<Bool> {
+  var top = 0.0, bottom = F64(height)
+  if tab.is_visible(css(".dock")) { bottom = tab.bounding_box(css(".dock")).y }
+  for frame in tab.bounding_boxes(css("aside, {panel}")) {
+    (top, bottom) = (max(top, frame.y), min(bottom, frame.y + frame.height))
+  }
+
+  tab.bounding_boxes(target).map(box => box.y > top - 1.0 and box.y + box.height < bottom + 1.0)
 }
 
 test "the last borrower can be reached with the wheel on a small laptop, and chosen" {
@@ -23,7 +30,71 @@ test "the last borrower can be reached with the wheel on a small laptop, and cho
   expect tab.texts(css(".totals div:has(.bank) dd")) == ["$45,260,150.36"]
   for _ in 0..5 { tab.scroll_by(css(".thresholds"), 0.0, 100.0) }
   row = css(".borrowers button", showing: "Marlow Property")
-  expect is_in_view(tab, row, 650)
+  expect in_view(tab, ".borrowers", row, 650) == [true]
   tab.click(row)
   expect tab.texts(css(".totals div:has(.bank) dd")) == ["$41,260,150.36"]
+}
+
+const million = 1_000_000_00
+
+// An empty parent that borrows $200m, and its direct subsidiaries.
+fn open_family(subsidiaries: Int, guarantee: Rank?, width: Int, height: Int) -> BrowserTab {
+  var companies: List<Company> = [Company { id: 0, name: "Parent", depth: 0 }]
+  for number in 1..=subsidiaries {
+    companies.push(Company {
+      id: CompanyId(number),
+      name: "Subsidiary {number}",
+      depth: 1,
+      assets: [Asset { name: "Plant", value: 10 * million }],
+      debts: [Debt { name: "Suppliers", amount: 5 * million, rank: :unsecured }],
+      guarantee,
+    })
+  }
+
+  loan = Loan { amount: 200 * million, rank: :unsecured, borrower: 0 }
+  tab = open_tab("/")
+  tab.resize(width, height)
+  tab.store(:local, "group", json.encode(Group { companies, loan }))
+  tab
+}
+
+test "the wheel brings every part of the chart's panel and every borrower wholly into view" {
+  set_time_limit(120s)
+  (subsidiaries, guarantee, width, height): (Int, Rank?, Int, Int) = each(
+    (29, :unsecured, 1366, 650),
+    (29, :unsecured, 1366, 768),
+    (29, :unsecured, 1920, 950),
+    (29, none, 1366, 768),
+    (8, :unsecured, 1000, 500),
+  )
+  tab = open_family(subsidiaries, guarantee, width, height)
+  if each(false, true) { tab.click("Widen the tree") }
+
+  parts = css(".headline, .chart svg, .discount, .setting, .payer, .thresholds div")
+  var seen = Set<Int>(), count = 0
+  for _ in 0..12 {
+    tab.scroll_by(css("aside"), 0.0, if count == 0 { -100.0 } else { 150.0 })
+    shown = in_view(tab, ".panel.recovery", parts, height)
+      + in_view(tab, ".borrowers", css(".borrowers button"), height)
+    count = shown.size
+    for at, is_shown in shown {
+      if is_shown { seen.add(at) }
+    }
+  }
+
+  expect seen.size == count
+}
+
+test "each borrower that Tab reaches comes into view, in both directions" {
+  set_time_limit(120s)
+  (width, is_widened) = each((1366, false), (1366, true), (390, false))
+  tab = open_family(29, :unsecured, width, 650)
+  if is_widened { tab.click("Widen the tree") }
+  tab.type("Sale discount", "50")
+  expect tab.texts(css(".borrowers b")) == List.filled<Text>(30, "71%")
+  tab.focus("Costs of sale")
+  for step in 0..59 {
+    tab.press(if step < 30 { "tab" } else { "shift+tab" })
+    expect in_view(tab, ".borrowers", css(".borrowers button:focus"), 650) == [true]
+  }
 }
