@@ -45,6 +45,8 @@ get nothing, and don't lower the bank's $30m.
 - **Widen the tree** gives it the chart's room, which is enough for six branches in a window of
   1280 px. The chart moves below it, and the discount and the result stay along the bottom. A
   sign down the edge shows wherever some of a tree is still out of sight.
+- **The chart and "If the bank lent to…"** scroll together, by themselves, if the window is too short
+  for them.
 - **Start from** one of five examples or a blank group. Your group is kept in the browser, and can
   be downloaded and opened again. When another replaces it, it's set aside in the same menu, until
   you open or discard it. After Discard the focus goes to the next row, and Tab leads to its buttons.
@@ -205,6 +207,8 @@ an edit.
   is cut off, and long names push no amount out of view. Speed is only measured by hand: with 30
   companies, a step of the slider or a new curve takes about 30 to 55 ms, or 60 to 75 ms when each
   has three assets with two charges apiece. Costs add up to about 20 ms to a step.
+- With up to thirty companies, the wheel brings all of the chart's panel and every borrower into view,
+  widened or not, and so does Tab for the borrowers.
 - Discard takes just the chosen group when it's pressed twice, by mouse, finger or keyboard, or while
   another tab changes the list. A double click in Start from, or one that opens or closes a dialog,
   does what one click does.

@@ -80,9 +80,23 @@ body {
   top: 0.75rem;
   grid-area: 1 / 2 / span 2;
   display: grid;
-  grid-template-rows: auto minmax(7rem, auto);
+  grid-template-columns: minmax(0, 1fr);
   gap: 1rem;
-  max-height: calc(100dvh - 1.5rem);
+}
+
+/* So whatever the window has no room for has to scroll. The padding is for the panels' shadows. */
+@media screen and (width > 60rem) {
+  .desk > aside {
+    max-height: calc(100dvh - 1.5rem);
+    margin-inline: -0.5rem;
+    padding: 0 0.5rem 0.75rem;
+    overflow-y: auto;
+    scrollbar-width: thin;
+  }
+
+  .widened .desk > aside {
+    max-height: calc(100dvh - 5rem);
+  }
 }
 
 .above-tree {
@@ -108,7 +122,6 @@ body {
 
   .widened .desk > aside {
     grid-area: 2 / 2;
-    max-height: calc(100dvh - 5rem);
   }
 }
 
@@ -154,8 +167,6 @@ body {
   .desk > aside {
     position: static;
     grid-area: auto;
-    grid-template-rows: none;
-    max-height: none;
     grid-template-columns: repeat(auto-fit, minmax(min(20rem, 100%), 1fr));
     align-items: start;
   }

@@ -1,7 +1,3 @@
-.borrowers {
-  overflow-y: auto;
-}
-
 h2 {
   margin: 0 0 0.35rem;
   font-size: 0.95rem;

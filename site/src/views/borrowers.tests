@@ -70,16 +70,19 @@ test "the wheel brings every part of the chart's panel and every borrower wholly
   tab = open_family(subsidiaries, guarantee, width, height)
   if each(false, true) { tab.click("Widen the tree") }
 
+  // The column is below a widened tree.
+  tab.scroll_by(css(".masthead"), 0.0, max(tab.bounding_box(css("aside")).y - 100.0, 0.0))
   parts = css(".headline, .chart svg, .discount, .setting, .payer, .thresholds div")
   var seen = Set<Int>(), count = 0
-  for _ in 0..12 {
-    tab.scroll_by(css("aside"), 0.0, if count == 0 { -100.0 } else { 150.0 })
+  for _ in 0..15 {
     shown = in_view(tab, ".panel.recovery", parts, height)
       + in_view(tab, ".borrowers", css(".borrowers button"), height)
     count = shown.size
     for at, is_shown in shown {
       if is_shown { seen.add(at) }
     }
+
+    tab.scroll_by(css("aside"), 0.0, 150.0)
   }
 
   expect seen.size == count
