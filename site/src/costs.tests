@@ -127,6 +127,36 @@ test "an entry counts once it's finished, and until then Ctrl+Z leaves the group
   expect tab.value("Costs of sale") == "5"
 }
 
+// A laptop, on which this has been typed without Enter.
+fn type_on_laptop(tab: BrowserTab, text: Str) {
+  tab.resize(1366, 768)
+  tab.type("Costs of sale", text)
+}
+
+test "a click on a switch finishes the entry, and flips the switch" {
+  tab = open_tab("/")
+  type_on_laptop(tab, "5")
+  tab.click("Bakeries guarantees the loan")
+  expect totals(tab)[0] == "Costs of sale $11,250,000.00"
+  expect tab.texts(css(".payer")) == ["Marlow Holdings pays $20.1m", "Bakeries pays $39.9m"]
+  expect tab.texts(css(".payments tr:has(.to-bank) td:nth-child(6)"))
+    == ["$39,875,000.00", "$20,125,000.00"]
+}
+
+test "a click on an asset finishes the entry, and opens its form" {
+  tab = open_tab("/")
+  type_on_laptop(tab, "5")
+  tab.click(css(".chip", showing: "Ovens"))
+  expect tab.value("Asset") == "Ovens" and tab.value("Costs of sale") == "5"
+}
+
+test "a click on a switch finishes an entry that takes the costs away" {
+  tab = open_with_costs()
+  type_on_laptop(tab, "0")
+  tab.click("Dairy guarantees the loan")
+  expect totals(tab)[1] == "The bank $59,684,210.52"
+}
+
 test "anything but a whole number from 0 to 25 is refused" {
   tab = open_with_costs()
   enter_costs(tab, each("26", "-1", "2.5", "2,5", "", "five", "1e1", "99999999999999999999"))
