@@ -227,8 +227,27 @@ test "a drag that starts while an entry is unfinished keeps both" {
   tab = open_tab("/")
   tab.type("Costs of sale", "5")
   hold_over_property(tab, "Shops")
+  expect tab.texts(css(".place:has(#company-4) .forecast")) == ["Bank gets 93%"]
   tab.pointer_up()
   expect tab.value("Costs of sale") == "5" and tab.is_visible("$55.8m of $60m")
+}
+
+test "an entry takes effect as soon as the discount is taken hold of" {
+  tab = open_tab("/")
+  tab.type("Costs of sale", "5")
+  tab.hover(each("Sale discount", css(".chart svg")))
+  tab.pointer_down()
+  expect totals(tab)[0].starts_with("Costs of sale")
+}
+
+test "an entry takes effect even if the press that ends it is let go somewhere else" {
+  tab = open_tab("/")
+  tab.type("Costs of sale", "5")
+  tab.hover("Change Dairy")
+  tab.pointer_down()
+  tab.point_at(css(".masthead"), -10.0, -10.0)
+  tab.pointer_up()
+  expect tab.is_visible("$27m of $60m") and tab.count(css("dialog")) == 0
 }
 
 test "the costs on a card can't be dragged" {
