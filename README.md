@@ -37,9 +37,10 @@ get nothing, and don't lower the bank's $30m.
   there, and brings it back there. The rank takes no part in a sale, stays through other edits, even
   if the loan comes to share it, and is saved and downloaded. Choosing a rank in the form replaces it.
 - **Set the costs of sale** under the discount, as a whole percentage from 0 to 25 for the whole
-  group. It takes effect on Enter or on leaving the field, and anything else is refused. The setting
-  is saved and downloaded with the group, stays through other edits, and can be undone. The examples,
-  a blank group and a file that doesn't give it have 0.
+  group. Anything else is refused. It takes effect on Enter or on leaving the field, and a click that
+  leaves it then does what it would after Enter. The setting is saved and downloaded with the group,
+  stays through other edits, and can be undone. The examples, a blank group and a file that doesn't
+  give it have 0.
 - **Add, rename, move or remove companies** from the buttons on their cards. Two may share a name.
   In a group of up to twelve, no two share a color.
 - **Widen the tree** gives it the chart's room, which is enough for six branches in a window of
@@ -211,7 +212,8 @@ an edit.
   widened or not, and so does Tab for the borrowers.
 - Discard takes just the chosen group when it's pressed twice, by mouse, finger or keyboard, or while
   another tab changes the list. A double click in Start from, or one that opens or closes a dialog,
-  does what one click does.
+  does what one click does. After typing costs, a click or a tap on each kind of control does what it
+  would after Enter.
 - Page tests also cover the cards, pipes, chart and table against figures that were worked out by
   hand, and charges, costs, dragging, forms, undo, saving, files and a phone's screen.
 

@@ -228,6 +228,9 @@ test "a drag that starts while an entry is unfinished keeps both" {
   tab.type("Costs of sale", "5")
   hold_over_property(tab, "Shops")
   expect tab.texts(css(".place:has(#company-4) .forecast")) == ["Bank gets 93%"]
+
+  // The costs moved the cards as the piece was lifted.
+  tab.point_at(css("#company-4"), 40.0, 40.0)
   tab.pointer_up()
   expect tab.value("Costs of sale") == "5" and tab.is_visible("$55.8m of $60m")
 }
@@ -238,6 +241,14 @@ test "an entry takes effect as soon as the discount is taken hold of" {
   tab.hover(each("Sale discount", css(".chart svg")))
   tab.pointer_down()
   expect totals(tab)[0].starts_with("Costs of sale")
+}
+
+test "a click that finishes a refused entry still does its own work" {
+  tab = open_tab("/")
+  tab.type("Costs of sale", "26")
+  tab.click("Dairy guarantees the loan")
+  expect tab.has_text(css(".toast"), "have to be a whole number from 0 to 25")
+  expect tab.value("Costs of sale") == "0" and tab.is_visible("$59.7m of $60m")
 }
 
 test "an entry takes effect even if the press that ends it is let go somewhere else" {

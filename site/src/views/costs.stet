@@ -3,6 +3,8 @@
 import widgets/shortcuts
 import widgets/toasts
 import ../desk
+import ../hand
+import ../press
 import ../rules/group { CostPercent, Group }
 
 // An entry only counts once it's finished, or a refused 26 would leave its 2 behind. The field
@@ -12,6 +14,22 @@ pub view CostsField() {
 
   fn finish() {
     if @draft.take() is some(typed) { enter(typed) }
+  }
+
+  // New costs move the cards, so a press that takes the focus away has to be let go first. The
+  // entry still takes effect ahead of its click.
+  action leave() {
+    restart if running
+
+    await until not press.is_on_control
+    finish()
+  }
+
+  // These show figures before they're let go, and a finger starts them without taking the focus.
+  task finish_for_a_drag_or_a_slide {
+    restart on hand.held, desk.discount
+
+    finish()
   }
 
   <label class="setting" on.keydown={if @draft is none { undo_or_redo(event) }}>
@@ -24,7 +42,7 @@ pub view CostsField() {
       value={@draft else "{desk.group.cost_percent}"}
       on.input={@draft = value}
       on.keydown.enter={finish()}
-      on.blur={finish()}
+      on.blur={leave()}
     />
     <span id="costs-unit">"% of proceeds"</span>
   </label>
