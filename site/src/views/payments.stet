@@ -33,6 +33,8 @@ pub view Payments() {
           if entry.is_by_charge {
             <small class="narrow-only by-charge">" {cell_text(entry, "rank")}"</small>
           }
+        } else if field is "asked" | "paid" {
+          <span class="figure">"{cell_text(entry, field)}"</span>
         } else {
           "{cell_text(entry, field)}"
         }

@@ -165,3 +165,20 @@ test "no name, however long, pushes a figure out of view on any screen" {
     }
   }
 }
+
+// A line is about 20 px high.
+fn is_on_one_line(tab: BrowserTab, target: Str) -> Bool {
+  tab.bounding_boxes(target).all(box => box.height < 28.0)
+}
+
+test "a phone shows a claim on one line, even if it's for a trillion dollars" {
+  tab = open_tab("/")
+  tab.resize(each(340, 360, 375), 700)
+  claimed = ".payments tbody tr:nth-child(2) td:nth-child(5) span"
+  expect is_on_one_line(tab, css(claimed, text: "$52,000,000.00"))
+  tab.click(css(".chip", showing: "Flour mills"))
+  tab.type("Amount owed", "1000bn")
+  tab.click("Save")
+  expect is_on_one_line(tab, css(claimed, text: "$1,000,000,000,000.00"))
+  expect not tab.overflows_horizontally(css("html"))
+}
