@@ -182,3 +182,27 @@ test "a phone shows a claim on one line, even if it's for a trillion dollars" {
   expect is_on_one_line(tab, css(claimed, text: "$1,000,000,000,000.00"))
   expect not tab.overflows_horizontally(css("html"))
 }
+
+test "every amount in the table and its totals is whole on one line, at any size and width" {
+  set_time_limit(120s)
+  var group = examples.holding_company()
+  amount = each(1, 99_999_99, 123_456_789_00, 99_999_999_999_99, money.max_amount)
+  (group.loan.amount, group.cost_percent) = (amount, 5)
+  for edit company in group.companies {
+    for edit asset in company.assets { asset.value = amount }
+    for edit debt in company.debts { debt.amount = amount }
+  }
+
+  group.companies[2].assets[0].charges = Charges { first: :debt(1) }
+  group.companies[3].name = "W".repeat(80)
+  tab = open_tab("/")
+  tab.store(:local, "group", json.encode(group))
+  tab.type("Sale discount", "0")
+  for width in [340, 360, 375, 390, 430, 520, 700, 800, 960, 1000, 1150, 1220, 1280, 1366] {
+    tab.resize(width, 700)
+    expect is_on_one_line(tab, css(".payments .figure"))
+    expect is_on_one_line(tab, css(".totals dd"))
+    expect not tab.overflows_horizontally(css("html, .payments, .data-table, .totals dd"))
+    expect_amounts_in_view(tab)
+  }
+}
