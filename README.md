@@ -208,6 +208,8 @@ an edit.
   is cut off, and long names push no amount out of view. Speed is only measured by hand: with 30
   companies, a step of the slider or a new curve takes about 30 to 55 ms, or 60 to 75 ms when each
   has three assets with two charges apiece. Costs add up to about 20 ms to a step.
+- From 340 px up, each amount in the table and its totals is whole on one line, with claims of up to a
+  trillion dollars, and nothing scrolls sideways.
 - With up to thirty companies, the wheel brings all of the chart's panel and every borrower into view,
   widened or not, and so does Tab for the borrowers.
 - Discard takes just the chosen group when it's pressed twice, by mouse, finger or keyboard, or while

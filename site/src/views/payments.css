@@ -20,9 +20,10 @@ h2 {
   background: var(--tint);
 }
 
+/* Each column has room for the longest of the amounts, which is the proceeds. */
 .totals {
   display: grid;
-  grid-template-columns: repeat(auto-fit, minmax(8.5rem, 1fr));
+  grid-template-columns: repeat(auto-fit, minmax(max(8.5rem, var(--characters) * 1ch), 1fr));
   gap: 0.5rem 1rem;
   margin: 0.6rem 0 1rem;
 }
@@ -41,7 +42,11 @@ dt {
 
 dd {
   margin: 0;
-  overflow-wrap: anywhere;
+}
+
+dd,
+.figure {
+  white-space: nowrap;
 }
 
 .sum dd {

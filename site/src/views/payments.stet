@@ -70,7 +70,7 @@ view Reconciliation() {
     <span class="bank" style.width="{width(@totals.bank)}%"></span>
     <span class="leftover" style.width="{width(@totals.leftover)}%"></span>
   </div>
-  <dl class="totals">
+  <dl class="totals" style.--characters={money.exact(@totals.proceeds).size}>
     if desk.group.cost_percent > 0 {
       <div>
         <dt><span class="swatch costs"></span>"Costs of sale"</dt>
