@@ -9,14 +9,6 @@ and watch the money rise through the tree, paying each company's debts on the wa
 
 It's written in Stet, whose pages are experimental. It has only been tried in Chromium.
 
-## An open question
-
-Should the costs of the sale come ahead of charges? They're to be paid "off the top", but it must
-also hold that a pledged asset's money reaches nobody else until its holders' claims are met. The two
-clash only where the charges leave less than the costs, and there the holders' rule is kept, so the
-costs go short. In "Second in line" at 25% off, the charges take everything: costs of 5% claim $4.5m,
-get nothing, and don't lower the bank's $30m.
-
 ## Using it
 
 - **Drag** the gold loan, an asset or a debt to another company. Each company shows what the bank
@@ -88,9 +80,9 @@ get nothing, and don't lower the bank's $30m.
 - The guarantors together pay the least that repays the loan when it's added to what the borrower
   then pays. What a guarantor pays the bank can no longer rise to the borrower, so that may be more
   than the gap first seemed.
-- The deepest guarantors are called first, and those on one level in proportion to what each could
-  pay. One that isn't needed is asked for nothing. One that's called but has nothing for the bank
-  still shows a claim for the whole loan.
+- The deepest guarantors are called first, even where sparing one would cost the guarantors less in
+  all, and those on one level in proportion to what each could pay. One that isn't needed is asked
+  for nothing. One that's called but has nothing for the bank still shows a claim for the whole loan.
 - Where no amount would repay the loan, the borrower and every guarantor are asked for all of it.
 - The table lists a company's first charges, then its second charges, its costs and its ranks. A
   holder that's paid in full has no further rows, and an idle charge has none. A guarantor that's
