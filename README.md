@@ -158,8 +158,8 @@ for one level at a time, deepest first, so the total can be more than if a deep 
 |-|-|
 | The loan, an asset or a debt arrives just as it left, with its amount and any name or rank. An asset arrives unpledged, a debt's charges are released, and all else stays put. So the group's total assets and debts stay as they were. | `moved` |
 | When a debt is moved or removed, every other charge stays with its asset and its holder, and a second becomes first if the first has gone. | `has_lost_debt` |
-| Otherwise, adding, changing or removing an asset or a debt, renaming a company or setting its guarantee changes nothing else. | `pieces`, `with_name`, `with_guarantee` |
-| Switching a guarantee off and straight on again leaves the group as it was, and "No guarantee" is the same edit as switching it off. | `off_and_on_changes_nothing` |
+| Otherwise, adding, changing or removing an asset or a debt, renaming a company, or setting or switching its guarantee changes nothing else. | `pieces`, `with_name`, `with_guarantee`, `flipped` |
+| Switching a guarantee off and straight on again leaves the group as it was. That "No guarantee" in the form makes the same edit as the switch is only tested. | `off_and_on_changes_nothing` |
 | A guarantee that's switched off remembers its rank just if that isn't the loan's. It comes back at the rank that it remembers, and otherwise at the loan's. | `with_guarantee`, `flipped` |
 | When a company is added, moved or removed, each that remains keeps its name, assets, debts, guarantee and remembered rank, and the loan keeps its amount and rank. | `outline` |
 | A company that's moved gets the owner that you chose. A removed company's subsidiaries go to its owner, and so does the loan if it was the borrower. No other company changes owner. | `outline` |

@@ -54,6 +54,9 @@ pub fn flipped(id: CompanyId, group: Group) -> Group {
     (none, none) => some(group.loan.rank)
   }
 
+  // Nothing else changes.
+  claim result == with_guarantee(id, result.company(id).guarantee, group)
+
   company = group.company(id)
   rank = company.remembered_rank else group.loan.rank
   with_guarantee(id, if company.guarantee is none { rank } else { none }, group)
