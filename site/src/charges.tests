@@ -2,32 +2,13 @@
 
 import json
 import test_tabs { BrowserTab, css, open_tab }
+import ./helpers { change, hold_over, open_example, open_file, open_form, open_group, start_from }
 import ./rules/examples { Example }
 import ./rules/plans
 
 with test_tabs
 
-fn open_second_in_line() -> BrowserTab {
-  tab = open_tab("/")
-  tab.click("Start from")
-  tab.click("Second in line")
-  tab
-}
-
-fn open_alder_mills() -> BrowserTab {
-  tab = open_tab("/")
-  tab.store(:local, "group", json.encode(plans.unpledged(Example.second_in_line.group())))
-  tab
-}
-
-// Opens the form of an asset or a debt, fills in these fields, and saves it.
-fn change(tab: BrowserTab, chip: Str, fields: [(Str, Str)]) {
-  open_form(tab, chip)
-  for (label, text) in fields { tab.type(label, text) }
-  tab.click("Save")
-}
-
-fn open_form(tab: BrowserTab, chip: Str) { tab.click(css(".chip .name", text: chip)) }
+fn open_alder_mills() -> BrowserTab { open_group(plans.unpledged(Example.second_in_line.group())) }
 
 // Each row of the table at this discount: who's paid, at what rank, and how much of what claim.
 fn rows_at(tab: BrowserTab, discount: Int) -> List<Text> {
@@ -47,7 +28,7 @@ fn headline(tab: BrowserTab) -> List<Text> {
 }
 
 test "in Second in line, the bank's second charge pays what its first doesn't" {
-  tab = open_second_in_line()
+  tab = open_example("Second in line")
   expect tab.has_text(css(".hint"), "second on the Mill")
   expect tab.texts(css(".charge"))
     == ["1st charge: Mortgage", "2nd charge: The bank", "1st charge: The bank"]
@@ -145,16 +126,13 @@ test "charges outlast a reload and a download, and a file with an impossible one
   expect rows_at(tab, 10) == shared_stock_rows
   tab.click("Download this group")
   file = tab.downloads()[0].text()
-  tab.click("Start from")
-  tab.click("Behind everyone")
-  tab.add_file("sound.json", "application/json", file.bytes)
-  tab.type(css("input[type=file]"), "sound.json")
+  start_from(tab, "Behind everyone")
+  open_file(tab, file)
   expect rows_at(tab, 10) == shared_stock_rows
 
   saved = tab.stored(:local, "group")
   edited = file.replace(`"second":"bank"`, each(`"second":{"debt":3}`, `"second":{"debt":1}`))
-  tab.add_file("edited.json", "application/json", edited.bytes)
-  tab.type(css("input[type=file]"), "edited.json")
+  open_file(tab, edited)
   expect tab.is_visible("That file isn't a group from this page, so nothing has changed.")
   expect rows_at(tab, 10) == shared_stock_rows and tab.stored(:local, "group") == saved
 }
@@ -273,9 +251,7 @@ test "dragging a pledged asset away releases its charge, and one Undo brings tha
   tab.click("Dairy guarantees the loan")
   tab.type("Sale discount", "50")
   expect headline(tab) == ["$35m of $60m", "$30m from charges, $5m by rank"]
-  tab.point_at(css(".chip", showing: "Creamery"), 30.0, 10.0)
-  tab.pointer_down()
-  tab.point_at(css("#company-2"), 40.0, 40.0)
+  hold_over(tab, "Creamery", 2)
   expect tab.texts(css(".place:has(#company-2) .forecast")) == ["Bank gets 17%"]
   expect headline(tab) == ["$10m of $60m", "$0 from charges, $10m by rank"]
   expect tab.count(css(".toast")) == 0
@@ -322,7 +298,7 @@ test "a move by form or by drag says who lost a charge, and one Undo restores th
 }
 
 test "a phone has no column for the rank, so it names a charge beside its holder" {
-  tab = open_second_in_line()
+  tab = open_example("Second in line")
   expect tab.texts(css(".payments .by-charge")) == []
   tab.resize(390, 700)
   expect tab.texts(css(".payments .by-charge")) == ["First charge", "First charge", "Second charge"]

@@ -1,24 +1,15 @@
 // The costs of the sale on the page, against figures that were worked out by hand.
 
 import test_tabs { BrowserTab, css, open_tab, wait }
+import ./helpers { change, enter_costs, hold_over, open_example, open_file, start_from }
 
 with test_tabs
-
-fn enter_costs(tab: BrowserTab, text: Str) {
-  tab.type("Costs of sale", text)
-  tab.press_in("Costs of sale", "enter")
-}
 
 // "Behind everyone" at 25% off, with costs of 5%.
 fn open_with_costs() -> BrowserTab {
   tab = open_tab("/")
   enter_costs(tab, "5")
   tab
-}
-
-fn start_from(tab: BrowserTab, title: Str) {
-  tab.click("Start from")
-  tab.click(title)
 }
 
 // Each row of the table: who pays whom, at what rank, and how much of what claim.
@@ -168,31 +159,24 @@ test "anything but a whole number from 0 to 25 is refused" {
   expect tab.value("Costs of sale") == "0" and tab.is_disabled("Undo")
 }
 
-fn open_file(tab: BrowserTab, name: Str, text: Str) {
-  tab.add_file(name, "application/json", text.bytes)
-  tab.type(css("input[type=file]"), name)
-}
-
 test "the setting is downloaded with its group, and a file with an impossible one is refused" {
   tab = open_with_costs()
   tab.click("Download this group")
   file = tab.downloads()[0].text()
   start_from(tab, "Behind everyone")
   edited = file.replace(`"cost_percent":5`, `"cost_percent":` + each("26", "-1", "2.5"))
-  open_file(tab, "edited.json", edited)
+  open_file(tab, edited)
   expect tab.is_visible("That file isn't a group from this page, so nothing has changed.")
   expect tab.value("Costs of sale") == "0" and tab.is_visible("$36m of $60m")
-  open_file(tab, "mine.json", file)
+  open_file(tab, file)
   expect tab.value("Costs of sale") == "5" and tab.is_visible("$27m of $60m")
-  open_file(tab, "older.json", file.replace(`,"cost_percent":5`, ""))
+  open_file(tab, file.replace(`,"cost_percent":5`, ""))
   expect tab.value("Costs of sale") == "0" and tab.is_visible("$36m of $60m")
 }
 
 test "the setting stays when the loan changes or a company is removed" {
   tab = open_with_costs()
-  tab.click(css(".chip.bank"))
-  tab.type("Amount owed", "50m")
-  tab.click("Save")
+  change(tab, "Bank's loan", [("Amount owed", "50m")])
   tab.click("Change Dairy")
   tab.click("Remove")
   expect tab.value("Costs of sale") == "5" and tab.is_visible("$27m of $50m")
@@ -205,15 +189,9 @@ test "another tab follows the setting" {
   expect second.value("Costs of sale") == "5" and second.is_visible("$27m of $60m")
 }
 
-fn hold_over_property(tab: BrowserTab, chip: Str) {
-  tab.point_at(css("#company-2 .chip", showing: chip), 30.0, 10.0)
-  tab.pointer_down()
-  tab.point_at(css("#company-4"), 40.0, 40.0)
-}
-
 test "a drag's forecasts count costs, which go with the asset" {
   tab = open_with_costs()
-  hold_over_property(tab, "Shops")
+  hold_over(tab, "Shops", 4)
 
   // Bakeries would pass nothing up. Property would pass up 97.5 - 4.875 - 44, to add to 7.125.
   expect tab.texts(css(".place:has(#company-4) .forecast")) == ["Bank gets 93%"]
@@ -226,7 +204,7 @@ test "a drag's forecasts count costs, which go with the asset" {
 test "a drag that starts while an entry is unfinished keeps both" {
   tab = open_tab("/")
   tab.type("Costs of sale", "5")
-  hold_over_property(tab, "Shops")
+  hold_over(tab, "Shops", 4)
   expect tab.texts(css(".place:has(#company-4) .forecast")) == ["Bank gets 93%"]
 
   // The costs moved the cards as the piece was lifted.
@@ -264,7 +242,11 @@ test "an entry takes effect even if the press that ends it is let go somewhere e
 test "the costs on a card can't be dragged" {
   tab = open_with_costs()
   before = rows(tab)
-  hold_over_property(tab, "Costs of sale")
+
+  // Every card has this chip, so it's picked by its company.
+  tab.point_at(css("#company-2 .chip.costs"), 30.0, 10.0)
+  tab.pointer_down()
+  tab.point_at(css("#company-4"), 40.0, 40.0)
   expect tab.count(css(".held, .forecast")) == 0
   tab.pointer_up()
   expect rows(tab) == before and tab.count(css("dialog")) == 0
@@ -288,8 +270,7 @@ test "costs are rounded down on all that a company's assets fetch" {
 }
 
 test "costs take nothing from a holder, and go short where the charges leave too little" {
-  tab = open_tab("/")
-  start_from(tab, "Second in line")
+  tab = open_example("Second in line")
   enter_costs(tab, "5")
   expect tab.is_visible("$30m of $50m") and totals(tab)[0] == "Costs of sale $0.00"
   expect tab.texts(css(".costs.short .share")) == ["0% of $4.5m"]

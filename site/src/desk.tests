@@ -1,4 +1,5 @@
 import test_tabs { css, open_tab, wait }
+import ./helpers { change, hold_over }
 
 with test_tabs
 
@@ -52,8 +53,7 @@ test "a saved group that's damaged gives way to the example, and the page says s
 test "whatever work is saved, the page says so when it can't be read" {
   tab = open_tab("/")
   tab.click("Lend to Dairy, for 39%")
-  tab.click("Start from")
-  tab.click("The trapdoor")
+  helpers.start_from(tab, "The trapdoor")
   expect tab.stored_keys(:local).size >= 2
   for key in tab.stored_keys(:local) {
     sound = tab.stored(:local, key) else panic("it's listed")
@@ -90,12 +90,8 @@ test "another tab's change closes a form that it may have outdated, and can't be
 
 test "undoing in the middle of a drag lets go of the piece" {
   tab = open_tab("/")
-  tab.click(css(".chip", showing: "Brands"))
-  tab.type("Held by", "Marlow Holdings")
-  tab.click("Save")
-  tab.point_at(css(".chip", showing: "Brands"), 30.0, 10.0)
-  tab.pointer_down()
-  tab.point_at(css("#company-4"), 40.0, 40.0)
+  change(tab, "Brands", [("Held by", "Marlow Holdings")])
+  hold_over(tab, "Brands", 4)
   expect tab.count(css(".held")) == 1
   tab.press("control+z")
   tab.pointer_up()
@@ -106,8 +102,7 @@ test "undoing in the middle of a drag lets go of the piece" {
 test "undoing a start from an example doesn't compare the two groups" {
   tab = open_tab("/")
   tab.click("Lend to Dairy, for 39%")
-  tab.click("Start from")
-  tab.click("The trapdoor")
+  helpers.start_from(tab, "The trapdoor")
   tab.click("Undo")
   expect tab.texts(css(".headline p")) == ["$23.7m of $60m", "with everything as it stands"]
 }

@@ -1,13 +1,7 @@
 import test_tabs { BrowserTab, css, open_tab, wait }
+import ./helpers { hold_over }
 
 with test_tabs
-
-// Picks up a chip, and holds it over a company.
-fn hold_over(tab: BrowserTab, chip: Str, company: Int) {
-  tab.point_at(css(".chip", showing: chip), 30.0, 10.0)
-  tab.pointer_down()
-  tab.point_at(css("#company-{company}"), 40.0, 40.0)
-}
 
 fn recovery(tab: BrowserTab) -> Text { tab.texts(css(".headline strong"))[0] }
 

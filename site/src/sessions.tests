@@ -3,6 +3,7 @@
 
 import json
 import test_tabs { BrowserTab, css, open_tab, role, wait }
+import ./helpers { open_file, start_from }
 import ./rules/examples { Example }
 import ./rules/money { Amount }
 
@@ -27,12 +28,11 @@ fn Session.go_to(edit self, version: Version) {
   (@shown, @future) = (version, [])
 }
 
-// Opens a file that has a loan of this size.
-fn open_file(tab: BrowserTab, loan: Amount) {
+// The file of a group that has a loan of this size.
+fn file_with(loan: Amount) -> Text {
   var group = Example.blank.group()
   group.loan.amount = loan
-  tab.add_file("{loan}.json", "application/json", json.encode(group).bytes)
-  tab.type(css("input[type=file]"), "{loan}.json")
+  json.encode(group)
 }
 
 // Takes a step on the page and in the session. No two steps have the same `number`.
@@ -45,12 +45,11 @@ fn Session.take_step(edit self, step: Step, number: Amount, tab: BrowserTab) {
       @go_to(Version { ..@shown, loan: number })
     }
     :start_from(example) => {
-      tab.click("Start from")
-      tab.click(example.title)
+      start_from(tab, example.title)
       @go_to(Version { origin: number, loan: example.group().loan.amount })
     }
     :open_file => {
-      open_file(tab, number)
+      open_file(tab, file_with(number))
       @go_to(Version { origin: number, loan: number })
     }
     :undo => if @past.pop() is some(version) {
@@ -67,7 +66,7 @@ fn Session.take_step(edit self, step: Step, number: Amount, tab: BrowserTab) {
     }
     :replace_in_other_tab => {
       other = open_tab("/")
-      open_file(other, number)
+      open_file(other, file_with(number))
       wait(1s)
       other.close()
       self = Session { shown: Version { origin: number, loan: number } }

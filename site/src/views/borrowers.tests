@@ -1,7 +1,7 @@
 // Whether all of the column beside the tree can be reached. These tests run in Chromium.
 
-import json
 import test_tabs { BrowserTab, css, open_tab }
+import ../helpers { open_group }
 import ../rules/group { Asset, Company, CompanyId, Debt, Group, Loan }
 import ../rules/waterfall { Rank }
 
@@ -52,9 +52,8 @@ fn open_family(subsidiaries: Int, guarantee: Rank?, width: Int, height: Int) -> 
   }
 
   loan = Loan { amount: 200 * million, rank: :unsecured, borrower: 0 }
-  tab = open_tab("/")
+  tab = open_group(Group { companies, loan })
   tab.resize(width, height)
-  tab.store(:local, "group", json.encode(Group { companies, loan }))
   tab
 }
 

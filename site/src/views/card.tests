@@ -1,5 +1,5 @@
-import json
 import test_tabs { BrowserTab, css, open_tab }
+import ../helpers { open_group }
 import ../rules/group { Asset, Company, CompanyId, Group, Loan }
 import ../rules/plans
 
@@ -18,12 +18,6 @@ fn color_of(tab: BrowserTab, selector: Str) -> Text {
 
 fn card_colors(tab: BrowserTab, companies: [Company]) -> List<Text> {
   companies.map(company => color_of(tab, "#company-{company.id}"))
-}
-
-fn open_group(group: Group) -> BrowserTab {
-  tab = open_tab("/")
-  tab.store(:local, "group", json.encode(group))
-  tab
 }
 
 test "nine companies have nine colors" {

@@ -1,4 +1,5 @@
 import test_tabs { BrowserTab, css, open_tab }
+import ../helpers { change, open_example, open_file, start_from }
 
 with test_tabs
 
@@ -75,9 +76,7 @@ test "a guarantor that borrows is paid once, and is a guarantor again when the l
 
 test "a new guarantee ranks as the loan does" {
   tab = open_tab("/")
-  tab.click(css(".chip.bank"))
-  tab.type("Rank", "4. Subordinated")
-  tab.click("Save")
+  rank_loan(tab, "4. Subordinated")
   expect tab.texts(css("#company-3 .worth")) == ["would add nothing"]
   tab.click("Dairy guarantees the loan")
   expect tab.texts(css("#company-3 .bank .rank")) == ["Subordinated"]
@@ -95,26 +94,10 @@ test "a guarantor is asked for nothing when the borrower can repay the loan" {
   expect tab.texts(css(".payer")) == ["Marlow Holdings pays $60m", "Dairy pays $0"]
 }
 
-fn open_web() -> BrowserTab {
-  tab = open_tab("/")
-  tab.click("Start from")
-  tab.click("A web of guarantees")
-  tab
-}
-
 // What the bank gets, to the cent.
 fn recovered(tab: BrowserTab) -> Text { tab.texts(css(".totals div:has(.bank) dd"))[0] }
 
-fn open_file(tab: BrowserTab, text: Str) {
-  tab.add_file("group.json", "application/json", text.bytes)
-  tab.type(css("input[type=file]"), "group.json")
-}
-
-fn rank_loan(tab: BrowserTab, rank: Str) {
-  tab.click(css(".chip", showing: "Bank's loan"))
-  tab.type("Rank", rank)
-  tab.click("Save")
-}
+fn rank_loan(tab: BrowserTab, rank: Str) { change(tab, "Bank's loan", [("Rank", rank)]) }
 
 fn rank_guarantee(tab: BrowserTab, company: Str, rank: Str) {
   tab.click("Change {company}")
@@ -123,15 +106,14 @@ fn rank_guarantee(tab: BrowserTab, company: Str, rank: Str) {
 }
 
 test "a guarantee comes back at the rank that it was switched off at" {
-  tab = open_web()
+  tab = open_example("A web of guarantees")
   expect recovered(tab) == "$57,261,904.75"
   tab.click("Tern Tugs guarantees the loan")
   match each("nothing", "reload", "file", "rename") {
     "reload" => tab.reload()
     "file" => {
       tab.click("Download this group")
-      tab.click("Start from")
-      tab.click("A blank group")
+      start_from(tab, "A blank group")
       open_file(tab, tab.downloads()[0].text())
     }
     "rename" => {
@@ -154,7 +136,7 @@ test "a guarantee comes back at the rank that it was switched off at" {
 }
 
 test "a file that remembers a rank that doesn't exist is refused" {
-  tab = open_web()
+  tab = open_example("A web of guarantees")
   tab.click("Tern Tugs guarantees the loan")
   tab.click("Download this group")
   tab.click("Undo")
@@ -164,7 +146,7 @@ test "a file that remembers a rank that doesn't exist is refused" {
 }
 
 test "choosing No guarantee does the same as the switch" {
-  tab = open_web()
+  tab = open_example("A web of guarantees")
   rank_guarantee(tab, "Tern Ferries", "2. Secured")
   expect recovered(tab) == "$74,833,333.33"
   rank_guarantee(tab, "Tern Ferries", "No guarantee")
@@ -175,7 +157,7 @@ test "choosing No guarantee does the same as the switch" {
 }
 
 test "choosing a rank replaces the one that's remembered" {
-  tab = open_web()
+  tab = open_example("A web of guarantees")
   tab.click("Tern Tugs guarantees the loan")
   rank_guarantee(tab, "Tern Tugs", "3. Unsecured")
   tab.click("Tern Tugs guarantees the loan")
@@ -183,7 +165,7 @@ test "choosing a rank replaces the one that's remembered" {
 }
 
 test "a remembered rank outlasts a change to the loan's" {
-  tab = open_web()
+  tab = open_example("A web of guarantees")
   tab.click("Tern Tugs guarantees the loan")
 
   // It stays even if the loan has had that same rank meanwhile.

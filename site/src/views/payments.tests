@@ -1,5 +1,5 @@
-import json
 import test_tabs { BrowserTab, css, open_tab, role }
+import ../helpers { open_group, start_from, store_group }
 import ../rules/examples
 import ../rules/group { Charges, Debt, Group }
 
@@ -67,19 +67,15 @@ fn with_suppliers(count: Int) -> Group {
 }
 
 test "a long list of payments is in pages, and none is out of reach" {
-  tab = open_tab("/")
-  tab.store(:local, "group", json.encode(with_suppliers(20)))
-  tab.reload()
+  tab = open_group(with_suppliers(20))
   tab.click("Next page")
   expect column(tab, 2) == ["Supplier 19", "Supplier 20", "Founder's loan", "Shareholders"]
-  tab.click("Start from")
-  tab.click("A blank group")
+  start_from(tab, "A blank group")
   expect column(tab, 2) == ["Bank's loan", "Shareholders"]
 }
 
 test "a list that gets shorter keeps its next page" {
-  tab = open_tab("/")
-  tab.store(:local, "group", json.encode(with_suppliers(17)))
+  tab = open_group(with_suppliers(17))
   tab.type(css(".payments select"), "10")
   tab.click(css(".chip", showing: "Supplier 17"))
   tab.click("Remove")
@@ -103,8 +99,7 @@ fn payees_in_reach(tab: BrowserTab) -> List<Text> {
 
 test "every payment is in reach, whatever the size of a page and however the list changes" {
   set_time_limit(120s)
-  tab = open_tab("/")
-  tab.store(:local, "group", json.encode(with_suppliers(50)))
+  tab = open_group(with_suppliers(50))
   tab.type(css(".payments select"), each("10", "25", "50", "100"))
 
   first: List<Text> = [
@@ -113,7 +108,7 @@ test "every payment is in reach, whatever the size of a page and however the lis
 
   // These lengths are on both sides of each size, and each list arrives on the last page.
   for length in [101, 100, 51, 50, 26, 25, 11, 10, 11, 26] {
-    tab.store(:local, "group", json.encode(with_suppliers(length - 9)))
+    store_group(tab, with_suppliers(length - 9))
     suppliers = List.filled_by(length - 9, at => "Supplier {at + 1}")
     expect payees_in_reach(tab) == first + suppliers + ["Founder's loan", "Shareholders"]
   }
@@ -127,9 +122,10 @@ fn expect_amounts_in_view(tab: BrowserTab) {
 }
 
 test "a long name without spaces leaves the amounts in view" {
-  tab = open_tab("/")
+  var group = examples.holding_company()
+  group.companies[2].debts[1].name = "W".repeat(80)
+  tab = open_group(group)
   tab.resize(1280, 800)
-  tab.store(:local, "group", json.encode(with_suppliers(0)).replace("Flour mills", "W".repeat(80)))
   expect column(tab, 2)[1] == "W".repeat(80)
   expect_amounts_in_view(tab)
 }
@@ -155,8 +151,7 @@ test "no name, however long, pushes a figure out of view on any screen" {
 
   group.companies[4].assets[0].value = money.max_amount
   group.companies[4].debts[0].amount = money.max_amount
-  tab = open_tab("/")
-  tab.store(:local, "group", json.encode(group))
+  tab = open_group(group)
   for width in [340, 700, 1000, 1220, 1280, 1920] {
     tab.resize(width, 800)
     expect_amounts_in_view(tab)
@@ -195,8 +190,7 @@ test "every amount in the table and its totals is whole on one line, at any size
 
   group.companies[2].assets[0].charges = Charges { first: :debt(1) }
   group.companies[3].name = "W".repeat(80)
-  tab = open_tab("/")
-  tab.store(:local, "group", json.encode(group))
+  tab = open_group(group)
   tab.type("Sale discount", "0")
   for width in [340, 360, 375, 390, 430, 520, 700, 800, 960, 1000, 1150, 1220, 1280, 1366] {
     tab.resize(width, 700)

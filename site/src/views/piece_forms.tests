@@ -2,6 +2,7 @@
 
 import json
 import test_tabs { BrowserTab, css, open_blank_tab }
+import ../helpers { lend_to, open_group }
 import ../rules/group { Company, CompanyId }
 
 with test_tabs
@@ -34,17 +35,10 @@ fn firm(id: CompanyId, name: Name, depth: Size, rank: Rank) -> Company {
   }
 }
 
-fn open_edited() -> BrowserTab {
-  tab = open_blank_tab()
-  tab.store(:local, "group", json.encode(edited))
-  tab.visit("/")
-  tab
-}
-
 fn saved(tab: BrowserTab) -> Group? { json.try_decode<Group>(try tab.stored(:local, "group")) }
 
 test "a form that's saved untouched changes nothing" {
-  tab = open_edited()
+  tab = open_group(edited)
   for chip in ["Bank's loan", "Middle stock", "Bottom tax", "Side notes"] {
     tab.click(css(".chip", showing: chip))
     tab.click("Save")
@@ -59,14 +53,14 @@ test "a form that's saved untouched changes nothing" {
 }
 
 test "the loan moves with its rank, whichever way it's moved" {
-  tab = open_edited()
+  tab = open_group(edited)
   match each("form", "list", "drag") {
     "form" => {
       tab.click(css(".chip", showing: "Bank's loan"))
       tab.type("Borrower", "Middle")
       tab.click("Save")
     }
-    "list" => tab.click(css(".borrowers button", showing: "Middle"))
+    "list" => lend_to(tab, "Middle")
     else => tab.drag(css(".chip", showing: "Bank's loan"), css("#company-0 h2"))
   }
 
@@ -74,7 +68,7 @@ test "the loan moves with its rank, whichever way it's moved" {
 }
 
 test "an asset and a debt move unchanged, by their forms or by dragging" {
-  tab = open_edited()
+  tab = open_group(edited)
   is_dragged = each(false, true)
   for (chip, field) in [("Middle stock", "Held by"), ("Middle tax", "Owed by")] {
     if is_dragged {
@@ -93,7 +87,7 @@ test "an asset and a debt move unchanged, by their forms or by dragging" {
 }
 
 test "a company moves with its subsidiaries and all their guarantees" {
-  tab = open_edited()
+  tab = open_group(edited)
   tab.click("Change Middle")
   tab.type("Owned by", "Side")
   tab.click("Save")
@@ -107,7 +101,7 @@ test "a company moves with its subsidiaries and all their guarantees" {
 }
 
 test "a card's buttons and its switch change that company alone" {
-  tab = open_edited()
+  tab = open_group(edited)
   tab.click("Side guarantees the loan")
   tab.click("Middle guarantees the loan")
   tab.click("Add an asset to Top")
@@ -133,7 +127,7 @@ test "a card's buttons and its switch change that company alone" {
 }
 
 test "a guarantee outlasts a change to the loan, and keeps its own rank" {
-  tab = open_edited()
+  tab = open_group(edited)
   tab.click(css(".chip", showing: "Bank's loan"))
   tab.type("Rank", "3. Unsecured")
   tab.click("Save")
@@ -142,9 +136,9 @@ test "a guarantee outlasts a change to the loan, and keeps its own rank" {
 }
 
 test "a remembered rank stays while its company borrows, is changed and is moved" {
-  tab = open_edited()
+  tab = open_group(edited)
   tab.click("Middle guarantees the loan")
-  tab.click(css(".borrowers button", showing: "Middle"))
+  lend_to(tab, "Middle")
   tab.click("Change Middle")
   tab.type("Owned by", "Side")
   tab.click("Save")
@@ -152,7 +146,7 @@ test "a remembered rank stays while its company borrows, is changed and is moved
   tab.click("Remove")
   tab.click("Change Side")
   tab.click("Remove")
-  tab.click(css(".borrowers button", showing: "Bottom"))
+  lend_to(tab, "Bottom")
   tab.click("Middle guarantees the loan")
 
   var companies: List<Company> = edited.companies[..3]

@@ -1,5 +1,5 @@
-import json
 import test_tabs { css, open_tab }
+import ../helpers { open_group }
 import ../rules/group { Asset, Charges, Company, Debt, Loan }
 import ../rules/money { Amount }
 
@@ -67,7 +67,6 @@ test "the thresholds stay true where a deeper discount brings the bank an odd ce
   }
 
   group = Group { companies: [top], loan: Loan { amount: 1, rank: :unsecured, borrower: 0 } }
-  tab = open_tab("/")
-  tab.store(:local, "group", json.encode(group))
+  tab = open_group(group)
   expect tab.texts(css(".thresholds dd")) == thresholds
 }

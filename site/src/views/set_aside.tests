@@ -1,5 +1,6 @@
 import json
 import test_tabs { BrowserTab, css, open_tab, wait }
+import ../helpers { lend_to, start_from }
 import ../rules/examples { Example }
 import ../rules/group { Group }
 
@@ -7,13 +8,6 @@ with test_tabs
 
 const dairy = "Marlow Holdings: 5 companies, $60m lent to Dairy"
 const island = "Juniper Apparel: 4 companies, $150m lent to Island IP"
-
-fn start_from(tab: BrowserTab, title: Str) {
-  tab.click("Start from")
-  tab.click(title)
-}
-
-fn lend_to(tab: BrowserTab, company: Str) { tab.click(css(".borrowers button", showing: company)) }
 
 // Sets aside `dairy` and then `island`, and opens the list.
 fn open_shelf() -> BrowserTab {

@@ -1,15 +1,10 @@
 import test_tabs { BrowserTab, css, open_tab }
+import ../helpers { open_example, open_file, start_from }
 
 with test_tabs
 
-fn start_from(tab: BrowserTab, title: Str) {
-  tab.click("Start from")
-  tab.click(title)
-}
-
 test "the trapdoor does what its hint says" {
-  tab = open_tab("/")
-  start_from(tab, "The trapdoor")
+  tab = open_example("The trapdoor")
   expect tab.has_text(css(".hint"), "drag the Trademarks") and tab.is_visible("$150m of $150m")
   expect tab.count(css("polyline.earlier")) == 0
   tab.drag(css(".chip", showing: "Trademarks"), css("#company-3"))
@@ -20,14 +15,12 @@ test "the trapdoor does what its hint says" {
 }
 
 test "the loan does better on each lower floor of the buyout" {
-  tab = open_tab("/")
-  start_from(tab, "A leveraged buyout")
+  tab = open_example("A leveraged buyout")
   expect tab.texts(css(".borrowers b")) == ["25%", "54%", "88%", "100%", "44%"]
 }
 
 test "one guarantee in the web matters far more than the others" {
-  tab = open_tab("/")
-  start_from(tab, "A web of guarantees")
+  tab = open_example("A web of guarantees")
 
   // Without its guarantee, a fleet's surplus would still bring the bank two thirds of it.
   expect tab.texts(css(".worth")) == ["adds $8.33m", "adds $29.6m", "adds $1.67m"]
@@ -48,14 +41,12 @@ test "a downloaded group opens again, and any other file is refused" {
   tab = open_tab("/")
   tab.click("Lend to Dairy, for 39%")
   tab.click("Download this group")
-  tab.add_file("mine.json", "application/json", tab.downloads()[0].body)
-  tab.add_file("other.json", "application/json", `{"companies":[]}`.bytes)
   tab.click("Undo")
 
-  tab.type(css("input[type=file]"), "other.json")
+  open_file(tab, `{"companies":[]}`)
   expect tab.is_visible("That file isn't a group from this page, so nothing has changed.")
   expect tab.is_visible("$36m of $60m")
-  tab.type(css("input[type=file]"), "mine.json")
+  open_file(tab, tab.downloads()[0].text())
   expect tab.is_visible("$23.7m of $60m")
 }
 
@@ -67,11 +58,6 @@ test "a group that an example replaced can be had back after a reload" {
   start_from(tab, "A group that you set aside…")
   tab.click("Open Marlow Holdings: 5 companies, $60m lent to Dairy")
   expect tab.is_visible("$23.7m of $60m")
-}
-
-fn open_text(tab: BrowserTab, text: Str) {
-  tab.add_file("edited.json", "application/json", text.bytes)
-  tab.type(css("input[type=file]"), "edited.json")
 }
 
 fn refusal_of(key: Str) -> Text {
@@ -88,7 +74,7 @@ test "a file with a misspelled key is refused, and the key is named" {
     ("debt", dairy_debts.replace("debts", "debt")),
     ("guarantees", dairy_debts + `,"guarantees":"unsecured"`),
   )
-  open_text(tab, tab.downloads()[0].text().replace(dairy_debts, edited))
+  open_file(tab, tab.downloads()[0].text().replace(dairy_debts, edited))
   expect tab.is_visible("$36m of $60m") and tab.is_disabled("Undo")
   expect tab.is_visible(refusal_of(key))
 }
@@ -96,13 +82,13 @@ test "a file with a misspelled key is refused, and the key is named" {
 test "a file that leaves out a company's debts opens" {
   tab = open_tab("/")
   tab.click("Download this group")
-  open_text(tab, tab.downloads()[0].text().replace("," + dairy_debts, each("", `,"debts":null`)))
+  open_file(tab, tab.downloads()[0].text().replace("," + dairy_debts, each("", `,"debts":null`)))
   expect tab.is_visible("$60m of $60m") and tab.is_visible("No debts")
 }
 
 test "a long key stays within its message" {
   tab = open_tab("/")
-  open_text(tab, `{"` + "W".repeat(80) + `":1}`)
+  open_file(tab, `{"` + "W".repeat(80) + `":1}`)
   expect tab.is_visible(refusal_of("W".repeat(80)))
     and not tab.overflows_horizontally(css(".toast"))
 }

@@ -1,8 +1,8 @@
 // The page is read back for generated groups, whose ids aren't their positions, and compared with
 // the plain model. Their amounts are small enough for the cards to show every cent.
 
-import json
 import test_tabs { BrowserTab, css, open_blank_tab }
+import ../helpers { open_group }
 import ../rules/group { Company, Discount, Group }
 import ../rules/model
 import ../rules/money
@@ -12,9 +12,7 @@ with test_tabs
 
 test "the page shows the model's figures" (plan: ShortPlan, discount: Discount) {
   group = group_from(plan)
-  tab = open_blank_tab()
-  tab.store(:local, "group", json.encode(group))
-  tab.visit("/")
+  tab = open_group(group)
   tab.type("Sale discount", "{discount}")
   expect_cards(tab, group, discount)
   expect_payers(tab, group, discount)

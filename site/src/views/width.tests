@@ -2,15 +2,15 @@
 
 import json
 import test_tabs { BrowserTab, css, open_tab, wait }
+import ../helpers { open_group }
 import ../rules/group { Asset, Charges, Company, CompanyId, Debt, Group, Loan }
 import ../rules/plans
 
 with test_tabs
 
 fn open_on_laptop(group: Group) -> BrowserTab {
-  tab = open_tab("/")
+  tab = open_group(group)
   tab.resize(1280, 720)
-  tab.store(:local, "group", json.encode(group))
   tab
 }
 

@@ -1,0 +1,57 @@
+// The steps that the page's tests share.
+
+import json
+import test_tabs { BrowserTab, css, open_blank_tab, open_tab }
+import ./rules/group { Group }
+
+// Opens the page in a browser that has this group saved.
+pub fn open_group(group: Group) -> BrowserTab {
+  tab = open_blank_tab()
+  store_group(tab, group)
+  tab.visit("/")
+  tab
+}
+
+// A page that's already open takes this for another tab's change.
+pub fn store_group(tab: BrowserTab, group: Group) { tab.store(:local, "group", json.encode(group)) }
+
+pub fn open_example(title: Str) -> BrowserTab {
+  tab = open_tab("/")
+  start_from(tab, title)
+  tab
+}
+
+pub fn start_from(tab: BrowserTab, title: Str) {
+  tab.click("Start from")
+  tab.click(title)
+}
+
+pub fn open_file(tab: BrowserTab, text: Str) {
+  tab.add_file("group.json", "application/json", text.bytes)
+  tab.type(css("input[type=file]"), "group.json")
+}
+
+pub fn open_form(tab: BrowserTab, chip: Str) { tab.click(css(".chip .name", text: chip)) }
+
+// Opens the form of the loan, an asset or a debt, fills in these fields, and saves it.
+pub fn change(tab: BrowserTab, chip: Str, fields: [(Str, Str)]) {
+  open_form(tab, chip)
+  for (label, text) in fields { tab.type(label, text) }
+  tab.click("Save")
+}
+
+pub fn enter_costs(tab: BrowserTab, text: Str) {
+  tab.type("Costs of sale", text)
+  tab.press_in("Costs of sale", "enter")
+}
+
+pub fn lend_to(tab: BrowserTab, company: Str) {
+  tab.click(css(".borrowers button", showing: company))
+}
+
+// Picks up a chip, and holds it over the company that has this id.
+pub fn hold_over(tab: BrowserTab, chip: Str, company: Int) {
+  tab.point_at(css(".chip", showing: chip), 30.0, 10.0)
+  tab.pointer_down()
+  tab.point_at(css("#company-{company}"), 40.0, 40.0)
+}
