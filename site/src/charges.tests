@@ -2,7 +2,9 @@
 
 import json
 import test_tabs { BrowserTab, css, open_tab }
-import ./helpers { change, hold_over, open_example, open_file, open_form, open_group, start_from }
+import ./helpers {
+  change, hold_over, open_example, open_file, open_form, open_group, rows, start_from,
+}
 import ./rules/examples { Example }
 import ./rules/plans
 
@@ -10,17 +12,9 @@ with test_tabs
 
 fn open_alder_mills() -> BrowserTab { open_group(plans.unpledged(Example.second_in_line.group())) }
 
-// Each row of the table at this discount: who's paid, at what rank, and how much of what claim.
 fn rows_at(tab: BrowserTab, discount: Int) -> List<Text> {
   tab.type("Sale discount", "{discount}")
-  cells = [2, 4, 5, 6].map(number => tab.texts(css(".payments tbody td:nth-child({number})")))
-  List.filled_by(
-    cells[0].size,
-    at => "{cells[0][at]}, {cells[1][at]}: {cells[3][at]} of {cells[2][at]}".replace(
-      ",000,000.00",
-      "m",
-    ),
-  )
+  rows(tab)
 }
 
 fn headline(tab: BrowserTab) -> List<Text> {
@@ -33,22 +27,22 @@ test "in Second in line, the bank's second charge pays what its first doesn't" {
   expect tab.texts(css(".charge"))
     == ["1st charge: Mortgage", "2nd charge: The bank", "1st charge: The bank"]
   expect rows_at(tab, 0) == [
-    "Bank's loan, First charge: $40m of $50m",
-    "Mortgage, First charge: $60m of $60m",
-    "Bank's loan, Second charge: $10m of $10m",
-    "Wages, Priority: $10m of $10m",
-    "Suppliers, Unsecured: $0.00 of $30m",
-    "Shareholders, Last: $0.00 of –",
+    "Alder Mills to Bank's loan, First charge: $40m of $50m",
+    "Alder Mills to Mortgage, First charge: $60m of $60m",
+    "Alder Mills to Bank's loan, Second charge: $10m of $10m",
+    "Alder Mills to Wages, Priority: $10m of $10m",
+    "Alder Mills to Suppliers, Unsecured: $0.00 of $30m",
+    "Alder Mills to Shareholders, Last: $0.00 of –",
   ]
   expect headline(tab) == ["$50m of $50m", "$50m from charges, $0 by rank"]
   expect rows_at(tab, 20) == [
-    "Bank's loan, First charge: $32m of $50m",
-    "Mortgage, First charge: $60m of $60m",
-    "Bank's loan, Second charge: $4m of $18m",
-    "Wages, Priority: $0.00 of $10m",
-    "Bank's loan, Unsecured: $0.00 of $14m",
-    "Suppliers, Unsecured: $0.00 of $30m",
-    "Shareholders, Last: $0.00 of –",
+    "Alder Mills to Bank's loan, First charge: $32m of $50m",
+    "Alder Mills to Mortgage, First charge: $60m of $60m",
+    "Alder Mills to Bank's loan, Second charge: $4m of $18m",
+    "Alder Mills to Wages, Priority: $0.00 of $10m",
+    "Alder Mills to Bank's loan, Unsecured: $0.00 of $14m",
+    "Alder Mills to Suppliers, Unsecured: $0.00 of $30m",
+    "Alder Mills to Shareholders, Last: $0.00 of –",
   ]
   expect tab.texts(css(".payment .from-charges")) == ["$36m from charges", "$60m from charges"]
 }
@@ -57,12 +51,12 @@ test "a mortgage takes its own asset first, and shares by rank for the rest" {
   tab = open_alder_mills()
   change(tab, "Mill", [("First charge", "Mortgage")])
   expect rows_at(tab, 50) == [
-    "Mortgage, First charge: $40m of $60m",
-    "Wages, Priority: $10m of $10m",
-    "Bank's loan, Unsecured: $5m of $50m",
-    "Mortgage, Unsecured: $2m of $20m",
-    "Suppliers, Unsecured: $3m of $30m",
-    "Shareholders, Last: $0.00 of –",
+    "Alder Mills to Mortgage, First charge: $40m of $60m",
+    "Alder Mills to Wages, Priority: $10m of $10m",
+    "Alder Mills to Bank's loan, Unsecured: $5m of $50m",
+    "Alder Mills to Mortgage, Unsecured: $2m of $20m",
+    "Alder Mills to Suppliers, Unsecured: $3m of $30m",
+    "Alder Mills to Shareholders, Last: $0.00 of –",
   ]
   expect tab.texts(css(".payment .name")) == ["Wages", "Bank's loan", "Mortgage", "Suppliers"]
   expect paid_at(tab, 50) == ["$10m", "$5m", "$42m", "$3m"]
@@ -89,12 +83,12 @@ fn open_shared_stock() -> BrowserTab {
 }
 
 const shared_stock_rows: List<Text> = [
-  "Mortgage, First charge: $60m of $60m",
-  "Bank's loan, Second charge: $16m of $50m",
-  "Wages, Priority: $10m of $10m",
-  "Bank's loan, Unsecured: $11,687,500.00 of $34m",
-  "Suppliers, Unsecured: $10,312,500.00 of $30m",
-  "Shareholders, Last: $0.00 of –",
+  "Alder Mills to Mortgage, First charge: $60m of $60m",
+  "Alder Mills to Bank's loan, Second charge: $16m of $50m",
+  "Alder Mills to Wages, Priority: $10m of $10m",
+  "Alder Mills to Bank's loan, Unsecured: $11,687,500.00 of $34m",
+  "Alder Mills to Suppliers, Unsecured: $10,312,500.00 of $30m",
+  "Alder Mills to Shareholders, Last: $0.00 of –",
 ]
 
 test "a first holder takes from both its assets, which leaves less for the second" {
@@ -219,13 +213,13 @@ test "the bank's charge is idle until Dairy guarantees, and then secures just th
   tab.click("Dairy guarantees the loan")
   expect tab.texts(css(".charge")) == ["1st charge: The bank"]
   expect rows_at(tab, 25)[2..5] == [
-    "Bank's guarantee, First charge: $24m of $24m",
-    "Farmers, Unsecured: $14m of $36m",
-    "Packagers, Unsecured: $7m of $18m",
+    "Dairy to Bank's guarantee, First charge: $24m of $24m",
+    "Dairy to Farmers, Unsecured: $14m of $36m",
+    "Dairy to Packagers, Unsecured: $7m of $18m",
   ]
   expect tab.texts(css(".payer")) == ["Marlow Holdings pays $36m", "Dairy pays $24m"]
-  expect rows_at(tab, 0).filter(row => row.starts_with("Bank's guarantee"))
-    == ["Bank's guarantee, First charge: $0.00 of $0.00"]
+  expect rows_at(tab, 0).filter(row => row.contains("Bank's guarantee"))
+    == ["Dairy to Bank's guarantee, First charge: $0.00 of $0.00"]
   expect tab.is_visible("$27m is left for shareholders")
 
   tab.click("Dairy guarantees the loan")
@@ -236,13 +230,11 @@ test "what a guarantor could pay includes the bank's charge" {
   tab = open_pledged_creamery()
   tab.click("Dairy guarantees the loan")
   tab.click("Bakeries guarantees the loan")
-  expect rows_at(tab, 40)
-      .filter(row => row.starts_with("Bank's"))
-      .map(row => row.cut_text(" of ").0)
+  expect rows_at(tab, 40).filter(row => row.contains("Bank's")).map(row => row.cut_text(" of ").0)
     == [
-      "Bank's guarantee, Unsecured: $24,390,243.90",
-      "Bank's guarantee, First charge: $25,609,756.10",
-      "Bank's loan, Unsecured: $10m",
+      "Bakeries to Bank's guarantee, Unsecured: $24,390,243.90",
+      "Dairy to Bank's guarantee, First charge: $25,609,756.10",
+      "Marlow Holdings to Bank's loan, Unsecured: $10m",
     ]
 }
 

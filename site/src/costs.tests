@@ -1,7 +1,9 @@
 // The costs of the sale on the page, against figures that were worked out by hand.
 
 import test_tabs { BrowserTab, css, open_tab, wait }
-import ./helpers { change, enter_costs, hold_over, open_example, open_file, start_from }
+import ./helpers {
+  bank_column, change, enter_costs, hold_over, open_example, open_file, rows, start_from,
+}
 
 with test_tabs
 
@@ -10,17 +12,6 @@ fn open_with_costs() -> BrowserTab {
   tab = open_tab("/")
   enter_costs(tab, "5")
   tab
-}
-
-// Each row of the table: who pays whom, at what rank, and how much of what claim.
-fn rows(tab: BrowserTab) -> List<Text> {
-  cells = [3, 2, 4, 6, 5].map(number => tab.texts(css(".payments tbody td:nth-child({number})")))
-  List.filled_by(
-    cells[0].size,
-    at => "{cells[0][at]} to {cells[1][at]}, {cells[2][at]}: {cells[3][at]} of {cells[4][at]}"
-      .replace(",000,000.00", "m")
-      .replace(".00", ""),
-  )
 }
 
 fn cost_rows(tab: BrowserTab) -> List<Text> { rows(tab).filter(row => row.contains("Costs")) }
@@ -37,17 +28,17 @@ fn has_no_costs(tab: BrowserTab) -> Bool {
 test "costs of 5% take the bank from $36m to $27m" {
   tab = open_with_costs()
   expect cost_rows(tab) == [
-    "Bakeries to Costs of sale, Costs: $4,500,000 of $4,500,000",
-    "Dairy to Costs of sale, Costs: $2,250,000 of $2,250,000",
-    "Marlow Foods to Costs of sale, Costs: $1,125,000 of $1,125,000",
+    "Bakeries to Costs of sale, Costs: $4,500,000.00 of $4,500,000.00",
+    "Dairy to Costs of sale, Costs: $2,250,000.00 of $2,250,000.00",
+    "Marlow Foods to Costs of sale, Costs: $1,125,000.00 of $1,125,000.00",
     "Marlow Property to Costs of sale, Costs: $3m of $3m",
-    "Marlow Holdings to Costs of sale, Costs: $375,000 of $375,000",
+    "Marlow Holdings to Costs of sale, Costs: $375,000.00 of $375,000.00",
   ]
   expect tab.texts(css(".chip.costs b")) == ["$375k", "$1.13m", "$4.5m", "$2.25m", "$3m"]
   expect tab.texts(css("#company-3 .payment .name")) == ["Costs of sale", "Farmers", "Packagers"]
   expect rows(tab)[4..6] == [
-    "Dairy to Farmers, Unsecured: $28,500,000 of $36m",
-    "Dairy to Packagers, Unsecured: $14,250,000 of $18m",
+    "Dairy to Farmers, Unsecured: $28,500,000.00 of $36m",
+    "Dairy to Packagers, Unsecured: $14,250,000.00 of $18m",
   ]
   expect totals(tab) == [
     "Costs of sale $11,250,000.00",
@@ -68,9 +59,9 @@ test "costs are paid ahead of wages" {
   enter_costs(tab, "10")
   tab.type("Sale discount", "90")
   expect rows(tab).filter(row => row.starts_with("Bakeries")) == [
-    "Bakeries to Costs of sale, Costs: $1,200,000 of $1,200,000",
+    "Bakeries to Costs of sale, Costs: $1,200,000.00 of $1,200,000.00",
     "Bakeries to Wages, Priority: $8m of $8m",
-    "Bakeries to Flour mills, Unsecured: $2,800,000 of $52m",
+    "Bakeries to Flour mills, Unsecured: $2,800,000.00 of $52m",
   ]
   expect tab.is_visible("$900k of $60m")
 }
@@ -87,10 +78,8 @@ test "costs follow the discount, and a sale that brings nothing has none" {
 test "a guarantor makes up for the costs, and adds nothing to them" {
   tab = open_with_costs()
   tab.click("Bakeries guarantees the loan")
-  expect tab.texts(css(".payments tr:has(.to-bank) td:nth-child(3)"))
-    == ["Bakeries", "Marlow Holdings"]
-  expect tab.texts(css(".payments tr:has(.to-bank) td:nth-child(6)"))
-    == ["$39,875,000.00", "$20,125,000.00"]
+  expect bank_column(tab, :paid_by) == ["Bakeries", "Marlow Holdings"]
+  expect bank_column(tab, :paid) == ["$39,875,000.00", "$20,125,000.00"]
   expect totals(tab)[0] == "Costs of sale $11,250,000.00"
 }
 
@@ -130,8 +119,7 @@ test "a click on a switch finishes the entry, and flips the switch" {
   tab.click("Bakeries guarantees the loan")
   expect totals(tab)[0] == "Costs of sale $11,250,000.00"
   expect tab.texts(css(".payer")) == ["Marlow Holdings pays $20.1m", "Bakeries pays $39.9m"]
-  expect tab.texts(css(".payments tr:has(.to-bank) td:nth-child(6)"))
-    == ["$39,875,000.00", "$20,125,000.00"]
+  expect bank_column(tab, :paid) == ["$39,875,000.00", "$20,125,000.00"]
 }
 
 test "a click on an asset finishes the entry, and opens its form" {
@@ -197,8 +185,9 @@ test "a drag's forecasts count costs, which go with the asset" {
   expect tab.texts(css(".place:has(#company-4) .forecast")) == ["Bank gets 93%"]
   tab.pointer_up()
   expect tab.value("Costs of sale") == "5" and tab.is_visible("$55.8m of $60m")
-  expect cost_rows(tab)[0] == "Bakeries to Costs of sale, Costs: $2,625,000 of $2,625,000"
-  expect cost_rows(tab)[3] == "Marlow Property to Costs of sale, Costs: $4,875,000 of $4,875,000"
+  expect cost_rows(tab)[0] == "Bakeries to Costs of sale, Costs: $2,625,000.00 of $2,625,000.00"
+  expect cost_rows(tab)[3]
+    == "Marlow Property to Costs of sale, Costs: $4,875,000.00 of $4,875,000.00"
 }
 
 test "a drag that starts while an entry is unfinished keeps both" {
@@ -279,8 +268,8 @@ test "costs take nothing from a holder, and go short where the charges leave too
   tab.type("Sale discount", "5")
   expect rows(tab)[2..5] == [
     "Alder Mills to Bank's loan, Second charge: $12m of $12m",
-    "Alder Mills to Costs of sale, Costs: $4m of $5,700,000",
-    "Alder Mills to Wages, Priority: $0 of $10m",
+    "Alder Mills to Costs of sale, Costs: $4m of $5,700,000.00",
+    "Alder Mills to Wages, Priority: $0.00 of $10m",
   ]
   tab.type("Sale discount", "0")
   expect rows(tab)[3..5] == [

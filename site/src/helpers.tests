@@ -1,4 +1,4 @@
-// The steps that the page's tests share.
+// The steps that the page's tests share, and their ways of reading the table of payments.
 
 import json
 import test_tabs { BrowserTab, css, open_blank_tab, open_tab }
@@ -54,4 +54,43 @@ pub fn hold_over(tab: BrowserTab, chip: Str, company: Int) {
   tab.point_at(css(".chip", showing: chip), 30.0, 10.0)
   tab.pointer_down()
   tab.point_at(css("#company-{company}"), 40.0, 40.0)
+}
+
+// The table's columns, from left to right.
+pub table Column | heading: Str {
+  order   | "Order"
+  paid_to | "Paid to"
+  paid_by | "Paid by"
+  rank    | "Rank"
+  claimed | "Claimed"
+  paid    | "Paid"
+  share   | "Share"
+}
+
+// A selector for one column's cells, in the rows that `row` selects.
+pub fn cells(which: Column, row: Str = "tr") -> Text {
+  ".payments tbody {row} td:nth-child({Int(which) + 1})"
+}
+
+pub fn column(tab: BrowserTab, which: Column) -> List<Text> { tab.texts(css(cells(which))) }
+
+// The same, for just the bank's rows.
+pub fn bank_column(tab: BrowserTab, which: Column) -> List<Text> {
+  tab.texts(css(cells(which, row: "tr:has(.to-bank)")))
+}
+
+// Each row: who pays whom, at what rank, and how much of what claim. Whole millions are shortened.
+pub fn rows(tab: BrowserTab) -> List<Text> {
+  (payers, payees, ranks) = (column(tab, :paid_by), column(tab, :paid_to), column(tab, :rank))
+  (paid, claimed) = (column(tab, :paid), column(tab, :claimed))
+  List.filled_by(payers.size, at => {
+    row = "{payers[at]} to {payees[at]}, {ranks[at]}: {paid[at]} of {claimed[at]}"
+    row.replace(",000,000.00", "m")
+  })
+}
+
+// What the bank gets, to the cent.
+pub fn bank_total(tab: BrowserTab) -> Text {
+  [total] = tab.texts(css(".totals div:has(.bank) dd")) else panic("the bank has one total")
+  total
 }

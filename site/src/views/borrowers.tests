@@ -1,7 +1,7 @@
 // Whether all of the column beside the tree can be reached. These tests run in Chromium.
 
 import test_tabs { BrowserTab, css, open_tab }
-import ../helpers { open_group }
+import ../helpers { bank_total, open_group }
 import ../rules/group { Asset, Company, CompanyId, Debt, Group, Loan }
 import ../rules/waterfall { Rank }
 
@@ -27,12 +27,12 @@ test "the last borrower can be reached with the wheel on a small laptop, and cho
   }
 
   tab.type("Sale discount", "60")
-  expect tab.texts(css(".totals div:has(.bank) dd")) == ["$45,260,150.36"]
+  expect bank_total(tab) == "$45,260,150.36"
   for _ in 0..5 { tab.scroll_by(css(".thresholds"), 0.0, 100.0) }
   row = css(".borrowers button", showing: "Marlow Property")
   expect in_view(tab, ".borrowers", row, 650) == [true]
   tab.click(row)
-  expect tab.texts(css(".totals div:has(.bank) dd")) == ["$41,260,150.36"]
+  expect bank_total(tab) == "$41,260,150.36"
 }
 
 const million = 1_000_000_00

@@ -1,5 +1,5 @@
 import test_tabs { BrowserTab, css, open_tab }
-import ../helpers { change, open_example, open_file, start_from }
+import ../helpers { bank_column, bank_total, change, open_example, open_file, start_from }
 
 with test_tabs
 
@@ -53,10 +53,8 @@ test "the table and the chart's bands show a guarantor paying only the gap" {
   tab = open_tab("/")
   tab.click("Dairy guarantees the loan")
   tab.type("Sale discount", "20")
-  expect tab.texts(css(".payments tr:has(.to-bank) td:nth-child(5)"))
-    == ["$18,000,000.00", "$60,000,000.00"]
-  expect tab.texts(css(".payments tr:has(.to-bank) td:nth-child(6)"))
-    == ["$12,000,000.00", "$48,000,000.00"]
+  expect bank_column(tab, :claimed) == ["$18,000,000.00", "$60,000,000.00"]
+  expect bank_column(tab, :paid) == ["$12,000,000.00", "$48,000,000.00"]
 
   // Dairy's band has no height up to 15% off, and is a fifth of the loan at 20%.
   corners = (tab.attribute(css(".layer.tint-3"), "points") else "").split(' ').list()
@@ -94,9 +92,6 @@ test "a guarantor is asked for nothing when the borrower can repay the loan" {
   expect tab.texts(css(".payer")) == ["Marlow Holdings pays $60m", "Dairy pays $0"]
 }
 
-// What the bank gets, to the cent.
-fn recovered(tab: BrowserTab) -> Text { tab.texts(css(".totals div:has(.bank) dd"))[0] }
-
 fn rank_loan(tab: BrowserTab, rank: Str) { change(tab, "Bank's loan", [("Rank", rank)]) }
 
 fn rank_guarantee(tab: BrowserTab, company: Str, rank: Str) {
@@ -107,7 +102,7 @@ fn rank_guarantee(tab: BrowserTab, company: Str, rank: Str) {
 
 test "a guarantee comes back at the rank that it was switched off at" {
   tab = open_example("A web of guarantees")
-  expect recovered(tab) == "$57,261,904.75"
+  expect bank_total(tab) == "$57,261,904.75"
   tab.click("Tern Tugs guarantees the loan")
   match each("nothing", "reload", "file", "rename") {
     "reload" => tab.reload()
@@ -124,15 +119,15 @@ test "a guarantee comes back at the rank that it was switched off at" {
     else => {}
   }
 
-  expect recovered(tab) == "$55,595,238.08"
+  expect bank_total(tab) == "$55,595,238.08"
   promise = tab.texts(css("#company-3 .worth"))
   tab.click(css("#company-3 [role=switch]"))
-  expect recovered(tab) == "$57,261,904.75"
+  expect bank_total(tab) == "$57,261,904.75"
   expect promise == ["would add $1.67m, as Subordinated"]
   expect tab.texts(css("#company-3 .bank .rank")) == ["Subordinated"]
   expect tab.texts(css("#company-3 .worth")) == ["adds $1.67m"]
   tab.type("Sale discount", "10")
-  expect recovered(tab) == "$92,904,761.90"
+  expect bank_total(tab) == "$92,904,761.90"
 }
 
 test "a file that remembers a rank that doesn't exist is refused" {
@@ -142,18 +137,18 @@ test "a file that remembers a rank that doesn't exist is refused" {
   tab.click("Undo")
   open_file(tab, tab.downloads()[0].text().replace("subordinated", "mezzanine"))
   expect tab.is_visible("That file isn't a group from this page, so nothing has changed.")
-  expect recovered(tab) == "$57,261,904.75"
+  expect bank_total(tab) == "$57,261,904.75"
 }
 
 test "choosing No guarantee does the same as the switch" {
   tab = open_example("A web of guarantees")
   rank_guarantee(tab, "Tern Ferries", "2. Secured")
-  expect recovered(tab) == "$74,833,333.33"
+  expect bank_total(tab) == "$74,833,333.33"
   rank_guarantee(tab, "Tern Ferries", "No guarantee")
-  expect recovered(tab) == "$27,666,666.66"
+  expect bank_total(tab) == "$27,666,666.66"
   expect tab.texts(css("#company-2 .worth")) == ["would add $47.2m, as Secured"]
   tab.click("Tern Ferries guarantees the loan")
-  expect recovered(tab) == "$74,833,333.33"
+  expect bank_total(tab) == "$74,833,333.33"
 }
 
 test "choosing a rank replaces the one that's remembered" {
@@ -173,7 +168,7 @@ test "a remembered rank outlasts a change to the loan's" {
   rank_loan(tab, "2. Secured")
   expect tab.texts(css("#company-3 .worth")) == ["would add nothing, as Subordinated"]
   tab.click("Tern Tugs guarantees the loan")
-  expect recovered(tab) == "$57,261,904.75"
+  expect bank_total(tab) == "$57,261,904.75"
 }
 
 test "a guarantee that's switched off at the loan's rank goes on following the loan" {
@@ -183,5 +178,5 @@ test "a guarantee that's switched off at the loan's rank goes on following the l
   rank_loan(tab, "4. Subordinated")
   tab.click("Dairy guarantees the loan")
   expect tab.texts(css("#company-3 .bank .rank")) == ["Subordinated"]
-  expect recovered(tab) == "$28,800,000.00"
+  expect bank_total(tab) == "$28,800,000.00"
 }

@@ -1,30 +1,31 @@
 import test_tabs { BrowserTab, css, open_tab, role }
-import ../helpers { open_group, start_from, store_group }
+import ../helpers { Column, cells, column, open_group, start_from, store_group }
 import ../rules/examples
 import ../rules/group { Charges, Debt, Group }
 
 with test_tabs
 
-fn column(tab: BrowserTab, number: Int) -> List<Text> {
-  tab.texts(css(".payments tbody td:nth-child({number})"))
+test "each column is under its own heading" {
+  headings: List<Text> = Column.all.map(which => which.heading)
+  expect open_tab("/").texts(css(".payments thead th")) == headings
 }
 
 test "the payments are listed from the bottom up, to the cent" {
   tab = open_tab("/")
   tab.click("Dairy guarantees the loan")
-  expect column(tab, 2) == [
+  expect column(tab, :paid_to) == [
     "Wages", "Flour mills", "Bank's guarantee", "Farmers", "Packagers", "Bondholders", "Mortgage",
     "Bank's loan", "Founder's loan", "Shareholders",
   ]
-  expect column(tab, 3)[1..3] == ["Bakeries", "Dairy"]
-    and column(tab, 4)[..2] == ["Priority", "Unsecured"]
+  expect column(tab, :paid_by)[1..3] == ["Bakeries", "Dairy"]
+    and column(tab, :rank)[..2] == ["Priority", "Unsecured"]
 
   expect tab.texts(css(".payments .to-bank")) == ["Bank's guarantee", "Bank's loan"]
 
   // Dairy's 45m is shared 60 : 36 : 18.
-  expect column(tab, 5)[2..5] == ["$60,000,000.00", "$36,000,000.00", "$18,000,000.00"]
-  expect column(tab, 6)[2..5] == ["$23,684,210.52", "$14,210,526.32", "$7,105,263.16"]
-  expect column(tab, 7)[6..] == ["100%", "60%", "0%", "–"]
+  expect column(tab, :claimed)[2..5] == ["$60,000,000.00", "$36,000,000.00", "$18,000,000.00"]
+  expect column(tab, :paid)[2..5] == ["$23,684,210.52", "$14,210,526.32", "$7,105,263.16"]
+  expect column(tab, :share)[6..] == ["100%", "60%", "0%", "–"]
   expect tab.texts(css(".totals dd"))
     == ["$165,315,789.48", "$59,684,210.52", "$0.00", "$225,000,000.00"]
 }
@@ -34,7 +35,7 @@ test "what nobody is owed goes to the shareholders" {
   tab.type("Sale discount", "0")
   expect tab.texts(css(".totals dd"))
     == ["$213,000,000.00", "$60,000,000.00", "$27,000,000.00", "$300,000,000.00"]
-  expect column(tab, 6).last() == "$27,000,000.00"
+  expect column(tab, :paid).last() == "$27,000,000.00"
   expect ["others", "bank", "leftover"].map(
     part => tab.attribute(css(".bar .{part}"), "style") else ""
   ) == ["width: 71%;", "width: 20%;", "width: 9%;"]
@@ -69,9 +70,9 @@ fn with_suppliers(count: Int) -> Group {
 test "a long list of payments is in pages, and none is out of reach" {
   tab = open_group(with_suppliers(20))
   tab.click("Next page")
-  expect column(tab, 2) == ["Supplier 19", "Supplier 20", "Founder's loan", "Shareholders"]
+  expect column(tab, :paid_to) == ["Supplier 19", "Supplier 20", "Founder's loan", "Shareholders"]
   start_from(tab, "A blank group")
-  expect column(tab, 2) == ["Bank's loan", "Shareholders"]
+  expect column(tab, :paid_to) == ["Bank's loan", "Shareholders"]
 }
 
 test "a list that gets shorter keeps its next page" {
@@ -80,18 +81,18 @@ test "a list that gets shorter keeps its next page" {
   tab.click(css(".chip", showing: "Supplier 17"))
   tab.click("Remove")
   tab.click("Next page")
-  expect column(tab, 2).first() == "Supplier 4"
+  expect column(tab, :paid_to).first() == "Supplier 4"
 }
 
 // The payees on each page that the table's buttons lead to, from the first page to the last.
 fn payees_in_reach(tab: BrowserTab) -> List<Text> {
-  if tab.count(role(:button, "Next page")) == 0 { return column(tab, 2) }
+  if tab.count(role(:button, "Next page")) == 0 { return column(tab, :paid_to) }
   while tab.is_enabled("Previous page") { tab.click("Previous page") }
 
-  var payees = column(tab, 2)
+  var payees = column(tab, :paid_to)
   while tab.is_enabled("Next page") {
     tab.click("Next page")
-    payees += column(tab, 2)
+    payees += column(tab, :paid_to)
   }
 
   payees
@@ -116,7 +117,7 @@ test "every payment is in reach, whatever the size of a page and however the lis
 
 fn expect_amounts_in_view(tab: BrowserTab) {
   panel = tab.bounding_box(css(".payments"))
-  for cell in tab.bounding_boxes(css(".payments tbody td:nth-child(n + 5)")) {
+  for cell in tab.bounding_boxes(css("{cells(:claimed)}, {cells(:paid)}, {cells(:share)}")) {
     expect panel.x <= cell.x and cell.x + cell.width <= panel.x + panel.width
   }
 }
@@ -126,7 +127,7 @@ test "a long name without spaces leaves the amounts in view" {
   group.companies[2].debts[1].name = "W".repeat(80)
   tab = open_group(group)
   tab.resize(1280, 800)
-  expect column(tab, 2)[1] == "W".repeat(80)
+  expect column(tab, :paid_to)[1] == "W".repeat(80)
   expect_amounts_in_view(tab)
 }
 
@@ -169,7 +170,7 @@ fn is_on_one_line(tab: BrowserTab, target: Str) -> Bool {
 test "a phone shows a claim on one line, even if it's for a trillion dollars" {
   tab = open_tab("/")
   tab.resize(each(340, 360, 375), 700)
-  claimed = ".payments tbody tr:nth-child(2) td:nth-child(5) span"
+  claimed = cells(:claimed, row: "tr:nth-child(2)") + " span"
   expect is_on_one_line(tab, css(claimed, text: "$52,000,000.00"))
   tab.click(css(".chip", showing: "Flour mills"))
   tab.type("Amount owed", "1000bn")
