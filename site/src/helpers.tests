@@ -58,13 +58,13 @@ pub fn hold_over(tab: BrowserTab, chip: Str, company: Int) {
 
 // The table's columns, from left to right.
 pub table Column | heading: Str {
-  order   | "Order"
-  paid_to | "Paid to"
-  paid_by | "Paid by"
-  rank    | "Rank"
-  claimed | "Claimed"
-  paid    | "Paid"
-  share   | "Share"
+  order          | "Order"
+  paid_to        | "Paid to"
+  paid_by        | "Paid by"
+  rank           | "Rank"
+  claimed        | "Claimed"
+  paid           | "Paid"
+  share          | "Share"
 }
 
 // A selector for one column's cells, in the rows that `row` selects.

@@ -2,8 +2,7 @@ import ./examples
 import ./group { Asset, Charges, Debt }
 import ./model
 import ./plans { Plan, group_from, in_dollars, unpledged }
-
-const million = 1_000_000_00
+import ./samples { million }
 
 test "the curve bends where each subsidiary stops passing money up" {
   curve = curve_of(examples.holding_company())

@@ -1,9 +1,8 @@
 import ./examples { Example }
-import ./group { Asset, Company, CompanyId, Debt, Discount, Group, Loan }
+import ./group { Company, CompanyId, Discount, Group, Loan }
 import ./money { Amount }
 import ./sale { asked_by_bank, paid_to_bank }
-
-const million = 1_000_000_00
+import ./samples { firm, million }
 
 // "Behind everyone", with unsecured guarantees from the companies at these positions.
 fn guaranteed_by(positions: [Int]) -> Group {
@@ -50,20 +49,10 @@ test "the trapdoor's guarantors share the gap by what each could pay" {
   expect books(2, group, 25).1 == [21_428_571_43, 8_571_428_57, 0]
 }
 
-fn firm(id: CompanyId, has: Amount, owes: Amount) -> Company {
-  Company {
-    id,
-    name: "Firm",
-    depth: if id == 0 { 0 } else { 1 },
-    assets: [Asset { name: "Asset", value: has }],
-    debts: [Debt { name: "Debt", amount: owes, rank: :unsecured }],
-  }
-}
-
 test "a guarantor pays more than the gap, when the borrower's other creditors share the loss" {
-  subsidiary = Company { ..firm(1, 150 * million, 50 * million), guarantee: :unsecured }
+  subsidiary = Company { ..firm(1, 1, 150 * million, 50 * million), guarantee: :unsecured }
   group = Group {
-    companies: [firm(0, 60 * million, 100 * million), subsidiary],
+    companies: [firm(0, 0, 60 * million, 100 * million), subsidiary],
     loan: Loan { amount: 100 * million, rank: :unsecured, borrower: 0 },
   }
 
@@ -76,7 +65,7 @@ test "a guarantor pays more than the gap, when the borrower's other creditors sh
 fn paid_by_sisters(sisters: [(Amount, Bool)], loan: Amount) -> List<Cents> {
   var companies: List<Company> = [Company { id: 0, name: "Borrower", depth: 0 }]
   for at, (has, passes_up) in sisters {
-    var sister = Company { ..firm(CompanyId(at + 1), has, has), guarantee: :secured }
+    var sister = Company { ..firm(CompanyId(at + 1), 1, has, has), guarantee: :secured }
     if passes_up { sister.debts = [] }
     companies.push(sister)
   }

@@ -9,8 +9,7 @@ import ./plans {
 }
 import ./report { Outcome }
 import ./sale { Totals, asked_by_bank, paid_to_bank }
-
-const million = 1_000_000_00
+import ./samples { firm, million }
 
 fn books_in(sale: Sale) -> List<Books> {
   sale.payouts.map(payout => Books {
@@ -93,16 +92,6 @@ test "a parent and two sisters share the load as the model does" {
     for discount in [0, 30, 60, 90] {
       expect books_in(group.sell(discount)) == model.books_of(group, discount)
     }
-  }
-}
-
-fn firm(id: CompanyId, depth: Size, has: Amount = 1, owes: Amount = 1) -> Company {
-  Company {
-    id,
-    name: "Firm",
-    depth,
-    assets: [Asset { name: "Asset", value: has }],
-    debts: [Debt { name: "Debt", amount: owes, rank: :unsecured }],
   }
 }
 

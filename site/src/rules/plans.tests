@@ -1,8 +1,6 @@
 // Generated groups, which the rules' tests and the page's share.
 
-import ./examples
 import ./group { Asset, Charges, Company, CompanyId, CostPercent, Debt, Group, Holder, Loan }
-import ./outline
 import ./waterfall { Rank }
 
 // The amounts are small, so that ties and odd cents are common.
@@ -168,15 +166,4 @@ pub fn group_from_tangle(tangle: Tangle) -> Group {
     borrower: tangle.borrower,
     costs: tangle.costs,
   })
-}
-
-// "Behind everyone" with four more companies, which make it six branches wide, and one long name.
-pub fn six_branches() -> Group {
-  var group = examples.holding_company()
-  group.companies[2].debts[1].name = "W".repeat(80)
-  for name in ["Snacks", "Frozen", "Confectionery"] {
-    group = outline.with_subsidiary(name, none, 1, group)
-  }
-
-  outline.with_subsidiary("Cheese", none, 3, group)
 }

@@ -1,8 +1,8 @@
 import ./outline
-import ./plans
+import ./samples { six_branches }
 
 test "companies keep their colors when others are moved, added or removed" {
-  group = plans.six_branches()
+  group = six_branches()
   changed = each(
     outline.with_owner(3, 4, group),
     outline.with_subsidiary("New", none, 2, group),
@@ -12,7 +12,7 @@ test "companies keep their colors when others are moved, added or removed" {
 }
 
 test "colors repeat beyond twelve companies, and stop repeating when the group shrinks" {
-  var group = plans.six_branches()
+  var group = six_branches()
   for _ in 9..14 { group = outline.with_subsidiary("New", none, 0, group) }
   expect tints_of(group).values()[11..] == [11, 0, 1]
   group = outline.without_company(7, outline.without_company(5, group))

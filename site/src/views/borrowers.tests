@@ -3,6 +3,7 @@
 import test_tabs { BrowserTab, css, open_tab }
 import ../helpers { bank_total, open_group }
 import ../rules/group { Asset, Company, CompanyId, Debt, Group, Loan }
+import ../rules/samples { million }
 import ../rules/waterfall { Rank }
 
 with test_tabs
@@ -34,8 +35,6 @@ test "the last borrower can be reached with the wheel on a small laptop, and cho
   tab.click(row)
   expect bank_total(tab) == "$41,260,150.36"
 }
-
-const million = 1_000_000_00
 
 // An empty parent that borrows $200m, and its direct subsidiaries.
 fn open_family(subsidiaries: Int, guarantee: Rank?, width: Int, height: Int) -> BrowserTab {

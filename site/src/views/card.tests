@@ -1,7 +1,7 @@
 import test_tabs { BrowserTab, css, open_tab }
 import ../helpers { open_group }
 import ../rules/group { Asset, Company, CompanyId, Group, Loan }
-import ../rules/plans
+import ../rules/samples { six_branches }
 
 with test_tabs
 
@@ -21,7 +21,7 @@ fn card_colors(tab: BrowserTab, companies: [Company]) -> List<Text> {
 }
 
 test "nine companies have nine colors" {
-  group = plans.six_branches()
+  group = six_branches()
   expect Set.of(card_colors(open_group(group), group.companies)).size == 9
 }
 

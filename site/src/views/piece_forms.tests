@@ -11,14 +11,15 @@ with test_tabs
 const edited = Group {
   loan: Loan { amount: 50_01, rank: :secured, borrower: 3 },
   companies: [
-    firm(2, "Top", 0, :subordinated),
-    firm(0, "Middle", 1, :priority),
-    firm(3, "Bottom", 2, :subordinated),
-    Company { ..firm(1, "Side", 1, :priority), guarantee: none },
+    with_two_of_each(2, "Top", 0, :subordinated),
+    with_two_of_each(0, "Middle", 1, :priority),
+    with_two_of_each(3, "Bottom", 2, :subordinated),
+    Company { ..with_two_of_each(1, "Side", 1, :priority), guarantee: none },
   ],
 }
 
-fn firm(id: CompanyId, name: Name, depth: Size, rank: Rank) -> Company {
+// A guarantor with two assets and two debts, which are named after it.
+fn with_two_of_each(id: CompanyId, name: Name, depth: Size, guarantee: Rank) -> Company {
   Company {
     id,
     name,
@@ -31,7 +32,7 @@ fn firm(id: CompanyId, name: Name, depth: Size, rank: Rank) -> Company {
       Debt { name: "{name} notes", amount: 9_07, rank: :subordinated },
       Debt { name: "{name} tax", amount: 3_09, rank: :priority },
     ],
-    guarantee: rank,
+    guarantee,
   }
 }
 
@@ -94,8 +95,8 @@ test "a company moves with its subsidiaries and all their guarantees" {
   companies: List<Company> = [
     edited.companies[0],
     edited.companies[3],
-    firm(0, "Middle", 2, :priority),
-    firm(3, "Bottom", 3, :subordinated),
+    with_two_of_each(0, "Middle", 2, :priority),
+    with_two_of_each(3, "Bottom", 3, :subordinated),
   ]
   expect saved(tab) == Group { ..edited, companies }
 }

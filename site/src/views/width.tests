@@ -4,7 +4,7 @@ import json
 import test_tabs { BrowserTab, css, open_tab, wait }
 import ../helpers { open_group }
 import ../rules/group { Asset, Charges, Company, CompanyId, Debt, Group, Loan }
-import ../rules/plans
+import ../rules/samples { six_branches }
 
 with test_tabs
 
@@ -24,7 +24,7 @@ fn cut_sides(tab: BrowserTab) -> (Bool, Bool) {
 }
 
 test "one click shows all of a tree with six branches, and the loan can be dragged across it" {
-  tab = open_on_laptop(plans.six_branches())
+  tab = open_on_laptop(six_branches())
   tab.click("Widen the tree")
   expect tab.count(css(".company")) == 9 and cut_sides(tab) == (false, false)
   tab.drag(css(".chip.bank"), css("#company-4"))
@@ -72,7 +72,7 @@ test "any tree of six branches fits a window of 1280 px or more, with nothing cu
 }
 
 test "the discount and the result stay in reach while the chart is below a widened tree" {
-  tab = open_on_laptop(plans.six_branches())
+  tab = open_on_laptop(six_branches())
   expect not tab.is_visible(css(".dock"))
   tab.click("Widen the tree")
   expect tab.is_visible(css(".dock"))
