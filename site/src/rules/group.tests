@@ -1,13 +1,10 @@
-import json
 import ./examples
-import ./ledger
 import ./model { Books }
 import ./money
 import ./outline
 import ./plans {
   Plan, Tangle, Web, group_from, group_from_tangle, group_from_web, in_dollars, unpledged,
 }
-import ./report { Outcome }
 import ./sale { Totals, asked_by_bank, paid_to_bank }
 import ./samples { firm, million }
 
@@ -153,46 +150,6 @@ test "another guarantee never hurts the bank" (plan: Plan, discount: Discount, a
   edit company = companies[at % companies.size]
   company = Company { ..company, guarantee: company.guarantee else rank, remembered_rank: none }
   expect Group { ..group, companies }.sell(discount).recovered() >= group.sell(discount).recovered()
-}
-
-test "the ledger adds up to what the assets sold for" (plan: Plan, discount: Discount) {
-  group = group_from(plan)
-  proceeds = group.companies.sum(company => company.assets.sum(asset => asset.price(discount)))
-  expect ledger.entries(Outcome(group, discount)).sum(entry => entry.paid) == proceeds
-}
-
-test "a group reads back from JSON" (plan: Plan) {
-  expect json.try_decode<Group>(json.encode(group_from(plan))) == group_from(plan)
-}
-
-test "a file that an earlier version wrote reads as it did, and is written the same" {
-  saved = `{"companies":[{"id":7,"name":"Top","depth":0,"assets":[{"name":"Mill","value":900}],`
-    + `"debts":[{"name":"Tax","amount":40,"rank":"priority"}],"guarantee":"subordinated"}],`
-    + `"loan":{"amount":500,"rank":"secured","borrower":7}}`
-  top = Company {
-    id: 7,
-    name: "Top",
-    depth: 0,
-    assets: [Asset { name: "Mill", value: 900 }],
-    debts: [Debt { name: "Tax", amount: 40, rank: :priority }],
-    guarantee: :subordinated,
-  }
-
-  group = Group { companies: [top], loan: Loan { amount: 500, rank: :secured, borrower: 7 } }
-  expect json.try_decode<Group>(saved) == group and json.encode(group) == saved
-  expect group.cost_percent == 0
-}
-
-test "a group that isn't a tree with a borrower in it doesn't read" {
-  saved = json.encode(examples.holding_company())
-  (sound, broken) = each(
-    (`"depth":0`, `"depth":1`),
-    (`"depth":2`, `"depth":3`),
-    (`"depth":1`, `"depth":0`),
-    (`"id":3`, `"id":2`),
-    (`"borrower":0`, `"borrower":9`),
-  )
-  expect json.try_decode<Group>(saved.replace(sound, broken)) is none
 }
 
 test "a loan to the holding company waits for everyone below it" {

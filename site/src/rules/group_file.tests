@@ -1,5 +1,5 @@
 import ./examples
-import ./group { Charges, CostPercent, Name }
+import ./group { Asset, Charges, Company, CostPercent, Debt, Loan, Name }
 import ./plans { Plan, group_from }
 
 test "whatever the page downloads opens again" (plan: Plan, name: Name) {
@@ -117,4 +117,34 @@ test "a remembered rank is read, unless there's no such rank or the guarantee is
   expect read(file).companies[0].remembered_rank == :secured
   broken = each(`"mezzanine"`, `"Secured"`, "1", `"secured","guarantee":"secured"`)
   expect read(file.replace(`"secured"`, broken)) fails Refusal.not_a_group
+}
+
+test "a file that an earlier version wrote reads as it did, and is written the same" {
+  saved = `{"companies":[{"id":7,"name":"Top","depth":0,"assets":[{"name":"Mill","value":900}],`
+    + `"debts":[{"name":"Tax","amount":40,"rank":"priority"}],"guarantee":"subordinated"}],`
+    + `"loan":{"amount":500,"rank":"secured","borrower":7}}`
+  top = Company {
+    id: 7,
+    name: "Top",
+    depth: 0,
+    assets: [Asset { name: "Mill", value: 900 }],
+    debts: [Debt { name: "Tax", amount: 40, rank: :priority }],
+    guarantee: :subordinated,
+  }
+
+  group = Group { companies: [top], loan: Loan { amount: 500, rank: :secured, borrower: 7 } }
+  expect json.try_decode<Group>(saved) == group and json.encode(group) == saved
+  expect group.cost_percent == 0
+}
+
+test "a group that isn't a tree with a borrower in it doesn't read" {
+  saved = json.encode(examples.holding_company())
+  (sound, broken) = each(
+    (`"depth":0`, `"depth":1`),
+    (`"depth":2`, `"depth":3`),
+    (`"depth":1`, `"depth":0`),
+    (`"id":3`, `"id":2`),
+    (`"borrower":0`, `"borrower":9`),
+  )
+  expect json.try_decode<Group>(saved.replace(sound, broken)) is none
 }

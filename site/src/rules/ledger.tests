@@ -37,3 +37,9 @@ fn expect_as_in_model(group: Group, discount: Discount) {
 
   expect entries(Outcome(group, discount)) == expected
 }
+
+test "the ledger adds up to what the assets sold for" (plan: Plan, discount: Discount) {
+  group = group_from(plan)
+  proceeds = group.companies.sum(company => company.assets.sum(asset => asset.price(discount)))
+  expect entries(Outcome(group, discount)).sum(entry => entry.paid) == proceeds
+}

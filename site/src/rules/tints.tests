@@ -1,5 +1,10 @@
 import ./outline
+import ./plans { ShortPlan, group_from }
 import ./samples { six_branches }
+
+test "a tint goes by the id while every id is under twelve" (plan: ShortPlan) {
+  expect tints_of(group_from(plan)).all((id, tint) => tint == Int(id))
+}
 
 test "companies keep their colors when others are moved, added or removed" {
   group = six_branches()

@@ -7,6 +7,7 @@ import ../rules/group { Company, Discount, Group }
 import ../rules/model
 import ../rules/money
 import ../rules/plans { ShortPlan, group_from }
+import ../rules/tints { tints_of }
 
 with test_tabs
 
@@ -85,11 +86,12 @@ fn expect_payers(tab: BrowserTab, group: Group, discount: Discount) {
   for position, books in model.books_of(group, discount) {
     if books.to_bank > 0 {
       // Its band and its line in the legend have the color of its card.
-      tint = "tint-{group.companies[position].id}"
-      expect tab.count(css("#company-{group.companies[position].id}.{tint}")) == 1
+      company = group.companies[position]
+      tint = "tint-{tints_of(group).get(company.id) else panic("every company has a tint")}"
+      expect tab.count(css("#company-{company.id}.{tint}")) == 1
       expect tab.count(css(".layer.{tint}")) == 1
-        and tab.has_text(css(".payer.{tint}"), group.companies[position].name)
-      legend.push("{group.companies[position].name} pays {money.brief(books.to_bank)}")
+        and tab.has_text(css(".payer.{tint}"), company.name)
+      legend.push("{company.name} pays {money.brief(books.to_bank)}")
     }
   }
 
