@@ -3,7 +3,8 @@
 import json
 import test_tabs { BrowserTab, css, open_tab }
 import ./helpers {
-  change, hold_over, open_example, open_file, open_form, open_group, rows, start_from,
+  bank_total, change, hold_over, lend_to, open_example, open_file, open_form, open_group, rows,
+  start_from,
 }
 import ./rules/examples { Example }
 import ./rules/plans
@@ -295,4 +296,55 @@ test "a phone has no column for the rank, so it names a charge beside its holder
   tab.resize(390, 700)
   expect tab.texts(css(".payments .by-charge")) == ["First charge", "First charge", "Second charge"]
   expect not tab.overflows_horizontally(css("html"))
+}
+
+test "the bank's charges stay, idle, when the loan moves away, and a guarantee wakes them" {
+  tab = open_example("Second in line")
+  tab.type("Sale discount", "20")
+  tab.click("Add a subsidiary to Alder Mills")
+  tab.type("Company", "Shell")
+  tab.click("Save")
+  lend_to(tab, "Shell")
+  expect tab.texts(css(".charge"))
+    == ["1st charge: Mortgage", "2nd charge: The bank (idle)", "1st charge: The bank (idle)"]
+  expect bank_total(tab) == "$0.00"
+  expect rows(tab).has("Alder Mills to Suppliers, Unsecured: $26m of $30m")
+  expect tab.texts(css("#company-0 .worth")) == ["would add $36m"]
+
+  tab.click("Alder Mills guarantees the loan")
+  expect rows(tab).filter(row => row.contains("Bank's guarantee")) == [
+    "Alder Mills to Bank's guarantee, First charge: $32m of $50m",
+    "Alder Mills to Bank's guarantee, Second charge: $4m of $18m",
+    "Alder Mills to Bank's guarantee, Unsecured: $0.00 of $14m",
+  ]
+}
+
+test "removing a first holder moves the second up without a message, and one Undo restores it" {
+  tab = open_example("Second in line")
+  tab.type("Sale discount", "60")
+  expect bank_total(tab) == "$16,000,000.00"
+  open_form(tab, "Mortgage")
+  tab.click("Remove")
+  expect tab.count(css(".toast")) == 0 and bank_total(tab) == "$48,000,000.00"
+  expect tab.texts(css(".charge")) == ["1st charge: The bank", "1st charge: The bank"]
+
+  tab.click("Undo")
+  expect tab.texts(css(".charge"))
+    == ["1st charge: Mortgage", "2nd charge: The bank", "1st charge: The bank"]
+  expect bank_total(tab) == "$16,000,000.00"
+}
+
+test "a switch that remembers a rank counts the charge that it would wake" {
+  tab = open_pledged_creamery()
+  tab.type("Sale discount", "50")
+  tab.click("Change Dairy")
+  tab.type("Guarantee's rank", "4. Subordinated")
+  tab.click("Save")
+  tab.click("Dairy guarantees the loan")
+  expect tab.texts(css(".charge")) == ["1st charge: The bank (idle)"]
+  expect bank_total(tab) == "$5,000,000.00"
+  expect tab.texts(css("#company-3 .worth")) == ["would add $30m, as Subordinated"]
+
+  tab.click("Dairy guarantees the loan")
+  expect headline(tab) == ["$35m of $60m", "$30m from charges, $5m by rank"]
 }

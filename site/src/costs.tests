@@ -2,8 +2,11 @@
 
 import test_tabs { BrowserTab, css, open_tab, wait }
 import ./helpers {
-  bank_column, change, enter_costs, hold_over, open_example, open_file, rows, start_from,
+  bank_column, change, enter_costs, hold_over, open_example, open_file, open_group, rows,
+  start_from,
 }
+import ./rules/group { Asset, Charges, Company, Group, Loan }
+import ./rules/samples { firm, million }
 
 with test_tabs
 
@@ -275,5 +278,33 @@ test "costs take nothing from a holder, and go short where the charges leave too
   expect rows(tab)[3..5] == [
     "Alder Mills to Costs of sale, Costs: $6m of $6m",
     "Alder Mills to Wages, Priority: $4m of $10m",
+  ]
+}
+
+test "what a subsidiary passes up pays its owner's costs, which take nothing from a charge" {
+  var parent = firm(0, 0, has: 100 * million, owes: 100 * million)
+  (parent.assets[0].charges, parent.debts[0].name) = (Charges { first: :debt(0) }, "Mortgage")
+  van = Asset { name: "Van", value: 40 * million }
+  tab = open_group(Group {
+    companies: [parent, Company { id: 1, name: "Firm 1", depth: 1, assets: [van] }],
+    loan: Loan { amount: 50 * million, rank: :unsecured, borrower: 0 },
+    cost_percent: 10,
+  })
+
+  tab.type("Sale discount", "0")
+  expect rows(tab)[..4] == [
+    "Firm 1 to Costs of sale, Costs: $4m of $4m",
+    "Firm 0 to Mortgage, First charge: $100m of $100m",
+    "Firm 0 to Costs of sale, Costs: $10m of $10m",
+    "Firm 0 to Bank's loan, Unsecured: $26m of $50m",
+  ]
+  expect tab.texts(css("#company-1 .pays li"))
+    == ["Costs of sale $4m Costs 100% of $4m", "No debts"]
+
+  change(tab, "Van", [("Book value", "10m")])
+  expect rows(tab)[1..4] == [
+    "Firm 0 to Mortgage, First charge: $100m of $100m",
+    "Firm 0 to Costs of sale, Costs: $9m of $10m",
+    "Firm 0 to Bank's loan, Unsecured: $0.00 of $50m",
   ]
 }

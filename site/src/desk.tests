@@ -1,5 +1,5 @@
 import test_tabs { css, open_tab, wait }
-import ./helpers { change, hold_over }
+import ./helpers { bank_total, change, hold_over }
 
 with test_tabs
 
@@ -16,6 +16,19 @@ test "changes are undone and redone one at a time" {
   tab.press("control+shift+z")
   tab.click("Redo")
   expect tab.is_visible("$39.7m of $60m") and tab.is_disabled("Redo")
+}
+
+test "Undo goes back just 200 changes" {
+  set_time_limit(180s)
+  tab = open_tab("/")
+  for _ in 0..201 { tab.click("Dairy guarantees the loan") }
+  for _ in 0..200 {
+    expect tab.is_enabled("Undo")
+    tab.click("Undo")
+  }
+
+  expect tab.is_disabled("Undo") and tab.is_checked("Dairy guarantees the loan")
+  expect bank_total(tab) == "$59,684,210.52"
 }
 
 test "the group and the discount outlast a reload" {

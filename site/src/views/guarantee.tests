@@ -1,5 +1,9 @@
 import test_tabs { BrowserTab, css, open_tab }
-import ../helpers { bank_column, bank_total, change, open_example, open_file, start_from }
+import ../helpers {
+  bank_column, bank_total, change, open_example, open_file, open_group, rows, start_from,
+}
+import ../rules/group { Company, Group, Loan }
+import ../rules/samples { firm, million }
 
 with test_tabs
 
@@ -179,4 +183,26 @@ test "a guarantee that's switched off at the loan's rank goes on following the l
   tab.click("Dairy guarantees the loan")
   expect tab.texts(css("#company-3 .bank .rank")) == ["Subordinated"]
   expect bank_total(tab) == "$28,800,000.00"
+}
+
+test "the deepest guarantor is called first, even where that costs the guarantors more in all" {
+  tab = open_group(Group {
+    loan: Loan { amount: 100 * million, rank: :unsecured, borrower: 0 },
+    companies: [
+      Company { id: 0, name: "Parent", depth: 0 },
+      Company { ..firm(1, 1, has: 200 * million, owes: 200 * million), guarantee: :unsecured },
+      Company { id: 2, name: "Empty", depth: 1 },
+      firm(3, 2, has: 60 * million, owes: 20 * million),
+    ],
+  })
+
+  tab.type("Sale discount", "0")
+  expect bank_column(tab, :paid_by) == ["Firm 1", "Parent"]
+  expect bank_column(tab, :paid) == ["$60,000,000.00", "$40,000,000.00"]
+  expect tab.texts(css("#company-3 .worth")) == ["would add nothing"]
+
+  tab.click("Firm 3 guarantees the loan")
+  expect bank_column(tab, :paid_by) == ["Firm 3", "Firm 1", "Parent"]
+  expect bank_column(tab, :paid) == ["$50,000,000.00", "$50,000,000.00", "$0.00"]
+  expect rows(tab).has("Firm 3 to Debt, Unsecured: $10m of $20m")
 }

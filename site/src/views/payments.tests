@@ -30,6 +30,15 @@ test "the payments are listed from the bottom up, to the cent" {
     == ["$165,315,789.48", "$59,684,210.52", "$0.00", "$225,000,000.00"]
 }
 
+test "claims are sorted as amounts, and the shareholders stay last both ways" {
+  tab = open_tab("/")
+  heading = css(".payments th button", showing: "Claimed")
+  tab.click(heading)
+  expect column(tab, :order) == ["1", "8", "4", "3", "5", "6", "2", "7", "9"]
+  tab.click(heading)
+  expect column(tab, :order) == ["7", "2", "6", "5", "3", "4", "8", "1", "9"]
+}
+
 test "what nobody is owed goes to the shareholders" {
   tab = open_tab("/")
   tab.type("Sale discount", "0")
