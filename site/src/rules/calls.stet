@@ -11,50 +11,55 @@ import ./waterfall { Rank, left_for, owed_at }
 
 // Where the bank stands in one company: the most that its charges can bring, what then reaches its
 // rank, and what it has to share that with.
-pub data Standing { secured: Cents = 0, available: Cents, rivals: Cents }
+pub data Standing { by_charges: Cents = 0, available: Cents, rivals: Cents }
 
 pub fn standing(rank: Rank, pot: Cents, cover: Cover, costs: Cents) -> Standing {
-  claim result.secured == cover.for_bank
+  claim result.by_charges == cover.for_bank
   claim result.available == left_for(rank, pot - cover.for_all - costs, cover.shortfalls)
   claim result.rivals == owed_at(cover.shortfalls, rank)
 
   debts = cover.shortfalls
   ahead = costs + debts.sum(debt => if debt.rank.is_ahead_of(rank) { debt.owed } else { 0 })
   rivals = debts.sum(debt => if debt.rank == rank { debt.owed } else { 0 })
-  Standing { secured: cover.for_bank, available: max(pot - cover.for_all - ahead, 0), rivals }
+  Standing { by_charges: cover.for_bank, available: max(pot - cover.for_all - ahead, 0), rivals }
 }
 
 // What a claim of this size would be paid.
 pub spec fn dividend(standing: Standing, asked: Int) -> Int {
   opaque
 
-  if asked <= standing.secured { return asked }
-  shortfall = asked - standing.secured
-  standing.secured + rounded_down_share(standing.available, shortfall, shortfall + standing.rivals)
+  if asked <= standing.by_charges { return asked }
+  shortfall = asked - standing.by_charges
+  standing.by_charges
+    + rounded_down_share(standing.available, shortfall, shortfall + standing.rivals)
 }
 
 pub fn Standing.pays(self, asked: Cents) -> Cents {
   claim result == dividend(self, asked) and result <= asked
 
-  if asked <= @secured { return asked }
-  shortfall = asked - @secured
+  if asked <= @by_charges { return asked }
+  shortfall = asked - @by_charges
   total = shortfall + @rivals
-  if @available >= total { asked } else { @secured + Cents(i128(@available) * shortfall / total) }
+  if @available >= total {
+    asked
+  } else {
+    @by_charges + Cents(i128(@available) * shortfall / total)
+  }
 }
 
 // The smallest claim that's paid exactly `wanted`.
 fn Standing.claim_that_pays(self, wanted: Cents) -> Cents {
-  proved require wanted < @secured + @available
+  proved require wanted < @by_charges + @available
   claim dividend(self, result) == wanted
   claim every larger: Cents {
     if dividend(self, larger) >= wanted { result <= larger }
   }
 
-  if wanted <= @secured { return wanted }
-  by_rank = wanted - @secured
+  if wanted <= @by_charges { return wanted }
+  by_rank = wanted - @by_charges
   spare = @available - by_rank
   if spare >= @rivals { return wanted }
-  @secured + Cents((i128(by_rank) * @rivals + spare - 1) / spare)
+  @by_charges + Cents((i128(by_rank) * @rivals + spare - 1) / spare)
 }
 
 // What a company would pay if it were asked for the whole loan.

@@ -42,11 +42,11 @@ test "the bank stands on its charges, and then beside what the other holders are
   ]
   lots: List<Lot> = [Lot { price: 40, first: 1 }, Lot { price: 12, first: 2, second: 0 }]
   expect standing(:unsecured, 70, Cover(lots, debts), costs: 0)
-    == Standing { secured: 3, available: 18, rivals: 20 }
+    == Standing { by_charges: 3, available: 18, rivals: 20 }
 }
 
 test "a claim that the bank's charges cover is cut back to just what's wanted" {
-  pledged = Standing { ..weak, secured: 40 }
+  pledged = Standing { ..weak, by_charges: 40 }
   expect calls([pledged], 30) == [(30, 30)]
   expect calls([pledged], 50) == [(65, 50)]
   expect calls([pledged], 100) == [(100, 58)]

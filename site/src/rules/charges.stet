@@ -3,7 +3,7 @@
 import ./money { Cents }
 import ./round { Pledge, Round, pledged_to }
 
-part comparing
+part proofs/charges
 
 // A pledged asset, once it has been sold. Its holders are positions among the company's creditors.
 pub data Lot { price: Cents, first: Size, second: Size? = none }

@@ -3,7 +3,7 @@
 import ./money { Cents }
 import ./sale { Estate, bank_leaves_only_debts, is_tree, owed_by, paid_on, pays_more_from_more }
 
-part rising
+part proofs/flows
 
 // What the company at `at` has to pay with, if each gives the bank what it can of its `to_bank`.
 pub spec fn pot_if(at: Int, to_bank: [Int], estates: [Estate]) -> Int {

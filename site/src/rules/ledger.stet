@@ -11,7 +11,7 @@ import ./stages {
   transfers_of,
 }
 
-part listing
+part proofs/ledger
 
 // The shareholders' entry has no rank, and claims nothing.
 pub data Entry {

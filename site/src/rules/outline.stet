@@ -3,7 +3,7 @@
 import ./group { Company, CompanyId, Group, Loan, Name }
 import ./waterfall { Rank }
 
-part ownership
+part proofs/outline
 
 // The id of the company that owns the one at `position`.
 spec fn owner_id(position: Int, group: Group) -> CompanyId? {

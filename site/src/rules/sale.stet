@@ -12,9 +12,9 @@ import ./payout { Payout, outlay, pay_out }
 import ./shares { grows_with_claim, grows_with_pot, is_fair_share, rounded_down_share, split }
 import ./waterfall { Demand, Rank, Waterfall, left_for, owed_at, owed_to_first }
 
-part collection
-part conservation
-part harm
+part proofs/sale_collection
+part proofs/sale_conservation
+part proofs/sale_harm
 
 // One company, once its assets have been sold.
 pub type Estate {

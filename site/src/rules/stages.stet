@@ -5,7 +5,7 @@ import ./payout { outlay }
 import ./report { Ground, Outcome, Payment, creditor_of, owes, was_made }
 import ./round { holds }
 
-part staging
+part proofs/stages
 
 // The costs are paid with the ranks, as if they were the best of them.
 pub type Stage = first_charge | second_charge | by_rank
