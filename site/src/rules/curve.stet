@@ -2,7 +2,7 @@
 
 import ./group { Discount, Group }
 import ./money { Cents }
-import ./sale { paid_to_bank }
+import ./payout { paid_to_bank }
 
 // `by_company` has what each company pays the bank, in the group's order.
 pub data Point { recovered: Cents, by_company: List<Cents> }

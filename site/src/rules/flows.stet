@@ -1,7 +1,7 @@
 // Just the money that rises between the companies, which is far quicker to find than each payment.
 
+import ./estate { Estate, bank_leaves_only_debts, is_tree, owed_by, paid_on, pays_more_from_more }
 import ./money { Cents }
-import ./sale { Estate, bank_leaves_only_debts, is_tree, owed_by, paid_on, pays_more_from_more }
 
 part proofs/flows
 

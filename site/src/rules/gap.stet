@@ -3,9 +3,9 @@
 // What a guarantor pays the bank can no longer rise to the borrower, so the gap widens as it's
 // filled. The amount is found by trying some, on just the flows between the companies.
 
+import ./estate { Estate, is_deal, paid_on, pays_more_from_more }
 import ./flows { pot_falls_no_faster, pot_if, pots_if, takes_more }
 import ./money { Cents }
-import ./sale { Estate, is_deal, paid_on, pays_more_from_more }
 import ./shares { ceilings, ceilings_are_above, rounded_up, split }
 
 // Whether the loan is repaid, if the guarantors pay these amounts and the borrower all that it can.

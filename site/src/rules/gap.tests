@@ -1,7 +1,7 @@
 import ./examples { Example }
 import ./group { Company, CompanyId, Discount, Group, Loan }
 import ./money { Amount }
-import ./sale { asked_by_bank, paid_to_bank }
+import ./payout { asked_by_bank, paid_to_bank }
 import ./samples { firm, million }
 
 // "Behind everyone", with unsecured guarantees from the companies at these positions.

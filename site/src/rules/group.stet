@@ -2,9 +2,11 @@
 
 import json { Json }
 import ./charges { Lot, fetched }
+import ./estate { Estate, is_deal }
 import ./flows
 import ./money { Amount, Cents }
-import ./sale { Estate, Sale, asked_by_bank, is_deal, settle }
+import ./payout { asked_by_bank }
+import ./sale { Sale, settle }
 import ./waterfall { Demand, Rank }
 
 pub type Name = Text where not it.is_blank(), "needs a name"

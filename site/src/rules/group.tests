@@ -2,10 +2,11 @@ import ./examples
 import ./model { Books }
 import ./money
 import ./outline
+import ./payout { asked_by_bank, paid_to_bank }
 import ./plans {
   Plan, Tangle, Web, group_from, group_from_tangle, group_from_web, in_dollars, unpledged,
 }
-import ./sale { Totals, asked_by_bank, paid_to_bank }
+import ./sale { Totals }
 import ./samples { firm, million }
 
 fn books_in(sale: Sale) -> List<Books> {

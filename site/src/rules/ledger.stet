@@ -3,9 +3,8 @@
 import fields
 import ./group { pays_before }
 import ./money { Cents }
-import ./payout { outlay }
+import ./payout { outlay, paid_to_bank }
 import ./report { Ground, Outcome }
-import ./sale { paid_to_bank }
 import ./stages {
   Stage, Transfer, is_in_sale, is_listed, outranks, times_listed, total_paid, total_to_bank,
   transfers_of,

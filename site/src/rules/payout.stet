@@ -74,3 +74,15 @@ pub fn pay_out(pot: Cents, lots: [Lot], take demands: List<Demand>, costs: Cents
     paid,
   }
 }
+
+// The bank's claim comes first in each payout, even where it's for nothing.
+pub fn asked_by_bank(payout: Payout) -> Cents { payout.demands.first()?.owed else 0 }
+
+pub fn paid_to_bank(payout: Payout) -> Cents { payout.paid.first() else 0 }
+
+pub fn paid_to_bank_by_charges(payout: Payout) -> Cents {
+  claim result
+    == (payout.charges.first.taken.first() else 0) + (payout.charges.second.taken.first() else 0)
+
+  if payout.paid.is_empty() { 0 } else { payout.charges.brings(0) }
+}

@@ -2,9 +2,9 @@
 
 import ./group { Discount, Group, is_sale_of }
 import ./money { Cents }
-import ./payout { outlay }
+import ./payout { asked_by_bank, outlay, paid_to_bank }
 import ./round { holds }
-import ./sale { Sale, asked_by_bank, paid_to_bank }
+import ./sale { Sale }
 import ./waterfall { Rank }
 
 // A sale knows no names, so it's kept with its group. Only `Outcome.new` can pair the two.

@@ -1,79 +1,23 @@
 // Paying out a whole group, from the bottom upward.
 
-import ./calls { Standing, call_on, dividend, offers_of, standing }
-import ./charges { Lot, are_alike, charged, fetched, idle_leaves_most, more_changes_nothing }
-import ./cover { Cover, cover_foretells, debts_are_whole, is_cover_of }
+import ./calls { Standing, call_on, offers_of }
+import ./charges { idle_leaves_most, more_changes_nothing }
+import ./estate {
+  Estate, is_deal, is_payout_of, is_tree, owing_bank_nothing, paid_on, pays_more_on_more,
+  surplus_is_the_rest,
+}
 import ./flows {
   collectable, passed, pot_if, pots_fall, whole_claims, whole_claims_bring_most, whole_offer,
 }
 import ./gap { Gap, added, repays }
 import ./money { Cents }
-import ./payout { Payout, outlay, pay_out }
-import ./shares { grows_with_claim, grows_with_pot, is_fair_share, rounded_down_share, split }
+import ./payout { Payout, asked_by_bank, outlay, paid_to_bank, paid_to_bank_by_charges, pay_out }
+import ./shares { is_fair_share, split }
 import ./waterfall { Demand, Rank, Waterfall, left_for, owed_at, owed_to_first }
 
 part proofs/sale_collection
 part proofs/sale_conservation
 part proofs/sale_harm
-
-// One company, once its assets have been sold.
-pub type Estate {
-  pub readonly proceeds: Cents,
-  // What the sale of those assets cost.
-  pub readonly costs: Cents,
-  pub readonly debts: List<Demand>,
-  // The pledged assets, and what their charges can pay.
-  pub readonly cover: Cover,
-  // How the bank ranks here, or none if the company neither borrowed nor guarantees the loan.
-  pub readonly bank_rank: Rank?,
-  // The position of the company that owns this one.
-  pub readonly owner: Size?,
-  // Lower turns pay first, and companies that share a turn pay at the same time.
-  pub readonly turn: Size,
-}
-  claim is_cover_of(@cover, @debts) and fetched(@cover.charges.lots) <= @proceeds
-
-pub fn Estate.new(
-  proceeds: Cents,
-  costs: Cents,
-  lots: [Lot],
-  take debts: List<Demand>,
-  bank_rank: Rank?,
-  owner: Size?,
-  turn: Size,
-) -> Estate {
-  proved require fetched(lots) <= proceeds
-
-  Estate { proceeds, costs, cover: Cover(lots, debts), debts, bank_rank, owner, turn }
-}
-
-// The first company owns all the others, directly or not. Each is listed after its owner, and pays
-// before it.
-pub spec fn is_tree(estates: [Estate]) -> Bool {
-  estates.size > 0 and estates[0].owner is none and every i in 1..estates.size {
-    estates[i].owner is some(owner) and owner < i and estates[i].turn < estates[owner].turn
-  }
-}
-
-// The borrower owes the bank, and has a turn to itself.
-pub spec fn is_deal(estates: [Estate], borrower: Int) -> Bool {
-  is_tree(estates)
-    and 0 <= borrower < estates.size
-    and estates[borrower].bank_rank is not none
-    and every i, estate in estates { i == borrower or estate.turn != estates[borrower].turn }
-}
-
-// The bank's claim comes first in each payout, even where it's for nothing.
-pub fn asked_by_bank(payout: Payout) -> Cents { payout.demands.first()?.owed else 0 }
-
-pub fn paid_to_bank(payout: Payout) -> Cents { payout.paid.first() else 0 }
-
-pub fn paid_to_bank_by_charges(payout: Payout) -> Cents {
-  claim result
-    == (payout.charges.first.taken.first() else 0) + (payout.charges.second.taken.first() else 0)
-
-  if payout.paid.is_empty() { 0 } else { payout.charges.brings(0) }
-}
 
 // What the subsidiaries of the company at `owner` pass up to it.
 spec fn passed_to(owner: Int, estates: [Estate], payouts: [Payout]) -> Int {
@@ -81,20 +25,6 @@ spec fn passed_to(owner: Int, estates: [Estate], payouts: [Payout]) -> Int {
 
   range_list(0, estates.size)
     .sum(i => if estates[i].owner == owner { payouts[i].surplus } else { 0 })
-}
-
-// Whether a payout was made to this company's own debts, charges and costs, and to the bank only if
-// it's owed here.
-spec fn is_payout_of(estate: Estate, payout: Payout) -> Bool {
-  payout.demands.size > 0
-    and payout.demands[1..] == estate.debts
-    and payout.charges.lots == estate.cover.charges.lots
-    and payout.costs_owed == estate.costs
-    and paid_to_bank(payout) == paid_on(asked_by_bank(payout), payout.pot, estate)
-    and match estate.bank_rank {
-      some(rank) => payout.demands[0].rank == rank
-      none => payout.demands[0].owed == 0
-    }
 }
 
 // Who got what. There's a payout for each estate, which keeps the rules within that company.
@@ -336,41 +266,6 @@ fn pots_of(estates: [Estate], payouts: [Payout]) -> List<Cents> {
   }
 
   pots
-}
-
-fn Estate.standing(self, pot: Cents) -> Standing? { standing(try @bank_rank, pot, @cover, @costs) }
-
-// What a company would pay the bank out of this pot, if it were asked for the whole loan.
-pub fn Estate.offer(self, pot: Cents, loan: Cents) -> Cents {
-  claim result == paid_on(loan, pot, self)
-
-  @standing(pot)?.pays(loan) else 0
-}
-
-// What a company with this pot pays on a claim by the bank.
-pub spec fn paid_on(asked: Int, pot: Int, estate: Estate) -> Int {
-  rank = estate.bank_rank else return 0
-  cover = estate.cover
-  if asked <= cover.for_bank { return asked }
-  cover.for_bank + rounded_down_share(
-    left_for(rank, pot - cover.for_all - estate.costs, cover.shortfalls),
-    asked - cover.for_bank,
-    asked - cover.for_bank + owed_at(cover.shortfalls, rank),
-  )
-}
-
-// All that a company owes to anyone but the bank.
-pub spec fn owed_by(estate: Estate) -> Int { estate.costs + estate.debts.sum(debt => debt.owed) }
-
-fn Estate.pay(self, pot: Cents, asked: Cents) -> Payout {
-  proved require @proceeds <= pot and (@bank_rank is not none or asked == 0)
-  claim is_payout_of(self, result) and result.pot == pot and asked_by_bank(result) == asked
-
-  bank: List<Demand> = [Demand { rank: @bank_rank else :unsecured, owed: asked }]
-  payout = pay_out(pot, @cover.charges.lots, bank + @debts, @costs)
-  proof cover_foretells(payout.charges, @cover)
-  prove if asked > @cover.for_bank { payout.ranked.demands[1..] == @cover.shortfalls }
-  payout
 }
 
 pub fn Sale.recovered(self) -> Cents {

@@ -1,3 +1,5 @@
+import ./charges { Lot }
+
 fn estate(
   proceeds: Cents,
   owed: Cents,

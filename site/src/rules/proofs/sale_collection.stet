@@ -10,12 +10,6 @@ spec fn has_paid(at: Int, estates: [Estate], payouts: [Payout]) -> Bool {
     and payouts[at].pot == estates[at].proceeds + passed_to(at, estates, payouts)
 }
 
-// A surplus is the same whether it goes by what the bank claimed or by what it got.
-proof fn surplus_is_the_rest(taken: Int, estate: Estate, payout: Payout) {
-  require is_payout_of(estate, payout) and paid_to_bank(payout) <= taken <= asked_by_bank(payout)
-  claim payout.surplus == max(payout.pot - owed_by(estate) - taken, 0)
-}
-
 // Whether the companies before this turn have paid, and `to_bank` is what the bank took from them.
 spec fn follows(to_bank: [Int], turn: Int, estates: [Estate], payouts: [Payout]) -> Bool {
   is_tree(estates)
@@ -77,58 +71,6 @@ proof fn pots_are_foreseen(to_bank: [Int], sale: Sale) {
 
   prove every i, payout in sale.payouts { payout.pot == pot_if(i, to_bank, sale.estates) } by {
     pot_is_foreseen(i, to_bank, sale.estates[i].turn, sale.estates, sale.payouts)
-  }
-}
-
-// When a company has more, the bank gets no less, and gains no more than the difference.
-pub proof fn pays_more_from_more(asked: Cents, less: Int, more: Int, estate: Estate) {
-  require less <= more
-  claim 0 <= paid_on(asked, more, estate) - paid_on(asked, less, estate) <= more - less
-
-  cover = estate.cover
-  if estate.bank_rank is some(rank) and asked > cover.for_bank {
-    grows_with_pot(
-      left_for(rank, less - cover.for_all - estate.costs, cover.shortfalls),
-      left_for(rank, more - cover.for_all - estate.costs, cover.shortfalls),
-      asked - cover.for_bank,
-      asked - cover.for_bank + owed_at(cover.shortfalls, rank),
-    )
-  }
-}
-
-proof fn pays_more_on_more(less: Cents, more: Cents, pot: Int, estate: Estate) {
-  require less <= more
-  claim paid_on(less, pot, estate) <= paid_on(more, pot, estate)
-
-  cover = estate.cover
-  if estate.bank_rank is some(rank) and more > cover.for_bank {
-    grows_with_claim(
-      left_for(rank, pot - cover.for_all - estate.costs, cover.shortfalls),
-      max(less - cover.for_bank, 0),
-      more - cover.for_bank,
-      owed_at(cover.shortfalls, rank),
-    )
-  }
-}
-
-// If the bank goes short, the other creditors have all the rest.
-pub proof fn bank_leaves_only_debts(asked: Cents, pot: Int, estate: Estate) {
-  claim 0 <= paid_on(asked, pot, estate) <= asked
-  claim estate.bank_rank is none
-    or paid_on(asked, pot, estate) == asked
-    or pot - paid_on(asked, pot, estate) <= owed_by(estate)
-
-  cover = estate.cover
-  if estate.bank_rank is some(rank) and asked > cover.for_bank {
-    (left, rivals) = (
-      left_for(rank, pot - cover.for_all - estate.costs, cover.shortfalls),
-      owed_at(cover.shortfalls, rank),
-    )
-    shortfall = asked - cover.for_bank
-    if left < shortfall + rivals {
-      grows_with_pot(left, shortfall + rivals, shortfall, shortfall + rivals)
-      debts_are_whole(cover, estate.debts)
-    }
   }
 }
 

@@ -8,8 +8,7 @@ spec fn is_unguaranteed(plain: Sale, sale: Sale) -> Bool {
     and plain.borrower == sale.borrower
     and plain.estates.size == sale.estates.size
     and every i, estate in sale.estates {
-      plain.estates[i]
-        == if i == sale.borrower { estate } else { Estate { ..estate, bank_rank: none } }
+      plain.estates[i] == if i == sale.borrower { estate } else { owing_bank_nothing(estate) }
     }
 }
 
