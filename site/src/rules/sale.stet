@@ -1,7 +1,7 @@
 // A finished sale, and the rules that it keeps. settling.stet makes one, and totals.stet adds it
 // up.
 
-import ./calls { Standing, call_on, offers_of }
+import ./calls { Call, Standing, call_on, dividend, offers_of }
 import ./charges { idle_leaves_most, more_changes_nothing }
 import ./estate {
   Estate, is_deal, is_payout_of, is_tree, owing_bank_nothing, paid_on, pays_more_on_more,

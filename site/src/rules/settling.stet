@@ -45,6 +45,7 @@ fn borrower_pays(edit payouts: List<Payout>, estates: [Estate], borrower: Size, 
   }
 }
 
+// The companies that share a turn other than the borrower's pay at the same time.
 fn take_turn(
   edit payouts: List<Payout>,
   turn: Int,
@@ -57,6 +58,30 @@ fn take_turn(
   claim is_settled_before(turn + 1, estates, borrower, loan, payouts)
 
   pots = pots_of(estates, payouts)
+  calls = calls_at(turn, pots, payouts, estates, borrower, loan)
+  for at, estate in estates {
+    invariant has_answered(at, calls, pots, turn, estates, old payouts, payouts)
+
+    if estate.turn == turn { payouts[at] = estate.pay(pots[at], calls[at].asked) }
+  }
+
+  proof turn_is_settled(calls, pots, turn, estates, borrower, loan, old payouts, payouts)
+}
+
+// What the bank asks of each company at this turn.
+fn calls_at(
+  turn: Int,
+  pots: [Cents],
+  payouts: [Payout],
+  estates: [Estate],
+  borrower: Size,
+  loan: Cents,
+) -> List<Call> {
+  spec paid = payouts.map(paid_to_bank)
+  proved require is_deal(estates, borrower) and turn != estates[borrower].turn
+  proved require pots.size == estates.size == payouts.size and payouts.sum(paid_to_bank) <= loan
+  claim are_calls_at(result, turn, pots, paid, estates, borrower, loan)
+
   standings: List<Standing?> = List.filled_by(estates.size, i => if estates[i].turn == turn {
     estates[i].standing(pots[i])
   } else {
@@ -73,47 +98,11 @@ fn take_turn(
 
   calls = call_on(standings, loan, wanted)
 
-  // Once the loan is sure to be repaid nobody else is called, and a claim is only cut back then.
-  spec was_repaid = will_be_repaid(turn, estates, borrower, loan, payouts)
-  spec paid = payouts.map(paid_to_bank)
-  spec brought = calls.map(call => call.brings)
+  spec was_repaid = will_be_repaid(turn, paid, estates, borrower, loan)
   prove if was_repaid { added(paid, split(0, offers_of(standings, loan))) == paid }
   prove if was_repaid { wanted == 0 }
-  prove if brought.sum() == wanted {
-    paid.sum() + wanted == loan
-      or (turn < estates[borrower].turn and repays(added(paid, brought), estates, borrower, loan))
-  }
-
-  for at, estate in estates {
-    invariant payouts.size == estates.size
-    invariant payouts.sum(paid_to_bank)
-      == old payouts.sum(paid_to_bank) + calls[..at].sum(call => call.brings)
-    invariant every i in 0..estates.size {
-      if i < at and estates[i].turn == turn {
-        is_payout_of(estates[i], payouts[i])
-          and payouts[i].pot == pots[i]
-          and asked_by_bank(payouts[i]) == calls[i].asked
-          and paid_to_bank(payouts[i]) == calls[i].brings
-      } else {
-        payouts[i] == (old payouts)[i]
-      }
-    }
-
-    if estate.turn == turn { payouts[at] = estate.pay(pots[at], calls[at].asked) }
-  }
-
-  prove payouts.map(paid_to_bank)
-    == added((old payouts).map(paid_to_bank), calls.map(call => call.brings))
-  prove if was_repaid or calls.sum(call => call.brings) == wanted {
-    will_be_repaid(turn + 1, estates, borrower, loan, payouts)
-  }
-
-  prove is_called_in_turn(estates, borrower, loan, payouts)
-  prove every i, estate in estates {
-    if estate.turn <= turn {
-      passed_to(i, estates, payouts) == passed_to(i, estates, old payouts)
-    }
-  }
+  proof calls_are_sound(calls, wanted, standings, turn, pots, paid, estates, borrower, loan)
+  calls
 }
 
 // What each company has to pay with, given what has been passed up so far.
