@@ -7,6 +7,7 @@ import ./charges {
   Enforcement, Lot, are_alike, bank_holds_at_most_all, charged, enforce, fetched,
   first_round_is_alike, more_changes_nothing, total_price,
 }
+import ./creditors { bank_position, by_position, debt_position }
 import ./money { Cents }
 import ./round { pledged_to }
 import ./waterfall { Demand }
@@ -35,14 +36,13 @@ pub spec fn is_cover_of(cover: Cover, debts: [Demand]) -> Bool {
 pub fn Cover.new(lots: [Lot], debts: [Demand]) -> Cover {
   claim result.charges.lots == lots and is_cover_of(result, debts)
 
-  bank: List<Cents> = [total_price(lots)]
-  charges = enforce(lots, bank + debts.map(debt => debt.owed))
+  charges = enforce(lots, by_position(total_price(lots), debts.map(debt => debt.owed)))
   Cover {
-    for_bank: charges.brings(0),
+    for_bank: charges.brings(bank_position),
     for_all: charges.total(),
     shortfalls: List.filled_by(debts.size, i => Demand {
       rank: debts[i].rank,
-      owed: charges.shortfall(i + 1),
+      owed: charges.shortfall(debt_position(i)),
     }),
     charges,
   }

@@ -3,6 +3,7 @@
 import ./calls { Standing, standing }
 import ./charges { Lot, fetched }
 import ./cover { Cover, cover_foretells, debts_are_whole, is_cover_of }
+import ./creditors { by_position }
 import ./money { Cents }
 import ./payout { Payout, asked_by_bank, paid_to_bank, pay_out }
 import ./shares { grows_with_claim, grows_with_pot, rounded_down_share }
@@ -58,8 +59,8 @@ pub fn Estate.pay(self, pot: Cents, asked: Cents) -> Payout {
   proved require @proceeds <= pot and (@bank_rank is not none or asked == 0)
   claim is_payout_of(self, result) and result.pot == pot and asked_by_bank(result) == asked
 
-  bank: List<Demand> = [Demand { rank: @bank_rank else :unsecured, owed: asked }]
-  payout = pay_out(pot, @cover.charges.lots, bank + @debts, @costs)
+  bank = Demand { rank: @bank_rank else :unsecured, owed: asked }
+  payout = pay_out(pot, @cover.charges.lots, by_position(bank, @debts), @costs)
   proof cover_foretells(payout.charges, @cover)
   prove if asked > @cover.for_bank { payout.ranked.demands[1..] == @cover.shortfalls }
   payout

@@ -2,6 +2,7 @@
 
 import json { Json }
 import ./charges { Lot, fetched }
+import ./creditors { bank_position, debt_position }
 import ./estate { Estate, is_deal }
 import ./flows
 import ./money { Amount, Cents }
@@ -161,11 +162,11 @@ spec fn are_costs_on(costs: Int, proceeds: Int, percent: Int) -> Bool {
   costs * 100 <= proceeds * percent < (costs + 1) * 100
 }
 
-// A sale lists the bank first among a company's creditors, and then its debts.
+// Where a sale lists this holder among its company's creditors.
 pub fn Holder.position(self) -> Size {
   match self {
-    :bank => 0
-    :debt(at) => at + 1
+    :bank => bank_position
+    :debt(at) => debt_position(at)
   }
 }
 

@@ -1,5 +1,6 @@
 // Who may hold a charge, and what the page calls them.
 
+import ./creditors { by_position }
 import ./group { Asset, Company, Group, Holder }
 import ./money
 import ./pieces { Piece }
@@ -7,7 +8,7 @@ import ./pieces { Piece }
 const bank_name = "The bank"
 
 pub fn creditors_of(company: Company) -> List<Holder> {
-  List.filled_by(company.debts.size + 1, at => if at == 0 { :bank } else { :debt(at - 1) })
+  by_position(Holder.bank, List.filled_by(company.debts.size, at => Holder.debt(at)))
 }
 
 // A debt goes by its name. If that's shared it adds its amount, and if that is too, its number.

@@ -2,6 +2,7 @@
 // then to its owner.
 
 import ./charges { Enforcement, Lot, charged, enforce, fetched }
+import ./creditors { bank_position }
 import ./money { Cents }
 import ./shares { rounded_down_share }
 import ./waterfall { Demand, Waterfall, left_for, owed_at, pay_by_rank }
@@ -75,14 +76,14 @@ pub fn pay_out(pot: Cents, lots: [Lot], take demands: List<Demand>, costs: Cents
   }
 }
 
-// The bank's claim comes first in each payout, even where it's for nothing.
-pub fn asked_by_bank(payout: Payout) -> Cents { payout.demands.first()?.owed else 0 }
+// Only a payout that has yet to be made lists no creditors.
+pub fn asked_by_bank(payout: Payout) -> Cents { payout.demands.get(bank_position)?.owed else 0 }
 
-pub fn paid_to_bank(payout: Payout) -> Cents { payout.paid.first() else 0 }
+pub fn paid_to_bank(payout: Payout) -> Cents { payout.paid.get(bank_position) else 0 }
 
 pub fn paid_to_bank_by_charges(payout: Payout) -> Cents {
   claim result
     == (payout.charges.first.taken.first() else 0) + (payout.charges.second.taken.first() else 0)
 
-  if payout.paid.is_empty() { 0 } else { payout.charges.brings(0) }
+  if payout.paid.is_empty() { 0 } else { payout.charges.brings(bank_position) }
 }

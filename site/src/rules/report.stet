@@ -1,5 +1,6 @@
 // A sale's payments, matched up again with the names of those who got them.
 
+import ./creditors { bank_position, debt_position }
 import ./group { Discount, Group, is_sale_of }
 import ./money { Cents }
 import ./payout { asked_by_bank, outlay, paid_to_bank }
@@ -141,8 +142,8 @@ pub fn payments_of(position: Size, outcome: Outcome) -> List<Payment> {
       rank,
       asked: asked_by_bank(payout),
       paid: paid_to_bank(payout),
-      by_first: payout.charges.first.taken_by(0),
-      by_second: payout.charges.second.taken_by(0),
+      by_first: payout.charges.first.taken_by(bank_position),
+      by_second: payout.charges.second.taken_by(bank_position),
     })
   }
 
@@ -157,14 +158,15 @@ pub fn payments_of(position: Size, outcome: Outcome) -> List<Payment> {
             }
     }
 
+    creditor = debt_position(at)
     payments.push(Payment {
       ground: :debt(at),
       name: debt.name,
       rank: debt.rank,
       asked: debt.amount,
-      paid: payout.paid[at + 1],
-      by_first: payout.charges.first.taken_by(at + 1),
-      by_second: payout.charges.second.taken_by(at + 1),
+      paid: payout.paid[creditor],
+      by_first: payout.charges.first.taken_by(creditor),
+      by_second: payout.charges.second.taken_by(creditor),
     })
   }
 
