@@ -4,9 +4,9 @@ import fields
 import ./group { pays_before }
 import ./money { Cents }
 import ./payout { outlay, paid_to_bank }
-import ./report { Ground, Outcome }
+import ./report { Outcome }
 import ./stages {
-  Stage, Transfer, is_in_sale, is_listed, outranks, times_listed, total_paid, total_to_bank,
+  Purpose, Transfer, is_in_sale, is_listed, outranks, times_listed, total_paid, total_to_bank,
   transfers_of,
 }
 
@@ -30,13 +30,10 @@ fn transfers(outcome: Outcome) -> List<Transfer> {
   spec companies = outcome.group.companies
   claim every transfer in result { is_in_sale(transfer, outcome) }
 
-  // Each creditor of each company is listed once at each of its stages.
+  // Each company's costs are listed once, and so is each of its creditors at each of its stages.
   claim every payer in 0..companies.size {
-    every ground: Ground {
-      every stage: Stage {
-        times_listed(payer, ground, stage, result)
-          == if is_listed(payer, ground, stage, outcome) { 1 } else { 0 }
-      }
+    every purpose: Purpose {
+      times_listed(payer, purpose, result) == if is_listed(payer, purpose, outcome) { 1 } else { 0 }
     }
   }
 
@@ -45,7 +42,7 @@ fn transfers(outcome: Outcome) -> List<Transfer> {
     every i in 0..j {
       earlier = result[i]
       not pays_before(companies[later.payer], companies[earlier.payer], outcome.group.loan)
-        and not outranks(later, earlier)
+        and not outranks(later, earlier, outcome)
     }
   }
 
@@ -76,18 +73,14 @@ pub fn entries(outcome: Outcome) -> List<Entry> {
   claim result.size == listed.size + 1
   claim every i, entry in result { entry.number == i + 1 }
   claim every i, transfer in listed {
-    (entry, payment) = (result[i], transfer.payment)
+    entry = result[i]
     entry.payer == outcome.group.companies[transfer.payer].name
-      and entry.payee == payment.name
-      and entry.rank == match transfer.stage {
-        :first_charge => "First charge"
-        :second_charge => "Second charge"
-        :by_rank => payment.rank?.label else "Costs"
-      }
+      and entry.payee == transfer.payee
+      and entry.rank == transfer.label
       and entry.asked == transfer.asked
       and entry.paid == transfer.paid
-      and entry.is_to_bank == (payment.ground is :loan | :guarantee)
-      and entry.is_by_charge == (transfer.stage != :by_rank)
+      and entry.is_to_bank == (transfer.purpose is :creditor(:loan | :guarantee, _))
+      and entry.is_by_charge == (transfer.purpose is :creditor(_, :first_charge | :second_charge))
   }
 
   claim result.last() is some(last)
@@ -102,16 +95,15 @@ pub fn entries(outcome: Outcome) -> List<Entry> {
   companies = outcome.group.companies
   var ledger = List<Entry>()
   for transfer in transfers(outcome) {
-    payment = transfer.payment
     ledger.push(Entry {
       number: ledger.size + 1,
       payer: companies[transfer.payer].name,
-      payee: payment.name,
-      rank: transfer.label(),
+      payee: transfer.payee,
+      rank: transfer.label,
       asked: transfer.asked,
       paid: transfer.paid,
-      is_to_bank: payment.is_to_bank(),
-      is_by_charge: transfer.stage != :by_rank,
+      is_to_bank: transfer.is_to_bank(),
+      is_by_charge: transfer.is_by_charge(),
     })
   }
 

@@ -1,34 +1,52 @@
-// A company's payments, taken apart into the stages at which they're made.
+// What a company pays, taken apart into the transfers that the table lists.
 
 import ./money { Cents }
-import ./payout { outlay }
-import ./report { Ground, Outcome, Payment, creditor_of, owes, was_made }
+import ./payout { Payout, outlay }
+import ./report {
+  Ground, Outcome, Payment, costs_label, costs_name, costs_of, creditor_of, is_named, owes,
+  payments_of, was_made,
+}
 import ./round { holds }
 
 part proofs/stages
 
-// The costs are paid with the ranks, as if they were the best of them.
+// The stages at which a creditor can be paid.
 pub type Stage = first_charge | second_charge | by_rank
 
-// One stage of a payment, with the position of the company that makes it. `asked` is what was still
-// owed at that stage.
-pub data Transfer { payer: Size, payment: Payment, stage: Stage, asked: Cents, paid: Cents }
+// What a transfer is for. A company makes one for each purpose, at most.
+pub type Purpose = costs | creditor(Ground, Stage)
 
-pub fn Transfer.label(self) -> Str {
-  match @stage {
-    :first_charge => "First charge"
-    :second_charge => "Second charge"
-    :by_rank => @payment.rank_label()
+// `payer` is a company's position, `label` says why it pays at this point, and `asked` is what was
+// still owed by then.
+pub data Transfer {
+  payer: Size,
+  purpose: Purpose,
+  payee: Text,
+  label: Text,
+  asked: Cents,
+  paid: Cents,
+}
+
+pub fn Transfer.is_to_bank(self) -> Bool { @purpose is :creditor(:loan | :guarantee, _) }
+
+pub fn Transfer.is_by_charge(self) -> Bool {
+  @purpose is :creditor(_, :first_charge | :second_charge)
+}
+
+// Costs have a transfer if they come to a cent or more. A creditor has one for each kind of charge
+// that it holds and one for its rank, but no more once it's paid in full. Where the bank has no
+// ground, its charges are idle, and have none.
+pub spec fn is_listed(payer: Int, purpose: Purpose, outcome: Outcome) -> Bool {
+  match purpose {
+    :costs => 0 <= payer < outcome.sale.estates.size and outcome.sale.estates[payer].costs > 0
+    :creditor(ground, stage) => owes(payer, ground, outcome)
+      and reaches(stage, creditor_of(ground), outcome.sale.payouts[payer])
   }
 }
 
-// A creditor has a transfer for each kind of charge that it holds and one for its rank, but no more
-// once it's paid in full. Where the bank has no ground, its charges are idle, and have none.
-pub spec fn is_listed(payer: Int, ground: Ground, stage: Stage, outcome: Outcome) -> Bool {
-  if not owes(payer, ground, outcome) { return false }
-  if ground == :costs { return stage == :by_rank }
+spec fn reaches(stage: Stage, creditor: Int, payout: Payout) -> Bool {
+  require 0 <= creditor < payout.demands.size
 
-  (payout, creditor) = (outcome.sale.payouts[payer], creditor_of(ground))
   is_first = holds(creditor, payout.charges.first.pledges)
   is_second = holds(creditor, payout.charges.second.pledges)
   match stage {
@@ -38,86 +56,124 @@ pub spec fn is_listed(payer: Int, ground: Ground, stage: Stage, outcome: Outcome
   }
 }
 
-// Whether a transfer has the figures of its stage in the sale.
+// Whether a transfer has the right names, and the figures that its purpose has in the sale.
 pub spec fn is_in_sale(transfer: Transfer, outcome: Outcome) -> Bool {
-  if not was_made(transfer.payment, transfer.payer, outcome) { return false }
-  if transfer.payment.ground == :costs {
-    return transfer.asked == transfer.payment.asked and transfer.paid == transfer.payment.paid
-  }
+  if not is_listed(transfer.payer, transfer.purpose, outcome) { return false }
 
-  (payout, creditor) = (outcome.sale.payouts[transfer.payer], creditor_of(transfer.payment.ground))
-  (first, second) = (payout.charges.first, payout.charges.second)
-  match transfer.stage {
-    :first_charge =>
-      transfer.asked == first.owed[creditor] and transfer.paid == first.taken[creditor]
-    :second_charge =>
-      transfer.asked == second.owed[creditor] and transfer.paid == second.taken[creditor]
-    :by_rank => transfer.asked == payout.ranked.demands[creditor].owed
-      and transfer.paid == payout.ranked.paid[creditor]
+  payout = outcome.sale.payouts[transfer.payer]
+  match transfer.purpose {
+    :costs => transfer.payee == "Costs of sale"
+      and shows(transfer, "Costs", payout.costs_owed, payout.costs_paid)
+    :creditor(ground, stage) => {
+      (first, second, at) = (payout.charges.first, payout.charges.second, creditor_of(ground))
+      is_named(transfer.payee, transfer.payer, ground, outcome) and match stage {
+        :first_charge => shows(transfer, "First charge", first.owed[at], first.taken[at])
+        :second_charge => shows(transfer, "Second charge", second.owed[at], second.taken[at])
+        :by_rank => shows(
+          transfer,
+          payout.demands[at].rank.label,
+          payout.ranked.demands[at].owed,
+          payout.ranked.paid[at],
+        )
+      }
+    }
   }
 }
 
-pub spec fn times_listed(payer: Int, ground: Ground, stage: Stage, listed: [Transfer]) -> Int {
-  listed.count(
-    transfer => transfer.payer == payer
-      and transfer.payment.ground == ground
-      and transfer.stage == stage
-  )
+spec fn shows(transfer: Transfer, label: Str, asked: Int, paid: Int) -> Bool {
+  transfer.label == label and transfer.asked == asked and transfer.paid == paid
+}
+
+pub spec fn times_listed(payer: Int, purpose: Purpose, listed: [Transfer]) -> Int {
+  listed.count(transfer => transfer.payer == payer and transfer.purpose == purpose)
 }
 
 pub spec fn total_paid(listed: [Transfer]) -> Int { listed.sum(transfer => transfer.paid) }
 
 pub spec fn total_to_bank(listed: [Transfer]) -> Int {
-  listed.sum(transfer => if transfer.payment.is_to_bank() { transfer.paid } else { 0 })
+  listed.sum(transfer => if transfer.is_to_bank() { transfer.paid } else { 0 })
 }
 
-// Whether one company makes both, and the first is at an earlier stage, or else of a better rank.
-pub spec fn outranks(first: Transfer, second: Transfer) -> Bool {
-  first.payer == second.payer
-    and (Int(first.stage) < Int(second.stage)
-      or (first.stage == second.stage and first.payment.is_ahead_of(second.payment)))
+// Whether one company makes both, and has to make `first` first.
+pub spec fn outranks(first: Transfer, second: Transfer, outcome: Outcome) -> Bool {
+  first.payer == second.payer and match (first.purpose, second.purpose) {
+    (:creditor(one, stage), :creditor(other, its_stage)) if stage == its_stage =>
+      has_better_rank(one, other, first.payer, outcome)
+    else => place_in_order(first.purpose) < place_in_order(second.purpose)
+  }
+}
+
+spec fn is_in_order(listed: [Transfer], outcome: Outcome) -> Bool {
+  every j, later in listed {
+    every i in 0..j { not outranks(later, listed[i], outcome) }
+  }
+}
+
+spec fn place_in_order(purpose: Purpose) -> Int {
+  match purpose {
+    :creditor(_, :first_charge) => 1
+    :creditor(_, :second_charge) => 2
+    :costs => 3
+    :creditor(_, :by_rank) => 4
+  }
+}
+
+spec fn has_better_rank(one: Ground, other: Ground, payer: Int, outcome: Outcome) -> Bool {
+  if not (owes(payer, one, outcome) and owes(payer, other, outcome)) { return false }
+
+  demands = outcome.sale.payouts[payer].demands
+  demands[creditor_of(one)].rank.is_ahead_of(demands[creditor_of(other)].rank)
 }
 
 // The transfers of the company at `payer`, in the order that it makes them.
 pub fn transfers_of(payer: Size, outcome: Outcome) -> List<Transfer> {
   proved require payer < outcome.sale.payouts.size
   claim every transfer in result { transfer.payer == payer and is_in_sale(transfer, outcome) }
-  claim every ground: Ground {
-    every stage: Stage {
-      times_listed(payer, ground, stage, result)
-        == if is_listed(payer, ground, stage, outcome) { 1 } else { 0 }
-    }
+  claim every purpose: Purpose {
+    times_listed(payer, purpose, result) == if is_listed(payer, purpose, outcome) { 1 } else { 0 }
   }
 
-  claim every j, later in result {
-    every i in 0..j { not outranks(later, result[i]) }
-  }
-
+  claim is_in_order(result, outcome)
   claim total_paid(result) == outlay(outcome.sale.payouts[payer])
   claim total_to_bank(result) == outcome.sale.payouts[payer].paid[0]
 
-  payments = report.payments_of(payer, outcome)
+  payments = payments_of(payer, outcome)
   firsts = transfers_at(:first_charge, payer, payments, outcome)
   seconds = transfers_at(:second_charge, payer, payments, outcome)
+  costs = transfers_for_costs(payer, outcome)
   ranked = transfers_at(:by_rank, payer, payments, outcome)
+
   proof stages_add_up(payments)
-  prove every ground: Ground {
-    every stage: Stage {
-      times_listed(payer, ground, stage, firsts + seconds + ranked)
-        == if is_listed(payer, ground, stage, outcome) { 1 } else { 0 }
-    }
+  prove every purpose: Purpose {
+    times_listed(payer, purpose, firsts + seconds + costs + ranked)
+      == if is_listed(payer, purpose, outcome) { 1 } else { 0 }
   } by {
-    counts_its_own(ground, stage, firsts, :first_charge, payer, payments, outcome)
-    counts_its_own(ground, stage, seconds, :second_charge, payer, payments, outcome)
-    counts_its_own(ground, stage, ranked, :by_rank, payer, payments, outcome)
-    prove if is_listed(payer, ground, stage, outcome) {
-      payments.count(payment => payment.ground == ground) == 1
-    }
+    counts_its_own(purpose, firsts, :first_charge, payer, payments, outcome)
+    counts_its_own(purpose, seconds, :second_charge, payer, payments, outcome)
+    counts_its_own(purpose, ranked, :by_rank, payer, payments, outcome)
   }
 
-  firsts + seconds + ranked
+  firsts + seconds + costs + ranked
 }
 
+fn transfers_for_costs(payer: Size, outcome: Outcome) -> List<Transfer> {
+  proved require payer < outcome.sale.payouts.size
+  claim lists_costs(result, payer, outcome)
+
+  costs = costs_of(payer, outcome) else return []
+  [
+    Transfer {
+      payer,
+      purpose: :costs,
+      payee: costs_name,
+      label: costs_label,
+      asked: costs.asked,
+      paid: costs.paid,
+    },
+  ]
+}
+
+// Only the claims read `outcome`, here and below.
 fn transfers_at(
   stage: Stage,
   payer: Size,
@@ -125,7 +181,8 @@ fn transfers_at(
   outcome: Outcome,
 ) -> List<Transfer> {
   proved require every j, later in payments {
-    was_made(later, payer, outcome) and every i in 0..j { not later.is_ahead_of(payments[i]) }
+    was_made(later, payer, outcome)
+      and every i in 0..j { not later.rank.is_ahead_of(payments[i].rank) }
   }
 
   claim lists_stage(result, stage, payer, payments, outcome)
@@ -134,7 +191,9 @@ fn transfers_at(
   for done, payment in payments {
     invariant lists_stage(listed, stage, payer, payments[..done], outcome)
     invariant every transfer in listed {
-      every i in done..payments.size { not payments[i].is_ahead_of(transfer.payment) }
+      transfer.purpose is :creditor(ground, _) and every i in done..payments.size {
+        not has_better_rank(payments[i].ground, ground, payer, outcome)
+      }
     }
 
     if transfer_at(stage, payer, payment, outcome) is some(transfer) { listed.push(transfer) }
@@ -143,24 +202,30 @@ fn transfers_at(
   listed
 }
 
-// Only the claims read `outcome`.
 fn transfer_at(stage: Stage, payer: Size, payment: Payment, outcome: Outcome) -> Transfer? {
   proved require was_made(payment, payer, outcome)
-  claim (result is not none) == is_listed(payer, payment.ground, stage, outcome)
+  claim (result is not none) == is_listed(payer, :creditor(payment.ground, stage), outcome)
   claim (result?.paid else 0) == paid_at(stage, payment)
   claim if result is some(transfer) {
     transfer.payer == payer
-      and transfer.payment == payment
-      and transfer.stage == stage
+      and transfer.purpose == :creditor(payment.ground, stage)
       and is_in_sale(transfer, outcome)
   }
 
-  (earlier, paid): (Cents?, Cents) = match stage {
-    :first_charge => (none, try payment.by_first)
-    :second_charge => (payment.by_first, try payment.by_second)
-    :by_rank => (payment.by_charges(), payment.paid - (payment.by_charges() else 0))
+  (label, earlier, paid): (Str, Cents?, Cents) = match stage {
+    :first_charge => ("First charge", none, try payment.by_first)
+    :second_charge => ("Second charge", payment.by_first, try payment.by_second)
+    :by_rank =>
+      (payment.rank.label, payment.by_charges(), payment.paid - (payment.by_charges() else 0))
   }
 
   if earlier == payment.asked { return none }
-  Transfer { payer, payment, stage, asked: payment.asked - (earlier else 0), paid }
+  Transfer {
+    payer,
+    purpose: :creditor(payment.ground, stage),
+    payee: payment.name,
+    label,
+    asked: payment.asked - (earlier else 0),
+    paid,
+  }
 }

@@ -7,8 +7,8 @@ import ../hand
 import ../rules/group { Company, CompanyId }
 import ../rules/money
 import ../rules/pieces { Place }
-import ../rules/report
-import ./chips { AssetChip, PaymentChip }
+import ../rules/report { Ground, Line }
+import ./chips { AssetChip, CostsChip, PaymentChip }
 import ./guarantee { Guarantee }
 
 // The class that gives a company its color, here and in the charts.
@@ -93,12 +93,12 @@ view Has(company: Company, position: Size) {
 }
 
 view Pays(company: Company, position: Size) {
-  live payments = report.payments_of(position, desk.outcome)
+  live lines = report.lines_of(position, desk.outcome)
   live next_place = Place { company: company.id, at: company.debts.size }
 
   <div class="pays">
     <div class="heading">
-      <h3>"Pays " <b>{money.brief(@payments.sum(payment => payment.paid))}</b></h3>
+      <h3>"Pays " <b>{money.brief(@lines.sum(line => line.paid()))}</b></h3>
       <button
         class="plain tool"
         aria-label="Add a debt to {company.name}"
@@ -108,10 +108,20 @@ view Pays(company: Company, position: Size) {
       </button>
     </div>
     <ul>
-      for payment in @payments {
-        <li><PaymentChip payment={payment} company={company.id}/></li>
+      for line in @lines key ground_of(line) {
+        <li>
+          match line {
+            :costs(costs) => <CostsChip costs={costs}/>
+            :creditor(payment) => <PaymentChip payment={payment} company={company.id}/>
+          }
+        </li>
       }
-      if @payments.all(payment => payment.ground == :costs) { <li class="nothing">"No debts"</li> }
+      if not @lines.any(line => line is :creditor(_)) { <li class="nothing">"No debts"</li> }
     </ul>
   </div>
+}
+
+// A chip keeps the focus as others come and go.
+fn ground_of(line: Line) -> Ground? {
+  if line is :creditor(payment) { payment.ground } else { none }
 }

@@ -6,9 +6,9 @@ import ../editor { Subject }
 import ../hand
 import ../rules/group { Asset, Company, CompanyId, Holder }
 import ../rules/holders
-import ../rules/money
+import ../rules/money { Cents }
 import ../rules/pieces { Piece, Place }
-import ../rules/report { Payment }
+import ../rules/report { Costs, Payment }
 
 pub view AssetChip(asset: Asset, at: Size, company: Company) {
   <Chip subject={:piece(:asset(Place { company: company.id, at }))} class="asset">
@@ -34,47 +34,61 @@ view Charge(order: Str, holder: Holder, company: Company) {
   </span>
 }
 
-// The chip fills up as far as the claim is paid. The costs have no form, and can't be dragged.
+// The costs have no form, and can't be dragged.
+pub view CostsChip(costs: Costs) {
+  <div
+    class="chip payment costs"
+    class.short={costs.paid < costs.asked}
+    style.--filled="{filled(costs.paid, costs.asked)}%"
+  >
+    <Icon name={icons.receipt} class="grip"/>
+    <Figures
+      name={report.costs_name}
+      rank={report.costs_label}
+      paid={costs.paid}
+      share={share_of(costs.paid, costs.asked)}
+    />
+  </div>
+}
+
 pub view PaymentChip(payment: Payment, company: CompanyId) {
-  live filled = 100.0 * F64(payment.paid) / F64(max(payment.asked, 1))
-  live is_short = payment.paid < payment.asked
-  live subject: Subject? = match payment.ground {
-    :costs => none
+  live subject: Subject = match payment.ground {
     :loan => :piece(:loan)
     :debt(at) => :piece(:debt(Place { company, at }))
     :guarantee => :company(company)
   }
 
-  if @subject is some(subject) {
-    <Chip
-      subject={subject}
-      class="payment"
-      class.bank={payment.is_to_bank()}
-      class.short={@is_short}
-      style.--filled="{@filled}%"
-    >
-      <Figures payment={payment}/>
-    </Chip>
-  } else {
-    <div class="chip payment costs" class.short={@is_short} style.--filled="{@filled}%">
-      <Icon name={icons.receipt} class="grip"/>
-      <Figures payment={payment}/>
-    </div>
-  }
+  <Chip
+    subject={@subject}
+    class="payment"
+    class.bank={payment.is_to_bank()}
+    class.short={payment.paid < payment.asked}
+    style.--filled="{filled(payment.paid, payment.asked)}%"
+  >
+    <Figures
+      name={payment.name}
+      rank={payment.rank.label}
+      paid={payment.paid}
+      share={share_text(payment)}
+    />
+    if payment.by_charges() is some(cents) {
+      <small class="from-charges">"{money.brief(cents)} from charges"</small>
+    }
+  </Chip>
 }
 
-view Figures(payment: Payment) {
+// A chip fills up as far as its claim is paid.
+fn filled(paid: Cents, asked: Cents) -> F64 { 100.0 * F64(paid) / F64(max(asked, 1)) }
+
+view Figures(name: Str, rank: Str, paid: Cents, share: Str) {
   <span class="line">
-    <span class="name">{payment.name}</span>
-    <b>{money.brief(payment.paid)}</b>
+    <span class="name">{name}</span>
+    <b>{money.brief(paid)}</b>
   </span>
   <span class="line">
-    <small class="rank">{payment.rank_label()}</small>
-    <small class="share">{share_text(payment)}</small>
+    <small class="rank">{rank}</small>
+    <small class="share">{share}</small>
   </span>
-  if payment.by_charges() is some(cents) {
-    <small class="from-charges">"{money.brief(cents)} from charges"</small>
-  }
 }
 
 // A chip opens the form for its subject. A guarantee belongs to its company, so it can't be
@@ -102,6 +116,10 @@ view Chip(subject: Subject, children: view(), ...button) {
 fn share_text(payment: Payment) -> Text {
   if payment.asked == 0 { return "not needed" }
   is_cut_back = payment.is_to_bank() and payment.asked < desk.group.loan.amount
-  share = "{money.percent(payment.paid, payment.asked)} of {money.brief(payment.asked)}"
+  share = share_of(payment.paid, payment.asked)
   if is_cut_back { "{share} claimed" } else { share }
+}
+
+fn share_of(paid: Cents, asked: Cents) -> Text {
+  "{money.percent(paid, asked)} of {money.brief(asked)}"
 }

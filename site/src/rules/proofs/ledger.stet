@@ -10,17 +10,15 @@ spec fn lists_payments_of(payers: [Size], listed: [Transfer], outcome: Outcome) 
   (every payer in payers { payer < estates.size })
     and (every transfer in listed { is_in_sale(transfer, outcome) and payers.has(transfer.payer) })
     and (every payer in 0..estates.size {
-      every ground: Ground {
-        every stage: Stage {
-          times_listed(payer, ground, stage, listed)
-            == if is_listed(payer, ground, stage, outcome) { payers.count_of(payer) } else { 0 }
-        }
+      every purpose: Purpose {
+        times_listed(payer, purpose, listed)
+          == if is_listed(payer, purpose, outcome) { payers.count_of(payer) } else { 0 }
       }
     })
     and (every j, later in listed {
       every i in 0..j {
         estates[listed[i].payer].turn <= estates[later.payer].turn
-          and not outranks(later, listed[i])
+          and not outranks(later, listed[i], outcome)
       }
     })
     and total_paid(listed) == payers.sum(payer => outlay(payouts[payer]))
@@ -81,19 +79,13 @@ proof fn one_more_payer(
   prove every transfer in after { is_in_sale(transfer, outcome) and all.has(transfer.payer) }
 
   prove every other in 0..estates.size {
-    every ground: Ground {
-      every stage: Stage {
-        other == payer or times_listed(other, ground, stage, added) == 0
-      }
-    }
+    every purpose: Purpose { other == payer or times_listed(other, purpose, added) == 0 }
   }
 
   prove every other in 0..estates.size {
-    every ground: Ground {
-      every stage: Stage {
-        times_listed(other, ground, stage, after)
-          == if is_listed(other, ground, stage, outcome) { all.count_of(other) } else { 0 }
-      }
+    every purpose: Purpose {
+      times_listed(other, purpose, after)
+        == if is_listed(other, purpose, outcome) { all.count_of(other) } else { 0 }
     }
   }
 

@@ -39,26 +39,37 @@ spec fn lists_stage(
   outcome: Outcome,
 ) -> Bool {
   (every transfer in listed {
-    transfer.payer == payer and transfer.stage == stage and is_in_sale(transfer, outcome)
+    transfer.payer == payer
+      and transfer.purpose is :creditor(_, its_stage)
+      and its_stage == stage
+      and is_in_sale(transfer, outcome)
   })
     and (every ground: Ground {
-      times_listed(payer, ground, stage, listed)
-        == if is_listed(payer, ground, stage, outcome) {
+      times_listed(payer, :creditor(ground, stage), listed)
+        == if is_listed(payer, :creditor(ground, stage), outcome) {
           payments.count(payment => payment.ground == ground)
         } else {
           0
         }
     })
-    and (every j, later in listed {
-      every i in 0..j { not later.payment.is_ahead_of(listed[i].payment) }
-    })
+    and is_in_order(listed, outcome)
     and total_paid(listed) == paid_to_all(stage, payments)
     and total_to_bank(listed) == paid_to_bank_at(stage, payments)
 }
 
+// Whether these are the transfers that a company makes for its costs.
+spec fn lists_costs(listed: [Transfer], payer: Size, outcome: Outcome) -> Bool {
+  require payer < outcome.sale.payouts.size
+
+  (every transfer in listed {
+    transfer.payer == payer and transfer.purpose == :costs and is_in_sale(transfer, outcome)
+  })
+    and listed.size == (if is_listed(payer, :costs, outcome) { 1 } else { 0 })
+    and total_paid(listed) == outcome.sale.payouts[payer].costs_paid
+}
+
 proof fn counts_its_own(
-  ground: Ground,
-  stage: Stage,
+  purpose: Purpose,
   listed: [Transfer],
   own: Stage,
   payer: Size,
@@ -66,9 +77,14 @@ proof fn counts_its_own(
   outcome: Outcome,
 ) {
   require lists_stage(listed, own, payer, payments, outcome)
-  claim times_listed(payer, ground, stage, listed)
-    == if stage == own and is_listed(payer, ground, stage, outcome) {
-      payments.count(payment => payment.ground == ground)
+  require every ground: Ground {
+    payments.count(payment => payment.ground == ground)
+      == if owes(payer, ground, outcome) { 1 } else { 0 }
+  }
+
+  claim times_listed(payer, purpose, listed)
+    == if purpose is :creditor(_, stage) and stage == own and is_listed(payer, purpose, outcome) {
+      1
     } else {
       0
     }
