@@ -1,6 +1,7 @@
 // Adding, moving and removing companies. A Group tests that it's still a tree whenever it's made.
 
-import ./group { Company, CompanyId, Group, Loan, Name }
+import ./edits { changes_only, keeps_terms, with_company }
+import ./group { Company, CompanyId, Group, Name }
 import ./waterfall { Rank }
 
 part proofs/outline
@@ -26,8 +27,8 @@ spec fn stands_at(position: Int, group: Group, company: Company, owner: CompanyI
 
 // Adds a company after its owner's other subsidiaries.
 pub fn with_subsidiary(name: Name, guarantee: Rank?, owner: CompanyId, group: Group) -> Group {
-  claim result.cost_percent == group.cost_percent
-  claim result.loan == group.loan and result.companies.size == group.companies.size + 1
+  claim keeps_terms(result, group, group.loan.borrower)
+  claim result.companies.size == group.companies.size + 1
   claim every i, company in group.companies { stands_in(result, company, owner_id(i, group)) }
   claim any id: CompanyId {
     stands_in(result, Company { id, name, depth: 0, guarantee }, owner)
@@ -51,15 +52,10 @@ pub fn with_subsidiary(name: Name, guarantee: Rank?, owner: CompanyId, group: Gr
 }
 
 pub fn with_name(id: CompanyId, name: Name, group: Group) -> Group {
-  claim result.cost_percent == group.cost_percent
-  claim result.loan == group.loan and result.companies.size == group.companies.size
-  claim every i, before in group.companies {
-    result.companies[i] == if before.id == id { Company { ..before, name } } else { before }
-  }
+  claim changes_only(id, result, group)
+  claim result.company(id) == Company { ..group.company(id), name }
 
-  var companies = group.companies
-  companies[group.position_of(id)].name = name
-  Group { ..group, companies }
+  with_company(Company { ..group.company(id), name }, group)
 }
 
 // Any company that isn't in this one's own branch could own it.
@@ -70,8 +66,8 @@ pub fn possible_owners(id: CompanyId, group: Group) -> List<Company> {
 
 // Moves a company, with all that it owns, under one of its possible owners.
 pub fn with_owner(id: CompanyId, owner: CompanyId, group: Group) -> Group {
-  claim result.cost_percent == group.cost_percent
-  claim result.loan == group.loan and result.companies.size == group.companies.size
+  claim keeps_terms(result, group, group.loan.borrower)
+  claim result.companies.size == group.companies.size
   claim every i, company in group.companies {
     stands_in(result, company, if company.id == id { some(owner) } else { owner_id(i, group) })
   }
@@ -102,25 +98,16 @@ pub fn with_owner(id: CompanyId, owner: CompanyId, group: Group) -> Group {
 // Removes a company with its assets and debts. Its owner takes over its subsidiaries, and the loan
 // if it was the borrower.
 pub fn without_company(id: CompanyId, group: Group) -> Group {
-  claim result.cost_percent == group.cost_percent
+  spec heir = owner_id(group.position_of(id), group) else id
+  claim keeps_terms(
+    result,
+    group,
+    if group.loan.borrower == id { heir } else { group.loan.borrower },
+  )
   claim result.companies.size == group.companies.size - 1
-  claim every gone, removed in group.companies {
-    if removed.id == id and owner_id(gone, group) is some(heir) {
-      result.loan
-          == (if group.loan.borrower == id {
-            Loan { ..group.loan, borrower: heir }
-          } else {
-            group.loan
-          })
-        and every i, company in group.companies {
-          i == gone
-            or stands_in(
-              result,
-              company,
-              if owner_id(i, group) == id { some(heir) } else { owner_id(i, group) },
-            )
-        }
-    }
+  claim every i, company in group.companies {
+    owner = if owner_id(i, group) == id { some(heir) } else { owner_id(i, group) }
+    company.id == id or stands_in(result, company, owner)
   }
 
   position = group.position_of(id)

@@ -1,6 +1,7 @@
 // Adding, changing and removing assets and debts, and moving them or the loan to another company.
 
-import ./group { Asset, Company, CompanyId, Debt, Group, Holder, Loan, charges_for }
+import ./edits { changes_only, keeps_terms, with_company }
+import ./group { Asset, Company, CompanyId, Debt, Group, Holder, charges_for }
 
 // An asset or a debt is known by its company, and its position in that company's list.
 pub data Place { company: CompanyId, at: Size }
@@ -76,14 +77,13 @@ spec fn is_same_holder(after: Holder?, before: Holder?, gone: Size) -> Bool {
 
 // The group as it would be with this piece in the company `to`.
 pub fn moved(piece: Piece, to: CompanyId, group: Group) -> Group {
+  claim keeps_terms(result, group, if piece == :loan { to } else { group.loan.borrower })
+
   // A move neither makes nor loses any value or debt.
   claim book_value(result.companies) == book_value(group.companies)
   claim total_debt(result.companies) == total_debt(group.companies)
-  claim result.loan.amount == group.loan.amount
 
   // The piece arrives just as it left, but for its charges, and all else stays put.
-  claim result.loan == if piece == :loan { Loan { ..group.loan, borrower: to } } else { group.loan }
-  claim result.cost_percent == group.cost_percent
   claim result.companies.size == group.companies.size
   claim every i, before in group.companies {
     after = result.companies[i]
@@ -147,36 +147,26 @@ fn renumbered(holder: Holder?, gone: Size) -> Holder? {
 
 // Replaces the asset at this place, or adds one if the place is just past the end of the list.
 pub fn with_asset(asset: Asset, place: Place, group: Group) -> Group {
-  claim result.cost_percent == group.cost_percent
-  claim result.loan == group.loan and result.companies.size == group.companies.size
-  claim every i, before in group.companies {
-    if before.id == place.company {
-      differs_only_in_assets(result.companies[i], before, with_item(before.assets, place.at, asset))
-    } else {
-      result.companies[i] == before
-    }
-  }
+  spec was = group.company(place.company)
+  spec now = result.company(place.company)
+  claim changes_only(place.company, result, group)
+  claim differs_only_in_assets(now, was, with_item(was.assets, place.at, asset))
 
-  var companies = group.companies
-  put(edit companies[group.position_of(place.company)].assets, place.at, asset)
-  Group { ..group, companies }
+  var company = copy group.company(place.company)
+  put(edit company.assets, place.at, asset)
+  with_company(company, group)
 }
 
 // The same for a debt.
 pub fn with_debt(debt: Debt, place: Place, group: Group) -> Group {
-  claim result.cost_percent == group.cost_percent
-  claim result.loan == group.loan and result.companies.size == group.companies.size
-  claim every i, before in group.companies {
-    if before.id == place.company {
-      differs_only_in_debts(result.companies[i], before, with_item(before.debts, place.at, debt))
-    } else {
-      result.companies[i] == before
-    }
-  }
+  spec was = group.company(place.company)
+  spec now = result.company(place.company)
+  claim changes_only(place.company, result, group)
+  claim differs_only_in_debts(now, was, with_item(was.debts, place.at, debt))
 
-  var companies = group.companies
-  put(edit companies[group.position_of(place.company)].debts, place.at, debt)
-  Group { ..group, companies }
+  var company = copy group.company(place.company)
+  put(edit company.debts, place.at, debt)
+  with_company(company, group)
 }
 
 spec fn with_item<T: Exact>(items: [T], at: Int, item: T) -> List<T> {
@@ -190,33 +180,23 @@ fn put<T>(edit items: List<T>, at: Size, take item: T) {
 }
 
 pub fn without_asset(place: Place, group: Group) -> Group {
-  claim result.cost_percent == group.cost_percent
-  claim result.loan == group.loan and result.companies.size == group.companies.size
-  claim every i, before in group.companies {
-    if before.id == place.company {
-      differs_only_in_assets(result.companies[i], before, before.assets.without(place.at))
-    } else {
-      result.companies[i] == before
-    }
-  }
+  spec was = group.company(place.company)
+  spec now = result.company(place.company)
+  claim changes_only(place.company, result, group)
+  claim differs_only_in_assets(now, was, was.assets.without(place.at))
 
-  var companies = group.companies
-  _ = companies[group.position_of(place.company)].assets.remove(place.at)
-  Group { ..group, companies }
+  var company = copy group.company(place.company)
+  _ = company.assets.remove(place.at)
+  with_company(company, group)
 }
 
 pub fn without_debt(place: Place, group: Group) -> Group {
-  claim result.cost_percent == group.cost_percent
-  claim result.loan == group.loan and result.companies.size == group.companies.size
-  claim every i, before in group.companies {
-    if before.id == place.company {
-      has_lost_debt(result.companies[i], before, place.at)
-    } else {
-      result.companies[i] == before
-    }
-  }
+  spec was = group.company(place.company)
+  spec now = result.company(place.company)
+  claim changes_only(place.company, result, group)
+  claim has_lost_debt(now, was, place.at)
 
-  var companies = group.companies
-  _ = remove_debt(edit companies[group.position_of(place.company)], place.at)
-  Group { ..group, companies }
+  var company = copy group.company(place.company)
+  _ = remove_debt(edit company, place.at)
+  with_company(company, group)
 }

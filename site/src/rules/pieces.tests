@@ -1,5 +1,5 @@
 import ./examples
-import ./group { Name }
+import ./group { Loan, Name }
 import ./money { Amount }
 import ./plans { Plan, Tangle, group_from, group_from_tangle, pick }
 

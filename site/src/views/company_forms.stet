@@ -4,9 +4,9 @@ import widgets/toasts
 import ../desk
 import ../editor
 import ../rules/group { Company, CompanyId, Name }
+import ../rules/guarantees
 import ../rules/outline
 import ../rules/waterfall { Rank }
-import ../rules/what_if
 import ./fields { CompanyField, Form, NameField, RankOptions }
 
 pub view SubsidiaryForm(parent: CompanyId) {
@@ -38,7 +38,7 @@ pub view CompanyForm(company: Company) {
 
   fn save() {
     renamed = outline.with_name(company.id, Name.of(@name.trim()) else return, desk.group)
-    changed = what_if.with_guarantee(company.id, @guarantee, renamed)
+    changed = guarantees.with_guarantee(company.id, @guarantee, renamed)
     editor.save(if @is_top { changed } else { outline.with_owner(company.id, @owner, changed) })
   }
 

@@ -2,6 +2,7 @@
 
 import ../desk
 import ../rules/group { CompanyId }
+import ../rules/guarantees
 import ../rules/money
 import ../rules/what_if
 
@@ -16,7 +17,7 @@ pub view Guarantee(id: CompanyId) {
       role="switch"
       aria-label="{@company.name} guarantees the loan"
       checked={@is_given}
-      on.change={desk.change_to(what_if.flipped(id, desk.group))}
+      on.change={desk.change_to(guarantees.flipped(id, desk.group))}
     />
     <span>"Guarantee"</span>
     <span class="worth" class.some={@worth > 0}>
