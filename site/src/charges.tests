@@ -290,6 +290,16 @@ test "a move by form or by drag says who lost a charge, and one Undo restores th
   expect tab.stored(:local, "group") == before
 }
 
+test "a debt that's renamed as it's moved loses its charge under the name that it had" {
+  tab = open_tab("/")
+  change(tab, "Ovens", [("First charge", "Wages")])
+  change(tab, "Wages", [("Creditor", "Staff")])
+  expect tab.count(css(".toast")) == 0
+  change(tab, "Staff", [("Creditor", "Crew"), ("Owed by", "Dairy")])
+  expect tab.is_visible("Staff lost its charge on Ovens.")
+  expect tab.texts(css("#company-3 .payment .name")) == ["Crew", "Farmers", "Packagers"]
+}
+
 test "a phone has no column for the rank, so it names a charge beside its holder" {
   tab = open_example("Second in line")
   expect tab.texts(css(".payments .by-charge")) == []

@@ -7,9 +7,9 @@ import ./editor
 import ./hand
 import ./rules/curve { Curve, curve_of }
 import ./rules/examples
-import ./rules/group { Discount, Group }
+import ./rules/group { CompanyId, Discount, Group }
 import ./rules/holders
-import ./rules/pieces { Piece }
+import ./rules/pieces { Item, Piece, Place }
 import ./rules/report { Outcome }
 import ./rules/tints { tints_of }
 import ./shelf
@@ -49,8 +49,20 @@ pub fn set_discount(percent: Discount) {
 
 pub fn change_to(changed: Group) { go_to(Version { origin: @origin, group: changed }) }
 
-// Says who loses a charge by this piece's leaving its company. Call it just before that change.
-pub fn announce_move(piece: Piece) {
+// An asset or a debt only changes company by one of these two, so that whoever loses a charge is
+// always named.
+pub fn move(piece: Piece, to: CompanyId) {
+  announce_losses(piece, to)
+  change_to(pieces.moved(piece, to, @group))
+}
+
+pub fn save_item(item: Item, place: Place, to: CompanyId) {
+  if pieces.replaced_by(item, place, @group) is some(piece) { announce_losses(piece, to) }
+  change_to(pieces.with_item(item, place, to, @group))
+}
+
+fn announce_losses(piece: Piece, to: CompanyId) {
+  if to == pieces.home_of(piece, @group) { return }
   losses = holders.losses(piece, @group)
   if not losses.is_empty() { toasts.show(losses.join(" "), kind: :warning, duration: 10s) }
 }

@@ -66,12 +66,9 @@ fn is_over(selector: Str) -> Bool {
 
 fn put_down() {
   aim()
-  (lifted, dropped) = (@held, @preview)
+  (lifted, aimed_at) = (@held, @target)
   let_go()
-  if lifted is some(piece) and dropped is some(group) {
-    desk.announce_move(piece)
-    desk.change_to(group)
-  }
+  if lifted is some(piece) and aimed_at is some(to) { desk.move(piece, to) }
 }
 
 task scroll_while_dragging {

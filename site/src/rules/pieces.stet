@@ -8,6 +8,9 @@ pub data Place { company: CompanyId, at: Size }
 
 pub type Piece = loan | asset(Place) | debt(Place)
 
+// An asset or a debt, as its form saves it.
+pub type Item = asset(Asset) | debt(Debt)
+
 pub fn home_of(piece: Piece, group: Group) -> CompanyId {
   match piece {
     :loan => group.loan.borrower
@@ -145,12 +148,45 @@ fn renumbered(holder: Holder?, gone: Size) -> Holder? {
   }
 }
 
+// The piece whose place an item takes, or none if that's just past the end of its list.
+pub fn replaced_by(item: Item, place: Place, group: Group) -> Piece? {
+  company = group.company(place.company)
+  match item {
+    :asset(_) if place.at < company.assets.size => :asset(place)
+    :debt(_) if place.at < company.debts.size => :debt(place)
+    else => none
+  }
+}
+
+// Saves an item in the company `to`. Any piece that it replaces is moved there first, and not
+// afterward, since a move would release the charges that the form has just given an asset.
+pub fn with_item(item: Item, place: Place, to: CompanyId, group: Group) -> Group {
+  claim keeps_terms(result, group, group.loan.borrower)
+
+  end = match item {
+    :asset(_) => group.company(to).assets.size
+    :debt(_) => group.company(to).debts.size
+  }
+
+  arrival = if to == place.company { place } else { Place { company: to, at: end } }
+  after_move = if replaced_by(item, place, group) is some(piece) {
+    moved(piece, to, group)
+  } else {
+    group
+  }
+
+  match item {
+    :asset(asset) => with_asset(asset, arrival, after_move)
+    :debt(debt) => with_debt(debt, arrival, after_move)
+  }
+}
+
 // Replaces the asset at this place, or adds one if the place is just past the end of the list.
 pub fn with_asset(asset: Asset, place: Place, group: Group) -> Group {
   spec was = group.company(place.company)
   spec now = result.company(place.company)
   claim changes_only(place.company, result, group)
-  claim differs_only_in_assets(now, was, with_item(was.assets, place.at, asset))
+  claim differs_only_in_assets(now, was, overwritten(was.assets, place.at, asset))
 
   var company = copy group.company(place.company)
   put(edit company.assets, place.at, asset)
@@ -162,14 +198,14 @@ pub fn with_debt(debt: Debt, place: Place, group: Group) -> Group {
   spec was = group.company(place.company)
   spec now = result.company(place.company)
   claim changes_only(place.company, result, group)
-  claim differs_only_in_debts(now, was, with_item(was.debts, place.at, debt))
+  claim differs_only_in_debts(now, was, overwritten(was.debts, place.at, debt))
 
   var company = copy group.company(place.company)
   put(edit company.debts, place.at, debt)
   with_company(company, group)
 }
 
-spec fn with_item<T: Exact>(items: [T], at: Int, item: T) -> List<T> {
+spec fn overwritten<T: Exact>(items: [T], at: Int, item: T) -> List<T> {
   require 0 <= at <= items.size
 
   items[..at] + [item] + items[min(at + 1, items.size)..]

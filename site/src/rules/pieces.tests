@@ -1,5 +1,5 @@
 import ./examples
-import ./group { Loan, Name }
+import ./group { Charges, Loan, Name }
 import ./money { Amount }
 import ./plans { Plan, Tangle, group_from, group_from_tangle, pick }
 
@@ -55,6 +55,30 @@ test "a debt that's added, moved and removed leaves no trace" (
   end = Place { company: target, at: group.company(target).debts.size }
   after = moved(:debt(start), target, with_debt(debt, start, group))
   expect debt_at(end, after) == debt and without_debt(end, after) == group
+}
+
+// `number` picks one of a company's pieces, or the place past their end, which adds one.
+test "a form's item is saved in its own place, or else leaves it for the end of another list" (
+  tangle: Tangle,
+  debt: Debt,
+  from: u8,
+  to: u8,
+  number: u8,
+) {
+  group = group_from_tangle(tangle)
+  (place, target) =
+    (Place { company: pick(group.companies, from), at: number % 4 }, pick(group.companies, to))
+  expect with_item(:debt(debt), place, target, group)
+    == moved(:debt(place), target, with_debt(debt, place, group))
+
+  asset = Asset { name: "New", value: 1, charges: Charges { first: :debt(2), second: :bank } }
+  saved = with_asset(asset, place, group)
+  expect with_item(:asset(asset), place, target, group)
+    == if target == place.company {
+      saved
+    } else {
+      with_asset(asset, Place { company: target, at: 3 }, without_asset(place, saved))
+    }
 }
 
 type Edit = move_asset(to: u8) | move_debt(to: u8) | remove_asset | remove_debt | move_loan

@@ -2,7 +2,6 @@
 
 import ../desk
 import ../rules/money
-import ../rules/pieces
 import ../rules/what_if
 import ./card { tint }
 
@@ -18,7 +17,7 @@ pub view Borrowers() {
         class="plain {tint(company.id)}"
         aria-label="Lend to {company.name}, for {share}"
         aria-pressed={company.id == @loan.borrower}
-        on.click={desk.change_to(pieces.moved(:loan, company.id, desk.group))}
+        on.click={desk.move(:loan, company.id)}
       >
         <span class="name" style.--depth={company.depth}>{company.name}</span>
         <span class="track">

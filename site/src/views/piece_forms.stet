@@ -48,17 +48,7 @@ pub view AssetForm(place: Place, saved: Asset?) {
       charges: charges_for(@draft.first, @draft.second),
     }
 
-    if @home == place.company {
-      return editor.save(pieces.with_asset(asset, place, desk.group))
-    }
-
-    end = Place { company: @home, at: desk.group.company(@home).assets.size }
-    if saved is none {
-      return editor.save(pieces.with_asset(asset, end, desk.group))
-    }
-
-    desk.announce_move(:asset(place))
-    editor.save(pieces.with_asset(asset, end, pieces.moved(:asset(place), @home, desk.group)))
+    editor.save_item(:asset(asset), place, @home)
   }
 
   <Form
@@ -98,8 +88,7 @@ pub view DebtForm(place: Place, saved: Debt?) {
       rank: @rank,
     }
 
-    if saved is not none and @debtor != place.company { desk.announce_move(:debt(place)) }
-    editor.save(pieces.moved(:debt(place), @debtor, pieces.with_debt(debt, place, desk.group)))
+    editor.save_item(:debt(debt), place, @debtor)
   }
 
   <Form
