@@ -2,11 +2,12 @@ import icons { Icon }
 import widgets/shortcuts
 import widgets/toasts
 import widgets/tooltips
+import ./costs_entry
 import ./desk
+import ./double_click
 import ./views/company_forms { CompanyForm, SubsidiaryForm }
 import ./editor { Subject }
 import ./hand
-import ./press
 import ./shelf
 import ./views/payments { Payments }
 import ./views/piece_forms { AssetForm, DebtForm, LoanForm }
@@ -39,7 +40,10 @@ view Page() {
   <div
     class="page"
     class.widened={@is_widened}
-    on.mount={press.watch()}
+    on.mount={
+      double_click.watch()
+      costs_entry.watch_presses()
+    }
     on.keydown={if @keys.press(event, commands) is some(command) { run(command) }}
   >
     <header class="masthead">

@@ -2,27 +2,15 @@
 
 import test_tabs { BrowserTab, css, open_tab, wait }
 import ./helpers {
-  bank_column, change, enter_costs, hold_over, open_example, open_file, open_group, rows,
-  start_from,
+  bank_column, change, enter_costs, hold_over, open_example, open_file, open_group, open_with_costs,
+  rows, start_from, totals,
 }
 import ./rules/group { Asset, Charges, Company, Group, Loan }
 import ./rules/samples { firm, million }
 
 with test_tabs
 
-// "Behind everyone" at 25% off, with costs of 5%.
-fn open_with_costs() -> BrowserTab {
-  tab = open_tab("/")
-  enter_costs(tab, "5")
-  tab
-}
-
 fn cost_rows(tab: BrowserTab) -> List<Text> { rows(tab).filter(row => row.contains("Costs")) }
-
-fn totals(tab: BrowserTab) -> List<Text> {
-  amounts = tab.texts(css(".totals dd"))
-  List.filled_by(amounts.size, at => "{tab.texts(css(".totals dt"))[at]} {amounts[at]}")
-}
 
 fn has_no_costs(tab: BrowserTab) -> Bool {
   tab.count(css(".chip.costs")) == 0 and cost_rows(tab).is_empty()
@@ -98,58 +86,6 @@ test "one Undo takes the setting back, even from within its field" {
   expect tab.value("Costs of sale") == "5" and tab.is_visible("$27m of $60m")
 }
 
-test "an entry counts once it's finished, and until then Ctrl+Z leaves the group alone" {
-  tab = open_with_costs()
-  tab.type("Costs of sale", "2")
-  tab.press_in("Costs of sale", "control+z")
-  tab.type("Costs of sale", " 25 ")
-  expect tab.is_visible("$27m of $60m")
-  tab.focus("Sale discount")
-  expect tab.value("Costs of sale") == "25" and totals(tab)[0] == "Costs of sale $56,250,000.00"
-  tab.click("Undo")
-  expect tab.value("Costs of sale") == "5"
-}
-
-// A laptop, on which this has been typed without Enter.
-fn type_on_laptop(tab: BrowserTab, text: Str) {
-  tab.resize(1366, 768)
-  tab.type("Costs of sale", text)
-}
-
-test "a click on a switch finishes the entry, and flips the switch" {
-  tab = open_tab("/")
-  type_on_laptop(tab, "5")
-  tab.click("Bakeries guarantees the loan")
-  expect totals(tab)[0] == "Costs of sale $11,250,000.00"
-  expect tab.texts(css(".payer")) == ["Marlow Holdings pays $20.1m", "Bakeries pays $39.9m"]
-  expect bank_column(tab, :paid) == ["$39,875,000.00", "$20,125,000.00"]
-}
-
-test "a click on an asset finishes the entry, and opens its form" {
-  tab = open_tab("/")
-  type_on_laptop(tab, "5")
-  tab.click(css(".chip", showing: "Ovens"))
-  expect tab.value("Asset") == "Ovens" and tab.value("Costs of sale") == "5"
-}
-
-test "a click on a switch finishes an entry that takes the costs away" {
-  tab = open_with_costs()
-  type_on_laptop(tab, "0")
-  tab.click("Dairy guarantees the loan")
-  expect totals(tab)[1] == "The bank $59,684,210.52"
-}
-
-test "anything but a whole number from 0 to 25 is refused" {
-  tab = open_with_costs()
-  enter_costs(tab, each("26", "-1", "2.5", "2,5", "", "five", "1e1", "99999999999999999999"))
-  expect tab.is_visible(
-    "Costs of sale have to be a whole number from 0 to 25, so nothing has changed."
-  )
-  expect tab.value("Costs of sale") == "5" and tab.is_visible("$27m of $60m")
-  tab.click("Undo")
-  expect tab.value("Costs of sale") == "0" and tab.is_disabled("Undo")
-}
-
 test "the setting is downloaded with its group, and a file with an impossible one is refused" {
   tab = open_with_costs()
   tab.click("Download this group")
@@ -191,44 +127,6 @@ test "a drag's forecasts count costs, which go with the asset" {
   expect cost_rows(tab)[0] == "Bakeries to Costs of sale, Costs: $2,625,000.00 of $2,625,000.00"
   expect cost_rows(tab)[3]
     == "Marlow Property to Costs of sale, Costs: $4,875,000.00 of $4,875,000.00"
-}
-
-test "a drag that starts while an entry is unfinished keeps both" {
-  tab = open_tab("/")
-  tab.type("Costs of sale", "5")
-  hold_over(tab, "Shops", 4)
-  expect tab.texts(css(".place:has(#company-4) .forecast")) == ["Bank gets 93%"]
-
-  // The costs moved the cards as the piece was lifted.
-  tab.point_at(css("#company-4"), 40.0, 40.0)
-  tab.pointer_up()
-  expect tab.value("Costs of sale") == "5" and tab.is_visible("$55.8m of $60m")
-}
-
-test "an entry takes effect as soon as the discount is taken hold of" {
-  tab = open_tab("/")
-  tab.type("Costs of sale", "5")
-  tab.hover(each("Sale discount", css(".chart svg")))
-  tab.pointer_down()
-  expect totals(tab)[0].starts_with("Costs of sale")
-}
-
-test "a click that finishes a refused entry still does its own work" {
-  tab = open_tab("/")
-  tab.type("Costs of sale", "26")
-  tab.click("Dairy guarantees the loan")
-  expect tab.has_text(css(".toast"), "have to be a whole number from 0 to 25")
-  expect tab.value("Costs of sale") == "0" and tab.is_visible("$59.7m of $60m")
-}
-
-test "an entry takes effect even if the press that ends it is let go somewhere else" {
-  tab = open_tab("/")
-  tab.type("Costs of sale", "5")
-  tab.hover("Change Dairy")
-  tab.pointer_down()
-  tab.point_at(css(".masthead"), -10.0, -10.0)
-  tab.pointer_up()
-  expect tab.is_visible("$27m of $60m") and tab.count(css("dialog")) == 0
 }
 
 test "the costs on a card can't be dragged" {

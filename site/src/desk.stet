@@ -104,7 +104,7 @@ fn follow_other_tab() {
 
 // A drag or a form knows its piece by position, which may mean something else in the new group.
 fn show(next: Version) {
-  // New costs move no piece, and the press that starts a drag can be what finishes their entry.
+  // New costs move no piece, so a drag goes on. Its lift can be what finishes their entry.
   if next.group != Group { ..@group, cost_percent: next.group.cost_percent } { hand.let_go() }
   editor.close()
   @earlier_curve = if next.origin == @origin { @curve } else { none }

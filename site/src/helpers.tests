@@ -21,6 +21,13 @@ pub fn open_example(title: Str) -> BrowserTab {
   tab
 }
 
+// "Behind everyone" at 25% off, with costs of 5%.
+pub fn open_with_costs() -> BrowserTab {
+  tab = open_tab("/")
+  enter_costs(tab, "5")
+  tab
+}
+
 pub fn start_from(tab: BrowserTab, title: Str) {
   tab.click("Start from")
   tab.click(title)
@@ -93,4 +100,10 @@ pub fn rows(tab: BrowserTab) -> List<Text> {
 pub fn bank_total(tab: BrowserTab) -> Text {
   [total] = tab.texts(css(".totals div:has(.bank) dd")) else panic("the bank has one total")
   total
+}
+
+// Each of the totals above the table, with its name.
+pub fn totals(tab: BrowserTab) -> List<Text> {
+  amounts = tab.texts(css(".totals dd"))
+  List.filled_by(amounts.size, at => "{tab.texts(css(".totals dt"))[at]} {amounts[at]}")
 }

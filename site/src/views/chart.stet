@@ -1,7 +1,7 @@
 // The bank's recovery across all discounts, shaded by which company pays it.
 
 import ../desk
-import ../press
+import ../double_click
 import ../rules/curve { Curve }
 import ../rules/group { Group }
 import ../rules/money { Cents }
@@ -27,16 +27,24 @@ pub view Chart(group: Group, curve: Curve, earlier: Curve?) {
     )
   }
 
+  // A double click in Start from can end here once the menu has closed, and mustn't set the
+  // discount. Only mousedown tells which click of a run it is. A tap sends it too, once the finger
+  // has lifted.
+  fn press(pointer: PointerEvent) {
+    if double_click.is_stray {
+      @is_scrubbing = false
+    } else if pointer.button == 0 {
+      scrub(pointer)
+    }
+  }
+
   <figure class="chart">
     <svg
       viewBox="0 0 {width} 232"
       role="img"
       aria-label="The share of the loan that's recovered at each discount"
       on.pointerdown={@is_scrubbing = event.button == 0}
-      // A tap sends this too, once the finger has lifted.
-      on.mousedown={
-        if press.is_stray { @is_scrubbing = false } else if event.button == 0 { scrub(event) }
-      }
+      on.mousedown={press(event)}
       on.pointermove={if @is_scrubbing { scrub(event) }}
       on.pointerup={@is_scrubbing = false}
       on.pointercancel={@is_scrubbing = false}
