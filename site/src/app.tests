@@ -14,6 +14,17 @@ test "each card shows what its company has, and who gets it" {
   expect tab.texts(css("#company-3 .payment b")) == ["$30m", "$15m"]
 }
 
+test "README.md's example runs as it's shown" {
+  tab = open_tab("/")
+  expect tab.is_visible("$36m of $60m")
+  tab.drag(css(".chip", showing: "Bank's loan"), css("#company-2 h2"))
+  expect tab.is_visible("$43.9m of $60m")
+  tab.click("Undo")
+  tab.click("Dairy guarantees the loan")
+  expect tab.is_visible("$59.7m of $60m")
+  expect tab.texts(css(".payer")) == ["Marlow Holdings pays $36m", "Dairy pays $23.7m"]
+}
+
 test "the pipes run dry as the discount deepens" {
   tab = open_tab("/")
   expect tab.texts(css(".outflow")) == [
