@@ -2,8 +2,7 @@
 // finished, or a refused 26 would leave its 2 behind. It's finished by:
 //
 // - Enter.
-// - Leaving the field. If a press on a control does that, the entry waits until the press is let
-//   go.
+// - Leaving the field. If a press on a control does that, the entry waits for its release.
 // - Lifting a piece, or changing the discount.
 
 import browser

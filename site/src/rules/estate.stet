@@ -100,6 +100,7 @@ spec fn left_for_bank(rank: Rank, pot: Int, estate: Estate) -> Int {
 // All that a company owes to anyone but the bank.
 pub spec fn owed_by(estate: Estate) -> Int { estate.costs + estate.debts.sum(debt => debt.owed) }
 
+// The same company with no guarantee.
 pub spec fn owing_bank_nothing(estate: Estate) -> Estate { Estate { ..estate, bank_rank: none } }
 
 // The first company owns all the others, directly or not. Each is listed after its owner, and pays

@@ -98,6 +98,7 @@ pub fn with_owner(id: CompanyId, owner: CompanyId, group: Group) -> Group {
 // Removes a company with its assets and debts. Its owner takes over its subsidiaries, and the loan
 // if it was the borrower.
 pub fn without_company(id: CompanyId, group: Group) -> Group {
+  // Only the top company has no heir, and it can't be removed.
   spec heir = owner_id(group.position_of(id), group) else id
   claim keeps_terms(
     result,

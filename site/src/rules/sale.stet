@@ -1,5 +1,4 @@
-// A finished sale, and the rules that it keeps. settling.stet makes one, and totals.stet adds it
-// up.
+// A finished sale, and its rules. settling.stet makes one, and totals.stet adds it up.
 
 import ./calls { Call, Standing, call_on, dividend, offers_of }
 import ./charges { idle_leaves_most, more_changes_nothing }

@@ -98,6 +98,7 @@ fn calls_at(
 
   calls = call_on(standings, loan, wanted)
 
+  // Once the loan is sure to be repaid, nothing more is wanted.
   spec was_repaid = will_be_repaid(turn, paid, estates, borrower, loan)
   prove if was_repaid { added(paid, split(0, offers_of(standings, loan))) == paid }
   prove if was_repaid { wanted == 0 }

@@ -44,6 +44,7 @@ pub spec fn is_listed(payer: Int, purpose: Purpose, outcome: Outcome) -> Bool {
   }
 }
 
+// Whether a creditor has a place at this stage, and wasn't paid in full at an earlier one.
 spec fn reaches(stage: Stage, creditor: Int, payout: Payout) -> Bool {
   require 0 <= creditor < payout.demands.size
 

@@ -4,8 +4,7 @@ import widgets/shortcuts
 import ../costs_entry
 import ../desk
 
-// It takes plain text, since a browser's number field drops what it doesn't like, and reads 2,5
-// as 25.
+// It takes plain text, since a number field drops what it doesn't like, and reads 2,5 as 25.
 pub view CostsField() {
   <label class="setting" on.keydown={if costs_entry.draft is none { undo_or_redo(event) }}>
     "Costs of sale"

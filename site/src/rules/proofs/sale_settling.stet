@@ -104,6 +104,7 @@ spec fn has_answered(
     }
 }
 
+// Answering those calls takes the sale on by a turn.
 proof fn turn_is_settled(
   calls: [Call],
   pots: [Cents],
@@ -130,6 +131,7 @@ proof fn turn_is_settled(
   }
 }
 
+// Sharing out an amount that repays the loan, or all that's unpaid, gives such calls.
 proof fn calls_are_sound(
   calls: [Call],
   wanted: Cents,
