@@ -132,8 +132,10 @@ fn Gap.boundary(self, too_little: Cents, enough: Cents, rounding: Rounding) -> C
   while high - low > 1 {
     invariant too_little <= low < high <= enough
 
-    // Each end that has moved was tried.
+    // Once the high end has moved, it's known to be enough.
     invariant high == enough or @closes_at(high, rounding)
+
+    // Once the low end has, it's known to be too little.
     invariant low == too_little or not @closes_at(low, rounding)
 
     middle = low + (high - low) / 2

@@ -21,6 +21,7 @@ pub fn tints_of(group: Group) -> Map<CompanyId, Tint> {
   var tints = Map<CompanyId, Tint>()
   var free: List<Tint> = List.filled_by(tint_count, tint => tint)
   for done, id in group.companies.map(company => company.id).sorted() {
+    // Each company takes one of the free tints, while they last.
     invariant free.size == max(tint_count - done, 0)
     invariant every j in 0..free.size {
       every i in 0..j { free[i] < free[j] }

@@ -25,7 +25,6 @@ pub fn Sale.recovered_by_charges(self) -> Cents {
 
   // In each company, the charges bring the bank no more than it gets in all.
   prove every payout in @payouts { paid_to_bank_by_charges(payout) <= paid_to_bank(payout) }
-  proof sum_le(@payouts, paid_to_bank_by_charges, paid_to_bank)
   @payouts.sum(paid_to_bank_by_charges)
 }
 

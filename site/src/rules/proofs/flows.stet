@@ -94,7 +94,6 @@ pub proof fn pot_falls_no_faster(at: Int, more: [Int], less: [Int], estates: [Es
 
   prove pot_if(at, less, estates) - pot_if(at, more, estates) <= extra[at + 1..].sum()
   prove extra[..at + 1].sum() >= 0
-  prove extra[at + 1..].sum() <= extra.sum()
 }
 
 // However the bank spreads its claims, they bring no more than whole ones would.

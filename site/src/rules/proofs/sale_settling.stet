@@ -161,7 +161,6 @@ proof fn calls_are_sound(
   claim are_calls_at(calls, turn, pots, paid, estates, borrower, loan)
 
   brought = calls.map(call => call.brings)
-  prove added(paid, brought).sum() == paid.sum() + brought.sum()
   prove if brought.sum() == wanted {
     will_be_repaid(turn + 1, added(paid, brought), estates, borrower, loan)
   }
